@@ -1,0 +1,21 @@
+# Notes
+
+## Open questions
+- **What does "in 30 minutes" count from?** Here, from the minute in which each person sends it. An
+  operator who repeats it five minutes late means a later time, so their readback differs. To count
+  from one moment for everyone there is `T+30 min`, where T is the minute the instruction was posted.
+- **Does a partly right readback earn anything?** Here it doesn't. It confirms no clause, and the next
+  try has to cover the same clauses again.
+- **Should a pasted copy pass?** Here it does, since the service can't tell pasting from typing.
+- **Is the word list the right one?** SPEC.md lists no actions, synonyms or units, so these are our
+  choice. Flight directors should review them.
+
+## Rules that must always hold
+1. My readback passes only if every spacecraft, quantity, time and prohibition matches under the
+   right action, with nothing left out and nothing added. If it does match, it passes, in any order.
+2. Two quantities match only if they are exactly equal. Nothing is rounded.
+3. A word that the service doesn't know is never skipped. It is pointed out, and the text doesn't pass.
+4. Once a clause is amended, nobody counts as agreeing until they have read that clause back again.
+5. Only I can read back for me, and only a director of my mission can post or amend an instruction.
+6. Nobody outside my mission sees its instructions, and no other operator sees my readback.
+7. An instruction, amendment or readback that the service has accepted survives a crash.
