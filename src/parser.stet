@@ -1,0 +1,95 @@
+// Reads the restricted wording. Instructions and readbacks go through the same parser.
+import ./statement { Span, Statement }
+import ./vocabulary { Action }
+import ./words { Problem, Words }
+
+pub const max_clauses = 50
+
+pub data Context {
+  fleet: Map<Text, Text>,  // each spacecraft's name, by its names and aliases in lower case
+}
+
+// Each clause gives a statement or its first problem, unless it has only courtesies.
+pub data Reading { statements: List<Statement> = [], problems: List<Problem> = [] }
+
+pub fn parse(text: Str, context: Context) -> Reading {
+  var reading = Reading {}
+  for clause in take words.split_clauses(text) {
+    if reading.statements.size + reading.problems.size > max_clauses { break }
+
+    parsed = parse_clause(clause, context) catch problem {
+      reading.problems.push(problem)
+      continue
+    }
+
+    found = parsed else continue
+    if reading.statements.any(earlier => earlier.means_same(found)) {
+      reading.problems.push(Problem { reason: :repeated_clause, span: found.span })
+    } else {
+      reading.statements.push(found)
+    }
+  }
+
+  count = reading.statements.size + reading.problems.size
+  everything = Span { start: 0, end: text.size }
+  if count == 0 {
+    reading.problems.push(Problem { reason: :no_clauses, span: everything })
+  }
+
+  if count > max_clauses {
+    reading.problems.push(Problem { reason: :too_many_clauses, span: everything })
+  }
+
+  reading
+}
+
+// The parts of a clause, which may come in any order.
+type Part = spacecraft(Text) | command(action: Action, is_prohibited: Bool) | nothing
+
+fn parse_clause(take clause: Words, context: Context) -> Statement? {
+  var spacecraft: (Text, Span)? = none, command: (Action, Bool, Span)? = none
+  while not clause.is_done() {
+    start = clause.position
+    match parse_part(edit clause, context) {
+      :spacecraft(name) => {
+        if spacecraft is not none { fail clause.problem_since(start, :second_spacecraft) }
+        spacecraft = (name, clause.span_since(start))
+      }
+      :command(action, is_prohibited) => {
+        if command is not none { fail clause.problem_since(start, :second_action) }
+        command = (action, is_prohibited, clause.span_since(start))
+      }
+      :nothing => {}
+    }
+  }
+
+  if spacecraft is none and command is none { return none }
+
+  span = clause.whole_span()
+  (action, is_prohibited, action_span) = command else fail Problem { reason: :no_action, span }
+  (name, spacecraft_span) = spacecraft else fail Problem { reason: :no_spacecraft, span }
+  Statement { spacecraft: name, action, is_prohibited, span, spacecraft_span, action_span }
+}
+
+fn parse_part(edit clause: Words, context: Context) -> Part {
+  start = clause.position
+  if clause.skip_pause() { return :nothing }
+  if parse_spacecraft(edit clause, context) is some(name) { return :spacecraft(name) }
+
+  match clause.next_term() else fail clause.problem_since(start, :unknown_word) {
+    :courtesy => :nothing
+    :action(action) => :command(action, false)
+    :prohibition => {
+      problem = clause.problem_since(start, :stray_prohibition)
+      some(:action(action)) = clause.next_term() else fail problem
+      :command(action, true)
+    }
+    :link => :spacecraft(
+      parse_spacecraft(edit clause, context) else fail clause.problem_since(start, :stray_word)
+    )
+  }
+}
+
+fn parse_spacecraft(edit clause: Words, context: Context) -> Text? {
+  clause.next_as(word => Text(try context.fleet.get(word.lower_ascii())))
+}

@@ -1,0 +1,72 @@
+import ./samples { context, problems, standard }
+import ./vocabulary
+
+test "a clause may use any order, case, synonym and alias" {
+  text = each(
+    "burn Aurora",
+    "AURORA: Burn.",
+    "Roger. I will fire thrusters on au-1",
+    "Aurora, please thrust",
+  )
+  expect standard(text) == "Aurora: burn"
+}
+
+test "every listed phrase names its own action" {
+  for action in Action.all {
+    for phrase in vocabulary.split_phrases(action.phrases) {
+      expect standard("{phrase} Aurora") == "Aurora: {action.title()}"
+    }
+  }
+}
+
+test "clauses end at semicolons, periods and line ends" {
+  expect standard("burn Aurora;slew Aurora. roll Aurora\r\n\nyaw Aurora;;")
+    == "Aurora: burn; Aurora: slew; Aurora: roll; Aurora: yaw"
+}
+
+test "a prohibition covers just the action after it" {
+  for phrase in vocabulary.split_phrases(vocabulary.prohibitions) {
+    expect standard("{phrase} burn Aurora; slew Aurora") == "Aurora: do not burn; Aurora: slew"
+  }
+}
+
+test "a prohibition that isn't on an action is refused" {
+  expect problems("no, burn Aurora") == "stray_prohibition: no"
+  expect problems("do not\nburn Aurora") == "stray_prohibition: do not"
+  expect problems("do not never burn Aurora") == "stray_prohibition: do not"
+  expect problems("burn Aurora never") == "stray_prohibition: never"
+}
+
+test "a clause has exactly one spacecraft and one action" {
+  expect problems("burn") == "no_spacecraft: burn"
+  expect problems("the Aurora") == "no_action: the Aurora"
+  expect problems("burn Aurora, Borealis") == "second_spacecraft: Borealis"
+  expect problems("burn, do not slew Aurora") == "second_action: do not slew"
+}
+
+test "unknown words are pointed out in each clause" {
+  expect problems("burn Aurorra; slew Aurora; then roll Aurora")
+    == "unknown_word: Aurorra; unknown_word: then"
+  expect problems("burn Aurora?") == "unknown_word: Aurora?"
+  expect problems("burn Аurora") == "unknown_word: Аurora"  // The first letter is Cyrillic.
+  expect problems("burn Aurora on") == "stray_word: on"
+}
+
+test "a text needs a clause, and may not repeat one" {
+  expect problems("") == "no_clauses: "
+  expect problems("Roger, wilco.") == "no_clauses: Roger, wilco."
+  expect problems("burn Aurora; au-1 thrust") == "repeated_clause: au-1 thrust"
+}
+
+test "a text has at most 50 clauses" {
+  orders = Action.all.flat_map(action => ["{action.title()} Aurora", "{action.title()} Borealis"])
+  expect problems(orders[..50].join(";")) == ""
+  expect problems(orders[..51].join(";")).starts_with("too_many_clauses")
+  expect problems(orders.join(";")).starts_with("too_many_clauses")
+}
+
+test "any text gives a statement or a problem, which points inside it" (text: Text) {
+  reading = parse(text, context())
+  expect reading.statements.size + reading.problems.size > 0
+  for problem in reading.problems { expect text.contains(problem.span.of(text)) }
+}

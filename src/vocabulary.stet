@@ -1,0 +1,72 @@
+// The words of the restricted wording, apart from units and the names of spacecraft. Each list is
+// of synonyms, in lower case, and its first phrase is the one that the service writes.
+
+pub table Action  | phrases: Str {
+  burn            | "burn, thrust, fire thrusters"
+  burn_prograde   | "burn prograde, prograde burn"
+  burn_retrograde | "burn retrograde, retrograde burn"
+  raise_orbit     | "raise orbit, raise, boost"
+  lower_orbit     | "lower orbit, lower"
+  slew            | "slew, turn, rotate"
+  roll            | "roll"
+  pitch           | "pitch"
+  yaw             | "yaw"
+  spin            | "spin"
+  transmit        | "transmit, broadcast"
+  tune            | "tune, retune"
+  downlink        | "downlink, download"
+  uplink          | "uplink, upload"
+  image           | "image, take images, capture images"
+  heat            | "heat, warm"
+  cool            | "cool, chill"
+  charge          | "charge, recharge"
+  vent            | "vent, purge"
+  deploy_arrays   | "deploy arrays, deploy solar arrays, deploy panels"
+  stow_arrays     | "stow arrays, stow solar arrays, stow panels, retract arrays"
+  enable_payload  | "enable payload, power on payload, turn on payload"
+  disable_payload | "disable payload, power off payload, turn off payload"
+  enter_safe_mode | "enter safe mode, go to safe mode"
+  exit_safe_mode  | "exit safe mode, leave safe mode"
+  reboot          | "reboot, restart"
+}
+
+pub fn Action.title(self) -> Str { @phrases.cut(',').0 }
+
+pub const prohibitions =
+  "do not, don't, don’t, never, no, must not, shall not, will not, won't, won’t"
+
+// The only words that mean nothing. A word that could change an instruction, such as "and", "then"
+// or "about", must not be added here.
+pub const courtesies = "please, the, i, we, will, shall, must, roger, copy, wilco"
+
+// These may come just before a spacecraft, as in "raise orbit of Aurora".
+pub const links = "of, on"
+
+// What a phrase stands for.
+pub type Term = action(Action) | prohibition | courtesy | link
+
+pub const longest_phrase = 4  // in words
+
+pub const terms: Map<Text, Term> = all_terms()
+
+fn all_terms() -> Map<Text, Term> {
+  var found = Map<Text, Term>()
+  for action in Action.all { add_phrases(edit found, action.phrases, Term.action(action)) }
+  add_phrases(edit found, prohibitions, Term.prohibition)
+  add_phrases(edit found, courtesies, Term.courtesy)
+  add_phrases(edit found, links, Term.link)
+  found
+}
+
+pub fn split_phrases(phrases: Str) -> List<Text> {
+  phrases.split_text(", ").map(each => Text(each))
+}
+
+// This runs as the program is built, so a mistake in a list stops the build.
+fn add_phrases<T: Copy + Owned>(edit found: Map<Text, T>, phrases: Str, meaning: T) {
+  for phrase in split_phrases(phrases) {
+    if found.has(phrase) { panic("a phrase has two meanings") }
+    if phrase.words().count() > longest_phrase { panic("a phrase is too long to be found") }
+    found[phrase] = meaning
+  }
+}

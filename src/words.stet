@@ -1,0 +1,94 @@
+// Splits a text into clauses of words, and steps through a clause.
+import ./statement { Span }
+import ./vocabulary { Term }
+
+// Why a clause couldn't be read.
+pub table Reason    | advice: Str {
+  unknown_word      | "This isn't a listed word or one of the mission's spacecraft."
+  stray_word        | "This word doesn't belong here."
+  stray_prohibition | "A prohibition has to come just before its action."
+  no_action         | "A clause needs an action."
+  no_spacecraft     | "A clause needs a spacecraft."
+  second_action     | "A clause has one action. Start another with a semicolon."
+  second_spacecraft | "A clause has one spacecraft. Start another with a semicolon."
+  repeated_clause   | "An earlier clause says the same."
+  no_clauses        | "There has to be at least one clause."
+  too_many_clauses  | "There may be at most 50 clauses."
+}
+
+pub data Problem { reason: Reason, span: Span }
+
+data Word { typed: Text, span: Span }
+
+// One clause, which has at least one word, and how many of its words have been read.
+pub type Words { items: List<Word>, pub readonly position: Size = 0 }
+
+// A clause ends at a semicolon, at the end of a line, or at a period that ends a word. Only blanks
+// and those marks are dropped. A comma or a colon that ends a word becomes a word itself, so that
+// "no, burn" isn't read as "no burn".
+pub fn split_clauses(text: Str) -> List<Words> {
+  var clauses = List<Words>(), items = List<Word>(), start = 0
+  for at in 0..=text.size {
+    byte = text.get(at) else '\n'
+    is_last_of_word = (text.get(at + 1) else ' ') is ' ' | '\t' | '\r' | '\n' | ';'
+    ends_clause = byte is ';' | '\n' or (byte == '.' and is_last_of_word)
+    is_pause = byte is ',' | ':' and is_last_of_word
+    if not (ends_clause or is_pause or byte is ' ' | '\t' | '\r') { continue }
+
+    if start < at { items.push(word_at(text, start, at)) }
+    if is_pause { items.push(word_at(text, at, at + 1)) }
+    if ends_clause and not items.is_empty() {
+      clauses.push(Words { items: replace(edit items, []) })
+    }
+
+    start = at + 1
+  }
+
+  clauses
+}
+
+fn word_at(text: Str, start: Size, end: Size) -> Word {
+  Word { typed: text[start..end], span: Span { start, end } }
+}
+
+pub fn Words.is_done(self) -> Bool { @position == @items.size }
+
+// Reads the next word, if `read` makes something of it. It's given the word as it was typed.
+pub fn Words.next_as<T: Owned>(edit self, read: fn(Str) -> T?) -> T? {
+  found = try read((try @items.get(@position)).typed)
+  @position += 1
+  found
+}
+
+pub fn Words.skip_pause(edit self) -> Bool {
+  @next_as(word => if word is "," | ":" { some(()) } else { none }) is not none
+}
+
+// Reads the longest listed phrase that comes next, in any case.
+fn Words.next_phrase<T: Copy + Owned>(edit self, phrases: Map<Text, T>) -> T? {
+  ahead =
+    @items[@position..].first_items(vocabulary.longest_phrase).map(word => word.typed.lower_ascii())
+  for size in reverse 1..=ahead.size {
+    if phrases.get(ahead[..size].join(" ")) is some(meaning) {
+      @position += size
+      return meaning
+    }
+  }
+
+  none
+}
+
+pub fn Words.next_term(edit self) -> Term? { @next_phrase(vocabulary.terms) }
+
+// The words that were read since that position, or if there were none, the word there.
+pub fn Words.span_since(self, position: Size) -> Span {
+  Span { start: @items[position].span.start, end: @items[max(position, @position - 1)].span.end }
+}
+
+pub fn Words.whole_span(self) -> Span {
+  Span { start: @items[0].span.start, end: @items[@items.size - 1].span.end }
+}
+
+pub fn Words.problem_since(self, position: Size, reason: Reason) -> Problem {
+  Problem { reason, span: @span_since(position) }
+}
