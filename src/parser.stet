@@ -1,9 +1,11 @@
 // Reads the restricted wording. Instructions and readbacks go through the same parser.
-import ./statement { Span, Statement }
+import ./quantities
+import ./statement { Detail, Span, Statement }
 import ./vocabulary { Action }
 import ./words { Problem, Words }
 
 pub const max_clauses = 50
+const max_details = 20
 
 pub data Context {
   fleet: Map<Text, Text>,  // each spacecraft's name, by its names and aliases in lower case
@@ -44,10 +46,15 @@ pub fn parse(text: Str, context: Context) -> Reading {
 }
 
 // The parts of a clause, which may come in any order.
-type Part = spacecraft(Text) | command(action: Action, is_prohibited: Bool) | nothing
+type Part =
+  | spacecraft(Text)
+  | command(action: Action, is_prohibited: Bool)
+  | detail(Detail)
+  | nothing
 
 fn parse_clause(take clause: Words, context: Context) -> Statement? {
   var spacecraft: (Text, Span)? = none, command: (Action, Bool, Span)? = none
+  var details = List<Detail>()
   while not clause.is_done() {
     start = clause.position
     match parse_part(edit clause, context) {
@@ -59,26 +66,38 @@ fn parse_clause(take clause: Words, context: Context) -> Statement? {
         if command is not none { fail clause.problem_since(start, :second_action) }
         command = (action, is_prohibited, clause.span_since(start))
       }
+      :detail(detail) => {
+        is_repeated = details.any(earlier => earlier.aspect == detail.aspect)
+        if is_repeated { fail clause.problem_since(start, :repeated_detail) }
+        if details.size == max_details { fail clause.problem_since(start, :too_many_details) }
+        details.push(detail)
+      }
       :nothing => {}
     }
   }
 
-  if spacecraft is none and command is none { return none }
+  if spacecraft is none and command is none and details.is_empty() { return none }
 
   span = clause.whole_span()
   (action, is_prohibited, action_span) = command else fail Problem { reason: :no_action, span }
   (name, spacecraft_span) = spacecraft else fail Problem { reason: :no_spacecraft, span }
-  Statement { spacecraft: name, action, is_prohibited, span, spacecraft_span, action_span }
+  Statement { spacecraft: name, action, is_prohibited, details, span, spacecraft_span, action_span }
 }
 
 fn parse_part(edit clause: Words, context: Context) -> Part {
   start = clause.position
   if clause.skip_pause() { return :nothing }
   if parse_spacecraft(edit clause, context) is some(name) { return :spacecraft(name) }
+  if clause.is_at_number() { return :detail(quantities.parse(edit clause, start, none)) }
 
   match clause.next_term() else fail clause.problem_since(start, :unknown_word) {
     :courtesy => :nothing
     :action(action) => :command(action, false)
+    :preposition(word) => :detail(quantities.parse(edit clause, start, word))
+    :bound(_) => {
+      clause.go_back(start)
+      :detail(quantities.parse(edit clause, start, none))
+    }
     :prohibition => {
       problem = clause.problem_since(start, :stray_prohibition)
       some(:action(action)) = clause.next_term() else fail problem

@@ -41,6 +41,7 @@ test "a clause has exactly one spacecraft and one action" {
   expect problems("burn") == "no_spacecraft: burn"
   expect problems("the Aurora") == "no_action: the Aurora"
   expect problems("burn Aurora, Borealis") == "second_spacecraft: Borealis"
+  expect problems("burn Aurora\nfor 5 s") == "no_action: for 5 s"
   expect problems("burn, do not slew Aurora") == "second_action: do not slew"
 }
 

@@ -1,25 +1,50 @@
 // What one clause means, whichever words and order it was written in.
 import json { Json }
-import ./vocabulary { Action }
+import ./units { Kind }
+import ./vocabulary { Action, Bound }
 
 // A part of a text, as offsets in bytes. `end` is just past it.
 pub data Span is Json { start: Size, end: Size }
 
 pub fn Span.of(self, text: Str) -> Str { text[@start..@end] }
 
+// Whether a quantity is how much to do, as in "by 5 deg", or where to end up, as in "to 5 deg".
+pub type Sense = amount | level
+
+// What a detail says something about. A clause has at most one detail for each.
+pub type Aspect = quantity(Kind, Sense, Bound)
+
+pub data Detail {
+  aspect: Aspect,
+  value: i128,    // in billionths of its kind's tick
+  wording: Text,  // in standard words, but in the writer's unit
+  span: Span,
+}
+
 pub data Statement {
   spacecraft: Text,  // its own name, even if an alias was written
   action: Action,
   is_prohibited: Bool,
+  details: List<Detail>,
   span: Span,
   spacecraft_span: Span,
   action_span: Span,  // This includes any prohibition.
+}
+
+pub fn Statement.has(self, wanted: Detail) -> Bool {
+  @details.any(detail => detail.aspect == wanted.aspect and detail.value == wanted.value)
+}
+
+pub fn Statement.has_aspect(self, aspect: Aspect) -> Bool {
+  @details.any(detail => detail.aspect == aspect)
 }
 
 pub fn Statement.means_same(self, other: Statement) -> Bool {
   @spacecraft == other.spacecraft
     and @action == other.action
     and @is_prohibited == other.is_prohibited
+    and @details.all(detail => other.has(detail))
+    and other.details.all(detail => @has(detail))
 }
 
 // The action with its prohibition, as in "do not burn".
@@ -28,4 +53,8 @@ pub fn Statement.command(self) -> Text {
 }
 
 // The statement in standard words, which read back as the same statement.
-pub fn Statement.wording(self) -> Text { "{@spacecraft}: {@command()}" }
+pub fn Statement.wording(self) -> Text {
+  var text = "{@spacecraft}: {@command()}"
+  for detail in @details { text.add(" {detail.wording}") }
+  text
+}

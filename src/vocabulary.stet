@@ -1,6 +1,8 @@
 // The words of the restricted wording, apart from units and the names of spacecraft. Each list is
 // of synonyms, in lower case, and its first phrase is the one that the service writes.
 
+import ./units { Unit }
+
 pub table Action  | phrases: Str {
   burn            | "burn, thrust, fire thrusters"
   burn_prograde   | "burn prograde, prograde burn"
@@ -30,7 +32,23 @@ pub table Action  | phrases: Str {
   reboot          | "reboot, restart"
 }
 
-pub fn Action.title(self) -> Str { @phrases.cut(',').0 }
+pub fn Action.title(self) -> Str { first_phrase(@phrases) }
+
+// The words that introduce a quantity.
+pub table Preposition | phrases: Str {
+  at                  | "at"
+  by                  | "by"
+  to                  | "to"
+  lasting             | "for, lasting"
+}
+
+pub table Bound | phrases: Str {
+  exactly       | "exactly"
+  at_most       | "at most, no more than, not more than"
+  at_least      | "at least, no less than, not less than"
+  more_than     | "more than"
+  less_than     | "less than"
+}
 
 pub const prohibitions =
   "do not, don't, don’t, never, no, must not, shall not, will not, won't, won’t"
@@ -43,7 +61,13 @@ pub const courtesies = "please, the, i, we, will, shall, must, roger, copy, wilc
 pub const links = "of, on"
 
 // What a phrase stands for.
-pub type Term = action(Action) | prohibition | courtesy | link
+pub type Term =
+  | action(Action)
+  | preposition(Preposition)
+  | bound(Bound)
+  | prohibition
+  | courtesy
+  | link
 
 pub const longest_phrase = 4  // in words
 
@@ -52,11 +76,27 @@ pub const terms: Map<Text, Term> = all_terms()
 fn all_terms() -> Map<Text, Term> {
   var found = Map<Text, Term>()
   for action in Action.all { add_phrases(edit found, action.phrases, Term.action(action)) }
+  for word in Preposition.all {
+    add_phrases(edit found, word.phrases, Term.preposition(word))
+  }
+
+  for bound in Bound.all { add_phrases(edit found, bound.phrases, Term.bound(bound)) }
   add_phrases(edit found, prohibitions, Term.prohibition)
   add_phrases(edit found, courtesies, Term.courtesy)
   add_phrases(edit found, links, Term.link)
   found
 }
+
+pub const unit_symbols: Map<Text, Unit> = units_by(unit => Text(unit.symbols))
+pub const unit_names: Map<Text, Unit> = units_by(unit => Text(unit.names))
+
+fn units_by(spellings: fn(Unit) -> Text) -> Map<Text, Unit> {
+  var found = Map<Text, Unit>()
+  for unit in Unit.all { add_phrases(edit found, spellings(unit), unit) }
+  found
+}
+
+pub fn first_phrase(phrases: Str) -> Str { phrases.cut(',').0 }
 
 pub fn split_phrases(phrases: Str) -> List<Text> {
   phrases.split_text(", ").map(each => Text(each))

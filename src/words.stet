@@ -1,6 +1,7 @@
 // Splits a text into clauses of words, and steps through a clause.
 import ./statement { Span }
-import ./vocabulary { Term }
+import ./units { Unit }
+import ./vocabulary { Bound, Term }
 
 // Why a clause couldn't be read.
 pub table Reason    | advice: Str {
@@ -11,6 +12,12 @@ pub table Reason    | advice: Str {
   no_spacecraft     | "A clause needs a spacecraft."
   second_action     | "A clause has one action. Start another with a semicolon."
   second_spacecraft | "A clause has one spacecraft. Start another with a semicolon."
+  bad_number        | "A number such as 2.5 belongs here, with up to 15 digits before its point and 9 after."
+  bad_unit          | "A number needs a listed unit. The case of a symbol matters."
+  wrong_preposition | "Use `for` with a duration, `at` with a rate, and `by` or `to` with the rest."
+  negative_duration | "A duration can't be negative."
+  repeated_detail   | "The clause has already given this."
+  too_many_details  | "A clause may have at most 20 quantities and times."
   repeated_clause   | "An earlier clause says the same."
   no_clauses        | "There has to be at least one clause."
   too_many_clauses  | "There may be at most 50 clauses."
@@ -35,7 +42,7 @@ pub fn split_clauses(text: Str) -> List<Words> {
     is_pause = byte is ',' | ':' and is_last_of_word
     if not (ends_clause or is_pause or byte is ' ' | '\t' | '\r') { continue }
 
-    if start < at { items.push(word_at(text, start, at)) }
+    if start < at { add_word(edit items, text, start, at) }
     if is_pause { items.push(word_at(text, at, at + 1)) }
     if ends_clause and not items.is_empty() {
       clauses.push(Words { items: replace(edit items, []) })
@@ -47,11 +54,30 @@ pub fn split_clauses(text: Str) -> List<Words> {
   clauses
 }
 
+const numeric = ascii_set("+-.0123456789")
+
+// A number may touch its unit, so "5km" is two words.
+fn add_word(edit items: List<Word>, text: Str, start: Size, end: Size) {
+  cut = text.bytes[..end].skip(start, numeric)
+  if start < cut < end and text[cut] is not ',' {
+    items.push(word_at(text, start, cut))
+    items.push(word_at(text, cut, end))
+  } else {
+    items.push(word_at(text, start, end))
+  }
+}
+
 fn word_at(text: Str, start: Size, end: Size) -> Word {
   Word { typed: text[start..end], span: Span { start, end } }
 }
 
 pub fn Words.is_done(self) -> Bool { @position == @items.size }
+
+pub fn Words.go_back(edit self, position: Size) {
+  require position <= @position
+
+  @position = position
+}
 
 // Reads the next word, if `read` makes something of it. It's given the word as it was typed.
 pub fn Words.next_as<T: Owned>(edit self, read: fn(Str) -> T?) -> T? {
@@ -80,6 +106,26 @@ fn Words.next_phrase<T: Copy + Owned>(edit self, phrases: Map<Text, T>) -> T? {
 
 pub fn Words.next_term(edit self) -> Term? { @next_phrase(vocabulary.terms) }
 
+// Reads the next term only if `pick` makes something of it.
+fn Words.next_term_as<T: Owned>(edit self, pick: fn(Term) -> T?) -> T? {
+  before = @position
+  found = pick(try @next_term())
+  if found is none { @position = before }
+  found
+}
+
+pub fn Words.next_bound(edit self) -> Bound? {
+  @next_term_as(term => if term is :bound(bound) { some(bound) } else { none })
+}
+
+pub fn Words.next_unit(edit self) -> Unit? {
+  @next_phrase(vocabulary.unit_names) else @next_as(word => vocabulary.unit_symbols.get(word))
+}
+
+pub fn Words.is_at_number(self) -> Bool {
+  @items.get(@position) is some(word) and numeric.has(word.typed[0])
+}
+
 // The words that were read since that position, or if there were none, the word there.
 pub fn Words.span_since(self, position: Size) -> Span {
   Span { start: @items[position].span.start, end: @items[max(position, @position - 1)].span.end }
@@ -91,4 +137,10 @@ pub fn Words.whole_span(self) -> Span {
 
 pub fn Words.problem_since(self, position: Size, reason: Reason) -> Problem {
   Problem { reason, span: @span_since(position) }
+}
+
+// The same, but including the next word, which is the one that couldn't be read.
+pub fn Words.problem_ahead(self, position: Size, reason: Reason) -> Problem {
+  last = @items[min(@position, @items.size - 1)]
+  Problem { reason, span: Span { start: @items[position].span.start, end: last.span.end } }
 }

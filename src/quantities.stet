@@ -1,0 +1,73 @@
+// Reads quantities, such as "by 2.5 m/s", "to at most 20 °C" and "for 1 h 30 min".
+import ./statement { Detail, Sense }
+import ./units { Kind, Number, Unit }
+import ./vocabulary { Bound, Preposition }
+import ./words { Words }
+
+// "Slew by 5 deg" isn't "slew to 5 deg", so the word before a quantity is part of its meaning.
+// Where the two could be confused, it can't be left out.
+table sense_of(preposition: Preposition?, kind: Kind) -> Sense? {
+  some(:lasting)    | :duration => :amount
+  _                 | :duration => none
+  some(:by)         | _         => :amount
+  some(:to)         | _         => :level
+  none or some(:at) | :turn_rate or :frequency or :power or :data_rate => :level
+  none              | :distance or :speed or :angle or :data_size or :mass => :amount
+  _                 | _         => none
+}
+
+// Reads the rest of a quantity that began at `start`, after its preposition if it has one.
+pub fn parse(edit clause: Words, start: Size, preposition: Preposition?) -> Detail {
+  bound = clause.next_bound() else Bound.exactly
+  (number, unit) = parse_measure(edit clause, start)
+  var wording = measure_text(number, unit), value = units.amount(number, unit)
+  if unit.kind is :duration {
+    (value, wording) = finish_duration(edit clause, start, number, unit)
+  }
+
+  sense = sense_of(preposition, unit.kind) else fail clause.problem_since(start, :wrong_preposition)
+  if sense is :level { value = units.level(number, unit) }
+  Detail {
+    aspect: :quantity(unit.kind, sense, bound),
+    value,
+    wording: lead_in(unit.kind, sense, bound) + wording,
+    span: clause.span_since(start),
+  }
+}
+
+fn parse_measure(edit clause: Words, start: Size) -> (Number, Unit) {
+  number = clause.next_as(units.parse_number) else fail clause.problem_ahead(start, :bad_number)
+  unit = clause.next_unit() else fail clause.problem_ahead(start, :bad_unit)
+  (number, unit)
+}
+
+fn measure_text(number: Number, unit: Unit) -> Text {
+  "{units.number_text(number)} {unit.symbol()}"
+}
+
+// Adds any smaller parts to a duration's first, as in "1 h 30 min". Returns its amount and wording.
+fn finish_duration(edit clause: Words, start: Size, number: Number, unit: Unit) -> (i128, Text) {
+  if number < 0 { fail clause.problem_since(start, :negative_duration) }
+
+  (total, wording) = (units.amount(number, unit), measure_text(number, unit))
+  before = clause.position
+  if clause.next_as(units.parse_number) is some(next_number)
+      and clause.next_unit() is some(next_unit)
+      and next_unit.kind is :duration
+      and next_unit.ticks < unit.ticks {
+    (rest, rest_wording) = finish_duration(edit clause, start, next_number, next_unit)
+    return (total + rest, "{wording} {rest_wording}")
+  }
+
+  clause.go_back(before)
+  (total, wording)
+}
+
+// The standard words before a number, with a space after each.
+fn lead_in(kind: Kind, sense: Sense, bound: Bound) -> Text {
+  limit = if bound is :exactly { "" } else { "{vocabulary.first_phrase(bound.phrases)} " }
+  if kind is :duration { return "for {limit}" }
+  if sense is :amount { return "by {limit}" }
+  if sense_of(none, kind) != sense { return "to {limit}" }
+  if bound is :exactly { "at " } else { limit }
+}

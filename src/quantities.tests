@@ -1,0 +1,72 @@
+import ./samples { problems, standard, statements }
+
+fn are_same(a: Str, b: Str) -> Bool {
+  statements("burn Aurora {a}")[0].means_same(statements("burn Aurora {b}")[0])
+}
+
+test "quantities may come anywhere in a clause" {
+  expect standard("2.50 m/s burn for 1 hour 30 MINUTES, Aurora")
+    == "Aurora: burn by 2.5 m/s for 1 h 30 min"
+  expect standard("transmit at 2.2GHz on Aurora, no more than 5 watts.")
+    == "Aurora: transmit at 2.2 GHz at most 5 W"
+  expect standard("never heat Aurora to more than -5°C") == "Aurora: do not heat to more than -5 °C"
+}
+
+test "equivalent units mean the same" {
+  expect are_same("2.5 m/s", "by 9 kilometres per hour")
+  expect are_same("for 1 h 30 min", "for 5400 s")
+  expect are_same("to 20 °C", "to 68 degrees Fahrenheit")
+  expect are_same("by 20 °C", "by 20 K")
+  expect are_same("at 8.4 GHz", "to 8400000000 Hz")
+  expect are_same("1 MB for 1 s", "for 1000 ms 8 Mb")
+}
+
+test "a difference in value, sign, unit, sense or bound is a difference" {
+  expect not are_same("2.5 m/s", "2.500000001 m/s")
+  expect not are_same("5 deg", "-5 deg")
+  expect not are_same("5 MB", "5 Mb")
+  expect not are_same("5 Hz", "5 mW")  // Both are five ticks.
+  expect not are_same("by 5 deg", "to 5 deg")
+  expect not are_same("to 20 °C", "to 20 K")
+  expect not are_same("5 W", "at most 5 W")
+  expect not are_same("less than 5 W", "at most 5 W")
+  expect not are_same("5 deg", "5 deg for 1 s")
+  expect not are_same("5 deg for 1 s", "5 deg")
+}
+
+test "a quantity that could be misread is refused" {
+  expect problems("burn Aurora 5") == "bad_unit: 5"
+  expect problems("burn Aurora 5 furlongs") == "bad_unit: 5 furlongs"
+  expect problems("transmit Aurora at 5 MW") == "bad_unit: at 5 MW"
+  expect problems("burn Aurora 5, m/s") == "bad_unit: 5,"
+  expect problems("burn Aurora 1,500 m/s") == "bad_number: 1,500"
+  expect problems("burn Aurora 1 500 m/s") == "bad_unit: 1 500"
+  expect problems("burn Aurora by about 5 m/s") == "bad_number: by about"
+  expect problems("burn Aurora 30 s") == "wrong_preposition: 30 s"
+  expect problems("burn Aurora for 30 m") == "wrong_preposition: for 30 m"
+  expect problems("heat Aurora 20 °C") == "wrong_preposition: 20 °C"
+  expect problems("raise Aurora at 400 km") == "wrong_preposition: at 400 km"
+  expect problems("burn Aurora for 1 h -5 min") == "negative_duration: for 1 h -5 min"
+  expect problems("burn Aurora for 5 min 5 min") == "wrong_preposition: 5 min"
+  expect problems("burn Aurora 2 m/s, 3 m/s") == "repeated_detail: 3 m/s"
+}
+
+test "every spelling of a unit is that unit" {
+  for unit in Unit.all {
+    preposition = if unit.kind is :duration { "for" } else { "by" }
+    for spelling in vocabulary.split_phrases("{unit.symbols}, {unit.names}") {
+      for space in ["", " "] {
+        expect standard("burn Aurora {preposition} 5{space}{spelling}")
+          == "Aurora: burn {preposition} 5 {unit.symbol()}"
+      }
+    }
+  }
+}
+
+test "a clause has at most 20 details" {
+  limits = ["", "at most", "at least", "more than", "less than"]
+  details =
+    ["m", "m/s", "deg", "W", "Hz"].flat_map(unit => limits.map(limit => "by {limit} 1 {unit}"))
+  expect problems("burn Aurora {details[..20].join(" ")}") == ""
+  expect problems("burn Aurora {details[..21].join(" ")}") == "too_many_details: by  1 Hz"
+}
