@@ -1,6 +1,7 @@
 // Reads the restricted wording. Instructions and readbacks go through the same parser.
 import ./quantities
 import ./statement { Detail, Span, Statement }
+import ./times { Anchors, WrittenTime }
 import ./vocabulary { Action }
 import ./words { Problem, Words }
 
@@ -9,6 +10,8 @@ const max_details = 20
 
 pub data Context {
   fleet: Map<Text, Text>,  // each spacecraft's name, by its names and aliases in lower case
+  anchors: Anchors,
+  is_instruction: Bool,  // and not a readback
 }
 
 // Each clause gives a statement or its first problem, unless it has only courtesies.
@@ -49,12 +52,13 @@ pub fn parse(text: Str, context: Context) -> Reading {
 type Part =
   | spacecraft(Text)
   | command(action: Action, is_prohibited: Bool)
-  | detail(Detail)
+  | quantity(Detail)
+  | time(WrittenTime)
   | nothing
 
 fn parse_clause(take clause: Words, context: Context) -> Statement? {
   var spacecraft: (Text, Span)? = none, command: (Action, Bool, Span)? = none
-  var details = List<Detail>()
+  var details = List<Detail>(), written_times = List<WrittenTime>()
   while not clause.is_done() {
     start = clause.position
     match parse_part(edit clause, context) {
@@ -66,11 +70,10 @@ fn parse_clause(take clause: Words, context: Context) -> Statement? {
         if command is not none { fail clause.problem_since(start, :second_action) }
         command = (action, is_prohibited, clause.span_since(start))
       }
-      :detail(detail) => {
-        is_repeated = details.any(earlier => earlier.aspect == detail.aspect)
-        if is_repeated { fail clause.problem_since(start, :repeated_detail) }
-        if details.size == max_details { fail clause.problem_since(start, :too_many_details) }
-        details.push(detail)
+      :quantity(detail) => add_detail(edit details, detail)
+      :time(written) => {
+        add_detail(edit details, written.detail)
+        written_times.push(written)
       }
       :nothing => {}
     }
@@ -81,23 +84,37 @@ fn parse_clause(take clause: Words, context: Context) -> Statement? {
   span = clause.whole_span()
   (action, is_prohibited, action_span) = command else fail Problem { reason: :no_action, span }
   (name, spacecraft_span) = spacecraft else fail Problem { reason: :no_spacecraft, span }
+  times.check_together(written_times)
+  if context.is_instruction { times.check_not_passed(written_times, context.anchors) }
   Statement { spacecraft: name, action, is_prohibited, details, span, spacecraft_span, action_span }
+}
+
+fn add_detail(edit details: List<Detail>, detail: Detail) {
+  is_repeated = details.any(earlier => earlier.aspect == detail.aspect)
+  if is_repeated { fail Problem { reason: :repeated_detail, span: detail.span } }
+  if details.size == max_details {
+    fail Problem { reason: :too_many_details, span: detail.span }
+  }
+
+  details.push(detail)
 }
 
 fn parse_part(edit clause: Words, context: Context) -> Part {
   start = clause.position
   if clause.skip_pause() { return :nothing }
   if parse_spacecraft(edit clause, context) is some(name) { return :spacecraft(name) }
-  if clause.is_at_number() { return :detail(quantities.parse(edit clause, start, none)) }
+  if times.parse(edit clause, context.anchors) is some(written) { return :time(written) }
+  if clause.is_at_number() { return :quantity(quantities.parse(edit clause, start, none)) }
 
   match clause.next_term() else fail clause.problem_since(start, :unknown_word) {
     :courtesy => :nothing
     :action(action) => :command(action, false)
-    :preposition(word) => :detail(quantities.parse(edit clause, start, word))
+    :preposition(word) => :quantity(quantities.parse(edit clause, start, word))
     :bound(_) => {
       clause.go_back(start)
-      :detail(quantities.parse(edit clause, start, none))
+      :quantity(quantities.parse(edit clause, start, none))
     }
+    :relation(_) | :time_word(_) => fail clause.problem_since(start, :stray_word)
     :prohibition => {
       problem = clause.problem_since(start, :stray_prohibition)
       some(:action(action)) = clause.next_term() else fail problem

@@ -35,6 +35,13 @@ pub fn parse(edit clause: Words, start: Size, preposition: Preposition?) -> Deta
   }
 }
 
+// Reads the duration in a relative time, and returns it in billionths of a millisecond.
+pub fn parse_duration(edit clause: Words, start: Size) -> i128 {
+  (number, unit) = parse_measure(edit clause, start)
+  if unit.kind is not :duration { fail clause.problem_since(start, :bad_time) }
+  finish_duration(edit clause, start, number, unit).0
+}
+
 fn parse_measure(edit clause: Words, start: Size) -> (Number, Unit) {
   number = clause.next_as(units.parse_number) else fail clause.problem_ahead(start, :bad_number)
   unit = clause.next_unit() else fail clause.problem_ahead(start, :bad_unit)

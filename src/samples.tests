@@ -1,10 +1,19 @@
 // A mission for the tests to write about.
+import time
 import ./parser { Context }
 import ./statement { Statement }
+import ./times { Anchors }
+
+pub fn moment(text: Str) -> Moment { time.parse(text) else panic("not a time") }
 
 pub fn context() -> Context {
   Context {
     fleet: Map.of_pairs([("aurora", "Aurora"), ("au-1", "Aurora"), ("borealis", "Borealis")]),
+    anchors: Anchors {
+      sent_at: moment("2027-03-01T09:05:40Z"),
+      posted_at: moment("2027-03-01T09:00:12Z"),
+    },
+    is_instruction: false,
   }
 }
 

@@ -1,7 +1,7 @@
 // What one clause means, whichever words and order it was written in.
 import json { Json }
 import ./units { Kind }
-import ./vocabulary { Action, Bound }
+import ./vocabulary { Action, Bound, Relation }
 
 // A part of a text, as offsets in bytes. `end` is just past it.
 pub data Span is Json { start: Size, end: Size }
@@ -12,11 +12,11 @@ pub fn Span.of(self, text: Str) -> Str { text[@start..@end] }
 pub type Sense = amount | level
 
 // What a detail says something about. A clause has at most one detail for each.
-pub type Aspect = quantity(Kind, Sense, Bound)
+pub type Aspect = quantity(Kind, Sense, Bound) | time(Relation)
 
 pub data Detail {
   aspect: Aspect,
-  value: i128,    // in billionths of its kind's tick
+  value: i128,    // in billionths of its kind's tick, or for a time in ms since 1970
   wording: Text,  // in standard words, but in the writer's unit
   span: Span,
 }

@@ -50,6 +50,26 @@ pub table Bound | phrases: Str {
   less_than     | "less than"
 }
 
+// How an action is tied to a time.
+pub table Relation | phrases: Str {
+  at               | "at"
+  by               | "by, no later than, not later than, not after"
+  not_before       | "no earlier than, not earlier than, not before"
+  before           | "before, prior to"
+  after            | "after"
+  from             | "from, starting, starting at"
+  until            | "until, till"
+}
+
+// The words within a time.
+pub table TimeWord | phrases: Str {
+  today            | "today"
+  tomorrow         | "tomorrow"
+  utc              | "utc, z, zulu"
+  from_now         | "in"
+  from_posting     | "t+, t +, t plus"
+}
+
 pub const prohibitions =
   "do not, don't, don’t, never, no, must not, shall not, will not, won't, won’t"
 
@@ -57,7 +77,7 @@ pub const prohibitions =
 // or "about", must not be added here.
 pub const courtesies = "please, the, i, we, will, shall, must, roger, copy, wilco"
 
-// These may come just before a spacecraft, as in "raise orbit of Aurora".
+// These may come just before a spacecraft or a date, as in "raise orbit of Aurora".
 pub const links = "of, on"
 
 // What a phrase stands for.
@@ -65,6 +85,8 @@ pub type Term =
   | action(Action)
   | preposition(Preposition)
   | bound(Bound)
+  | relation(Relation)
+  | time_word(TimeWord)
   | prohibition
   | courtesy
   | link
@@ -81,6 +103,15 @@ fn all_terms() -> Map<Text, Term> {
   }
 
   for bound in Bound.all { add_phrases(edit found, bound.phrases, Term.bound(bound)) }
+  for word in TimeWord.all { add_phrases(edit found, word.phrases, Term.time_word(word)) }
+  for relation in Relation.all {
+    // "At" and "by" are already there, as prepositions.
+    phrases = split_phrases(relation.phrases).filter(phrase => phrase is not "at" | "by")
+    if not phrases.is_empty() {
+      add_phrases(edit found, phrases.join(", "), Term.relation(relation))
+    }
+  }
+
   add_phrases(edit found, prohibitions, Term.prohibition)
   add_phrases(edit found, courtesies, Term.courtesy)
   add_phrases(edit found, links, Term.link)

@@ -16,6 +16,11 @@ pub table Reason    | advice: Str {
   bad_unit          | "A number needs a listed unit. The case of a symbol matters."
   wrong_preposition | "Use `for` with a duration, `at` with a rate, and `by` or `to` with the rest."
   negative_duration | "A duration can't be negative."
+  bad_time          | "Write a time as 14:00, 14:00 tomorrow, 2027-03-01T14:00Z, in 20 min or T+20 min."
+  too_precise       | "`in` takes whole minutes, and `T+` takes whole milliseconds."
+  day_needed        | "Another time in this clause names its day, so this one has to."
+  ends_before_start | "`until` has to be later than `from`."
+  time_has_passed   | "This time has passed today. Say which day you mean."
   repeated_detail   | "The clause has already given this."
   too_many_details  | "A clause may have at most 20 quantities and times."
   repeated_clause   | "An earlier clause says the same."
@@ -56,15 +61,22 @@ pub fn split_clauses(text: Str) -> List<Words> {
 
 const numeric = ascii_set("+-.0123456789")
 
-// A number may touch its unit, so "5km" is two words.
+// A number may touch its unit, or a T+ before it, so "T+5min" is three words. A clock time or a
+// date is one.
 fn add_word(edit items: List<Word>, text: Str, start: Size, end: Size) {
-  cut = text.bytes[..end].skip(start, numeric)
-  if start < cut < end and text[cut] is not ',' {
-    items.push(word_at(text, start, cut))
-    items.push(word_at(text, cut, end))
-  } else {
-    items.push(word_at(text, start, end))
+  var rest = start
+  if end - start > 2 and text.bytes[start..start + 2].equals_no_case_ascii("t+") {
+    rest = start + 2
+    items.push(word_at(text, start, rest))
   }
+
+  cut = text.bytes[..end].skip(rest, numeric)
+  if rest < cut < end and text[cut] != ',' and not text[cut..end].has(':') {
+    items.push(word_at(text, rest, cut))
+    rest = cut
+  }
+
+  items.push(word_at(text, rest, end))
 }
 
 fn word_at(text: Str, start: Size, end: Size) -> Word {
@@ -107,11 +119,15 @@ fn Words.next_phrase<T: Copy + Owned>(edit self, phrases: Map<Text, T>) -> T? {
 pub fn Words.next_term(edit self) -> Term? { @next_phrase(vocabulary.terms) }
 
 // Reads the next term only if `pick` makes something of it.
-fn Words.next_term_as<T: Owned>(edit self, pick: fn(Term) -> T?) -> T? {
+pub fn Words.next_term_as<T: Owned>(edit self, pick: fn(Term) -> T?) -> T? {
   before = @position
   found = pick(try @next_term())
   if found is none { @position = before }
   found
+}
+
+pub fn Words.skip_term(edit self, wanted: Term) -> Bool {
+  @next_term_as(term => if term == wanted { some(()) } else { none }) is not none
 }
 
 pub fn Words.next_bound(edit self) -> Bound? {

@@ -1,0 +1,146 @@
+// Reads times, such as "at 14:00", "tomorrow before 06:30Z", "in 20 min" and "until T+1 h". Each
+// becomes an exact moment in UTC, so it doesn't matter which form two people chose.
+import time { Date, TimeOfDay, Timestamp }
+import ./quantities
+import ./statement { Detail }
+import ./units { billion }
+import ./vocabulary { Relation, Term }
+import ./words { Problem, Words }
+
+// What relative times count from. Only the minute of each matters.
+pub data Anchors {
+  sent_at: Moment,    // when this text was sent, for "in 20 min", "today" and "tomorrow"
+  posted_at: Moment,  // when the instruction was first posted, which is T
+}
+
+// Whether a time was a clock time, and if so whether it said which day.
+type Form = relative | with_day | without_day
+
+pub type WrittenTime { pub readonly detail: Detail, form: Form }
+
+// Returns none, and reads nothing, if a time doesn't come next.
+pub fn parse(edit clause: Words, anchors: Anchors) -> WrittenTime? {
+  start = clause.position
+  day = parse_day(edit clause, anchors)
+  relation = clause.next_term_as(relation_of)
+  if parse_point(edit clause, start, day, anchors) is some((moment, form)) {
+    chosen = relation else Relation.at
+    detail = Detail {
+      aspect: :time(chosen),
+      value: moment.ms(),
+      wording: "{vocabulary.first_phrase(chosen.phrases)} {Timestamp.of(moment)}",
+      span: clause.span_since(start),
+    }
+
+    return WrittenTime { detail, form }
+  }
+
+  // "At" and "by" may begin a quantity instead.
+  if day is not none or relation is not none | some(:at | :by) {
+    fail clause.problem_ahead(start, :bad_time)
+  }
+
+  clause.go_back(start)
+  none
+}
+
+fn relation_of(term: Term) -> Relation? {
+  match term {
+    :relation(relation) => relation
+    :preposition(:at) => Relation.at
+    :preposition(:by) => Relation.by
+    else => none
+  }
+}
+
+// `given_day` is a day that came before the relation.
+fn parse_point(
+  edit clause: Words,
+  start: Size,
+  given_day: Date?,
+  anchors: Anchors,
+) -> (Moment, Form)? {
+  if given_day is none {
+    if parse_relative(edit clause, start, anchors) is some(moment) { return (moment, :relative) }
+    if clause.next_as(parse_timestamp) is some(moment) { return (moment, :with_day) }
+  }
+
+  var day = given_day else parse_day(edit clause, anchors)
+  clock = try clause.next_as(parse_clock)
+  _ = clause.skip_term(:time_word(:utc))
+  if day is none { day = parse_day(edit clause, anchors) }
+  if day is some(named) { return (named.at(clock), :with_day) }
+  (time.date(anchors.sent_at).at(clock), :without_day)
+}
+
+fn parse_relative(edit clause: Words, start: Size, anchors: Anchors) -> Moment? {
+  is_from_now = clause.skip_term(:time_word(:from_now))
+  if not is_from_now and not clause.skip_term(:time_word(:from_posting)) { return none }
+
+  // "In 30 s" would depend on the second at which it was sent, which nobody could restate.
+  (anchor, step_ms) = if is_from_now { (anchors.sent_at, 60_000) } else { (anchors.posted_at, 1) }
+  amount = quantities.parse_duration(edit clause, start)
+  if amount % (step_ms * billion) != 0 { fail clause.problem_since(start, :too_precise) }
+
+  ms = minute_of(anchor).ms() + amount / billion
+  if ms > time.max_millis { fail clause.problem_since(start, :bad_time) }
+  Moment.from_ms(Int(ms))
+}
+
+pub fn minute_of(moment: Moment) -> Moment {
+  Moment.from_ms(moment.ms().floor_div(60_000) * 60_000)
+}
+
+fn parse_day(edit clause: Words, anchors: Anchors) -> Date? {
+  today = time.date(anchors.sent_at)
+  if clause.skip_term(:time_word(:today)) { return today }
+  if clause.skip_term(:time_word(:tomorrow)) {
+    return today.plus_days(1) else panic("the clock is past the year 9999")
+  }
+
+  before = clause.position
+  _ = clause.skip_term(:link)
+  date = clause.next_as(word => Date.parse(word))
+  if date is none { clause.go_back(before) }
+  date
+}
+
+fn parse_clock(word: Str) -> TimeOfDay? {
+  lower = word.lower_ascii()
+  digits = lower.trim_suffix("z")
+
+  // The library would drop what's finer than a millisecond.
+  if digits.size > "00:00:00.000".size { return none }
+  TimeOfDay.parse(digits)
+}
+
+// Reads 2027-03-01T14:00Z. The Z is required, since without it that form means local time.
+fn parse_timestamp(word: Str) -> Moment? {
+  lower = word.lower_ascii()
+  if not lower.ends_with("z") { return none }
+  (date, clock) = lower.cut('t')
+  (try Date.parse(date)).at(try parse_clock(try clock))
+}
+
+// Refuses a clause whose times were probably meant another way than they were read.
+pub fn check_together(times: [WrittenTime]) {
+  // In "tomorrow from 10:00 until 12:00", the second time would be today's.
+  if times.any(each => each.form is :with_day)
+      and times.first_where(each => each.form is :without_day) is some(undated) {
+    fail Problem { reason: :day_needed, span: undated.detail.span }
+  }
+
+  from = times.first_where(each => each.detail.aspect == :time(:from)) else return
+  until = times.first_where(each => each.detail.aspect == :time(:until)) else return
+  if until.detail.value <= from.detail.value {
+    fail Problem { reason: :ends_before_start, span: until.detail.span }
+  }
+}
+
+// A director who writes "at 00:10" at 23:50 means tomorrow, and has to say so.
+pub fn check_not_passed(times: [WrittenTime], anchors: Anchors) {
+  now = minute_of(anchors.sent_at).ms()
+  passed =
+    times.first_where(each => each.form is :without_day and each.detail.value < now) else return
+  fail Problem { reason: :time_has_passed, span: passed.detail.span }
+}

@@ -1,0 +1,93 @@
+import ./parser { Context }
+import ./samples { context, moment, problems, standard }
+
+// The samples are sent at 09:05:40 on 2027-03-01, about an instruction that was posted at 09:00:12.
+test "absolute and relative forms of one time are the same" {
+  written = each(
+    "at 09:30",
+    "09:30:00Z",
+    "at 09:30 UTC today",
+    "today at 09:30",
+    "on 2027-03-01 at 09:30 zulu",
+    "at 2027-03-01 09:30",
+    "at 09:30 on 2027-03-01",
+    "at 2027-03-01T09:30:00.000Z",
+    "in 25 minutes",
+    "in 1500s",
+    "at T+30 min",
+    "t+0.5h",
+    "at T + 29 min 60 s",
+  )
+
+  expect standard("{written} burn Aurora") == "Aurora: burn at 2027-03-01T09:30:00Z"
+  expect standard("burn {written} on Aurora") == "Aurora: burn at 2027-03-01T09:30:00Z"
+}
+
+test "a time keeps its relation" {
+  for relation in Relation.all {
+    for phrase in vocabulary.split_phrases(relation.phrases) {
+      expect standard("burn Aurora {phrase} 06:00 tomorrow")
+        == "Aurora: burn {vocabulary.first_phrase(relation.phrases)} 2027-03-02T06:00:00Z"
+    }
+  }
+}
+
+test "times and quantities share their prepositions" {
+  expect standard("slew Aurora by 5 deg by 10:00 at 1 deg/s at T+1.5 s for 2 min")
+    == "Aurora: slew by 5 deg by 2027-03-01T10:00:00Z at 1 deg/s at 2027-03-01T09:00:01.5Z for 2 min"
+}
+
+test "a time that could be misread is refused" {
+  expect problems("burn Aurora before") == "bad_time: before"
+  expect problems("burn Aurora tomorrow") == "bad_time: tomorrow"
+  expect problems("burn Aurora at tomorrow") == "bad_number: at tomorrow"
+  expect problems("burn Aurora tomorrow in 5 min") == "bad_time: tomorrow in"
+  expect problems("burn Aurora at 10:00 pm") == "unknown_word: pm"
+  expect problems("burn Aurora at 10:00 EST") == "unknown_word: EST"
+  expect problems("burn Aurora in 30 m") == "bad_time: in 30 m"
+  expect problems("burn Aurora in 90 s") == "too_precise: in 90 s"
+  expect problems("burn Aurora at T+0.0001 s") == "too_precise: at T+0.0001 s"
+  expect problems("burn Aurora in -5 min") == "negative_duration: in -5 min"
+  expect problems("burn Aurora in 999999999999999 days") == "bad_time: in 999999999999999 days"
+  expect problems("burn Aurora at 10:00 in 2 h") == "repeated_detail: in 2 h"
+  expect problems("burn Aurora UTC") == "stray_word: UTC"
+}
+
+test "a malformed time is refused, and never rounded" {
+  written = each(
+    "24:00",
+    "9:30",
+    "0930",
+    "10:00:60",
+    "10:00:00.0001",
+    "10:00+01:00",
+    "2027-02-30T10:00Z",
+    "2027-03-01T10:00",
+    "2027-03-01T10:00+01:00",
+  )
+
+  expect problems("burn Aurora after {written}") == "bad_time: after {written}"
+}
+
+test "a clause's times have to make sense together" {
+  expect problems("burn Aurora tomorrow from 10:00 until 12:00") == "day_needed: until 12:00"
+  expect problems("burn Aurora from 23:00 until 01:00") == "ends_before_start: until 01:00"
+  expect problems("burn Aurora from 23:00 today until 01:00 tomorrow") == ""
+}
+
+test "only a readback may give a time that has passed without its day" {
+  directing = Context { ..context(), is_instruction: true }
+  expect parser.parse("burn Aurora at 09:04", directing).problems[0].reason is :time_has_passed
+  expect parser.parse("burn Aurora at 09:04 today", directing).problems == []
+  expect parser.parse("burn Aurora at 09:05", directing).problems == []
+  expect problems("burn Aurora at 09:04") == ""
+}
+
+test "after midnight, yesterday's tomorrow is today" {
+  posted_at = moment("2027-12-31T23:50:00Z")
+  before = Context { ..context(), anchors: Anchors { sent_at: posted_at, posted_at } }
+  after = Context { ..context(), anchors: Anchors { sent_at: posted_at + 15m, posted_at } }
+  told = parser.parse("burn Aurora at 00:10 tomorrow", before).statements[0]
+  expect parser.parse("burn Aurora at 00:10", after).statements[0].means_same(told)
+  expect not parser.parse("burn Aurora at 00:10 tomorrow", after).statements[0].means_same(told)
+}
