@@ -14,6 +14,13 @@ pub type Sense = amount | level
 // What a detail says something about. A clause has at most one detail for each.
 pub type Aspect = quantity(Kind, Sense, Bound) | time(Relation)
 
+pub fn Aspect.title(self) -> Str {
+  match self {
+    :quantity(kind, _, _) => kind.title
+    :time(_) => "time"
+  }
+}
+
 pub data Detail {
   aspect: Aspect,
   value: i128,    // in billionths of its kind's tick, or for a time in ms since 1970
