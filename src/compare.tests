@@ -1,3 +1,4 @@
+import random
 import ./samples { context, statements }
 
 fn describe(finding: Finding, text: Str) -> Text {
@@ -82,4 +83,93 @@ test "a clause that isn't due may be left out, but not misstated" {
   expect judged("burn Aurora; slew Borealis", "slew Borealis; burn Aurora", [1]) == ""
   expect judged("burn Aurora; slew Borealis", "slew Borealis; no burn Aurora", [1])
     == "1 prohibition [no burn] isn't burn"
+}
+
+// A plain model of a clause. Its values are few, so that two often differ in just one of them.
+type Few = Int where 1 <= it <= 2
+
+data Order {
+  is_aurora: Bool,
+  is_burn: Bool,
+  is_banned: Bool,
+  speed: Few?,
+  hour: Few?,
+  minutes: Few?,
+}
+
+fn as_director(order: Order) -> Text {
+  var parts: List<Text> = [
+    if order.is_banned { "do not" } else { "" },
+    if order.is_burn { "burn" } else { "slew" },
+  ]
+  parts.push(if order.is_aurora { "Aurora" } else { "Borealis" })
+  if order.speed is some(speed) { parts.push("by {speed * 5} m/s") }
+  if order.hour is some(hour) { parts.push("at {9 + hour}:00") }
+  if order.minutes is some(minutes) { parts.push("for {minutes} min") }
+  parts.join(" ")
+}
+
+fn as_operator(order: Order, edit rng: random.Rng) -> Text {
+  ban = if order.is_banned { "never " } else { "" }
+  var parts: List<Text> = [ban + if order.is_burn { "fire thrusters" } else { "rotate" }]
+  parts.push(if order.is_aurora { "au-1" } else { "BOREALIS" })
+  if order.speed is some(speed) { parts.push("{speed * 18}km/h") }
+  if order.hour is some(hour) { parts.push("in {hour * 60 - 5} minutes") }
+  if order.minutes is some(minutes) { parts.push("lasting {minutes * 60} s") }
+  rng.shuffle(edit parts)
+  parts.join(" ")
+}
+
+test "a readback passes just when it has the same orders" (
+  first: Order,
+  others: List<Order>,
+  slip: Order?,
+  seed: u64,
+) {
+  orders = Set.of([first] + others.first_items(5)).keys()
+  var rng = random.new(seed), repeated = copy orders
+  if slip is some(order) { repeated[0] = order }
+  rng.shuffle(edit repeated)
+
+  var readback = ""
+  for order in repeated { readback.add("{as_operator(order, edit rng)}. ") }
+  report = judged(orders.map(as_director).join("; "), readback, [0, 1, 2, 3, 4, 5])
+  expect (report == "") == (Set.of(repeated) == Set.of(orders))
+}
+
+const busy = "Roger . do not fire thrusters on Aurora by at most 2.5 meters per second for 1 h 30 min ; the Borealis , heat to 20 °C tomorrow from 10:00 UTC until 2027-03-02 11:00 at T+ 5 min"
+
+test "an unknown word never passes, wherever it's put" {
+  junk = each("maybe", "not", "and", "~", "?", "(", "-", "7", "½", "\u{0}", "\u{200b}", "\u{202e}")
+  parts = busy.words().map(word => Text(word))
+  expect judged(busy, busy) == ""
+  for at in 0..=parts.size {
+    (before, after) = (parts[..at].join(" "), parts[at..].join(" "))
+    expect judged(busy, "{before} {junk} {after}").contains("unrecognized")
+  }
+}
+
+test "a stray character never passes, wherever it's put" {
+  junk = each("q", "~", "?", "/", "'", "é", "\u{0}", "\u{a0}")
+  characters = busy.char_list().map(each => "{each}")
+  for at in 0..=characters.size {
+    (before, after) = (characters[..at].join(""), characters[at..].join(""))
+    expect judged(busy, "{before}{junk}{after}").contains("unrecognized")
+  }
+}
+
+// Pieces of the wording, which are shuffled into clauses that are often nearly right.
+const pieces = "Aurora|burn|do not|on|,|by|to|at|for|in|T+|at most|less than|until|after|tomorrow|10:00|23:59:59.999|2027-03-02|UTC|5|-0.25|1.5 h|20 min|3 ms|km|7 W|9 °F|2 deg|by 50 %|at 9999-12-31T23:59Z|before 0000-01-01T00:00Z".split(
+  '|'
+).map(each => Text(each))
+
+test "whatever is understood reads back from its standard wording" (seed: u64) {
+  var rng = random.new(seed)
+  for _ in 0..20 {
+    var text = "slew Borealis"
+    for _ in 0..=rng.below(5) { text.add(" {pieces[rng.below(pieces.size)]}") }
+    for found in parser.parse(text, context()).statements {
+      expect judged(text, found.wording()) == ""
+    }
+  }
 }
