@@ -1,0 +1,142 @@
+// An instruction, and who has confirmed each of its clauses.
+import server/store
+import ./compare { agree, Finding }
+import ./parser { Reading }
+import ./statement { Statement }
+
+pub data Person { id: Text, name: Text }
+
+// One wording of a clause. Relative times in `text` counted from `written_at`.
+pub data Draft { text: Text, statement: Statement, author: Text, written_at: Moment }
+
+// The confirmations are kept with the wording that they confirm, so they go when it does.
+pub data Clause { draft: Draft, revision: Int = 1, confirmed_by: Set<Text> = Set() }
+
+pub type Instruction {
+  pub readonly author: Person,
+  pub readonly posted_at: Moment,
+  pub readonly recipients: List<Person>,
+  pub readonly clauses: List<Clause>,
+}
+  claim @clauses.size > 0
+
+pub Instruction is store.Row
+
+pub fn Instruction.new(
+  author: Person,
+  posted_at: Moment,
+  recipients: [Person],
+  drafts: [Draft],
+) -> Instruction {
+  require drafts.size > 0
+  claim every clause in result.clauses { clause.confirmed_by.is_empty() }
+
+  Instruction { author, posted_at, recipients, clauses: drafts.map(draft => Clause { draft }) }
+}
+
+pub fn Instruction.is_for(self, member_id: Str) -> Bool {
+  @recipients.any(person => person.id == member_id)
+}
+
+pub fn Instruction.has_agreed(self, member_id: Str) -> Bool {
+  claim result == every clause in @clauses { clause.confirmed_by.has(member_id) }
+
+  @clauses.all(clause => clause.confirmed_by.has(member_id))
+}
+
+// The positions of the clauses that a readback has to restate: those that the member hasn't
+// confirmed, or all of them if they choose to read back again.
+fn Instruction.due(self, member_id: Str) -> List<Int> {
+  claim every at in 0..@clauses.size {
+    result.has(at) == (@has_agreed(member_id) or not @clauses[at].confirmed_by.has(member_id))
+  }
+
+  is_repeat = @has_agreed(member_id)
+  List
+    .filled_by(@clauses.size, at => at)
+    .filter(at => is_repeat or not @clauses[at].confirmed_by.has(member_id))
+}
+
+// A readback with no findings confirms the instruction. Any other confirms nothing, and takes back
+// the member's confirmation of each clause that was due or that it got wrong.
+pub fn Instruction.read_back(edit self, member_id: Str, readback: Reading) -> List<Finding> {
+  claim result.is_empty() == (old self).accepts(member_id, readback)
+  claim @has_agreed(member_id) == result.is_empty()
+  claim @clauses.size == (old @clauses).size
+
+  // Nobody is counted for a clause that they haven't restated, or for another's readback.
+  claim every at in 0..@clauses.size {
+    if @clauses[at].confirmed_by.has(member_id)
+        and not (old @clauses)[at].confirmed_by.has(member_id) {
+      any heard in readback.statements { agree(@clauses[at].draft.statement, heard) }
+    }
+  }
+
+  claim every at in 0..@clauses.size {
+    every other: Text {
+      if other != member_id {
+        @clauses[at].confirmed_by.has(other) == (old @clauses)[at].confirmed_by.has(other)
+      }
+    }
+  }
+
+  due = @due(member_id)
+  prove due.has(0) or any at in 0..@clauses.size { due.has(at) }
+  found = compare.findings(@clauses.map(clause => clause.draft.statement), due, readback)
+  for at, edit clause in @clauses {
+    invariant every done in 0..at {
+      if due.has(done) and not found.is_empty() { not @clauses[done].confirmed_by.has(member_id) }
+    }
+
+    if found.is_empty() {
+      clause.confirmed_by.add(member_id)
+    } else if due.has(at) or found.any(finding => finding.clause == at) {
+      _ = clause.confirmed_by.swap_remove(member_id)
+    }
+  }
+
+  found
+}
+
+spec fn Instruction.accepts(self, member_id: Str, readback: Reading) -> Bool {
+  readback.problems.size == 0
+    and (every heard in readback.statements {
+      any clause in @clauses { agree(clause.draft.statement, heard) }
+    })
+    and (every clause in @clauses {
+      if @has_agreed(member_id) or not clause.confirmed_by.has(member_id) {
+        any heard in readback.statements { agree(clause.draft.statement, heard) }
+      }
+    })
+}
+
+// Rewords one clause. Even if it means what it did before, everyone has to read it back again.
+pub fn Instruction.amend(edit self, at: Int, take draft: Draft) {
+  require 0 <= at < @clauses.size
+  claim @clauses.size == (old @clauses).size and @clauses[at].draft == old draft
+  claim @clauses[at].confirmed_by.is_empty()
+  claim every member_id: Text { not @has_agreed(member_id) }
+  claim every other in 0..@clauses.size {
+    if other != at { @clauses[other] == (old @clauses)[other] }
+  }
+
+  @clauses[at] = Clause { draft, revision: @clauses[at].revision + 1 }
+}
+
+// Where a recipient stands. The last three are about their latest readback, worst first.
+pub type Status = agreed | waiting | amended | differs | unrecognized | incomplete
+
+// `latest` is the findings of the member's latest readback, if they've sent one.
+pub fn Instruction.status(self, member_id: Str, latest: [Finding]?) -> Status {
+  claim (result is :agreed) == @has_agreed(member_id)
+
+  if @has_agreed(member_id) { return :agreed }
+  found = latest else return :waiting
+  if found.is_empty() { return :amended }
+  if found.any(finding => finding.fault is :different(_, _, _, _) | :extra(_, _, _)) {
+    return :differs
+  }
+
+  if found.any(finding => finding.fault is :unrecognized(_)) { return :unrecognized }
+  :incomplete
+}

@@ -1,0 +1,68 @@
+import ./samples { context, statements }
+
+fn drafts(text: Str) -> List<Draft> {
+  statements(text)
+    .map(statement => Draft { text, statement, author: "dana", written_at: Moment.epoch() })
+}
+
+fn posted(text: Str) -> Instruction {
+  crew = ["ann", "bo"].map(name => Person { id: name, name })
+  Instruction(Person { id: "dana", name: "dana" }, Moment.epoch(), crew, drafts(text))
+}
+
+fn Instruction.hears(edit self, member_id: Str, text: Str) -> Status {
+  found = @read_back(member_id, parser.parse(text, context()))
+  @status(member_id, found)
+}
+
+const both = "burn Aurora 2 m/s; slew Borealis 5 deg"
+
+test "a status names the worst fault" {
+  var told = posted(both)
+  expect told.status("ann", none) is :waiting
+  expect told.hears("ann", "burn Aurora; slew Borealis 5 deg") is :incomplete
+  expect told.hears("ann", "burn Aurora; slew Borealis a bit") is :unrecognized
+  expect told.hears("ann", "burn Aurora 3 m/s; slew Borealis a bit") is :differs
+  expect told.hears("ann", "{both}; reboot Aurora") is :differs
+  expect told.hears("ann", both) is :agreed
+  expect not told.has_agreed("bo")
+}
+
+test "two halves don't add up to a readback" {
+  var told = posted(both)
+  expect told.hears("ann", "burn Aurora 2 m/s") is :incomplete
+  expect told.hears("ann", "slew Borealis 5 deg") is :incomplete
+}
+
+test "a wrong readback takes back an earlier agreement" {
+  var told = posted(both)
+  expect told.hears("ann", both) is :agreed
+  expect told.hears("ann", "{both}; reboot Aurora") is :differs
+  expect told.hears("ann", "slew Borealis 5 deg") is :incomplete
+}
+
+test "after an amendment, those who had agreed read back just that clause" {
+  var told = posted(both)
+  expect told.hears("ann", both) is :agreed
+  told.amend(1, drafts("slew Borealis 6 deg")[0])
+  expect told.status("ann", []) is :amended
+  expect told.hears("ann", "slew Borealis 5 deg") is :differs
+  expect told.hears("ann", "burn Aurora 2 m/s") is :incomplete
+  expect told.hears("ann", "slew Borealis 6 deg") is :agreed
+  expect told.hears("bo", "slew Borealis 6 deg") is :incomplete
+}
+
+test "a settled clause that's misstated is due again" {
+  var told = posted(both)
+  expect told.hears("ann", both) is :agreed
+  told.amend(1, drafts("slew Borealis 6 deg")[0])
+  expect told.hears("ann", "burn Aurora 3 m/s; slew Borealis 6 deg") is :differs
+  expect told.hears("ann", "slew Borealis 6 deg") is :incomplete
+}
+
+test "amending a clause back doesn't bring its confirmations back" {
+  var told = posted(both)
+  expect told.hears("ann", both) is :agreed
+  for text in ["burn Aurora 3 m/s", "burn Aurora 2 m/s"] { told.amend(0, drafts(text)[0]) }
+  expect not told.has_agreed("ann") and told.clauses[0].revision == 3
+}
