@@ -19,3 +19,7 @@
 5. Only I can read back for me, and only a director of my mission can post or amend an instruction.
 6. Nobody outside my mission sees its instructions, and no other operator sees my readback.
 7. An instruction, amendment or readback that the service has accepted survives a crash.
+
+## Other rules
+- Anyone may join and found a mission. A director may add any member to the crew, without asking them.
+- A mission always keeps at least one director.

@@ -1,4 +1,6 @@
 // These tests run the real server on a simulated network, disk and clock.
+import json
+import tasks
 import server/access_test { Customer }
 import server/request_search
 import server/scenarios { TestClient, anonymous, as_user, kill, start }
@@ -7,6 +9,52 @@ fn with_server(scenario: fn()) { scenarios.run(main, scenario) }
 
 fn sign_up(name: Str) -> TestClient {
   as_user(name).with_login(anonymous().post("/join", "name={name}&password={name}+password", :form))
+}
+
+// A mission that Dana directs, with Ann and Bo as its operators.
+data Crew { path: Text, dana: TestClient, ann: TestClient, bo: TestClient }
+
+fn found_mission(prefix: Str = "") -> Crew {
+  dana = sign_up("{prefix}dana")
+  path = "/missions/{dana.post("/missions", json.object().put("name", "{prefix}Polar").finish()).text_at("id")}"
+  crew = Crew { path, dana, ann: sign_up("{prefix}ann"), bo: sign_up("{prefix}bo") }
+  for name in ["ann", "bo"] {
+    expect dana.put("{path}/crew/{prefix}{name}", `{"role":"operator"}`).status() == 200
+  }
+
+  crew
+}
+
+test "a director manages the crew, and only the crew sees the mission" with scenarios {
+  with_server(() => {
+    Crew { path, dana, ann, bo } = found_mission()
+    expect ann.get("/missions").text_at("missions.0.role") == "operator"
+    expect ann.get(path).json_at("crew.2") == `{"name":"dana","role":"director"}`
+    expect ann.put("{path}/crew/ann", `{"role":"director"}`).status() == 403
+    expect ann.delete("{path}/crew/bo").status() == 403
+    expect dana.put("{path}/crew/nobody", `{"role":"operator"}`).status() == 404
+
+    expect dana.delete("{path}/crew/bo").status() == 204
+    expect dana.delete("{path}/crew/bo").status() == 404
+    expect bo.get(path).status() == 404
+    expect bo.get("/missions").int_at("missions.size") == 0
+  })
+}
+
+test "when two directors step down at once, one has to stay" with scenarios {
+  with_server(() => {
+    Crew { path, dana, ann, .. } = found_mission()
+    expect dana.put("{path}/crew/ann", `{"role":"director"}`).status() == 200
+    statuses = simulate(only: [], () => tasks.map_index(2, i => {
+      if i == 0 {
+        dana.delete("{path}/crew/dana").status()
+      } else {
+        ann.put("{path}/crew/ann", `{"role":"operator"}`).status()
+      }
+    }))
+
+    expect statuses == [204, 409] or statuses == [409, 200]
+  })
 }
 
 test "a member founds at most 100 missions, even across a crash" with scenarios {
@@ -24,11 +72,22 @@ test "a member founds at most 100 missions, even across a crash" with scenarios 
   })
 }
 
-fn set_up_customer(name: Str) -> Customer { Customer { people: [sign_up(name)] } }
+fn set_up_customer(name: Str) -> Customer {
+  Crew { path, dana, ann, bo } = found_mission(name)
+  Customer {
+    people: [dana, ann],
+    refused: [(ann, "PUT DELETE /missions/:mission/crew/*")],
+    leavers: [(bo, dana.new_request("DELETE", "{path}/crew/{name}bo", ""))],
+  }
+}
 
 test "each route keeps missions apart" with scenarios {
   set_time_limit(5m)
-  access_test.run(with_server, set_up_customer)
+
+  // Accounts belong to no mission, so a director may add any member to their own crew.
+  access_test.run(with_server, set_up_customer, [
+    :shared_input("PUT /missions/:mission/crew/:name", "name"),
+  ])
 }
 
 test "no sequence of requests breaks a rule" (seed: request_search.Seed) with scenarios {

@@ -1,19 +1,93 @@
-// The routes for missions.
+// The routes for missions and their crews.
+import error
 import json { Json }
 import server/http { Created, Reply, Request, Response, SignedIn }
 import server/private_rows { Private }
 import server/verbs { Verbs }
-import ./state { database, Mission, MissionName }
+import ./access
+import ./state { database, Mission, MissionName, Role, Seat }
 
-pub fn add_routes(edit router: http.Router<Text>) { router.write("POST /missions", found) }
+pub fn add_routes(edit router: http.Router<Text>) {
+  router.write("POST /missions", found)
+  router.read("GET /missions", list)
+  router.read("GET /missions/:mission", show)
+  router.write("PUT /missions/:mission/crew/:name", set_role)
+  router.write("DELETE /missions/:mission/crew/:name", dismiss)
+}
 
 data NewMission is Json { name: MissionName }
-data MissionSummary is Json { id: Text, name: Text }
+data MissionSummary is Json { id: Text, name: Text, role: Role }
 
 fn found(caller: SignedIn<Text>, request: Request, new: NewMission) -> Response {
   database.write(request, caller, (state, tx) => {
     id = tx.new_id()
-    state.missions.insert(id, Private(id, Mission { name: new.name, founder_id: tx.user_id }))
-    Created(MissionSummary { id, name: new.name }).respond()
+    founder = error.found(tx.members.get(tx.user_id))
+    state.missions.insert(id, Private(id, Mission { name: new.name, founder_id: founder.id }))
+    state.crew.insert((id, founder.id), Private(id, Seat { name: founder.name, role: :director }))
+    Created(MissionSummary { id, name: new.name, role: :director }).respond()
+  })
+}
+
+type PageSize = Int where 1 <= it <= 100
+pub data Paging is http.Query { from: Text = "", limit: PageSize = 50 }
+
+data MissionList { missions: List<MissionSummary>, next: Text? }
+MissionList is Json { writes_null = true }
+
+fn list(caller: SignedIn<Text>, request: Request, paging: Paging) -> MissionList {
+  database.read(request, state => {
+    seats = state.crew.all_with_key(it => it.member, caller.id)
+    page = seats.page(paging.from, paging.limit, ((id, _), _) => {
+      viewer = access.viewer_for(state, caller, id)
+      MissionSummary { id, name: access.mission(state, viewer).name, role: viewer.role() }
+    })
+
+    MissionList { missions: page.items, next: page.next }
+  })
+}
+
+data CrewMember is Json { name: Text, role: Role }
+data MissionView is Json { id: Text, name: Text, crew: List<CrewMember> }
+
+fn show(caller: SignedIn<Text>, request: Request, mission: Str) -> MissionView {
+  database.read(request, state => {
+    viewer = access.viewer_for(state, caller, mission)
+    crew = access.crew(state, viewer).map(seat => CrewMember { name: seat.name, role: seat.role })
+    MissionView {
+      id: mission,
+      name: access.mission(state, viewer).name,
+      crew: crew.sorted_by(each => each.name[..]),
+    }
+  })
+}
+
+data NewRole is Json { role: Role }
+
+fn set_role(
+  caller: SignedIn<Text>,
+  request: Request,
+  mission: Str,
+  name: Str,
+  new: NewRole,
+) -> Response {
+  database.write(request, caller, (state, tx) => {
+    _ = access.director_for(state, caller, mission)
+    member = error.found(tx.members.by_name(name))
+    state.crew.put((mission, member.id), Private(mission, Seat {
+      name: member.name,
+      role: new.role,
+    }))
+
+    http.json_of(200, CrewMember { name: member.name, role: new.role })
+  })
+}
+
+fn dismiss(caller: SignedIn<Text>, request: Request, mission: Str, name: Str) -> Response {
+  database.write(request, caller, (state, tx) => {
+    _ = access.director_for(state, caller, mission)
+    member = error.found(tx.members.by_name(name))
+    _ = error.found(state.crew.get((mission, member.id)))
+    state.crew.remove((mission, member.id))
+    http.empty(204)
   })
 }

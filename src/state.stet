@@ -1,4 +1,5 @@
 // The stored data, and the rules that every change to it has to pass.
+import json { Json }
 import server/private_rows { Private }
 import server/saved_state { Tx }
 import server/store
@@ -15,9 +16,27 @@ MissionIndexes is store.Indexes<Text, Private<Mission>> {
   }
 }
 
+pub type Role = director | operator
+pub Role is Json
+
+// A member's place on a crew. Members can't change their names.
+pub data Seat { name: Text, role: Role }
+
+pub data CrewIndexes { member: store.Index<Text>, directors: store.Index<Text> }
+
+CrewIndexes is store.Indexes<(Text, Text), Private<Seat>> {
+  fn add_keys(edit self, key: (Text, Text), stored: Private<Seat>) {
+    (mission_id, member_id) = key
+    @member.add(member_id)
+    if stored.read_for_index(@directors).role is :director { @directors.add(mission_id) }
+  }
+}
+
 // The owner of every Private row is its mission.
 pub type State {
   pub missions: store.Table<Text, Private<Mission>, store.InMemory, MissionIndexes> = store.Table(),
+  // by mission and member
+  pub crew: store.Table<(Text, Text), Private<Seat>, store.InMemory, CrewIndexes> = store.Table(),
 }
 
 pub State is store.Tables
@@ -27,8 +46,28 @@ pub const database = saved_state.Database<State>.new()
 pub State is saved_state.Stored {
   keeps_members = true
 
+  // A rule with a message is one that a request may break, and gets 409. The others are for the day
+  // that a route has a bug.
   fn rules(before: State, after: State, edit tx: Tx) {
-    State { missions } = after  // A new table won't compile until it's listed here.
+    State { missions, crew } = after  // A new table won't compile until it's listed here.
+
+    tx.guard_rule(
+      "only a director changes a mission or its crew",
+      missions.all_changes(before.missions, (id, _, _) => before.may_direct(id, tx.user_id))
+        and crew.all_changes(before.crew, ((id, _), _, _) => before.may_direct(id, tx.user_id)),
+    )
+
+    tx.guard_rule(
+      "a mission has a director",
+      crew.all_changes(before.crew, ((id, _), _, _) => crew.count_by(it => it.directors, id) > 0),
+      message: "A mission needs at least one director.",
+    )
+
+    tx.guard_rule(
+      "a crew has at most 1,000 members",
+      crew.all_changes(before.crew, ((id, _), _, _) => crew.count_under(id) <= 1_000),
+      message: "The crew is full.",
+    )
 
     tx.guard_rule(
       "a member founds at most 100 missions",
@@ -36,4 +75,15 @@ pub State is saved_state.Stored {
       message: "You have founded too many missions.",
     )
   }
+}
+
+// Only the rules may call this, since it reads any mission's row.
+fn opened<T: Copy>(stored: Private<T>) -> T {
+  stored.read(private_rows.read_as(stored.owner)) else panic("a row's owner can read it")
+}
+
+// Anyone may found a mission that doesn't exist yet.
+fn State.may_direct(self, mission_id: Str, member_id: Str) -> Bool {
+  if not @missions.has(mission_id) { return true }
+  @crew.get((mission_id, member_id)) is some(seat) and opened(seat).role is :director
 }

@@ -1,0 +1,36 @@
+// These tests break each rule in `State.rules` on purpose. The routes never do, so nothing else
+// would notice if a rule were weakened or removed.
+
+// Dana directs the mission "m", and Ann and Bo are its operators.
+fn sample() -> State {
+  var state = State {}
+  state.missions.put("m", Private("m", Mission { name: "Polar", founder_id: "dana" }))
+  seat(edit state, "dana", :director)
+  for name in ["ann", "bo"] { seat(edit state, name, :operator) }
+  state
+}
+
+fn seat(edit state: State, name: Str, role: Role) {
+  state.crew.put(("m", name), Private("m", Seat { name, role }))
+}
+
+fn is_allowed(user_id: Str, make_edit: fn(edit State)) -> Bool {
+  before = sample()
+  var after = copy before, tx = saved_state.fake_tx(user_id, Moment.epoch())
+  make_edit(edit after)
+  saved_state.run_rules(before, after, edit tx)
+  tx.broken_rule is none
+}
+
+test "only a director changes a mission or its crew" {
+  who = each("dana", "ann", "stranger", "")
+  renamed = Private("m", Mission { name: "Tropic", founder_id: "dana" })
+  expect is_allowed(who, state => state.missions.put("m", renamed)) == (who == "dana")
+  expect is_allowed(who, state => seat(edit state, "ann", :director)) == (who == "dana")
+  expect is_allowed(who, state => state.crew.remove(("m", "bo"))) == (who == "dana")
+}
+
+test "a crew has at most 1,000 members" {
+  expect is_allowed("dana", state => for i in 3..1_000 { seat(edit state, "{i}", :operator) })
+  expect not is_allowed("dana", state => for i in 3..1_001 { seat(edit state, "{i}", :operator) })
+}
