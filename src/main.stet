@@ -11,6 +11,7 @@ import server/private_rows
 import server/saved_state
 import ./access
 import ./accounts
+import ./glossary
 import ./missions
 import ./state { database }
 
@@ -19,6 +20,7 @@ claim never uses private_rows.read_as except [access.viewer_for, state.State.rul
 
 fn add_routes(edit router: http.Router<Text>) {
   accounts.add_routes(edit router)
+  glossary.add_routes(edit router)
   missions.add_routes(edit router)
   router.health("/healthz", () => true)
 }

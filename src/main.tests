@@ -22,6 +22,10 @@ fn found_mission(prefix: Str = "") -> Crew {
     expect dana.put("{path}/crew/{prefix}{name}", `{"role":"operator"}`).status() == 200
   }
 
+  for spacecraft in [`{"name":"Aurora","aliases":["AU-1"]}`, `{"name":"Borealis"}`] {
+    expect dana.post("{path}/spacecraft", spacecraft).status() == 201
+  }
+
   crew
 }
 
@@ -38,6 +42,26 @@ test "a director manages the crew, and only the crew sees the mission" with scen
     expect dana.delete("{path}/crew/bo").status() == 404
     expect bo.get(path).status() == 404
     expect bo.get("/missions").int_at("missions.size") == 0
+  })
+}
+
+test "a name stands for one spacecraft, and nothing else" with scenarios {
+  with_server(() => {
+    Crew { path, dana, ann, .. } = found_mission()
+    expect dana.post("{path}/spacecraft", `{"name":"au-1"}`).status() == 409
+    expect dana.post("{path}/spacecraft", `{"name":"Cirrus","aliases":["AURORA"]}`).status() == 409
+    expect dana.post("{path}/spacecraft", `{"name":"Cirrus","aliases":["never"]}`).status() == 400
+    expect ann.post("{path}/spacecraft", `{"name":"Cirrus"}`).status() == 403
+    expect ann.get(path).json_at("spacecraft")
+      == `[{"name":"Aurora","aliases":["AU-1"]},{"name":"Borealis","aliases":[]}]`
+  })
+}
+
+test "anyone can look up the wording" with scenarios {
+  with_server(() => {
+    glossary = anonymous().get("/vocabulary")
+    expect glossary.json_at("actions.0") == `["burn","thrust","fire thrusters"]`
+    expect glossary.text_at("units.0.symbols.0") == "ms"
   })
 }
 
@@ -76,7 +100,10 @@ fn set_up_customer(name: Str) -> Customer {
   Crew { path, dana, ann, bo } = found_mission(name)
   Customer {
     people: [dana, ann],
-    refused: [(ann, "PUT DELETE /missions/:mission/crew/*")],
+    refused: [
+      (ann, "PUT DELETE /missions/:mission/crew/*"),
+      (ann, "POST /missions/:mission/spacecraft"),
+    ],
     leavers: [(bo, dana.new_request("DELETE", "{path}/crew/{name}bo", ""))],
   }
 }

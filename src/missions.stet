@@ -1,10 +1,11 @@
-// The routes for missions and their crews.
+// The routes for missions, their crews and their spacecraft.
 import error
 import json { Json }
 import server/http { Created, Reply, Request, Response, SignedIn }
 import server/private_rows { Private }
 import server/verbs { Verbs }
 import ./access
+import ./fleet { NewSpacecraft, Spacecraft }
 import ./state { database, Mission, MissionName, Role, Seat }
 
 pub fn add_routes(edit router: http.Router<Text>) {
@@ -13,6 +14,7 @@ pub fn add_routes(edit router: http.Router<Text>) {
   router.read("GET /missions/:mission", show)
   router.write("PUT /missions/:mission/crew/:name", set_role)
   router.write("DELETE /missions/:mission/crew/:name", dismiss)
+  router.write("POST /missions/:mission/spacecraft", add_spacecraft)
 }
 
 data NewMission is Json { name: MissionName }
@@ -47,16 +49,24 @@ fn list(caller: SignedIn<Text>, request: Request, paging: Paging) -> MissionList
 }
 
 data CrewMember is Json { name: Text, role: Role }
-data MissionView is Json { id: Text, name: Text, crew: List<CrewMember> }
+
+data MissionView is Json {
+  id: Text,
+  name: Text,
+  crew: List<CrewMember>,
+  spacecraft: List<Spacecraft>,
+}
 
 fn show(caller: SignedIn<Text>, request: Request, mission: Str) -> MissionView {
   database.read(request, state => {
     viewer = access.viewer_for(state, caller, mission)
     crew = access.crew(state, viewer).map(seat => CrewMember { name: seat.name, role: seat.role })
+    stored = access.mission(state, viewer)
     MissionView {
       id: mission,
-      name: access.mission(state, viewer).name,
+      name: stored.name,
       crew: crew.sorted_by(each => each.name[..]),
+      spacecraft: stored.fleet,
     }
   })
 }
@@ -89,5 +99,22 @@ fn dismiss(caller: SignedIn<Text>, request: Request, mission: Str, name: Str) ->
     _ = error.found(state.crew.get((mission, member.id)))
     state.crew.remove((mission, member.id))
     http.empty(204)
+  })
+}
+
+// There's no route that renames or removes a spacecraft, since saved clauses refer to it by name.
+fn add_spacecraft(
+  caller: SignedIn<Text>,
+  request: Request,
+  mission: Str,
+  new: NewSpacecraft,
+) -> Response {
+  database.write(request, caller, (state, _) => {
+    var stored = access.mission(state, access.director_for(state, caller, mission))
+    added = fleet.add(edit stored.fleet, new)
+      else fail error.conflict("Another spacecraft has one of those names.", code: "name_taken")
+
+    state.missions.put(mission, Private(mission, stored))
+    Created(added).respond()
   })
 }

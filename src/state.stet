@@ -3,10 +3,11 @@ import json { Json }
 import server/private_rows { Private }
 import server/saved_state { Tx }
 import server/store
+import ./fleet { Spacecraft }
 
 pub type MissionName = Text where 1 <= it.size <= 200
 
-pub data Mission { name: MissionName, founder_id: Text }
+pub data Mission { name: MissionName, founder_id: Text, fleet: List<Spacecraft> = [] }
 
 data MissionIndexes { founder: store.Index<Text> }
 
@@ -67,6 +68,16 @@ pub State is saved_state.Stored {
       "a crew has at most 1,000 members",
       crew.all_changes(before.crew, ((id, _), _, _) => crew.count_under(id) <= 1_000),
       message: "The crew is full.",
+    )
+
+    tx.guard_rule(
+      "a mission has at most 1,000 spacecraft",
+      missions.all_new_values(
+        before.missions,
+        row => opened(row).fleet.size,
+        size => size <= 1_000,
+      ),
+      message: "The mission has too many spacecraft.",
     )
 
     tx.guard_rule(

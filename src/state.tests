@@ -34,3 +34,10 @@ test "a crew has at most 1,000 members" {
   expect is_allowed("dana", state => for i in 3..1_000 { seat(edit state, "{i}", :operator) })
   expect not is_allowed("dana", state => for i in 3..1_001 { seat(edit state, "{i}", :operator) })
 }
+
+test "a mission has at most 1,000 spacecraft" {
+  size = each(1_000, 1_001)
+  fleet = List.filled_by(size, i => Spacecraft { name: "S{i}", aliases: [] })
+  grown = Private("m", Mission { name: "Polar", founder_id: "dana", fleet })
+  expect is_allowed("dana", state => state.missions.put("m", grown)) == (size == 1_000)
+}

@@ -121,6 +121,13 @@ fn all_terms() -> Map<Text, Term> {
 pub const unit_symbols: Map<Text, Unit> = units_by(unit => Text(unit.symbols))
 pub const unit_names: Map<Text, Unit> = units_by(unit => Text(unit.names))
 
+// Each word of every phrase, in lower case. None may name a spacecraft.
+pub const reserved_words: Set<Text> = Set.of(
+  (terms.keys() + unit_symbols.keys() + unit_names.keys()).flat_map(
+    phrase => phrase.words().map(word => word.lower_ascii())
+  )
+)
+
 fn units_by(spellings: fn(Unit) -> Text) -> Map<Text, Unit> {
   var found = Map<Text, Unit>()
   for unit in Unit.all { add_phrases(edit found, spellings(unit), unit) }
