@@ -12,6 +12,7 @@ import server/saved_state
 import ./access
 import ./accounts
 import ./glossary
+import ./messages
 import ./missions
 import ./state { database }
 
@@ -22,6 +23,7 @@ fn add_routes(edit router: http.Router<Text>) {
   accounts.add_routes(edit router)
   glossary.add_routes(edit router)
   missions.add_routes(edit router)
+  messages.add_routes(edit router)
   router.health("/healthz", () => true)
 }
 
@@ -33,7 +35,7 @@ fn main() {
   system.private_file_modes()  // so that this machine's other users can't read what it saves
   host = settings.host("HOST") else "127.0.0.1"
   port = settings.port("PORT") else 8080
-  http_config = http.Config { max_body: 65_536, logged_params: ["mission"] }
+  http_config = http.Config { max_body: 65_536, logged_params: ["mission", "id"] }
 
   // Check the settings first, since opening the data may upgrade it, and that can't be undone.
   http_config.validate(host)

@@ -3,7 +3,7 @@ import json
 import tasks
 import server/access_test { Customer }
 import server/request_search
-import server/scenarios { TestClient, anonymous, as_user, kill, start }
+import server/scenarios { Reply, TestClient, anonymous, as_user, kill, start }
 
 fn with_server(scenario: fn()) { scenarios.run(main, scenario) }
 
@@ -27,6 +27,56 @@ fn found_mission(prefix: Str = "") -> Crew {
   }
 
   crew
+}
+
+fn Crew.send(self, text: Str, recipients: List<Text> = ["ann", "bo"]) -> Reply {
+  @dana.post(
+    "{@path}/instructions",
+    json.object().put("text", text).put("recipients", recipients).finish(),
+  )
+}
+
+// Returns the new instruction's path.
+fn Crew.posted(self, text: Str, recipients: List<Text> = ["ann", "bo"]) -> Text {
+  "{@path}/instructions/{@send(text, recipients).text_at("id")}"
+}
+
+test "an instruction is shown in standard words, to its recipients alone" with scenarios {
+  with_server(() => {
+    crew = found_mission()
+    path =
+      crew.posted("AU-1: thrust 2.5 m/s in 30 min. Never transmit on Borealis.", ["ANN", "ann"])
+    shown = crew.ann.get(path)
+    expect shown.text_at("clauses.0.text") == "AU-1: thrust 2.5 m/s in 30 min"
+    expect shown.text_at("clauses.0.reads_as") == "Aurora: burn by 2.5 m/s at 2027-03-01T09:30:00Z"
+    expect shown.text_at("clauses.1.reads_as") == "Borealis: do not transmit"
+    expect crew.bo.get(path).status() == 404
+    expect Crew { ..crew, dana: crew.ann }.send("burn Aurora", ["bo"]).status() == 403
+  })
+}
+
+test "an instruction that isn't wholly understood is refused" with scenarios {
+  with_server(() => {
+    crew = found_mission()
+    refused = crew.send("burn Aurora; slew Borealis roughly 5 deg")
+    expect refused.status() == 422
+    expect refused.json_at("problems.0.at") == `{"words":"roughly","start":27,"end":34}`
+    expect crew.send("").text_at("problems.0.reason") == "no_clauses"
+    expect crew.send("burn Aurora at 08:00").text_at("problems.0.reason") == "time_has_passed"
+  })
+}
+
+test "an instruction goes to other members of the crew" with scenarios {
+  with_server(() => {
+    crew = found_mission()
+    _ = sign_up("cy")
+    for name in ["cy", "nobody"] {
+      expect crew.send("burn Aurora", ["ann", name]).text_at("error") == "not_on_crew"
+    }
+
+    expect crew.send("burn Aurora", ["dana"]).text_at("error") == "own_instruction"
+    expect crew.send("burn Aurora", []).status() == 400
+  })
 }
 
 test "a director manages the crew, and only the crew sees the mission" with scenarios {
@@ -97,12 +147,15 @@ test "a member founds at most 100 missions, even across a crash" with scenarios 
 }
 
 fn set_up_customer(name: Str) -> Customer {
-  Crew { path, dana, ann, bo } = found_mission(name)
+  crew = found_mission(name)
+  _ = crew.posted("burn Aurora; slew Borealis", ["{name}ann", "{name}bo"])
+  Crew { path, dana, ann, bo } = crew
   Customer {
     people: [dana, ann],
     refused: [
       (ann, "PUT DELETE /missions/:mission/crew/*"),
       (ann, "POST /missions/:mission/spacecraft"),
+      (ann, "POST /missions/:mission/instructions"),
     ],
     leavers: [(bo, dana.new_request("DELETE", "{path}/crew/{name}bo", ""))],
   }

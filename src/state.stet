@@ -4,6 +4,7 @@ import server/private_rows { Private }
 import server/saved_state { Tx }
 import server/store
 import ./fleet { Spacecraft }
+import ./instruction { Instruction }
 
 pub type MissionName = Text where 1 <= it.size <= 200
 
@@ -33,11 +34,15 @@ CrewIndexes is store.Indexes<(Text, Text), Private<Seat>> {
   }
 }
 
+pub type InstructionText = Text where it.size <= 8_000
+
 // The owner of every Private row is its mission.
 pub type State {
   pub missions: store.Table<Text, Private<Mission>, store.InMemory, MissionIndexes> = store.Table(),
   // by mission and member
   pub crew: store.Table<(Text, Text), Private<Seat>, store.InMemory, CrewIndexes> = store.Table(),
+  // by mission and id
+  pub instructions: store.Table<(Text, Text), Private<Instruction>> = store.Table(),
 }
 
 pub State is store.Tables
@@ -50,12 +55,29 @@ pub State is saved_state.Stored {
   // A rule with a message is one that a request may break, and gets 409. The others are for the day
   // that a route has a bug.
   fn rules(before: State, after: State, edit tx: Tx) {
-    State { missions, crew } = after  // A new table won't compile until it's listed here.
+    // A new table won't compile until it's listed here.
+    State { missions, crew, instructions } = after
 
     tx.guard_rule(
       "only a director changes a mission or its crew",
       missions.all_changes(before.missions, (id, _, _) => before.may_direct(id, tx.user_id))
         and crew.all_changes(before.crew, ((id, _), _, _) => before.may_direct(id, tx.user_id)),
+    )
+
+    tx.guard_rule(
+      "only a director posts an instruction, and nobody removes one",
+      instructions.all_changes(before.instructions, ((id, _), old_row, new_row) => {
+        new_row is not none and (old_row is not none or before.may_direct(id, tx.user_id))
+      }),
+    )
+
+    tx.guard_rule(
+      "a mission has at most 100,000 instructions",
+      instructions.all_changes(
+        before.instructions,
+        ((id, _), _, _) => instructions.count_under(id) <= 100_000,
+      ),
+      message: "The mission has too many instructions.",
     )
 
     tx.guard_rule(

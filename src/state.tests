@@ -1,13 +1,26 @@
 // These tests break each rule in `State.rules` on purpose. The routes never do, so nothing else
 // would notice if a rule were weakened or removed.
 
-// Dana directs the mission "m", and Ann and Bo are its operators.
+import ./instruction { Draft, Person }
+import ./samples
+
+// Dana directs the mission "m", and has sent the instruction "i" to its operators, Ann and Bo.
 fn sample() -> State {
   var state = State {}
   state.missions.put("m", Private("m", Mission { name: "Polar", founder_id: "dana" }))
   seat(edit state, "dana", :director)
   for name in ["ann", "bo"] { seat(edit state, name, :operator) }
+  state.instructions.put(("m", "i"), Private("m", order()))
   state
+}
+
+fn draft(text: Str) -> Draft {
+  Draft { text, statement: samples.statements(text)[0], author: "dana", written_at: Moment.epoch() }
+}
+
+fn order() -> Instruction {
+  people = ["dana", "ann", "bo"].map(name => Person { id: name, name })
+  Instruction(people[0], Moment.epoch(), people[1..], [draft("burn Aurora")])
 }
 
 fn seat(edit state: State, name: Str, role: Role) {
@@ -40,4 +53,11 @@ test "a mission has at most 1,000 spacecraft" {
   fleet = List.filled_by(size, i => Spacecraft { name: "S{i}", aliases: [] })
   grown = Private("m", Mission { name: "Polar", founder_id: "dana", fleet })
   expect is_allowed("dana", state => state.missions.put("m", grown)) == (size == 1_000)
+}
+
+test "only a director posts an instruction, and nobody removes one" {
+  who = each("dana", "ann", "stranger", "")
+  expect is_allowed(who, state => state.instructions.put(("m", "j"), Private("m", order())))
+    == (who == "dana")
+  expect not is_allowed(who, state => state.instructions.remove(("m", "i")))
 }

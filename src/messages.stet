@@ -1,0 +1,78 @@
+// The routes for instructions.
+import error
+import json { Json }
+import server/http { Request, Response, SignedIn }
+import server/private_rows { Private }
+import server/saved_state { Tx }
+import server/verbs { Verbs }
+import ./access { Viewer }
+import ./fleet
+import ./instruction { Draft, Instruction, Person }
+import ./parser { Context }
+import ./state { database, InstructionText, State }
+import ./statement { Statement }
+import ./times { Anchors }
+import ./views { InstructionView }
+
+pub fn add_routes(edit router: http.Router<Text>) {
+  router.write("POST /missions/:mission/instructions", post)
+  router.read("GET /missions/:mission/instructions/:id", show)
+}
+
+type Names = List<Text> where 1 <= it.size <= 100
+data NewInstruction is Json { text: InstructionText, recipients: Names }
+
+fn post(caller: SignedIn<Text>, request: Request, mission: Str, new: NewInstruction) -> Response {
+  database.write(request, caller, (state, tx) => {
+    director = access.director_for(state, caller, mission)
+    recipients = find_recipients(state, tx, director, new.recipients)
+    anchors = Anchors { sent_at: tx.now, posted_at: tx.now }
+    reading = parser.parse(new.text, context(state, director, anchors, is_instruction: true))
+    if not reading.problems.is_empty() { return views.refusal(reading.problems, new.text) }
+
+    drafts = reading.statements.map(statement => draft(statement, new.text, director, tx.now))
+    told = Instruction(director.person(), tx.now, recipients, drafts)
+    id = tx.new_id()
+    state.instructions.insert((mission, id), Private(mission, told))
+    http.json_of(201, views.instruction(id, told))
+  })
+}
+
+fn find_recipients(state: State, tx: Tx, director: Viewer, names: [Text]) -> List<Person> {
+  var recipients = List<Person>()
+  for index, name in names {
+    some(member) = tx.members.by_name(name) else fail not_on_crew(index)
+    if not access.is_on_crew(state, director, member.id) { fail not_on_crew(index) }
+    if member.id == tx.user_id {
+      fail error.new(422, "You can't send an instruction to yourself.", code: "own_instruction")
+    }
+
+    recipients.push_unique(Person { id: member.id, name: member.name })
+  }
+
+  recipients
+}
+
+fn not_on_crew(index: Int) -> error.Error {
+  error.new(422, "Recipient {index + 1} isn't on the mission's crew.", code: "not_on_crew")
+}
+
+fn context(state: State, viewer: Viewer, anchors: Anchors, is_instruction: Bool) -> Context {
+  Context { fleet: fleet.names(access.mission(state, viewer).fleet), anchors, is_instruction }
+}
+
+fn draft(statement: Statement, text: Str, director: Viewer, now: Moment) -> Draft {
+  Draft {
+    text: statement.span.of(text),
+    statement,
+    author: director.person().name,
+    written_at: now,
+  }
+}
+
+fn show(caller: SignedIn<Text>, request: Request, mission: Str, id: Str) -> InstructionView {
+  database.read(request, state => {
+    viewer = access.viewer_for(state, caller, mission)
+    views.instruction(id, access.instruction(state, viewer, id))
+  })
+}
