@@ -23,3 +23,6 @@
 ## Other rules
 - Anyone may join and found a mission. A director may add any member to the crew, without asking them.
 - A mission always keeps at least one director.
+- Someone who is dismissed can't read or answer any more, but stays in the recipients that a director
+  sees, so that their silence isn't taken for agreement.
+- Only a recipient's latest readback is kept, with a count of their attempts.

@@ -4,7 +4,7 @@ import error
 import server/http { SignedIn }
 import server/private_rows { Private, Reader }
 import ./instruction { Instruction, Person }
-import ./state { Mission, Role, Seat, State }
+import ./state { Mission, Readback, Role, Seat, State }
 
 // A member of a mission's crew. The fields are private, so that handlers can't read a row
 // themselves.
@@ -66,4 +66,33 @@ pub fn read_instruction(viewer: Viewer, stored: Private<Instruction>) -> Instruc
 pub fn instruction(state: State, viewer: Viewer, id: Str) -> Instruction {
   stored = error.found(state.instructions.get((viewer.reader.owner, id)))
   error.found(read_instruction(viewer, stored))
+}
+
+// The instruction, if the viewer is one of those who have to read it back.
+pub fn instruction_to_read_back(state: State, viewer: Viewer, id: Str) -> Instruction {
+  claim if succeeds { result.is_for(viewer.id) }
+
+  told = instruction(state, viewer, id)
+  if not told.is_for(viewer.id) {
+    fail error.forbidden("This instruction wasn't sent to you.", code: "not_a_recipient")
+  }
+
+  told
+}
+
+// A director sees how everyone has answered, and an operator just how they have.
+fn Viewer.may_see_answer_of(self, member_id: Str) -> Bool {
+  @seat.role is :director or member_id == @id
+}
+
+pub fn visible_recipients(viewer: Viewer, told: Instruction) -> List<Person> {
+  told.recipients.filter(person => viewer.may_see_answer_of(person.id))
+}
+
+pub fn readback(state: State, viewer: Viewer, id: Str, member_id: Str) -> Readback? {
+  claim if result is not none { viewer.seat.role is :director or member_id == viewer.id }
+
+  if not viewer.may_see_answer_of(member_id) { return none }
+  stored = try state.readbacks.get((viewer.reader.owner, id, member_id))
+  stored.read(viewer.reader) else panic("a mission owns its readbacks")
 }

@@ -44,6 +44,9 @@ pub fn Instruction.has_agreed(self, member_id: Str) -> Bool {
   @clauses.all(clause => clause.confirmed_by.has(member_id))
 }
 
+// This goes up with each amendment.
+pub fn Instruction.version(self) -> Int { @clauses.sum(clause => clause.revision) }
+
 // The positions of the clauses that a readback has to restate: those that the member hasn't
 // confirmed, or all of them if they choose to read back again.
 fn Instruction.due(self, member_id: Str) -> List<Int> {

@@ -35,7 +35,9 @@ fn main() {
   system.private_file_modes()  // so that this machine's other users can't read what it saves
   host = settings.host("HOST") else "127.0.0.1"
   port = settings.port("PORT") else 8080
-  http_config = http.Config { max_body: 65_536, logged_params: ["mission", "id"] }
+
+  // The longest readback fits in a body, even if JSON escapes every byte of it.
+  http_config = http.Config { max_body: 200_000, logged_params: ["mission", "id"] }
 
   // Check the settings first, since opening the data may upgrade it, and that can't be undone.
   http_config.validate(host)

@@ -3,7 +3,7 @@ import json
 import tasks
 import server/access_test { Customer }
 import server/request_search
-import server/scenarios { Reply, TestClient, anonymous, as_user, kill, start }
+import server/scenarios { Reply, TestClient, anonymous, as_user, kill, start, wait }
 
 fn with_server(scenario: fn()) { scenarios.run(main, scenario) }
 
@@ -79,6 +79,95 @@ test "an instruction goes to other members of the crew" with scenarios {
   })
 }
 
+fn read_back(client: TestClient, path: Str, text: Str) -> Reply {
+  client.post("{path}/readbacks", json.object().put("text", text).finish())
+}
+
+const plan = "burn Aurora 2.5 m/s at 14:00; do not transmit Borealis for 10 min"
+
+test "the director sees who agreed, who left something out, and where a version differs"
+    with scenarios {
+  with_server(() => {
+    crew = found_mission()
+    path = crew.posted(plan)
+    expect crew.dana.get(path).json_at("recipients.0")
+      == `{"name":"ann","status":"waiting","unconfirmed_clauses":[1,2]}`
+
+    expect read_back(
+      crew.ann,
+      path,
+      "No broadcast on Borealis for 600 s. At T+5h thrust AU-1 9 km/h.",
+    ).text_at("status") == "agreed"
+    expect read_back(crew.bo, path, "burn Aurora at 14:00; never transmit Borealis for 10 min")
+        .status()
+      == 201
+    var board = crew.dana.get(path)
+    expect board.text_at("recipients.0.status") == "agreed"
+    expect board.json_at("recipients.0.readback.passed") == "true"
+    expect board.text_at("recipients.1.status") == "incomplete"
+    expect board.json_at("recipients.1.readback.findings")
+      == `[{"kind":"missing","clause":1,"about":"speed","expected":"by 2.5 m/s"}]`
+
+    _ = read_back(crew.bo, path, plan.replace("10 min", "10 s"))
+    board = crew.dana.get(path)
+    expect board.text_at("recipients.1.status") == "differs"
+    expect board.int_at("recipients.1.readback.attempt") == 2
+    expect board.json_at("recipients.1.readback.findings")
+      == `[{"kind":"different","clause":2,"about":"duration","expected":"for 10 min","heard":"for 10 s","at":{"words":"for 10 s","start":55,"end":63}}]`
+
+    _ = read_back(crew.bo, path, "{plan} maybe")
+    board = crew.dana.get(path)
+    expect board.text_at("recipients.1.status") == "unrecognized"
+    expect board.json_at("recipients.1.readback.passed") == "false"
+    expect board.text_at("recipients.1.readback.findings.0.at.words") == "maybe"
+  })
+}
+
+test "only a recipient reads back, and other operators don't see it" with scenarios {
+  with_server(() => {
+    crew = found_mission()
+    path = crew.posted(plan)
+    _ = read_back(crew.ann, path, "secretword")
+    expect crew.ann.get(path).contains("secretword")
+    expect not crew.bo.get(path).contains("secretword")
+    expect crew.bo.get(path).int_at("recipients.size") == 1
+    expect read_back(crew.dana, path, plan).status() == 403
+    expect read_back(crew.bo, crew.posted(plan, ["ann"]), plan).status() == 404
+
+    // Someone who is dismissed can't answer, but the director still sees that they didn't.
+    expect crew.dana.delete("{crew.path}/crew/bo").status() == 204
+    expect read_back(crew.bo, path, plan).status() == 404
+    expect crew.dana.get(path).text_at("recipients.1.status") == "waiting"
+  })
+}
+
+test "a relative time that's repeated later is a later time" with scenarios {
+  with_server(() => {
+    crew = found_mission()
+    path = crew.posted("reboot Aurora in 30 min")
+    wait(5m)
+    late = read_back(crew.ann, path, "reboot Aurora in 30 min")
+    expect late.text_at("readback.findings.0.heard") == "at 2027-03-01T09:35:00Z"
+    for when in ["in 25 min", "at T+30 min", "at 09:30"] {
+      expect read_back(crew.ann, path, "reboot Aurora {when}").text_at("status") == "agreed"
+    }
+  })
+}
+
+test "readbacks that arrive together are all counted" with scenarios {
+  with_server(() => {
+    crew = found_mission()
+    path = crew.posted(plan)
+    _ = simulate(
+      only: [],
+      () => tasks.map([crew.ann, crew.bo], client => read_back(client, path, plan)),
+    )
+    for at in 0..2 {
+      expect crew.dana.get(path).text_at("recipients.{at}.status") == "agreed"
+    }
+  })
+}
+
 test "a director manages the crew, and only the crew sees the mission" with scenarios {
   with_server(() => {
     Crew { path, dana, ann, bo } = found_mission()
@@ -148,7 +237,9 @@ test "a member founds at most 100 missions, even across a crash" with scenarios 
 
 fn set_up_customer(name: Str) -> Customer {
   crew = found_mission(name)
-  _ = crew.posted("burn Aurora; slew Borealis", ["{name}ann", "{name}bo"])
+  told = crew.posted("burn Aurora; slew Borealis", ["{name}ann", "{name}bo"])
+  _ = read_back(crew.ann, told, "burn Aurora; {name}")
+  _ = read_back(crew.bo, told, "slew Borealis; burn Aurora")
   Crew { path, dana, ann, bo } = crew
   Customer {
     people: [dana, ann],

@@ -1,4 +1,4 @@
-// The routes for instructions.
+// The routes for instructions and their readbacks.
 import error
 import json { Json }
 import server/http { Request, Response, SignedIn }
@@ -9,7 +9,7 @@ import ./access { Viewer }
 import ./fleet
 import ./instruction { Draft, Instruction, Person }
 import ./parser { Context }
-import ./state { database, InstructionText, State }
+import ./state { database, InstructionText, Readback, ReadbackText, State }
 import ./statement { Statement }
 import ./times { Anchors }
 import ./views { InstructionView }
@@ -17,6 +17,7 @@ import ./views { InstructionView }
 pub fn add_routes(edit router: http.Router<Text>) {
   router.write("POST /missions/:mission/instructions", post)
   router.read("GET /missions/:mission/instructions/:id", show)
+  router.write("POST /missions/:mission/instructions/:id/readbacks", read_back)
 }
 
 type Names = List<Text> where 1 <= it.size <= 100
@@ -34,7 +35,7 @@ fn post(caller: SignedIn<Text>, request: Request, mission: Str, new: NewInstruct
     told = Instruction(director.person(), tx.now, recipients, drafts)
     id = tx.new_id()
     state.instructions.insert((mission, id), Private(mission, told))
-    http.json_of(201, views.instruction(id, told))
+    http.json_of(201, views.instruction(state, director, id))
   })
 }
 
@@ -72,7 +73,33 @@ fn draft(statement: Statement, text: Str, director: Viewer, now: Moment) -> Draf
 
 fn show(caller: SignedIn<Text>, request: Request, mission: Str, id: Str) -> InstructionView {
   database.read(request, state => {
+    views.instruction(state, access.viewer_for(state, caller, mission), id)
+  })
+}
+
+data NewReadback is Json { text: ReadbackText }
+
+// A readback that doesn't pass is saved too, since it's what the director most needs to see. It's
+// judged inside the change, so that no amendment can come between the judging and the saving.
+fn read_back(
+  caller: SignedIn<Text>,
+  request: Request,
+  mission: Str,
+  id: Str,
+  new: NewReadback,
+) -> Response {
+  database.write(request, caller, (state, tx) => {
     viewer = access.viewer_for(state, caller, mission)
-    views.instruction(id, access.instruction(state, viewer, id))
+    person = viewer.person()
+    var told = access.instruction_to_read_back(state, viewer, id)
+    anchors = Anchors { sent_at: tx.now, posted_at: told.posted_at }
+    reading = parser.parse(new.text, context(state, viewer, anchors, is_instruction: false))
+    findings = told.read_back(person.id, reading)
+
+    attempt = (access.readback(state, viewer, id, person.id)?.attempt else 0) + 1
+    said = Readback { text: new.text, sent_at: tx.now, attempt, version: told.version(), findings }
+    state.instructions.put((mission, id), Private(mission, told))
+    state.readbacks.put((mission, id, person.id), Private(mission, said))
+    http.json_of(201, views.recipient(told, person, said))
   })
 }

@@ -3,6 +3,7 @@ import json { Json }
 import server/private_rows { Private }
 import server/saved_state { Tx }
 import server/store
+import ./compare { Finding }
 import ./fleet { Spacecraft }
 import ./instruction { Instruction }
 
@@ -36,6 +37,18 @@ CrewIndexes is store.Indexes<(Text, Text), Private<Seat>> {
 
 pub type InstructionText = Text where it.size <= 8_000
 
+// A readback has room to be wordier than the longest instruction.
+pub type ReadbackText = Text where it.size <= 32_000
+
+// A recipient's latest readback of an instruction, as it was judged against that `version`.
+pub data Readback {
+  text: ReadbackText,
+  sent_at: Moment,
+  attempt: Int,
+  version: Int,
+  findings: List<Finding>,
+}
+
 // The owner of every Private row is its mission.
 pub type State {
   pub missions: store.Table<Text, Private<Mission>, store.InMemory, MissionIndexes> = store.Table(),
@@ -43,6 +56,8 @@ pub type State {
   pub crew: store.Table<(Text, Text), Private<Seat>, store.InMemory, CrewIndexes> = store.Table(),
   // by mission and id
   pub instructions: store.Table<(Text, Text), Private<Instruction>> = store.Table(),
+  // by mission, instruction and member
+  pub readbacks: store.Table<(Text, Text, Text), Private<Readback>> = store.Table(),
 }
 
 pub State is store.Tables
@@ -56,7 +71,7 @@ pub State is saved_state.Stored {
   // that a route has a bug.
   fn rules(before: State, after: State, edit tx: Tx) {
     // A new table won't compile until it's listed here.
-    State { missions, crew, instructions } = after
+    State { missions, crew, instructions, readbacks } = after
 
     tx.guard_rule(
       "only a director changes a mission or its crew",
@@ -69,6 +84,14 @@ pub State is saved_state.Stored {
       instructions.all_changes(before.instructions, ((id, _), old_row, new_row) => {
         new_row is not none and (old_row is not none or before.may_direct(id, tx.user_id))
       }),
+    )
+
+    tx.guard_rule(
+      "nobody reads back for another",
+      readbacks.all_changes(before.readbacks, ((_, _, member_id), _, _) => member_id == tx.user_id)
+        and instructions.all_changes(before.instructions, (_, old_row, new_row) => {
+          new_row is some(stored) and confirms_for_nobody_else(old_row, opened(stored), tx.user_id)
+        }),
     )
 
     tx.guard_rule(
@@ -119,4 +142,20 @@ fn opened<T: Copy>(stored: Private<T>) -> T {
 fn State.may_direct(self, mission_id: Str, member_id: Str) -> Bool {
   if not @missions.has(mission_id) { return true }
   @crew.get((mission_id, member_id)) is some(seat) and opened(seat).role is :director
+}
+
+fn confirms_for_nobody_else(
+  before: Private<Instruction>?,
+  after: Instruction,
+  member_id: Str,
+) -> Bool {
+  earlier = before.map(stored => opened(stored).clauses) else []
+  for at, clause in after.clauses {
+    for id in clause.confirmed_by {
+      was_there = earlier.get(at) is some(old_clause) and old_clause.confirmed_by.has(id)
+      if not was_there and not (id == member_id and after.is_for(id)) { return false }
+    }
+  }
+
+  true
 }

@@ -3,6 +3,7 @@
 
 import ./instruction { Draft, Person }
 import ./samples
+import ./parser
 
 // Dana directs the mission "m", and has sent the instruction "i" to its operators, Ann and Bo.
 fn sample() -> State {
@@ -60,4 +61,25 @@ test "only a director posts an instruction, and nobody removes one" {
   expect is_allowed(who, state => state.instructions.put(("m", "j"), Private("m", order())))
     == (who == "dana")
   expect not is_allowed(who, state => state.instructions.remove(("m", "i")))
+}
+
+fn confirm(edit state: State, member_id: Str) {
+  var told = order()
+  _ = told.read_back(member_id, parser.parse("burn Aurora", samples.context()))
+  state.instructions.put(("m", "i"), Private("m", told))
+}
+
+test "nobody reads back for another" {
+  who = each("dana", "ann", "bo", "")
+  said = Private("m", Readback {
+    text: "",
+    sent_at: Moment.epoch(),
+    attempt: 1,
+    version: 1,
+    findings: [],
+  })
+
+  expect is_allowed(who, state => state.readbacks.put(("m", "i", "ann"), said)) == (who == "ann")
+  expect is_allowed(who, state => confirm(edit state, "ann")) == (who == "ann")
+  expect not is_allowed("dana", state => confirm(edit state, "dana"))
 }

@@ -1,7 +1,10 @@
 // What clients are sent about an instruction. Clauses are numbered from 1 here.
 import json { Json }
 import server/http { Response }
-import ./instruction { Instruction }
+import ./access { Viewer }
+import ./compare { Finding }
+import ./instruction { Instruction, Person, Status }
+import ./state { Readback, State }
 import ./statement { Span }
 import ./times
 import ./words { Problem }
@@ -21,9 +24,11 @@ pub data InstructionView is Json {
   posted_at: Moment,
   t_zero: Moment,
   clauses: List<ClauseView>,
+  recipients: List<RecipientView>,
 }
 
-pub fn instruction(id: Str, told: Instruction) -> InstructionView {
+pub fn instruction(state: State, viewer: Viewer, id: Str) -> InstructionView {
+  told = access.instruction(state, viewer, id)
   InstructionView {
     id,
     author: told.author.name,
@@ -40,6 +45,92 @@ pub fn instruction(id: Str, told: Instruction) -> InstructionView {
         written_at: clause.draft.written_at,
       }
     }),
+    recipients: access.visible_recipients(viewer, told).map(person => {
+      recipient(told, person, access.readback(state, viewer, id, person.id))
+    }),
+  }
+}
+
+data ReadbackView is Json {
+  passed: Bool,
+  text: Text,
+  sent_at: Moment,
+  attempt: Int,
+  is_outdated: Bool,  // The instruction has been amended since.
+  findings: List<FindingView>,
+}
+
+pub data RecipientView is Json {
+  name: Text,
+  status: Status,
+  unconfirmed_clauses: List<Int>,
+  readback: ReadbackView?,
+}
+
+pub fn recipient(told: Instruction, person: Person, latest: Readback?) -> RecipientView {
+  claim (result.status is :agreed) == told.has_agreed(person.id)
+
+  numbers = List.filled_by(told.clauses.size, at => at + 1)
+  RecipientView {
+    name: person.name,
+    status: told.status(person.id, latest?.findings),
+    unconfirmed_clauses: numbers.filter(
+      number => not told.clauses[number - 1].confirmed_by.has(person.id)
+    ),
+    readback: latest.map(said => ReadbackView {
+      passed: said.findings.is_empty(),
+      text: said.text,
+      sent_at: said.sent_at,
+      attempt: said.attempt,
+      is_outdated: said.version != told.version(),
+      findings: said.findings.map(each => finding(each, said.text)),
+    }),
+  }
+}
+
+type FindingKind = unrecognized | missing | different | extra
+
+data FindingView is Json {
+  kind: FindingKind,
+  clause: Int?,
+  about: Text,
+  expected: Text? = none,
+  heard: Text? = none,
+  advice: Text? = none,
+  at: Quote? = none,
+}
+
+fn finding(found: Finding, text: Str) -> FindingView {
+  clause = found.clause.map(at => at + 1)
+  match found.fault {
+    :unrecognized(Problem { reason, span }) => FindingView {
+      kind: :unrecognized,
+      clause,
+      about: reason.name,
+      advice: reason.advice,
+      at: quote(span, text),
+    }
+    :missing(subject, expected) => FindingView {
+      kind: :missing,
+      clause,
+      about: subject.title(),
+      expected,
+    }
+    :different(subject, expected, heard, span) => FindingView {
+      kind: :different,
+      clause,
+      about: subject.title(),
+      expected,
+      heard,
+      at: quote(span, text),
+    }
+    :extra(subject, heard, span) => FindingView {
+      kind: :extra,
+      clause,
+      about: subject.title(),
+      heard,
+      at: quote(span, text),
+    }
   }
 }
 
