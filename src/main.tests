@@ -168,6 +168,104 @@ test "readbacks that arrive together are all counted" with scenarios {
   })
 }
 
+fn amend(client: TestClient, path: Str, number: Int, text: Str) -> Reply {
+  client.put("{path}/clauses/{number}", json.object().put("text", text).finish())
+}
+
+test "amending a clause has everyone read that clause back again" with scenarios {
+  with_server(() => {
+    crew = found_mission()
+    path = crew.posted(plan)
+    for client in [crew.ann, crew.bo] { _ = read_back(client, path, plan) }
+
+    wait(10m)
+    board = amend(crew.dana, path, 1, "burn Aurora 3 m/s at T+1h")
+    expect board.text_at("clauses.0.reads_as") == "Aurora: burn by 3 m/s at 2027-03-01T10:00:00Z"
+    expect board.int_at("clauses.0.revision") == 2
+    for at in 0..2 {
+      expect board.text_at("recipients.{at}.status") == "amended"
+      expect board.json_at("recipients.{at}.unconfirmed_clauses") == "[1]"
+      expect board.json_at("recipients.{at}.readback.is_outdated") == "true"
+    }
+
+    expect read_back(crew.ann, path, "burn Aurora 3 m/s in 50 min").text_at("status") == "agreed"
+    expect read_back(crew.bo, path, plan).text_at("status") == "differs"
+  })
+}
+
+test "an amendment that's refused changes nothing" with scenarios {
+  with_server(() => {
+    crew = found_mission()
+    path = crew.posted("burn Aurora; slew{" ".repeat(7_000)}Aurora")
+    _ = read_back(crew.ann, path, "burn Aurora; slew Aurora")
+    before = crew.dana.get(path).body
+
+    expect amend(crew.ann, path, 1, "roll Aurora").status() == 403
+    for number in [0, 3, Int.min_value()] {
+      expect amend(crew.dana, path, number, "roll Aurora").status() == 404
+    }
+
+    expect amend(crew.dana, path, 1, "roll Aurora gently").text_at("error") == "unrecognized"
+    expect amend(crew.dana, path, 1, "roll Aurora; yaw Aurora").text_at("error") == "not_one_clause"
+    expect amend(crew.dana, path, 1, "rotate AU-1").text_at("error") == "repeated_clause"
+    expect amend(crew.dana, path, 1, "roll{" ".repeat(1_000)}Aurora").status() == 409
+    expect crew.dana.get(path).body == before
+  })
+}
+
+test "a readback that races an amendment doesn't confirm the new wording" with scenarios {
+  with_server(() => {
+    crew = found_mission()
+    path = crew.posted(plan)
+    replies = simulate(only: [], () => tasks.map_index(2, i => {
+      if i == 0 {
+        read_back(crew.ann, path, plan)
+      } else {
+        amend(crew.dana, path, 1, "burn Aurora 3 m/s")
+      }
+    }))
+
+    came_first = replies[0].text_at("status") == "agreed"
+    expect crew.dana.get(path).text_at("recipients.0.status")
+      == if came_first { "amended" } else { "differs" }
+  })
+}
+
+// `simulate` runs this with a crash, a power loss or a disk fault at each write and sync in turn.
+test "whatever fails, what was accepted is kept, and a retry isn't counted twice" with scenarios {
+  with_server(() => {
+    crew = found_mission()
+    (first, second) = (crew.posted(plan), crew.posted(plan))
+    _ = read_back(crew.bo, second, plan)
+    replies = simulate(() => tasks.map_index(3, i => keyed_write(crew, first, second, i)))
+
+    if replies[0].end is :status(201) {
+      expect crew.dana.get(first).text_at("recipients.0.status") == "agreed"
+    }
+
+    if replies[1].end is :status(200) {
+      expect crew.dana.get(second).text_at("recipients.1.status") == "amended"
+    }
+
+    if replies[2].end is :status(201) {
+      expect crew.dana.get("{crew.path}/instructions/{replies[2].text_at("id")}").status() == 200
+    }
+
+    expect tasks.map_index(3, i => keyed_write(crew, first, second, i).status()) == [201, 200, 201]
+    expect crew.dana.get(first).int_at("recipients.0.readback.attempt") == 1
+    expect crew.dana.get(second).int_at("clauses.0.revision") == 2
+  })
+}
+
+fn keyed_write(crew: Crew, first: Str, second: Str, i: Int) -> Reply {
+  dana = crew.dana.with_header("idempotency-key", "key-{i}")
+  match i {
+    0 => read_back(crew.ann.with_header("idempotency-key", "key-0"), first, plan)
+    1 => amend(dana, second, 1, "burn Aurora 3 m/s")
+    else => Crew { ..crew, dana }.send(plan)
+  }
+}
+
 test "a director manages the crew, and only the crew sees the mission" with scenarios {
   with_server(() => {
     Crew { path, dana, ann, bo } = found_mission()
@@ -240,6 +338,7 @@ fn set_up_customer(name: Str) -> Customer {
   told = crew.posted("burn Aurora; slew Borealis", ["{name}ann", "{name}bo"])
   _ = read_back(crew.ann, told, "burn Aurora; {name}")
   _ = read_back(crew.bo, told, "slew Borealis; burn Aurora")
+  _ = amend(crew.dana, told, 2, "roll Borealis")
   Crew { path, dana, ann, bo } = crew
   Customer {
     people: [dana, ann],
@@ -247,6 +346,7 @@ fn set_up_customer(name: Str) -> Customer {
       (ann, "PUT DELETE /missions/:mission/crew/*"),
       (ann, "POST /missions/:mission/spacecraft"),
       (ann, "POST /missions/:mission/instructions"),
+      (ann, "PUT /missions/:mission/instructions/:id/clauses/:number"),
     ],
     leavers: [(bo, dana.new_request("DELETE", "{path}/crew/{name}bo", ""))],
   }

@@ -1,4 +1,4 @@
-// The routes for instructions and their readbacks.
+// The routes for instructions, their readbacks and their amendments.
 import error
 import json { Json }
 import server/http { Request, Response, SignedIn }
@@ -18,6 +18,7 @@ pub fn add_routes(edit router: http.Router<Text>) {
   router.write("POST /missions/:mission/instructions", post)
   router.read("GET /missions/:mission/instructions/:id", show)
   router.write("POST /missions/:mission/instructions/:id/readbacks", read_back)
+  router.write("PUT /missions/:mission/instructions/:id/clauses/:number", amend)
 }
 
 type Names = List<Text> where 1 <= it.size <= 100
@@ -101,5 +102,41 @@ fn read_back(
     state.instructions.put((mission, id), Private(mission, told))
     state.readbacks.put((mission, id, person.id), Private(mission, said))
     http.json_of(201, views.recipient(told, person, said))
+  })
+}
+
+data Amendment is Json { text: InstructionText }
+
+fn amend(
+  caller: SignedIn<Text>,
+  request: Request,
+  mission: Str,
+  id: Str,
+  number: Int,
+  new: Amendment,
+) -> Response {
+  database.write(request, caller, (state, tx) => {
+    director = access.director_for(state, caller, mission)
+    var told = access.instruction(state, director, id)
+    if not 1 <= number <= told.clauses.size {
+      fail error.new(404, "There's no such clause.", code: "not_found")
+    }
+
+    anchors = Anchors { sent_at: tx.now, posted_at: told.posted_at }
+    reading = parser.parse(new.text, context(state, director, anchors, is_instruction: true))
+    if not reading.problems.is_empty() { return views.refusal(reading.problems, new.text) }
+    [statement] = reading.statements
+      else fail error.new(422, "An amendment is one clause.", code: "not_one_clause")
+
+    // A readback may not repeat itself, so it couldn't restate two clauses that say the same.
+    for at, clause in told.clauses {
+      if at != number - 1 and clause.draft.statement.means_same(statement) {
+        fail error.conflict("Clause {at + 1} already says that.", code: "repeated_clause")
+      }
+    }
+
+    told.amend(number - 1, draft(statement, new.text, director, tx.now))
+    state.instructions.put((mission, id), Private(mission, told))
+    http.json_of(200, views.instruction(state, director, id))
   })
 }

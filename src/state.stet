@@ -35,7 +35,8 @@ CrewIndexes is store.Indexes<(Text, Text), Private<Seat>> {
   }
 }
 
-pub type InstructionText = Text where it.size <= 8_000
+const max_instruction_size = 8_000
+pub type InstructionText = Text where it.size <= max_instruction_size
 
 // A readback has room to be wordier than the longest instruction.
 pub type ReadbackText = Text where it.size <= 32_000
@@ -92,6 +93,25 @@ pub State is saved_state.Stored {
         and instructions.all_changes(before.instructions, (_, old_row, new_row) => {
           new_row is some(stored) and confirms_for_nobody_else(old_row, opened(stored), tx.user_id)
         }),
+    )
+
+    tx.guard_rule(
+      "only a director amends a clause, and then nobody has confirmed it",
+      instructions.all_changes(before.instructions, ((id, _), old_row, new_row) => {
+        (some(was), some(now)) = (old_row, new_row) else return true
+        is_fair_edit(opened(was), opened(now), before.may_direct(id, tx.user_id))
+      }),
+    )
+
+    // Otherwise amendments could make an instruction too long to be read back.
+    tx.guard_rule(
+      "an instruction's clauses have at most 8,000 bytes",
+      instructions.all_new_values(
+        before.instructions,
+        row => opened(row).clauses.sum(clause => clause.draft.text.size),
+        size => size <= max_instruction_size,
+      ),
+      message: "The instruction would be too long.",
     )
 
     tx.guard_rule(
@@ -155,6 +175,17 @@ fn confirms_for_nobody_else(
       was_there = earlier.get(at) is some(old_clause) and old_clause.confirmed_by.has(id)
       if not was_there and not (id == member_id and after.is_for(id)) { return false }
     }
+  }
+
+  true
+}
+
+fn is_fair_edit(before: Instruction, after: Instruction, is_director: Bool) -> Bool {
+  if before.clauses.size != after.clauses.size { return false }
+  for at, clause in after.clauses {
+    earlier = before.clauses[at]
+    is_amended = clause.draft != earlier.draft or clause.revision != earlier.revision
+    if is_amended and not (is_director and clause.confirmed_by.is_empty()) { return false }
   }
 
   true

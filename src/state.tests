@@ -83,3 +83,14 @@ test "nobody reads back for another" {
   expect is_allowed(who, state => confirm(edit state, "ann")) == (who == "ann")
   expect not is_allowed("dana", state => confirm(edit state, "dana"))
 }
+
+test "only a director amends a clause, and then nobody has confirmed it" {
+  who = each("dana", "ann", "")
+  var amended = order()
+  amended.amend(0, draft("slew Aurora"))
+  expect is_allowed(who, state => state.instructions.put(("m", "i"), Private("m", amended)))
+    == (who == "dana")
+
+  _ = amended.read_back("ann", parser.parse("slew Aurora", samples.context()))
+  expect not is_fair_edit(order(), amended, is_director: true)
+}
