@@ -3,6 +3,7 @@
 import error
 import server/http { SignedIn }
 import server/private_rows { Private, Reader }
+import server/store
 import ./instruction { Instruction, Person }
 import ./state { Mission, Readback, Role, Seat, State }
 
@@ -66,6 +67,20 @@ pub fn read_instruction(viewer: Viewer, stored: Private<Instruction>) -> Instruc
 pub fn instruction(state: State, viewer: Viewer, id: Str) -> Instruction {
   stored = error.found(state.instructions.get((viewer.reader.owner, id)))
   error.found(read_instruction(viewer, stored))
+}
+
+// The ids of a page of the instructions that the viewer may see, newest first.
+pub fn instruction_ids(state: State, viewer: Viewer, cursor: Str, limit: Int) -> store.Page<Text> {
+  mission_id = viewer.reader.owner
+  if viewer.seat.role is :director {
+    return state.instructions.all()
+      .under(mission_id)
+      .reversed()
+      .page(cursor, limit, ((_, id), _) => id)
+  }
+
+  inbox = state.instructions.all_with_key(it => it.inbox, (mission_id, viewer.id))
+  inbox.reversed().page(cursor, limit, ((_, id), _) => id)
 }
 
 // The instruction, if the viewer is one of those who have to read it back.

@@ -141,6 +141,19 @@ test "only a recipient reads back, and other operators don't see it" with scenar
   })
 }
 
+test "another operator can't tell that Ann has read back" with scenarios {
+  with_server(() => {
+    crew = found_mission()
+    path = crew.posted(plan)
+    pages: List<Text> = ["/missions", crew.path, "{crew.path}/instructions", path]
+    before = pages.map(page => crew.bo.get(page).body)
+    for text in ["burn Aurora", plan] {
+      expect read_back(crew.ann, path, text).status() == 201
+      expect pages.map(page => crew.bo.get(page).body) == before
+    }
+  })
+}
+
 test "a relative time that's repeated later is a later time" with scenarios {
   with_server(() => {
     crew = found_mission()
@@ -165,6 +178,27 @@ test "readbacks that arrive together are all counted" with scenarios {
     for at in 0..2 {
       expect crew.dana.get(path).text_at("recipients.{at}.status") == "agreed"
     }
+  })
+}
+
+test "a director lists every instruction, and an operator their own, newest first" with scenarios {
+  with_server(() => {
+    crew = found_mission()
+    _ = read_back(crew.bo, crew.posted("burn Aurora"), "burn Aurora")
+    _ = crew.posted("slew Aurora", ["ann"])
+    _ = crew.posted("roll Aurora", ["bo"])
+
+    path = "{crew.path}/instructions"
+    everything = crew.dana.get(path)
+    expect everything.int_at("instructions.size") == 3
+    expect everything.json_at("instructions.2.recipients")
+      == `[{"name":"ann","status":"waiting"},{"name":"bo","status":"agreed"}]`
+
+    first = crew.bo.get("{path}?limit=1")
+    expect first.json_at("instructions.0.clauses") == `["Aurora: roll"]`
+    second = crew.bo.get("{path}?from={first.text_at("next")}")
+    expect second.json_at("instructions.0.recipients") == `[{"name":"bo","status":"agreed"}]`
+    expect second.int_at("instructions.size") == 1 and second.json_at("next") == "null"
   })
 }
 
@@ -254,6 +288,7 @@ test "whatever fails, what was accepted is kept, and a retry isn't counted twice
     expect tasks.map_index(3, i => keyed_write(crew, first, second, i).status()) == [201, 200, 201]
     expect crew.dana.get(first).int_at("recipients.0.readback.attempt") == 1
     expect crew.dana.get(second).int_at("clauses.0.revision") == 2
+    expect crew.dana.get("{crew.path}/instructions").int_at("instructions.size") == 3
   })
 }
 

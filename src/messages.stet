@@ -8,14 +8,16 @@ import server/verbs { Verbs }
 import ./access { Viewer }
 import ./fleet
 import ./instruction { Draft, Instruction, Person }
+import ./missions { Paging }
 import ./parser { Context }
 import ./state { database, InstructionText, Readback, ReadbackText, State }
 import ./statement { Statement }
 import ./times { Anchors }
-import ./views { InstructionView }
+import ./views { InstructionView, Summary }
 
 pub fn add_routes(edit router: http.Router<Text>) {
   router.write("POST /missions/:mission/instructions", post)
+  router.read("GET /missions/:mission/instructions", list)
   router.read("GET /missions/:mission/instructions/:id", show)
   router.write("POST /missions/:mission/instructions/:id/readbacks", read_back)
   router.write("PUT /missions/:mission/instructions/:id/clauses/:number", amend)
@@ -70,6 +72,20 @@ fn draft(statement: Statement, text: Str, director: Viewer, now: Moment) -> Draf
     author: director.person().name,
     written_at: now,
   }
+}
+
+data InstructionList { instructions: List<Summary>, next: Text? }
+InstructionList is Json { writes_null = true }
+
+fn list(caller: SignedIn<Text>, request: Request, mission: Str, paging: Paging) -> InstructionList {
+  database.read(request, state => {
+    viewer = access.viewer_for(state, caller, mission)
+    page = access.instruction_ids(state, viewer, paging.from, paging.limit)
+    InstructionList {
+      instructions: page.items.map(id => views.summary(state, viewer, id)),
+      next: page.next,
+    }
+  })
 }
 
 fn show(caller: SignedIn<Text>, request: Request, mission: Str, id: Str) -> InstructionView {

@@ -50,13 +50,24 @@ pub data Readback {
   findings: List<Finding>,
 }
 
+pub data InstructionIndexes { inbox: store.Index<(Text, Text)> }  // by mission and recipient
+
+InstructionIndexes is store.Indexes<(Text, Text), Private<Instruction>> {
+  fn add_keys(edit self, key: (Text, Text), stored: Private<Instruction>) {
+    for person in stored.read_for_index(@inbox).recipients { @inbox.add((key.0, person.id)) }
+  }
+}
+
 // The owner of every Private row is its mission.
 pub type State {
   pub missions: store.Table<Text, Private<Mission>, store.InMemory, MissionIndexes> = store.Table(),
   // by mission and member
   pub crew: store.Table<(Text, Text), Private<Seat>, store.InMemory, CrewIndexes> = store.Table(),
   // by mission and id
-  pub instructions: store.Table<(Text, Text), Private<Instruction>> = store.Table(),
+  pub instructions: store.Table<(
+    Text,
+    Text,
+  ), Private<Instruction>, store.InMemory, InstructionIndexes> = store.Table(),
   // by mission, instruction and member
   pub readbacks: store.Table<(Text, Text, Text), Private<Readback>> = store.Table(),
 }

@@ -51,6 +51,30 @@ pub fn instruction(state: State, viewer: Viewer, id: Str) -> InstructionView {
   }
 }
 
+data Standing is Json { name: Text, status: Status }
+
+pub data Summary is Json {
+  id: Text,
+  author: Text,
+  posted_at: Moment,
+  clauses: List<Text>,
+  recipients: List<Standing>,
+}
+
+pub fn summary(state: State, viewer: Viewer, id: Str) -> Summary {
+  told = access.instruction(state, viewer, id)
+  Summary {
+    id,
+    author: told.author.name,
+    posted_at: told.posted_at,
+    clauses: told.clauses.map(clause => clause.draft.statement.wording()),
+    recipients: access.visible_recipients(viewer, told).map(person => {
+      latest = access.readback(state, viewer, id, person.id)
+      Standing { name: person.name, status: told.status(person.id, latest?.findings) }
+    }),
+  }
+}
+
 data ReadbackView is Json {
   passed: Bool,
   text: Text,
