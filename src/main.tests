@@ -213,7 +213,9 @@ test "amending a clause has everyone read that clause back again" with scenarios
     for client in [crew.ann, crew.bo] { _ = read_back(client, path, plan) }
 
     wait(10m)
-    board = amend(crew.dana, path, 1, "burn Aurora 3 m/s at T+1h")
+    reply = amend(crew.dana, path, 1, "burn Aurora 3 m/s at T+1h")
+    expect reply.text_at("clauses.0") == "Aurora: burn by 3 m/s at 2027-03-01T10:00:00Z"
+    board = crew.dana.get(path)
     expect board.text_at("clauses.0.reads_as") == "Aurora: burn by 3 m/s at 2027-03-01T10:00:00Z"
     expect board.int_at("clauses.0.revision") == 2
     for at in 0..2 {

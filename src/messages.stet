@@ -153,6 +153,8 @@ fn amend(
 
     told.amend(number - 1, draft(statement, new.text, director, tx.now))
     state.instructions.put((mission, id), Private(mission, told))
-    http.json_of(200, views.instruction(state, director, id))
+
+    // With everyone's readbacks, this reply could be large enough to hold up other writers.
+    http.json_of(200, views.summary(state, director, id))
   })
 }

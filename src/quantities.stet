@@ -62,6 +62,7 @@ fn finish_duration(edit clause: Words, start: Size, number: Number, unit: Unit) 
       and clause.next_unit() is some(next_unit)
       and next_unit.kind is :duration
       and next_unit.ticks < unit.ticks {
+    // allow(may-not-terminate): each call has a smaller unit, and there are only five
     (rest, rest_wording) = finish_duration(edit clause, start, next_number, next_unit)
     return (total + rest, "{wording} {rest_wording}")
   }

@@ -1,0 +1,95 @@
+#!/usr/bin/env python3
+"""Runs the largest requests that the limits allow through the built server, and kills it."""
+import itertools
+import json
+import os
+import subprocess
+import time
+import urllib.request
+
+ACTIONS = ["burn", "slew", "roll", "pitch", "yaw"]
+UNITS = ["m", "m/s", "deg", "W", "Hz", "kg", "MB", "bps", "rpm", "K"]
+
+
+def start():
+    server = subprocess.Popen([os.environ["PROGRAM"]], stdout=subprocess.PIPE, stderr=subprocess.DEVNULL)
+    assert server.stdout.readline(), "the server didn't start"
+    return server
+
+
+def call(method, path, token=None, body=None, label=None):
+    headers = {"content-type": "application/json"}
+    if token:
+        headers["authorization"] = "Bearer " + token
+    data = None if body is None else json.dumps(body).encode()
+    request = urllib.request.Request(os.environ["URL"] + path, data, headers, method=method)
+    began = time.monotonic()
+    with urllib.request.build_opener(urllib.request.ProxyHandler({})).open(request, timeout=60) as reply:
+        text = reply.read()
+    if label:
+        print(f"{label}: {(time.monotonic() - began) * 1000:.0f} ms, {len(text)} bytes")
+    return json.loads(text)
+
+
+def join(name):
+    return call("POST", "/join", body={"name": name, "password": "a long password"})["token"]
+
+
+def clauses(details):
+    """Fifty clauses, each with those details."""
+    pairs = itertools.product(ACTIONS, range(10))
+    return [f"{action} S{number} {details}" for action, number in pairs]
+
+
+def details(number, prepositions):
+    return " ".join(f"{word} {number}{unit}" for word in prepositions for unit in UNITS)
+
+
+server = start()
+try:
+    dana = join("dana")
+    mission = "/missions/" + call("POST", "/missions", dana, {"name": "Polar"})["id"]
+    for number in range(1000):
+        aliases = [f"S{number}-{alias}".ljust(40, "x") for alias in range(10)]
+        call("POST", mission + "/spacecraft", dana, {"name": f"S{number}", "aliases": aliases})
+
+    names = [f"operator{number}" for number in range(100)]
+    operators = [join(name) for name in names]
+    for name in names:
+        call("PUT", f"{mission}/crew/{name}", dana, {"role": "operator"})
+    assert len(call("GET", mission, dana, label="mission")["spacecraft"]) == 1000
+
+    told = clauses(details(1, ["by", "to"]))
+    body = {"text": ";".join(told).ljust(8000), "recipients": names}
+    posted = call("POST", mission + "/instructions", dana, body, "longest instruction")
+    path = f"{mission}/instructions/{posted['id']}"
+
+    def read_back(token, text, label=None):
+        assert len(text) <= 32000
+        return call("POST", path + "/readbacks", token, {"text": text}, label)
+
+    ann = operators[0]
+    assert read_back(ann, "i " * 16000, "most words")["status"] == "unrecognized"
+    assert read_back(ann, "i;" * 16000, "most clauses")["status"] == "unrecognized"
+    for token in operators:
+        assert read_back(token, "\x01" * 32000)["status"] == "unrecognized"
+    assert len(call("GET", path, dana, label="largest board")["recipients"]) == 100
+    wrong = ";".join(clauses(details(2, ["by at most", "to at least"])))
+    for token in operators:
+        answer = read_back(token, wrong, "most findings" if token == ann else None)
+        assert len(answer["readback"]["findings"]) == 1000
+    assert read_back(ann, ";".join(reversed(told)).ljust(32000), "passing")["status"] == "agreed"
+    call("PUT", path + "/clauses/50", dana, {"text": "reboot S999"}, "amendment")
+    assert read_back(ann, "S999 restart")["status"] == "agreed"
+    board = call("GET", path, dana, label="board")
+    call("GET", mission + "/instructions", dana, label="list")
+
+    server.kill()
+    server.wait()
+    server = start()
+    assert call("GET", path, dana) == board, "the board changed in a crash"
+
+    server.terminate()
+    assert server.wait(10) == 0, "the server didn't stop cleanly"
+finally:
+    server.kill()
