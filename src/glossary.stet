@@ -2,17 +2,18 @@
 import json { Json }
 import server/http { Anyone }
 import server/verbs { Verbs }
-import ./units { Unit }
+import ./units { Kind, Unit }
 import ./vocabulary { Action, Bound, Preposition, Relation, split_phrases, TimeWord }
 
 pub fn add_routes(edit router: http.Router<Text>) { router.read("GET /vocabulary", show) }
 
 type Synonyms = List<Text>
 
+data ActionEntry is Json { phrases: Synonyms, takes: List<Text> }
 data UnitEntry is Json { measures: Text, symbols: Synonyms, names: Synonyms }
 
 data Glossary is Json {
-  actions: List<Synonyms>,
+  actions: List<ActionEntry>,
   prohibitions: Synonyms,
   prepositions: List<Synonyms>,
   bounds: List<Synonyms>,
@@ -25,7 +26,10 @@ data Glossary is Json {
 
 fn show(_: Anyone) -> Glossary {
   Glossary {
-    actions: Action.all.map(each => split_phrases(each.phrases)),
+    actions: Action.all.map(action => ActionEntry {
+      phrases: split_phrases(action.phrases),
+      takes: Kind.all.filter(kind => vocabulary.takes(action, kind)).map(kind => Text(kind.title)),
+    }),
     prohibitions: split_phrases(vocabulary.prohibitions),
     prepositions: Preposition.all.map(each => split_phrases(each.phrases)),
     bounds: Bound.all.map(each => split_phrases(each.phrases)),

@@ -334,7 +334,8 @@ test "a name stands for one spacecraft, and nothing else" with scenarios {
 test "anyone can look up the wording" with scenarios {
   with_server(() => {
     glossary = anonymous().get("/vocabulary")
-    expect glossary.json_at("actions.0") == `["burn","thrust","fire thrusters"]`
+    expect glossary.json_at("actions.0.phrases") == `["burn","thrust","fire thrusters"]`
+    expect glossary.json_at("actions.0.takes") == `["duration","speed","mass","percentage"]`
     expect glossary.text_at("units.0.symbols.0") == "ms"
   })
 }

@@ -85,8 +85,22 @@ fn parse_clause(take clause: Words, context: Context) -> Statement? {
   (action, is_prohibited, action_span) = command else fail Problem { reason: :no_action, span }
   (name, spacecraft_span) = spacecraft else fail Problem { reason: :no_spacecraft, span }
   times.check_together(written_times)
-  if context.is_instruction { times.check_not_passed(written_times, context.anchors) }
+
+  // In a readback, these are reported as differences from the instruction.
+  if context.is_instruction {
+    times.check_not_passed(written_times, context.anchors)
+    check_quantities_suit(action, details)
+  }
+
   Statement { spacecraft: name, action, is_prohibited, details, span, spacecraft_span, action_span }
+}
+
+fn check_quantities_suit(action: Action, details: [Detail]) {
+  for detail in details {
+    if detail.aspect is :quantity(kind, _, _) and not vocabulary.takes(action, kind) {
+      fail Problem { reason: :unsuited_quantity, span: detail.span }
+    }
+  }
 }
 
 fn add_detail(edit details: List<Detail>, detail: Detail) {

@@ -71,3 +71,20 @@ test "any text gives a statement or a problem, which points inside it" (text: Te
   expect reading.statements.size + reading.problems.size > 0
   for problem in reading.problems { expect text.contains(problem.span.of(text)) }
 }
+
+test "an instruction's quantities have to suit its action" {
+  directing = Context { ..context(), is_instruction: true }
+  text = each(
+    "heat Aurora to 20 degrees",
+    "burn Aurora 5 m",
+    "raise Aurora to 5 W",
+    "reboot Aurora 1 kg",
+  )
+  expect parse(text, directing).problems.map(problem => problem.reason) == [:unsuited_quantity]
+  expect parse("heat Aurora to 20 °C at 5 W for 1 h", directing).problems == []
+}
+
+test "turning a spacecraft on isn't taken for slewing it" {
+  expect problems("do not turn on Aurora") == "stray_prohibition: do not"
+  expect problems("turn on Aurora") == "unknown_word: turn"
+}

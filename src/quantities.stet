@@ -59,12 +59,14 @@ fn finish_duration(edit clause: Words, start: Size, number: Number, unit: Unit) 
   (total, wording) = (units.amount(number, unit), measure_text(number, unit))
   before = clause.position
   if clause.next_as(units.parse_number) is some(next_number)
-      and clause.next_unit() is some(next_unit)
-      and next_unit.kind is :duration
-      and next_unit.ticks < unit.ticks {
-    // allow(may-not-terminate): each call has a smaller unit, and there are only five
-    (rest, rest_wording) = finish_duration(edit clause, start, next_number, next_unit)
-    return (total + rest, "{wording} {rest_wording}")
+      and clause.next_unit() is some(next_unit) {
+    // The "30 m" of "1 h 30 m" is surely meant as minutes, so it mustn't become a distance.
+    if next_unit is :meter { fail clause.problem_since(start, :bad_unit) }
+    if next_unit.kind is :duration and next_unit.ticks < unit.ticks {
+      // allow(may-not-terminate): each call has a smaller unit, and there are only five
+      (rest, rest_wording) = finish_duration(edit clause, start, next_number, next_unit)
+      return (total + rest, "{wording} {rest_wording}")
+    }
   }
 
   clause.go_back(before)

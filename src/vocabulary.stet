@@ -1,7 +1,7 @@
 // The words of the restricted wording, apart from units and the names of spacecraft. Each list is
 // of synonyms, in lower case, and its first phrase is the one that the service writes.
 
-import ./units { Unit }
+import ./units { Kind, Unit }
 
 pub table Action  | phrases: Str {
   burn            | "burn, thrust, fire thrusters"
@@ -9,7 +9,7 @@ pub table Action  | phrases: Str {
   burn_retrograde | "burn retrograde, retrograde burn"
   raise_orbit     | "raise orbit, raise, boost"
   lower_orbit     | "lower orbit, lower"
-  slew            | "slew, turn, rotate"
+  slew            | "slew, rotate"
   roll            | "roll"
   pitch           | "pitch"
   yaw             | "yaw"
@@ -33,6 +33,24 @@ pub table Action  | phrases: Str {
 }
 
 pub fn Action.title(self) -> Str { first_phrase(@phrases) }
+
+// The quantities that an instruction may give each action. Without this, "heat to 20 degrees" would
+// be taken as an angle, and two people could agree on it with different scales in mind.
+pub table takes(action: Action, kind: Kind) -> Bool {
+  _                                         | :duration                           => true
+  :burn or :burn_prograde or :burn_retrograde | :speed or :mass or :percentage    => true
+  :raise_orbit or :lower_orbit              | :distance or :speed                 => true
+  :slew or :roll or :pitch or :yaw or :spin | :angle or :turn_rate                => true
+  :transmit or :tune or :downlink or :uplink | :frequency or :power or :data_rate => true
+  :downlink or :uplink or :image            | :data_size                          => true
+  :image                                    | :angle or :distance                 => true
+  :heat or :cool                            | :temperature or :power              => true
+  :charge                                   | :percentage or :power               => true
+  :vent                                     | :mass or :percentage                => true
+  :deploy_arrays or :stow_arrays            | :angle or :percentage               => true
+  :enable_payload                           | :power                              => true
+  _                                         | _                                   => false
+}
 
 // The words that introduce a quantity.
 pub table Preposition | phrases: Str {

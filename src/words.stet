@@ -15,6 +15,7 @@ pub table Reason    | advice: Str {
   bad_number        | "A number such as 2.5 belongs here, with up to 15 digits before its point and 9 after."
   bad_unit          | "A number needs a listed unit. The case of a symbol matters."
   wrong_preposition | "Use `for` with a duration, `at` with a rate, and `by` or `to` with the rest."
+  unsuited_quantity | "The action doesn't take this kind of quantity."
   negative_duration | "A duration can't be negative."
   bad_time          | "Write a time as 14:00, 14:00 tomorrow, 2027-03-01T14:00Z, in 20 min or T+20 min."
   too_precise       | "`in` takes whole minutes, and `T+` takes whole milliseconds."

@@ -7,8 +7,8 @@ import subprocess
 import time
 import urllib.request
 
-ACTIONS = ["burn", "slew", "roll", "pitch", "yaw"]
-UNITS = ["m", "m/s", "deg", "W", "Hz", "kg", "MB", "bps", "rpm", "K"]
+ACTIONS = ["uplink", "downlink"]
+UNITS = ["W", "Hz", "MB", "bps"]
 
 
 def start():
@@ -37,7 +37,7 @@ def join(name):
 
 def clauses(details):
     """Fifty clauses, each with those details."""
-    pairs = itertools.product(ACTIONS, range(10))
+    pairs = itertools.product(ACTIONS, range(25))
     return [f"{action} S{number} {details}" for action, number in pairs]
 
 
@@ -59,7 +59,7 @@ try:
         call("PUT", f"{mission}/crew/{name}", dana, {"role": "operator"})
     assert len(call("GET", mission, dana, label="mission")["spacecraft"]) == 1000
 
-    told = clauses(details(1, ["by", "to"]))
+    told = clauses(details(1, ["by", "to", "by at most"]))
     body = {"text": ";".join(told).ljust(8000), "recipients": names}
     posted = call("POST", mission + "/instructions", dana, body, "longest instruction")
     path = f"{mission}/instructions/{posted['id']}"
@@ -74,7 +74,7 @@ try:
     for token in operators:
         assert read_back(token, "\x01" * 32000)["status"] == "unrecognized"
     assert len(call("GET", path, dana, label="largest board")["recipients"]) == 100
-    wrong = ";".join(clauses(details(2, ["by at most", "to at least"])))
+    wrong = ";".join(clauses(details(2, ["to at most", "by at least", "to at least", "by more than", "to less than"])))
     for token in operators:
         answer = read_back(token, wrong, "most findings" if token == ann else None)
         assert len(answer["readback"]["findings"]) == 1000
