@@ -28,3 +28,16 @@
 - Only a recipient's latest readback is kept, with a count of their attempts.
 - Any director of the mission may amend a clause. It has to be read back again even if it means what
   it did before. Its earlier wording isn't kept, and clauses can't be added or withdrawn.
+- Someone who has agreed and reads back again has to restate every clause, and loses their agreement
+  if that fails. A confirmed clause that's misstated in a later readback is due again.
+- A text may not say the same clause twice, and a clause has at most 20 quantities and times. Only the
+  first problem in each clause is reported.
+- Two different clauses may contradict each other. The service checks agreement, not sense, except
+  that an instruction's quantities have to suit their action and `until` has to be later than `from`.
+- A director has to name the day of a clock time that has already passed today. If one clock time in
+  a clause names its day, all of them have to.
+- `in` takes whole minutes. A number has up to 15 digits before its point and 9 after, and no commas.
+- A spacecraft's name or alias is one word that isn't in the vocabulary, and can't be changed or removed.
+- A director can't be a recipient of an instruction that they post.
+- Quotas: 100 missions founded by a member; 1,000 crew, 1,000 spacecraft and 100,000 instructions in a
+  mission; 10 aliases for a spacecraft.

@@ -1,4 +1,109 @@
 # Read It Back
 
-An HTTP message service for satellite operators. An instruction is acknowledged by restating it, and
-the service checks that the two really agree.
+An HTTP message service for satellite operators. A flight director posts an instruction in a
+restricted wording, and each recipient acknowledges it by typing it back in their own order. The
+service parses both, and shows the director who agreed, who left something out, and exactly where
+anyone's version differs.
+
+## Running it
+
+    stet build
+    tmp/main
+
+It listens on `HOST`:`PORT` (127.0.0.1:8080), and keeps its data in the folder `DATA` (data/). In
+another shell:
+
+```sh
+api() { curl -s -X "$2" "127.0.0.1:8080$3" -H "Authorization: Bearer $1" ${4:+--json "$4"}; echo; }
+field() { python3 -c "import json, sys; print(json.load(sys.stdin)['$1'])"; }
+join() { curl -s 127.0.0.1:8080/join --json "{\"name\":\"$1\",\"password\":\"a long password\"}" | field token; }
+
+dana=$(join dana); ann=$(join ann)
+mission=/missions/$(api $dana POST /missions '{"name":"Polar"}' | field id)
+api $dana PUT $mission/crew/ann '{"role":"operator"}'
+api $dana POST $mission/spacecraft '{"name":"Aurora","aliases":["AU-1"]}'
+order=$mission/instructions/$(api $dana POST $mission/instructions '{"recipients":["ann"],
+  "text":"Burn Aurora 2.5 m/s in 30 min; do not transmit on Aurora for 10 min"}' | field id)
+
+# This passes.
+api $ann POST $order/readbacks '{"text":"No broadcast on AU-1 for 600 s. At T+30 min thrust AU-1 by 9 km/h."}'
+
+# After an amendment, Ann reads back just that clause, and gets it wrong.
+api $dana PUT $order/clauses/2 '{"text":"Do not transmit on Aurora for 20 min"}'
+api $ann POST $order/readbacks '{"text":"Aurora must not transmit for 20 s"}'
+api $dana GET $order
+```
+
+The last reply gives Ann the status `differs`, with this finding. Its offsets count bytes of her text.
+
+```json
+{"kind":"different","clause":2,"about":"duration","expected":"for 20 min","heard":"for 20 s",
+ "at":{"words":"for 20 s","start":25,"end":33}}
+```
+
+## Routes
+
+| Route | Who | Body, or what it returns |
+|-|-|-|
+| `POST /join`, `POST /login` | anyone | `{name, password}`. The reply has a bearer `token`, which `POST /logout` ends |
+| `GET /vocabulary` | anyone | Every action, synonym and unit |
+| `POST /missions` | a member | `{name}`. The founder becomes its director |
+| `GET /missions` | a member | Their missions |
+| `GET /missions/:m` | its crew | The crew and the spacecraft |
+| `PUT`, `DELETE /missions/:m/crew/:name` | a director | `{role}`, which is `director` or `operator` |
+| `POST /missions/:m/spacecraft` | a director | `{name, aliases}` |
+| `POST /missions/:m/instructions` | a director | `{text, recipients}` |
+| `GET /missions/:m/instructions` | its crew | Summaries, newest first |
+| `GET /missions/:m/instructions/:id` | a director or recipient | The clauses, and each recipient's status and latest readback |
+| `POST …/:id/readbacks` | a recipient | `{text}`. It's saved with 201 whether it passes or not, so look at `status` |
+| `PUT …/:id/clauses/:number` | a director | `{text}`, which replaces that one clause |
+
+An operator sees only the instructions that were sent to them, and only their own answers. A
+director's text that can't be read gets 422, with each problem and its place. Lists take `limit`, and
+`from` with the last page's `next`. A write can be retried safely with an `Idempotency-Key` header.
+
+| Status | The recipient |
+|-|-|
+| `waiting` | hasn't answered |
+| `agreed` | has confirmed every clause as it now stands |
+| `amended` | had agreed, and now has to read back the `unconfirmed_clauses` |
+| `differs` | said something else, added something or dropped a prohibition |
+| `unrecognized` | used wording that couldn't be read |
+| `incomplete` | left out a clause, a quantity or a time |
+
+## The wording
+
+Clauses end with a semicolon, a period or a line break. Each has one spacecraft, one action, and any
+quantities and times. Clauses and their parts may come in any order, so use times to give a sequence.
+
+- **A prohibition** (`do not`, `never`, `must not`, `no`) comes just before its action.
+- **A quantity** is a decimal and a unit: `by 5 deg` (a change), `to 20 °C` (a level), `at 2.2 GHz` (a
+  rate) or `for 1 h 30 min`. A bound such as `at most` may come before the number. Case matters only
+  in a unit's symbol, so `MB` isn't `Mb`.
+- **A time** is in UTC, after `at`, `by`, `before`, `after`, `not before`, `from` or `until`. Write
+  `14:00` (today), `14:00 tomorrow`, `2027-03-01T14:00Z`, `in 20 min` (from the minute you send it) or
+  `T+20 min` (from the minute the instruction was first posted).
+
+An instruction has up to 8,000 bytes, 50 clauses and 100 recipients, and a readback up to 32,000 bytes.
+
+## What's proved, and what isn't
+
+**Proved**
+- Once both texts are parsed, a recipient counts as agreed after a readback exactly when the parser
+  found no problem, it restates every clause that's due, and it says nothing else. Restating a clause
+  means the same spacecraft, action, prohibition, quantities and times.
+- A readback never confirms a clause that it doesn't restate, or changes anyone else's confirmations.
+- After an amendment nobody has confirmed that clause, so nobody counts as agreed. The other clauses
+  are unchanged.
+- Two quantities of one kind convert to the same value exactly when they are equal by their units'
+  definitions, including across the temperature scales.
+- Routes can read a mission's saved rows only for a member of its crew. The lookup of an instruction
+  refuses anyone but a director or a recipient, and that of a readback anyone but a director or its
+  writer. Finding the caller's role is only tested.
+
+**Checked on every write:** only a director posts, amends or changes the crew, an amended clause has no
+confirmations, nobody reads back for another, and the quotas hold.
+
+**Only tested:** the parser, which includes picking out numbers and units, working out times and
+refusing unknown words; what the findings say; that the routes pass the right values to the proved
+functions; and that accepted writes survive crashes and races.

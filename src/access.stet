@@ -65,6 +65,8 @@ pub fn read_instruction(viewer: Viewer, stored: Private<Instruction>) -> Instruc
 }
 
 pub fn instruction(state: State, viewer: Viewer, id: Str) -> Instruction {
+  claim if succeeds { viewer.seat.role is :director or result.is_for(viewer.id) }
+
   stored = error.found(state.instructions.get((viewer.reader.owner, id)))
   error.found(read_instruction(viewer, stored))
 }

@@ -1,4 +1,21 @@
 // Read It Back: a message service in which an instruction is acknowledged by restating it.
+//
+// A text goes through words.stet and parser.stet to become statements. compare.stet sets those
+// against an instruction's, and instruction.stet keeps who has confirmed what. messages.stet and
+// missions.stet have the routes, state.stet has the data, and access.stet says who may do what.
+//
+// What must never happen, and what stops it:
+// - A readback passes that doesn't match: the claims on `compare.findings` and
+//   `Instruction.read_back`.
+// - A conversion rounds: the proofs in units.stet.
+// - An unknown word is skipped: `parser.parse_part` reads a listed phrase or fails, and
+//   compare.tests tries stray words and characters in every position.
+// - Someone counts as agreeing to a clause that has since changed: the claims on
+//   `Instruction.amend`, and `State.rules`.
+// - Someone reads back for another, or an operator directs: `State.rules`.
+// - Someone sees another mission's rows, or another operator's readback: the claims in access.stet,
+//   and the one below.
+// - An accepted write is lost: each is one change to the store, and main.tests crashes the server.
 
 import cores
 import settings

@@ -18,6 +18,7 @@ pub table Kind | title: Str {
 
 // Each kind is counted in a tick that divides all of its units, and `ticks` is a unit's size in
 // those. A symbol has to be typed in its own case, since mW isn't MW. A name may be in any case.
+// Saved clauses hold their values in ticks, so changing a tick takes a migration.
 // Radians are left out, because no decimal number of them is exactly a number of degrees.
 pub table Unit          | kind: Kind   | ticks: Int     | symbols: Str     | names: Str {
   // The tick is a millisecond.
