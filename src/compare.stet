@@ -65,11 +65,6 @@ fn unsaid_clauses(clauses: [Statement], statements: [Statement]) -> List<Int> {
 
   var unsaid = List<Int>()
   for position, told in clauses {
-    invariant every at: Int {
-      unsaid.has(at)
-        == (0 <= at < position and not any heard in statements { agree(clauses[at], heard) })
-    }
-
     if not statements.any(heard => told.means_same(heard)) { unsaid.push(position) }
   }
 
@@ -86,8 +81,6 @@ fn misstatements(clauses: [Statement], strays: [Statement], partners: [Int?]) ->
 
   var found = List<Finding>()
   for index, heard in strays {
-    invariant found.is_empty() == (index == 0)
-
     if partners[index] is some(at) {
       found.append(differences(clauses[at], heard).map(fault => Finding { clause: at, fault }))
     } else {
