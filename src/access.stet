@@ -11,11 +11,23 @@ import ./state { Mission, Readback, Role, Seat, State }
 // themselves.
 pub check Viewer { reader: Reader, id: Text, seat: Seat }
 
+// What a row holds, if it exists and belongs to the mission.
+spec fn saved<T: Copy>(row: Private<T>?, mission_id: Str) -> T? {
+  stored = try row
+  try stored.read(private_rows.read_as(mission_id))
+}
+
+// Whether this is that member, in that mission, with the name and role that are saved for them.
+spec fn Viewer.is_seated(self, state: State, member_id: Str, mission_id: Str) -> Bool {
+  @id == member_id
+    and @reader.owner == mission_id
+    and saved(state.crew.row((mission_id, member_id)), mission_id) == @seat
+}
+
 // Someone who isn't on the crew gets 404, as if the mission didn't exist.
 pub fn viewer_for(state: State, caller: SignedIn<Text>, mission_id: Str) -> Viewer {
-  claim if succeeds {
-    result.id == caller.id and state.crew.has((result.reader.owner, caller.id))
-  }
+  claim succeeds == (saved(state.crew.row((mission_id, caller.id)), mission_id) is not none)
+  claim if succeeds { result.is_seated(state, caller.id, mission_id) }
 
   reader = private_rows.read_as(mission_id)
   stored = error.found(state.crew.get((mission_id, caller.id)))
@@ -24,7 +36,10 @@ pub fn viewer_for(state: State, caller: SignedIn<Text>, mission_id: Str) -> View
 }
 
 pub fn director_for(state: State, caller: SignedIn<Text>, mission_id: Str) -> Viewer {
-  claim if succeeds { result.seat.role is :director }
+  claim succeeds
+    == (saved(state.crew.row((mission_id, caller.id)), mission_id) is some(seat)
+      and seat.role is :director)
+  claim if succeeds { result.is_seated(state, caller.id, mission_id) }
 
   viewer = viewer_for(state, caller, mission_id)
   if viewer.seat.role is not :director {
@@ -39,6 +54,8 @@ pub fn Viewer.role(self) -> Role { @seat.role }
 pub fn Viewer.person(self) -> Person { Person { id: @id, name: @seat.name } }
 
 pub fn mission(state: State, viewer: Viewer) -> Mission {
+  claim saved(state.missions.row(viewer.reader.owner), viewer.reader.owner) == result
+
   stored = state.missions.get(viewer.reader.owner) else panic("a seat's mission exists")
   stored.read(viewer.reader) else panic("a mission owns its row")
 }
@@ -65,7 +82,10 @@ pub fn read_instruction(viewer: Viewer, stored: Private<Instruction>) -> Instruc
 }
 
 pub fn instruction(state: State, viewer: Viewer, id: Str) -> Instruction {
-  claim if succeeds { viewer.seat.role is :director or result.is_for(viewer.id) }
+  spec row = saved(state.instructions.row((viewer.reader.owner, id)), viewer.reader.owner)
+  claim succeeds
+    == (row is some(told) and (viewer.seat.role is :director or told.is_for(viewer.id)))
+  claim if succeeds { row is some(told) and identical(result, told) }
 
   stored = error.found(state.instructions.get((viewer.reader.owner, id)))
   error.found(read_instruction(viewer, stored))
@@ -87,7 +107,9 @@ pub fn instruction_ids(state: State, viewer: Viewer, cursor: Str, limit: Int) ->
 
 // The instruction, if the viewer is one of those who have to read it back.
 pub fn instruction_to_read_back(state: State, viewer: Viewer, id: Str) -> Instruction {
-  claim if succeeds { result.is_for(viewer.id) }
+  spec row = saved(state.instructions.row((viewer.reader.owner, id)), viewer.reader.owner)
+  claim succeeds == (row is some(told) and told.is_for(viewer.id))
+  claim if succeeds { row is some(told) and identical(result, told) }
 
   told = instruction(state, viewer, id)
   if not told.is_for(viewer.id) {
@@ -103,11 +125,17 @@ fn Viewer.may_see_answer_of(self, member_id: Str) -> Bool {
 }
 
 pub fn visible_recipients(viewer: Viewer, told: Instruction) -> List<Person> {
+  claim if viewer.seat.role is :director { result == told.recipients }
+  claim if viewer.seat.role is :operator {
+    result == told.recipients.filter(person => person.id == viewer.id)
+  }
+
   told.recipients.filter(person => viewer.may_see_answer_of(person.id))
 }
 
 pub fn readback(state: State, viewer: Viewer, id: Str, member_id: Str) -> Readback? {
-  claim if result is not none { viewer.seat.role is :director or member_id == viewer.id }
+  spec row = saved(state.readbacks.row((viewer.reader.owner, id, member_id)), viewer.reader.owner)
+  claim result == if viewer.seat.role is :director or member_id == viewer.id { row } else { none }
 
   if not viewer.may_see_answer_of(member_id) { return none }
   stored = try state.readbacks.get((viewer.reader.owner, id, member_id))

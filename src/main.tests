@@ -14,7 +14,13 @@ fn sign_up(name: Str) -> TestClient {
 // A mission that Dana directs, with Ann and Bo as its operators.
 data Crew { path: Text, dana: TestClient, ann: TestClient, bo: TestClient }
 
-fn found_mission(prefix: Str = "") -> Crew {
+fn found_mission() -> Crew {
+  crew = gather_crew("")
+  crew.register_fleet()
+  crew
+}
+
+fn gather_crew(prefix: Str) -> Crew {
   dana = sign_up("{prefix}dana")
   path = "/missions/{dana.post("/missions", json.object().put("name", "{prefix}Polar").finish()).text_at("id")}"
   crew = Crew { path, dana, ann: sign_up("{prefix}ann"), bo: sign_up("{prefix}bo") }
@@ -22,11 +28,13 @@ fn found_mission(prefix: Str = "") -> Crew {
     expect dana.put("{path}/crew/{prefix}{name}", `{"role":"operator"}`).status() == 200
   }
 
-  for spacecraft in [`{"name":"Aurora","aliases":["AU-1"]}`, `{"name":"Borealis"}`] {
-    expect dana.post("{path}/spacecraft", spacecraft).status() == 201
-  }
-
   crew
+}
+
+fn Crew.register_fleet(self) {
+  for spacecraft in [`{"name":"Aurora","aliases":["AU-1"]}`, `{"name":"Borealis"}`] {
+    expect @dana.post("{@path}/spacecraft", spacecraft).status() == 201
+  }
 }
 
 fn Crew.send(self, text: Str, recipients: List<Text> = ["ann", "bo"]) -> Reply {
@@ -319,6 +327,21 @@ test "a director manages the crew, and only the crew sees the mission" with scen
   })
 }
 
+test "a role in one mission counts for nothing in another" with scenarios {
+  with_server(() => {
+    crew = found_mission()
+    told = crew.posted(plan, ["bo"])
+    own = "/missions/{crew.ann.post("/missions", `{"name":"Tropic"}`).text_at("id")}"
+    expect crew.ann.put("{own}/crew/bo", `{"role":"director"}`).status() == 200
+
+    expect crew.ann.put("{crew.path}/crew/bo", `{"role":"director"}`).status() == 403
+    expect amend(crew.bo, told, 1, "roll Aurora").status() == 403
+    expect crew.ann.get(told).status() == 404
+    expect crew.ann.get(told.replace(crew.path, own)).status() == 404
+    expect crew.dana.get(own).status() == 404
+  })
+}
+
 test "a name stands for one spacecraft, and nothing else" with scenarios {
   with_server(() => {
     Crew { path, dana, ann, .. } = found_mission()
@@ -372,17 +395,23 @@ test "a member founds at most 100 missions, even across a crash" with scenarios 
 }
 
 fn set_up_customer(name: Str) -> Customer {
-  crew = found_mission(name)
+  crew = gather_crew(name)
+
+  // A spacecraft can only be registered once, so an operator who is to try that has to be ready.
+  cy = sign_up("{name}cy")
+  expect crew.dana.put("{crew.path}/crew/{name}cy", `{"role":"operator"}`).status() == 200
+  crew.register_fleet()
+
   told = crew.posted("burn Aurora; slew Borealis", ["{name}ann", "{name}bo"])
   _ = read_back(crew.ann, told, "burn Aurora; {name}")
   _ = read_back(crew.bo, told, "slew Borealis; burn Aurora")
   _ = amend(crew.dana, told, 2, "roll Borealis")
   Crew { path, dana, ann, bo } = crew
   Customer {
-    people: [dana, ann],
+    people: [dana, ann, cy],
     refused: [
       (ann, "PUT DELETE /missions/:mission/crew/*"),
-      (ann, "POST /missions/:mission/spacecraft"),
+      (cy, "POST /missions/:mission/spacecraft"),
       (ann, "POST /missions/:mission/instructions"),
       (ann, "PUT /missions/:mission/instructions/:id/clauses/:number"),
     ],
