@@ -86,31 +86,65 @@ pub State is saved_state.Stored {
     State { missions, crew, instructions, readbacks } = after
 
     tx.guard_rule(
-      "only a director changes a mission or its crew",
-      missions.all_changes(before.missions, (id, _, _) => before.may_direct(id, tx.user_id))
-        and crew.all_changes(before.crew, ((id, _), _, _) => before.may_direct(id, tx.user_id)),
+      "a row belongs to the mission in its key",
+      missions.all_changes(before.missions, (id, _, row) => is_owned_by(row, id))
+        and crew.all_changes(before.crew, (key, _, row) => is_owned_by(row, key.0))
+        and instructions.all_changes(before.instructions, (key, _, row) => is_owned_by(row, key.0))
+        and readbacks.all_changes(before.readbacks, (key, _, row) => is_owned_by(row, key.0)),
     )
 
     tx.guard_rule(
-      "only a director posts an instruction, and nobody removes one",
+      "only a director changes a mission or its crew",
+      missions.all_changes(before.missions, (id, _, _) => before.may_manage(id, tx.user_id))
+        and crew.all_changes(before.crew, ((id, _), _, _) => before.may_manage(id, tx.user_id)),
+    )
+
+    tx.guard_rule(
+      "only a director posts an instruction, as themselves and to others on the crew",
       instructions.all_changes(before.instructions, ((id, _), old_row, new_row) => {
-        new_row is not none and (old_row is not none or before.may_direct(id, tx.user_id))
+        (none, some(stored)) = (old_row, new_row) else return true
+        before.is_fair_posting(id, opened(stored), tx.user_id, tx.now)
       }),
     )
 
     tx.guard_rule(
-      "nobody reads back for another",
-      readbacks.all_changes(before.readbacks, ((_, _, member_id), _, _) => member_id == tx.user_id)
-        and instructions.all_changes(before.instructions, (_, old_row, new_row) => {
-          new_row is some(stored) and confirms_for_nobody_else(old_row, opened(stored), tx.user_id)
-        }),
+      "an instruction stays, with its author, time, recipients and number of clauses",
+      instructions.all_changes(before.instructions, (_, old_row, new_row) => {
+        was = old_row else return true
+        new_row is some(now) and keeps_heading(opened(was), opened(now))
+      }),
     )
 
     tx.guard_rule(
       "only a director amends a clause, and then nobody has confirmed it",
       instructions.all_changes(before.instructions, ((id, _), old_row, new_row) => {
         (some(was), some(now)) = (old_row, new_row) else return true
-        is_fair_edit(opened(was), opened(now), before.may_direct(id, tx.user_id))
+        is_fair_edit(opened(was), opened(now), before.is_director(id, tx.user_id))
+      }),
+    )
+
+    tx.guard_rule(
+      "nobody reads back for another",
+      readbacks.all_changes(before.readbacks, (key, _, _) => key.2 == tx.user_id)
+        and instructions.all_changes(before.instructions, (_, old_row, new_row) => {
+          (some(was), some(now)) = (old_row, new_row) else return true
+          leaves_others_alone(opened(was), opened(now), tx.user_id)
+        }),
+    )
+
+    tx.guard_rule(
+      "a readback is a recipient's, and they have agreed just if it passed",
+      readbacks.all_changes(before.readbacks, (key, _, new_row) => {
+        new_row is some(stored) and after.is_fair_readback(key, opened(stored))
+      }),
+    )
+
+    tx.guard_rule(
+      "a clause is only confirmed by a passing readback",
+      instructions.all_changes(before.instructions, ((mission_id, id), old_row, new_row) => {
+        (some(was), some(now)) = (old_row, new_row) else return true
+        not gains_confirmation(opened(was), opened(now), tx.user_id)
+          or has_just_passed(before, after, (mission_id, id, tx.user_id))
       }),
     )
 
@@ -165,39 +199,83 @@ pub State is saved_state.Stored {
 }
 
 // Only the rules may call this, since it reads any mission's row.
-fn opened<T: Copy>(stored: Private<T>) -> T {
+fn opened<T>(stored: Private<T>) -> read T {
   stored.read(private_rows.read_as(stored.owner)) else panic("a row's owner can read it")
 }
 
-// Anyone may found a mission that doesn't exist yet.
-fn State.may_direct(self, mission_id: Str, member_id: Str) -> Bool {
-  if not @missions.has(mission_id) { return true }
+fn is_owned_by<T>(row: Private<T>?, mission_id: Str) -> Bool {
+  stored = row else return true
+  stored.owner == mission_id
+}
+
+fn State.is_director(self, mission_id: Str, member_id: Str) -> Bool {
   @crew.get((mission_id, member_id)) is some(seat) and opened(seat).role is :director
 }
 
-fn confirms_for_nobody_else(
-  before: Private<Instruction>?,
-  after: Instruction,
-  member_id: Str,
-) -> Bool {
-  earlier = before.map(stored => opened(stored).clauses) else []
-  for at, clause in after.clauses {
-    for id in clause.confirmed_by {
-      was_there = earlier.get(at) is some(old_clause) and old_clause.confirmed_by.has(id)
-      if not was_there and not (id == member_id and after.is_for(id)) { return false }
-    }
-  }
-
-  true
+// Anyone may found a mission that doesn't exist yet.
+fn State.may_manage(self, mission_id: Str, member_id: Str) -> Bool {
+  not @missions.has(mission_id) or @is_director(mission_id, member_id)
 }
 
-fn is_fair_edit(before: Instruction, after: Instruction, is_director: Bool) -> Bool {
-  if before.clauses.size != after.clauses.size { return false }
-  for at, clause in after.clauses {
-    earlier = before.clauses[at]
-    is_amended = clause.draft != earlier.draft or clause.revision != earlier.revision
-    if is_amended and not (is_director and clause.confirmed_by.is_empty()) { return false }
-  }
+fn State.is_fair_posting(
+  self,
+  mission_id: Str,
+  told: Instruction,
+  member_id: Str,
+  now: Moment,
+) -> Bool {
+  @is_director(mission_id, member_id)
+    and told.author.id == member_id
+    and told.posted_at == now
+    and told.recipients.all(person => person.id != member_id and @crew.has((mission_id, person.id)))
+    and told.clauses.all(clause => clause.confirmed_by.is_empty())
+}
 
-  true
+fn keeps_heading(before: Instruction, after: Instruction) -> Bool {
+  after.author == before.author
+    and after.posted_at == before.posted_at
+    and after.recipients == before.recipients
+    and after.clauses.size == before.clauses.size
+}
+
+// The next three compare the clauses that both have, since `keeps_heading` sees to their number.
+fn is_fair_edit(before: Instruction, after: Instruction, is_director: Bool) -> Bool {
+  every at in 0..min(before.clauses.size, after.clauses.size) {
+    (was, now) = (before.clauses[at], after.clauses[at])
+    (now.draft == was.draft and now.revision == was.revision)
+      or (is_director and now.revision > was.revision and now.confirmed_by.is_empty())
+  }
+}
+
+// Only an amendment takes away another member's confirmation, and nothing gives them one.
+fn leaves_others_alone(before: Instruction, after: Instruction, member_id: Str) -> Bool {
+  every at in 0..min(before.clauses.size, after.clauses.size) {
+    (was, now) = (before.clauses[at], after.clauses[at])
+    now.confirmed_by.all(id => id == member_id or was.confirmed_by.has(id))
+      and (now.revision != was.revision
+        or was.confirmed_by.all(id => id == member_id or now.confirmed_by.has(id)))
+  }
+}
+
+fn gains_confirmation(before: Instruction, after: Instruction, member_id: Str) -> Bool {
+  any at in 0..min(before.clauses.size, after.clauses.size) {
+    after.clauses[at].confirmed_by.has(member_id)
+      and not before.clauses[at].confirmed_by.has(member_id)
+  }
+}
+
+fn State.is_fair_readback(self, key: (Text, Text, Text), said: Readback) -> Bool {
+  (mission_id, id, member_id) = key
+  told = opened(@instructions.get((mission_id, id)) else return false)
+  @crew.has((mission_id, member_id))
+    and told.is_for(member_id)
+    and said.version == told.version()
+    and said.findings.is_empty() == told.has_agreed(member_id)
+}
+
+// Whether this change saved a new readback under that key, which has no findings.
+fn has_just_passed(before: State, after: State, key: (Text, Text, Text)) -> Bool {
+  said = opened(after.readbacks.get(key) else return false)
+  earlier_attempts = before.readbacks.get(key).map(stored => opened(stored).attempt) else 0
+  said.attempt > earlier_attempts and said.findings.is_empty()
 }

@@ -11,7 +11,7 @@ fn sample() -> State {
   state.missions.put("m", Private("m", Mission { name: "Polar", founder_id: "dana" }))
   seat(edit state, "dana", :director)
   for name in ["ann", "bo"] { seat(edit state, name, :operator) }
-  state.instructions.put(("m", "i"), Private("m", order()))
+  save(edit state, order())
   state
 }
 
@@ -19,9 +19,18 @@ fn draft(text: Str) -> Draft {
   Draft { text, statement: samples.statements(text)[0], author: "dana", written_at: Moment.epoch() }
 }
 
-fn order() -> Instruction {
-  people = ["dana", "ann", "bo"].map(name => Person { id: name, name })
-  Instruction(people[0], Moment.epoch(), people[1..], [draft("burn Aurora")])
+fn order(
+  author: Str = "dana",
+  recipients: [Text] = ["ann", "bo"],
+  posted_at: Moment = Moment.epoch(),
+  clauses: [Text] = ["burn Aurora"],
+) -> Instruction {
+  people = recipients.map(name => Person { id: name, name })
+  Instruction(Person { id: author, name: author }, posted_at, people, clauses.map(draft))
+}
+
+fn save(edit state: State, told: Instruction, id: Str = "i") {
+  state.instructions.put(("m", id), Private("m", told))
 }
 
 fn seat(edit state: State, name: Str, role: Role) {
@@ -29,7 +38,10 @@ fn seat(edit state: State, name: Str, role: Role) {
 }
 
 fn is_allowed(user_id: Str, make_edit: fn(edit State)) -> Bool {
-  before = sample()
+  is_allowed_from(sample(), user_id, make_edit)
+}
+
+fn is_allowed_from(before: State, user_id: Str, make_edit: fn(edit State)) -> Bool {
   var after = copy before, tx = saved_state.fake_tx(user_id, Moment.epoch())
   make_edit(edit after)
   saved_state.run_rules(before, after, edit tx)
@@ -56,40 +68,132 @@ test "a mission has at most 1,000 spacecraft" {
   expect is_allowed("dana", state => state.missions.put("m", grown)) == (size == 1_000)
 }
 
-test "only a director posts an instruction, and nobody removes one" {
-  who = each("dana", "ann", "stranger", "")
-  expect is_allowed(who, state => state.instructions.put(("m", "j"), Private("m", order())))
-    == (who == "dana")
-  expect not is_allowed(who, state => state.instructions.remove(("m", "i")))
+test "a row belongs to the mission in its key" {
+  owner = each("m", "other")
+  mission = Private(owner, Mission { name: "Tropic", founder_id: "dana" })
+  place = Private(owner, Seat { name: "cy", role: :operator })
+  expect is_allowed("dana", state => state.missions.put("m", mission)) == (owner == "m")
+  expect is_allowed("dana", state => state.crew.put(("m", "cy"), place)) == (owner == "m")
+  expect is_allowed("dana", state => state.instructions.put(("m", "j"), Private(owner, order())))
+    == (owner == "m")
+  expect is_allowed("ann", state => {
+    state.readbacks.put(("m", "i", "ann"), Private(owner, failed()))
+  }) == (owner == "m")
 }
 
-fn confirm(edit state: State, member_id: Str) {
-  var told = order()
-  _ = told.read_back(member_id, parser.parse("burn Aurora", samples.context()))
-  state.instructions.put(("m", "i"), Private("m", told))
+test "only a director posts an instruction, and nobody removes one" {
+  who = each("dana", "ann", "stranger", "")
+  expect is_allowed(who, state => save(edit state, order(who, ["bo"]), "j")) == (who == "dana")
+  expect not is_allowed(who, state => state.instructions.remove(("m", "i")))
+  expect not is_allowed(
+    who,
+    state => state.instructions.put(("x", "j"), Private("x", order(who, []))),
+  )
+}
+
+test "an instruction is posted now, by its author, to others on the crew, with no confirmations" {
+  told = each(
+    order(author: "bo"),
+    order(posted_at: Moment.epoch() + 1m),
+    order(recipients: ["ann", "stranger"]),
+    order(recipients: ["ann", "dana"]),
+    confirmed(order(), "ann"),
+  )
+
+  expect not is_allowed("dana", state => save(edit state, told, "j"))
+}
+
+test "nobody changes an instruction's author, time, recipients or number of clauses" {
+  told = each(
+    order(author: "bo"),
+    order(posted_at: Moment.epoch() + 1m),
+    order(recipients: ["ann"]),
+    order(recipients: ["ann", "bo", "dana"]),
+    order(clauses: ["burn Aurora", "slew Aurora"]),
+  )
+
+  expect not is_allowed(each("dana", "ann"), state => save(edit state, told))
+}
+
+fn confirmed(take told: Instruction, member_id: Str) -> Instruction {
+  expect told.read_back(member_id, parser.parse("burn Aurora", samples.context())) == []
+  told
+}
+
+fn passed() -> Readback {
+  Readback { text: "burn Aurora", sent_at: Moment.epoch(), attempt: 1, version: 1, findings: [] }
+}
+
+fn failed() -> Readback {
+  missing = Finding { clause: 0, fault: :missing(:clause, "Aurora: burn") }
+  Readback { ..passed(), text: "", findings: [missing] }
+}
+
+fn say(edit state: State, member_id: Str, said: Readback) {
+  state.readbacks.put(("m", "i", member_id), Private("m", said))
+}
+
+fn agree(edit state: State, member_id: Str, said: Readback = passed()) {
+  save(edit state, confirmed(order(), member_id))
+  say(edit state, member_id, said)
+}
+
+fn after_ann_agreed() -> State {
+  var state = sample()
+  agree(edit state, "ann")
+  state
 }
 
 test "nobody reads back for another" {
   who = each("dana", "ann", "bo", "")
-  said = Private("m", Readback {
-    text: "",
-    sent_at: Moment.epoch(),
-    attempt: 1,
-    version: 1,
-    findings: [],
+  expect is_allowed(who, state => say(edit state, "ann", failed())) == (who == "ann")
+  expect is_allowed(who, state => agree(edit state, "ann")) == (who == "ann")
+  expect not is_allowed(who, state => save(edit state, confirmed(order(), "ann")))
+  expect is_allowed_from(after_ann_agreed(), who, state => save(edit state, order()))
+    == (who == "ann")
+}
+
+test "only a recipient who is still on the crew reads back" {
+  expect not is_allowed("dana", state => agree(edit state, "dana"))
+  expect not is_allowed("ann", state => {
+    state.readbacks.put(("m", "j", "ann"), Private("m", failed()))
   })
 
-  expect is_allowed(who, state => state.readbacks.put(("m", "i", "ann"), said)) == (who == "ann")
-  expect is_allowed(who, state => confirm(edit state, "ann")) == (who == "ann")
-  expect not is_allowed("dana", state => confirm(edit state, "dana"))
+  var dismissed = sample()
+  dismissed.crew.remove(("m", "ann"))
+  expect not is_allowed_from(dismissed, "ann", state => agree(edit state, "ann"))
+}
+
+test "a confirmation needs a new readback that passed against this version" {
+  expect not is_allowed("ann", state => agree(edit state, "ann", failed()))
+  expect not is_allowed("ann", state => agree(edit state, "ann", Readback {
+    ..passed(),
+    version: 0,
+  }))
+
+  var earlier = sample()
+  say(edit earlier, "ann", passed())
+  expect not is_allowed_from(earlier, "ann", state => agree(edit state, "ann"))
+}
+
+test "a saved readback and the confirmations tell the same story" {
+  expect not is_allowed("ann", state => say(edit state, "ann", passed()))
+  expect not is_allowed_from(after_ann_agreed(), "ann", state => say(edit state, "ann", failed()))
+  expect not is_allowed_from(after_ann_agreed(), "ann", state => {
+    state.readbacks.remove(("m", "i", "ann"))
+  })
 }
 
 test "only a director amends a clause, and then nobody has confirmed it" {
   who = each("dana", "ann", "")
   var amended = order()
   amended.amend(0, draft("slew Aurora"))
-  expect is_allowed(who, state => state.instructions.put(("m", "i"), Private("m", amended)))
+  expect is_allowed(who, state => save(edit state, amended)) == (who == "dana")
+  expect is_allowed_from(after_ann_agreed(), who, state => save(edit state, amended))
     == (who == "dana")
+
+  // Without a new revision, older readbacks wouldn't be shown as outdated.
+  expect not is_allowed(who, state => save(edit state, order(clauses: ["slew Aurora"])))
 
   _ = amended.read_back("ann", parser.parse("slew Aurora", samples.context()))
   expect not is_fair_edit(order(), amended, is_director: true)
