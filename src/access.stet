@@ -3,6 +3,7 @@
 import error
 import server/http { SignedIn }
 import server/private_rows { Private, Reader }
+import server/saved_state { Tx }
 import server/store
 import ./instruction { Instruction, Person }
 import ./state { Mission, Readback, Role, Seat, State }
@@ -25,23 +26,38 @@ spec fn Viewer.is_seated(self, state: State, member_id: Str, mission_id: Str) ->
 }
 
 // Someone who isn't on the crew gets 404, as if the mission didn't exist.
+fn seated(state: State, member_id: Str, mission_id: Str) -> Viewer {
+  claim succeeds == (saved(state.crew.row((mission_id, member_id)), mission_id) is not none)
+  claim if succeeds { result.is_seated(state, member_id, mission_id) }
+
+  reader = private_rows.read_as(mission_id)
+  stored = error.found(state.crew.get((mission_id, member_id)))
+  seat = copy error.found(stored.read(reader))
+  Viewer { reader, id: member_id, seat }
+}
+
 pub fn viewer_for(state: State, caller: SignedIn<Text>, mission_id: Str) -> Viewer {
   claim succeeds == (saved(state.crew.row((mission_id, caller.id)), mission_id) is not none)
   claim if succeeds { result.is_seated(state, caller.id, mission_id) }
 
-  reader = private_rows.read_as(mission_id)
-  stored = error.found(state.crew.get((mission_id, caller.id)))
-  seat = copy error.found(stored.read(reader))
-  Viewer { reader, id: caller.id, seat }
+  seated(state, caller.id, mission_id)
 }
 
-pub fn director_for(state: State, caller: SignedIn<Text>, mission_id: Str) -> Viewer {
-  claim succeeds
-    == (saved(state.crew.row((mission_id, caller.id)), mission_id) is some(seat)
-      and seat.role is :director)
-  claim if succeeds { result.is_seated(state, caller.id, mission_id) }
+// A change acts for the member that the rules will judge it by.
+pub fn writer_for(state: State, tx: Tx, mission_id: Str) -> Viewer {
+  claim succeeds == (saved(state.crew.row((mission_id, tx.user_id)), mission_id) is not none)
+  claim if succeeds { result.is_seated(state, tx.user_id, mission_id) }
 
-  viewer = viewer_for(state, caller, mission_id)
+  seated(state, tx.user_id, mission_id)
+}
+
+pub fn director_for(state: State, tx: Tx, mission_id: Str) -> Viewer {
+  claim succeeds
+    == (saved(state.crew.row((mission_id, tx.user_id)), mission_id) is some(seat)
+      and seat.role is :director)
+  claim if succeeds { result.is_seated(state, tx.user_id, mission_id) }
+
+  viewer = writer_for(state, tx, mission_id)
   if viewer.seat.role is not :director {
     fail error.forbidden("Only a director of the mission may do this.", code: "not_a_director")
   }
@@ -136,6 +152,9 @@ pub fn visible_recipients(viewer: Viewer, told: Instruction) -> List<Person> {
 pub fn readback(state: State, viewer: Viewer, id: Str, member_id: Str) -> Readback? {
   spec row = saved(state.readbacks.row((viewer.reader.owner, id, member_id)), viewer.reader.owner)
   claim result == if viewer.seat.role is :director or member_id == viewer.id { row } else { none }
+  claim if member_id == viewer.id and result is none {
+    state.readbacks.row((viewer.reader.owner, id, member_id)) is none
+  }
 
   if not viewer.may_see_answer_of(member_id) { return none }
   stored = try state.readbacks.get((viewer.reader.owner, id, member_id))

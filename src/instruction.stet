@@ -1,6 +1,7 @@
 // An instruction, and who has confirmed each of its clauses.
 import server/store
 import ./compare { agree, Finding }
+import ./edits
 import ./parser { Reading }
 import ./statement { Statement }
 
@@ -30,6 +31,7 @@ pub fn Instruction.new(
 ) -> Instruction {
   require drafts.size > 0
   claim every clause in result.clauses { clause.confirmed_by.is_empty() }
+  claim result.clauses.map(clause => clause.draft) == drafts
 
   Instruction { author, posted_at, recipients, clauses: drafts.map(draft => Clause { draft }) }
 }
@@ -66,6 +68,13 @@ pub fn Instruction.read_back(edit self, member_id: Str, readback: Reading) -> Li
   claim result.is_empty() == (old self).accepts(member_id, readback)
   claim @has_agreed(member_id) == result.is_empty()
   claim @clauses.size == (old @clauses).size
+  claim every at in 0..@clauses.size {
+    (was, now) = ((old @clauses)[at], @clauses[at])
+    now.draft == was.draft and now.revision == was.revision
+  }
+
+  // A readback that fails confirms nothing, even if it was partly right.
+  claim result.is_empty() or not edits.gains_confirmation(old self, self, member_id)
 
   // Nobody is counted for a clause that they haven't restated, or for another's readback.
   claim every at in 0..@clauses.size {
@@ -82,6 +91,8 @@ pub fn Instruction.read_back(edit self, member_id: Str, readback: Reading) -> Li
       }
     }
   }
+
+  claim edits.leaves_others_alone(old self, self, member_id)
 
   due = @due(member_id)
   prove due.has(0) or any at in 0..@clauses.size { due.has(at) }
@@ -118,9 +129,10 @@ pub fn Instruction.amend(edit self, at: Int, take draft: Draft) {
   require 0 <= at < @clauses.size
   claim @clauses.size == (old @clauses).size and @clauses[at].draft == old draft
   claim @clauses[at].confirmed_by.is_empty()
+  claim @clauses[at].revision == (old @clauses)[at].revision + 1
   claim every member_id: Text { not @has_agreed(member_id) }
   claim every other in 0..@clauses.size {
-    if other != at { @clauses[other] == (old @clauses)[other] }
+    if other != at { identical(@clauses[other], (old @clauses)[other]) }
   }
 
   @clauses[at] = Clause { draft, revision: @clauses[at].revision + 1 }

@@ -34,7 +34,11 @@ import ./missions
 import ./state { database }
 
 // A saved row can only be read for a member of its mission's crew, or by the rules.
-claim never uses private_rows.read_as except [access.viewer_for, state.State.rules]
+claim never uses private_rows.read_as except [
+  access.viewer_for,
+  access.writer_for,
+  state.State.rules,
+]
 
 fn add_routes(edit router: http.Router<Text>) {
   accounts.add_routes(edit router)

@@ -28,7 +28,7 @@ data NewInstruction is Json { text: InstructionText, recipients: Names }
 
 fn post(caller: SignedIn<Text>, request: Request, mission: Str, new: NewInstruction) -> Response {
   database.write(request, caller, (state, tx) => {
-    director = access.director_for(state, caller, mission)
+    director = access.director_for(state, tx, mission)
     recipients = find_recipients(state, tx, director, new.recipients)
     anchors = Anchors { sent_at: tx.now, posted_at: tx.now }
     reading = parser.parse(new.text, context(state, director, anchors, is_instruction: true))
@@ -43,6 +43,12 @@ fn post(caller: SignedIn<Text>, request: Request, mission: Str, new: NewInstruct
 }
 
 fn find_recipients(state: State, tx: Tx, director: Viewer, names: [Text]) -> List<Person> {
+  claim if succeeds {
+    every person in result {
+      person.id != tx.user_id and access.is_on_crew(state, director, person.id)
+    }
+  }
+
   var recipients = List<Person>()
   for index, name in names {
     some(member) = tx.members.by_name(name) else fail not_on_crew(index)
@@ -106,7 +112,7 @@ fn read_back(
   new: NewReadback,
 ) -> Response {
   database.write(request, caller, (state, tx) => {
-    viewer = access.viewer_for(state, caller, mission)
+    viewer = access.writer_for(state, tx, mission)
     person = viewer.person()
     var told = access.instruction_to_read_back(state, viewer, id)
     anchors = Anchors { sent_at: tx.now, posted_at: told.posted_at }
@@ -132,7 +138,7 @@ fn amend(
   new: Amendment,
 ) -> Response {
   database.write(request, caller, (state, tx) => {
-    director = access.director_for(state, caller, mission)
+    director = access.director_for(state, tx, mission)
     var told = access.instruction(state, director, id)
     if not 1 <= number <= told.clauses.size {
       fail error.new(404, "There's no such clause.", code: "not_found")

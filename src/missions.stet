@@ -81,7 +81,7 @@ fn set_role(
   new: NewRole,
 ) -> Response {
   database.write(request, caller, (state, tx) => {
-    _ = access.director_for(state, caller, mission)
+    _ = access.director_for(state, tx, mission)
     member = error.found(tx.members.by_name(name))
     state.crew.put((mission, member.id), Private(mission, Seat {
       name: member.name,
@@ -94,7 +94,7 @@ fn set_role(
 
 fn dismiss(caller: SignedIn<Text>, request: Request, mission: Str, name: Str) -> Response {
   database.write(request, caller, (state, tx) => {
-    _ = access.director_for(state, caller, mission)
+    _ = access.director_for(state, tx, mission)
     member = error.found(tx.members.by_name(name))
     _ = error.found(state.crew.get((mission, member.id)))
     state.crew.remove((mission, member.id))
@@ -109,8 +109,8 @@ fn add_spacecraft(
   mission: Str,
   new: NewSpacecraft,
 ) -> Response {
-  database.write(request, caller, (state, _) => {
-    var stored = access.mission(state, access.director_for(state, caller, mission))
+  database.write(request, caller, (state, tx) => {
+    var stored = access.mission(state, access.director_for(state, tx, mission))
     added = fleet.add(edit stored.fleet, new)
       else fail error.conflict("Another spacecraft has one of those names.", code: "name_taken")
 

@@ -4,6 +4,7 @@ import server/private_rows { Private }
 import server/saved_state { Tx }
 import server/store
 import ./compare { Finding }
+import ./edits
 import ./fleet { Spacecraft }
 import ./instruction { Instruction }
 
@@ -85,7 +86,7 @@ pub State is saved_state.Stored {
     // A new table won't compile until it's listed here.
     State { missions, crew, instructions, readbacks } = after
 
-    tx.guard_rule(
+    rows_are_owned = tx.keeps_rule(
       "a row belongs to the mission in its key",
       missions.all_changes(before.missions, (id, _, row) => is_owned_by(row, id))
         and crew.all_changes(before.crew, (key, _, row) => is_owned_by(row, key.0))
@@ -93,13 +94,17 @@ pub State is saved_state.Stored {
         and readbacks.all_changes(before.readbacks, (key, _, row) => is_owned_by(row, key.0)),
     )
 
-    tx.guard_rule(
+    proved require rows_are_owned
+
+    directors_manage = tx.keeps_rule(
       "only a director changes a mission or its crew",
       missions.all_changes(before.missions, (id, _, _) => before.may_manage(id, tx.user_id))
         and crew.all_changes(before.crew, ((id, _), _, _) => before.may_manage(id, tx.user_id)),
     )
 
-    tx.guard_rule(
+    proved require directors_manage
+
+    directors_post = tx.keeps_rule(
       "only a director posts an instruction, as themselves and to others on the crew",
       instructions.all_changes(before.instructions, ((id, _), old_row, new_row) => {
         (none, some(stored)) = (old_row, new_row) else return true
@@ -107,46 +112,58 @@ pub State is saved_state.Stored {
       }),
     )
 
-    tx.guard_rule(
+    proved require directors_post
+
+    heading_is_fixed = tx.keeps_rule(
       "an instruction stays, with its author, time, recipients and number of clauses",
       instructions.all_changes(before.instructions, (_, old_row, new_row) => {
         was = old_row else return true
-        new_row is some(now) and keeps_heading(opened(was), opened(now))
+        new_row is some(now) and edits.keeps_heading(opened(was), opened(now))
       }),
     )
 
-    tx.guard_rule(
+    proved require heading_is_fixed
+
+    amendments_are_fair = tx.keeps_rule(
       "only a director amends a clause, and then nobody has confirmed it",
       instructions.all_changes(before.instructions, ((id, _), old_row, new_row) => {
         (some(was), some(now)) = (old_row, new_row) else return true
-        is_fair_edit(opened(was), opened(now), before.is_director(id, tx.user_id))
+        edits.is_fair_edit(opened(was), opened(now), before.is_director(id, tx.user_id))
       }),
     )
 
-    tx.guard_rule(
+    proved require amendments_are_fair
+
+    own_answers_only = tx.keeps_rule(
       "nobody reads back for another",
       readbacks.all_changes(before.readbacks, (key, _, _) => key.2 == tx.user_id)
         and instructions.all_changes(before.instructions, (_, old_row, new_row) => {
           (some(was), some(now)) = (old_row, new_row) else return true
-          leaves_others_alone(opened(was), opened(now), tx.user_id)
+          edits.leaves_others_alone(opened(was), opened(now), tx.user_id)
         }),
     )
 
-    tx.guard_rule(
+    proved require own_answers_only
+
+    readbacks_are_fair = tx.keeps_rule(
       "a readback is a recipient's, and they have agreed just if it passed",
       readbacks.all_changes(before.readbacks, (key, _, new_row) => {
         new_row is some(stored) and after.is_fair_readback(key, opened(stored))
       }),
     )
 
-    tx.guard_rule(
+    proved require readbacks_are_fair
+
+    confirmations_are_earned = tx.keeps_rule(
       "a clause is only confirmed by a passing readback",
       instructions.all_changes(before.instructions, ((mission_id, id), old_row, new_row) => {
         (some(was), some(now)) = (old_row, new_row) else return true
-        not gains_confirmation(opened(was), opened(now), tx.user_id)
+        not edits.gains_confirmation(opened(was), opened(now), tx.user_id)
           or has_just_passed(before, after, (mission_id, id, tx.user_id))
       }),
     )
+
+    proved require confirmations_are_earned
 
     // Otherwise amendments could make an instruction too long to be read back.
     tx.guard_rule(
@@ -231,39 +248,6 @@ fn State.is_fair_posting(
     and told.clauses.all(clause => clause.confirmed_by.is_empty())
 }
 
-fn keeps_heading(before: Instruction, after: Instruction) -> Bool {
-  after.author == before.author
-    and after.posted_at == before.posted_at
-    and after.recipients == before.recipients
-    and after.clauses.size == before.clauses.size
-}
-
-// The next three compare the clauses that both have, since `keeps_heading` sees to their number.
-fn is_fair_edit(before: Instruction, after: Instruction, is_director: Bool) -> Bool {
-  every at in 0..min(before.clauses.size, after.clauses.size) {
-    (was, now) = (before.clauses[at], after.clauses[at])
-    (now.draft == was.draft and now.revision == was.revision)
-      or (is_director and now.revision > was.revision and now.confirmed_by.is_empty())
-  }
-}
-
-// Only an amendment takes away another member's confirmation, and nothing gives them one.
-fn leaves_others_alone(before: Instruction, after: Instruction, member_id: Str) -> Bool {
-  every at in 0..min(before.clauses.size, after.clauses.size) {
-    (was, now) = (before.clauses[at], after.clauses[at])
-    now.confirmed_by.all(id => id == member_id or was.confirmed_by.has(id))
-      and (now.revision != was.revision
-        or was.confirmed_by.all(id => id == member_id or now.confirmed_by.has(id)))
-  }
-}
-
-fn gains_confirmation(before: Instruction, after: Instruction, member_id: Str) -> Bool {
-  any at in 0..min(before.clauses.size, after.clauses.size) {
-    after.clauses[at].confirmed_by.has(member_id)
-      and not before.clauses[at].confirmed_by.has(member_id)
-  }
-}
-
 fn State.is_fair_readback(self, key: (Text, Text, Text), said: Readback) -> Bool {
   (mission_id, id, member_id) = key
   told = opened(@instructions.get((mission_id, id)) else return false)
@@ -276,6 +260,6 @@ fn State.is_fair_readback(self, key: (Text, Text, Text), said: Readback) -> Bool
 // Whether this change saved a new readback under that key, which has no findings.
 fn has_just_passed(before: State, after: State, key: (Text, Text, Text)) -> Bool {
   said = opened(after.readbacks.get(key) else return false)
-  earlier_attempts = before.readbacks.get(key).map(stored => opened(stored).attempt) else 0
+  earlier_attempts = if before.readbacks.get(key) is some(row) { opened(row).attempt } else { 0 }
   said.attempt > earlier_attempts and said.findings.is_empty()
 }

@@ -1,6 +1,7 @@
 // These tests break each rule in `State.rules` on purpose. The routes never do, so nothing else
 // would notice if a rule were weakened or removed.
 
+import ./edits
 import ./instruction { Draft, Person }
 import ./samples
 import ./parser
@@ -196,5 +197,5 @@ test "only a director amends a clause, and then nobody has confirmed it" {
   expect not is_allowed(who, state => save(edit state, order(clauses: ["slew Aurora"])))
 
   _ = amended.read_back("ann", parser.parse("slew Aurora", samples.context()))
-  expect not is_fair_edit(order(), amended, is_director: true)
+  expect not edits.is_fair_edit(order(), amended, is_director: true)
 }

@@ -1,0 +1,35 @@
+// How a saved instruction may change. `State.rules` asks these of every write.
+import ./instruction { Instruction }
+
+pub fn keeps_heading(before: Instruction, after: Instruction) -> Bool {
+  after.author == before.author
+    and after.posted_at == before.posted_at
+    and after.recipients == before.recipients
+    and after.clauses.size == before.clauses.size
+}
+
+// The next three compare the clauses that both have, since `keeps_heading` sees to their number.
+pub fn is_fair_edit(before: Instruction, after: Instruction, is_director: Bool) -> Bool {
+  every at in 0..min(before.clauses.size, after.clauses.size) {
+    (was, now) = (before.clauses[at], after.clauses[at])
+    (now.draft == was.draft and now.revision == was.revision)
+      or (is_director and now.revision > was.revision and now.confirmed_by.is_empty())
+  }
+}
+
+// Only an amendment takes away another member's confirmation, and nothing gives them one.
+pub fn leaves_others_alone(before: Instruction, after: Instruction, member_id: Str) -> Bool {
+  every at in 0..min(before.clauses.size, after.clauses.size) {
+    (was, now) = (before.clauses[at], after.clauses[at])
+    now.confirmed_by.all(id => id == member_id or was.confirmed_by.has(id))
+      and (now.revision != was.revision
+        or was.confirmed_by.all(id => id == member_id or now.confirmed_by.has(id)))
+  }
+}
+
+pub fn gains_confirmation(before: Instruction, after: Instruction, member_id: Str) -> Bool {
+  any at in 0..min(before.clauses.size, after.clauses.size) {
+    after.clauses[at].confirmed_by.has(member_id)
+      and not before.clauses[at].confirmed_by.has(member_id)
+  }
+}
