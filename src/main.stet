@@ -41,8 +41,13 @@ claim never uses private_rows.read_as except [
 ]
 
 fn add_routes(edit router: http.Router<Text>) {
-  accounts.add_routes(edit router)
   glossary.add_routes(edit router)
+  add_data_routes(edit router)
+}
+
+// A route that reads or changes saved data goes here, where main.tests searches it for leaks.
+fn add_data_routes(edit router: http.Router<Text>) {
+  accounts.add_routes(edit router)
   missions.add_routes(edit router)
   messages.add_routes(edit router)
   router.health("/healthz", () => true)

@@ -4,6 +4,7 @@ import tasks
 import server/access_test { Customer }
 import server/request_search
 import server/scenarios { Reply, TestClient, anonymous, as_user, kill, start, wait }
+import server/two_worlds
 
 fn with_server(scenario: fn()) { scenarios.run(main, scenario) }
 
@@ -159,6 +160,39 @@ test "another operator can't tell that Ann has read back" with scenarios {
       expect read_back(crew.ann, path, text).status() == 201
       expect pages.map(page => crew.bo.get(page).body) == before
     }
+  })
+}
+
+// The search tries each word of every reply in every input, and GET /vocabulary has too many for it
+// to finish. That route reads no saved data.
+fn serve_data_routes() -> u8 {
+  with saved_state.Store = database.open() {
+    http.serve(
+      "127.0.0.1",
+      8090,
+      http.Config {},
+      sign_in,
+      http.coded_errors,
+      add_data_routes,
+      store: database.upkeep(),
+    )
+  }
+
+  0
+}
+
+fn without_glossary(scenario: fn()) {
+  scenarios.run(() => serve_data_routes() catch _ { 1 }, scenario)
+}
+
+test "no request tells another operator or a stranger that Ann has read back" with scenarios {
+  set_time_limit(5m)
+  text = each(plan, "burn Aurora")
+  two_worlds.run(without_glossary, worlds => {
+    crew = found_mission()
+    path = crew.posted(plan)
+    outsiders = [crew.bo, sign_up("cy")]
+    _ = worlds.secretly(owner: crew.ann, outsiders, () => read_back(crew.ann, path, text))
   })
 }
 
