@@ -65,6 +65,8 @@ pub fn director_for(state: State, tx: Tx, mission_id: Str) -> Viewer {
   viewer
 }
 
+pub fn Viewer.mission_id(self) -> Text { @reader.owner }
+
 pub fn Viewer.role(self) -> Role { @seat.role }
 
 pub fn Viewer.person(self) -> Person { Person { id: @id, name: @seat.name } }
@@ -140,7 +142,7 @@ fn Viewer.may_see_answer_of(self, member_id: Str) -> Bool {
   @seat.role is :director or member_id == @id
 }
 
-pub fn visible_recipients(viewer: Viewer, told: Instruction) -> List<Person> {
+fn visible_recipients(viewer: Viewer, told: Instruction) -> List<Person> {
   claim if viewer.seat.role is :director { result == told.recipients }
   claim if viewer.seat.role is :operator {
     result == told.recipients.filter(person => person.id == viewer.id)
@@ -159,4 +161,31 @@ pub fn readback(state: State, viewer: Viewer, id: Str, member_id: Str) -> Readba
   if not viewer.may_see_answer_of(member_id) { return none }
   stored = try state.readbacks.get((viewer.reader.owner, id, member_id))
   stored.read(viewer.reader) else panic("a mission owns its readbacks")
+}
+
+pub data Answer { person: Person, latest: Readback? }
+
+// All that a viewer may know of an instruction. Their pages are made from this alone.
+pub data Board { id: Text, told: Instruction, answers: List<Answer> }
+
+pub fn board(state: State, viewer: Viewer, id: Str) -> Board {
+  // Nothing is hidden from a director.
+  claim if viewer.seat.role is :director and instruction(state, viewer, id) returns told {
+    succeeds
+      and identical(result.told, told)
+      and result.answers.map(answer => answer.person) == told.recipients
+  }
+
+  claim if succeeds {
+    every answer in result.answers {
+      answer.latest == readback(state, viewer, id, answer.person.id)
+    }
+  }
+
+  told = instruction(state, viewer, id)
+  answers = visible_recipients(viewer, told)
+    .map(person => Answer { person, latest: readback(state, viewer, id, person.id) })
+
+  if viewer.seat.role is :director { return Board { id, told, answers } }
+  Board { id, told: told.as_seen_by(viewer.id), answers }
 }

@@ -46,6 +46,19 @@ pub fn Instruction.has_agreed(self, member_id: Str) -> Bool {
   @clauses.all(clause => clause.confirmed_by.has(member_id))
 }
 
+// A copy that has nobody's confirmations but that member's.
+pub fn Instruction.as_seen_by(self, member_id: Str) -> Instruction {
+  claim result.has_agreed(member_id) == @has_agreed(member_id)
+
+  Instruction { ..self, clauses: @clauses.map(clause => clause.as_seen_by(member_id)) }
+}
+
+fn Clause.as_seen_by(self, member_id: Str) -> Clause {
+  var confirmed_by = Set<Text>()
+  if @confirmed_by.has(member_id) { confirmed_by.add(member_id) }
+  Clause { draft: @draft, revision: @revision, confirmed_by }
+}
+
 // This goes up with each amendment.
 pub fn Instruction.version(self) -> Int { @clauses.sum(clause => clause.revision) }
 
@@ -93,6 +106,9 @@ pub fn Instruction.read_back(edit self, member_id: Str, readback: Reading) -> Li
   }
 
   claim edits.leaves_others_alone(old self, self, member_id)
+  claim every other: Text {
+    if other != member_id { identical(@as_seen_by(other), (old self).as_seen_by(other)) }
+  }
 
   due = @due(member_id)
   prove due.has(0) or any at in 0..@clauses.size { due.has(at) }
@@ -133,6 +149,12 @@ pub fn Instruction.amend(edit self, at: Int, take draft: Draft) {
   claim every member_id: Text { not @has_agreed(member_id) }
   claim every other in 0..@clauses.size {
     if other != at { identical(@clauses[other], (old @clauses)[other]) }
+  }
+
+  claim edits.is_fair_edit(old self, self, is_director: true)
+  claim every member_id: Text {
+    edits.leaves_others_alone(old self, self, member_id)
+      and not edits.gains_confirmation(old self, self, member_id)
   }
 
   @clauses[at] = Clause { draft, revision: @clauses[at].revision + 1 }

@@ -31,6 +31,7 @@ import ./accounts
 import ./glossary
 import ./messages
 import ./missions
+import ./privacy
 import ./state { database }
 
 // A saved row can only be read for a member of its mission's crew, or by the rules.

@@ -38,7 +38,7 @@ fn post(caller: SignedIn<Text>, request: Request, mission: Str, new: NewInstruct
     told = Instruction(director.person(), tx.now, recipients, drafts)
     id = tx.new_id()
     state.instructions.insert((mission, id), Private(mission, told))
-    http.json_of(201, views.instruction(state, director, id))
+    http.json_of(201, views.instruction(access.board(state, director, id)))
   })
 }
 
@@ -88,7 +88,7 @@ fn list(caller: SignedIn<Text>, request: Request, mission: Str, paging: Paging) 
     viewer = access.viewer_for(state, caller, mission)
     page = access.instruction_ids(state, viewer, paging.from, paging.limit)
     InstructionList {
-      instructions: page.items.map(id => views.summary(state, viewer, id)),
+      instructions: page.items.map(id => views.summary(access.board(state, viewer, id))),
       next: page.next,
     }
   })
@@ -96,7 +96,7 @@ fn list(caller: SignedIn<Text>, request: Request, mission: Str, paging: Paging) 
 
 fn show(caller: SignedIn<Text>, request: Request, mission: Str, id: Str) -> InstructionView {
   database.read(request, state => {
-    views.instruction(state, access.viewer_for(state, caller, mission), id)
+    views.instruction(access.board(state, access.viewer_for(state, caller, mission), id))
   })
 }
 
@@ -113,18 +113,30 @@ fn read_back(
 ) -> Response {
   database.write(request, caller, (state, tx) => {
     viewer = access.writer_for(state, tx, mission)
-    person = viewer.person()
-    var told = access.instruction_to_read_back(state, viewer, id)
-    anchors = Anchors { sent_at: tx.now, posted_at: told.posted_at }
-    reading = parser.parse(new.text, context(state, viewer, anchors, is_instruction: false))
-    findings = told.read_back(person.id, reading)
-
-    attempt = (access.readback(state, viewer, id, person.id)?.attempt else 0) + 1
-    said = Readback { text: new.text, sent_at: tx.now, attempt, version: told.version(), findings }
-    state.instructions.put((mission, id), Private(mission, told))
-    state.readbacks.put((mission, id, person.id), Private(mission, said))
-    http.json_of(201, views.recipient(told, person, said))
+    (told, said) = save_readback(edit state, viewer, id, new.text, tx.now)
+    http.json_of(201, views.recipient(told, viewer.person(), said))
   })
+}
+
+// Judges and saves the viewer's readback. Returns it, with the instruction as it now stands.
+pub fn save_readback(
+  edit state: State,
+  viewer: Viewer,
+  id: Str,
+  text: ReadbackText,
+  now: Moment,
+) -> (Instruction, Readback) {
+  (mission, person) = (viewer.mission_id(), viewer.person())
+  var told = access.instruction_to_read_back(state, viewer, id)
+  anchors = Anchors { sent_at: now, posted_at: told.posted_at }
+  reading = parser.parse(text, context(state, viewer, anchors, is_instruction: false))
+  findings = told.read_back(person.id, reading)
+
+  attempt = (access.readback(state, viewer, id, person.id)?.attempt else 0) + 1
+  said = Readback { text, sent_at: now, attempt, version: told.version(), findings }
+  state.instructions.put((mission, id), Private(mission, told))
+  state.readbacks.put((mission, id, person.id), Private(mission, said))
+  (told, said)
 }
 
 data Amendment is Json { text: InstructionText }
@@ -161,6 +173,6 @@ fn amend(
     state.instructions.put((mission, id), Private(mission, told))
 
     // With everyone's readbacks, this reply could be large enough to hold up other writers.
-    http.json_of(200, views.summary(state, director, id))
+    http.json_of(200, views.summary(access.board(state, director, id)))
   })
 }

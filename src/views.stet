@@ -1,10 +1,10 @@
 // What clients are sent about an instruction. Clauses are numbered from 1 here.
 import json { Json }
 import server/http { Response }
-import ./access { Viewer }
+import ./access { Board }
 import ./compare { Finding }
 import ./instruction { Instruction, Person, Status }
-import ./state { Readback, State }
+import ./state { Readback }
 import ./statement { Span }
 import ./times
 import ./words { Problem }
@@ -27,8 +27,8 @@ pub data InstructionView is Json {
   recipients: List<RecipientView>,
 }
 
-pub fn instruction(state: State, viewer: Viewer, id: Str) -> InstructionView {
-  told = access.instruction(state, viewer, id)
+pub fn instruction(board: Board) -> InstructionView {
+  Board { id, told, answers } = board
   InstructionView {
     id,
     author: told.author.name,
@@ -45,9 +45,7 @@ pub fn instruction(state: State, viewer: Viewer, id: Str) -> InstructionView {
         written_at: clause.draft.written_at,
       }
     }),
-    recipients: access.visible_recipients(viewer, told).map(person => {
-      recipient(told, person, access.readback(state, viewer, id, person.id))
-    }),
+    recipients: answers.map(answer => recipient(told, answer.person, answer.latest)),
   }
 }
 
@@ -61,16 +59,16 @@ pub data Summary is Json {
   recipients: List<Standing>,
 }
 
-pub fn summary(state: State, viewer: Viewer, id: Str) -> Summary {
-  told = access.instruction(state, viewer, id)
+pub fn summary(board: Board) -> Summary {
+  Board { id, told, answers } = board
   Summary {
     id,
     author: told.author.name,
     posted_at: told.posted_at,
     clauses: told.clauses.map(clause => clause.draft.statement.wording()),
-    recipients: access.visible_recipients(viewer, told).map(person => {
-      latest = access.readback(state, viewer, id, person.id)
-      Standing { name: person.name, status: told.status(person.id, latest?.findings) }
+    recipients: answers.map(answer => Standing {
+      name: answer.person.name,
+      status: told.status(answer.person.id, answer.latest?.findings),
     }),
   }
 }
