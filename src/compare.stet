@@ -1,6 +1,10 @@
 // Compares a readback with an instruction, and says exactly where they part.
+import ./accuracy {
+  are_alike, are_related, calls_extra, describes, differ_in, Difference, is_stray, is_true_of,
+  is_unsaid, mentions, sets_against,
+}
 import ./parser { Reading }
-import ./statement { Aspect, Detail, Span, Statement }
+import ./statement { are_distinct, Aspect, Detail, Span, Statement }
 import ./words { Problem, Reason }
 
 // What a finding is about.
@@ -45,15 +49,44 @@ pub spec fn is_faithful(clauses: [Statement], due: [Int], readback: Reading) -> 
 // `due` has the positions of the clauses that have to be restated. The others may be.
 pub fn findings(clauses: [Statement], due: [Int], readback: Reading) -> List<Finding> {
   claim result.is_empty() == is_faithful(clauses, due, readback)
+  claim every finding in result { accuracy.is_true(finding, clauses, due, readback) }
+  claim accuracy.are_complete(result, clauses, due, readback)
+  claim accuracy.name_right_clauses(result, clauses, readback.statements)
 
   strays = readback.statements.filter(heard => not clauses.any(told => told.means_same(heard)))
   unsaid = unsaid_clauses(clauses, readback.statements)
   partners = pair_up(clauses, unsaid, due, strays)
   omitted = unsaid.filter(at => due.has(at) and not partners.has(at))
 
-  readback.problems.map(problem => Finding { clause: none, fault: :unrecognized(problem) })
+  found = readback.problems.map(problem => Finding { clause: none, fault: :unrecognized(problem) })
     + misstatements(clauses, strays, partners)
     + omitted.map(at => Finding { clause: at, fault: :missing(:clause, clauses[at].wording()) })
+
+  prove every heard in readback.statements {
+    if is_stray(heard, clauses) { strays.has(heard) }
+  }
+
+  prove every index, heard in strays {
+    readback.statements.has(heard)
+      and is_stray(heard, clauses)
+      and if partners[index] is some(at) {
+        0 <= at < clauses.size
+          and is_unsaid(clauses[at], readback.statements)
+          and sets_against(found, at, clauses[at], heard)
+      } else {
+        any finding in found { calls_extra(finding, heard) }
+      }
+  }
+
+  prove every at in omitted {
+    any finding in found { accuracy.calls_missing(finding, at, clauses[at]) }
+  }
+
+  prove every at, told in clauses {
+    if due.has(at) and is_unsaid(told, readback.statements) { omitted.has(at) or partners.has(at) }
+  }
+
+  found
 }
 
 // The positions of the clauses that no statement restates.
@@ -73,11 +106,31 @@ fn unsaid_clauses(clauses: [Statement], statements: [Statement]) -> List<Int> {
 
 // Says what's wrong with each stray, which is a statement that agrees with no clause.
 fn misstatements(clauses: [Statement], strays: [Statement], partners: [Int?]) -> List<Finding> {
-  proved require every heard in strays {
-    every told in clauses { not agree(told, heard) }
+  proved require every heard in strays { is_stray(heard, clauses) }
+  proved require partners.size == strays.size
+  proved require every partner in partners {
+    if partner is some(at) { 0 <= at < clauses.size }
   }
 
   claim result.is_empty() == strays.is_empty()
+  claim every finding in result {
+    any index, heard in strays {
+      finding.clause == partners[index]
+        and if finding.clause is some(at) {
+          is_true_of(finding.fault, clauses[at], heard)
+        } else {
+          calls_extra(finding, heard)
+        }
+    }
+  }
+
+  claim every index, heard in strays {
+    if partners[index] is some(at) {
+      sets_against(result, at, clauses[at], heard)
+    } else {
+      any finding in result { calls_extra(finding, heard) }
+    }
+  }
 
   var found = List<Finding>()
   for index, heard in strays {
@@ -91,28 +144,97 @@ fn misstatements(clauses: [Statement], strays: [Statement], partners: [Int?]) ->
   found
 }
 
-data Guess { stray: Int, clause: Int }
+data Guess { stray: Int, clause: Int, apart: Distance }
 
 // Guesses which unsaid clause each stray was meant to be. A bad guess makes the findings less
 // helpful, but can't make a readback pass.
 fn pair_up(clauses: [Statement], unsaid: [Int], due: [Int], strays: [Statement]) -> List<Int?> {
+  proved require every at in unsaid { 0 <= at < clauses.size }
   claim result.size == strays.size
+  claim every index, partner in result {
+    if partner is some(at) { unsaid.has(at) and are_related(clauses[at], strays[index]) }
+  }
 
-  var guesses = List<(Guess, Distance)>()
-  for stray, heard in strays {
-    for clause in unsaid {
-      apart = distance(clauses[clause], heard, due.has(clause)) else continue
-      guesses.push((Guess { stray, clause }, apart))
+  claim every index, heard in strays {
+    every at in unsaid {
+      if are_alike(clauses[at], heard) { has_like_partner(clauses, strays, result, index, at) }
+    }
+  }
+
+  ranked = guesses(clauses, unsaid, due, strays).sorted_by(guess => guess.apart)
+  prove every later in 0..ranked.size {
+    every earlier in 0..later {
+      if ranked[earlier].apart.has_other_spacecraft_or_action {
+        ranked[later].apart.has_other_spacecraft_or_action
+      }
     }
   }
 
   var partners = List<Int?>.filled(strays.size, none)
-  for (guess, _) in guesses.sorted_by(((_, apart)) => apart) {
+  for rank, guess in ranked {
+    invariant partners.size == strays.size
+    invariant every index, partner in partners {
+      if partner is some(at) {
+        any done in 0..rank { ranked[done].stray == index and ranked[done].clause == at }
+      }
+    }
+
+    invariant every done in ranked[..rank] {
+      if not done.apart.has_other_spacecraft_or_action {
+        has_like_partner(clauses, strays, partners, done.stray, done.clause)
+      }
+    }
+
     is_free = partners[guess.stray] is none and not partners.has(guess.clause)
     if is_free { partners[guess.stray] = guess.clause }
   }
 
   partners
+}
+
+// Whether that stray or that clause is paired with one that has its spacecraft and action.
+spec fn has_like_partner(
+  clauses: [Statement],
+  strays: [Statement],
+  partners: [Int?],
+  stray: Int,
+  clause: Int,
+) -> Bool {
+  any index, heard in strays {
+    partners.get(index) is some(some(at))
+      and clauses.get(at) is some(told)
+      and (index == stray or at == clause)
+      and are_alike(told, heard)
+  }
+}
+
+fn guesses(clauses: [Statement], unsaid: [Int], due: [Int], strays: [Statement]) -> List<Guess> {
+  proved require every at in unsaid { 0 <= at < clauses.size }
+  claim every guess in result {
+    0 <= guess.stray < strays.size
+      and unsaid.has(guess.clause)
+      and are_related(clauses[guess.clause], strays[guess.stray])
+      and guess.apart.has_other_spacecraft_or_action
+        != are_alike(clauses[guess.clause], strays[guess.stray])
+  }
+
+  claim every stray, heard in strays {
+    every clause in unsaid {
+      if are_alike(clauses[clause], heard) {
+        any guess in result { guess.stray == stray and guess.clause == clause }
+      }
+    }
+  }
+
+  var found = List<Guess>()
+  for stray, heard in strays {
+    for clause in unsaid {
+      apart = distance(clauses[clause], heard, due.has(clause)) else continue
+      found.push(Guess { stray, clause, apart })
+    }
+  }
+
+  found
 }
 
 // How far a statement is from a clause. The earlier fields count for more.
@@ -141,6 +263,12 @@ fn distance(told: Statement, heard: Statement, is_due: Bool) -> Distance? {
 
 fn differences(told: Statement, heard: Statement) -> List<Fault> {
   claim result.is_empty() == agree(told, heard)
+  claim every fault in result { is_true_of(fault, told, heard) }
+  claim every difference: Difference {
+    if differ_in(told, heard, difference) {
+      any fault in result { describes(fault, told, heard, difference) }
+    }
+  }
 
   var faults = List<Fault>()
   if told.spacecraft != heard.spacecraft {
@@ -162,9 +290,47 @@ fn differences(told: Statement, heard: Statement) -> List<Fault> {
 fn detail_differences(told: Statement, heard: Statement) -> List<Fault> {
   claim result.is_empty()
     == (told.details.all(each => heard.has(each)) and heard.details.all(each => told.has(each)))
+  claim every fault in result { is_true_of(fault, told, heard) }
+  claim every detail in told.details {
+    if not heard.has(detail) {
+      any fault in result { describes(fault, told, heard, :lacks(detail)) }
+    }
+  }
+
+  claim every detail in heard.details {
+    if not told.has(detail) {
+      any fault in result { describes(fault, told, heard, :adds(detail)) }
+    }
+  }
 
   var faults = List<Fault>(), strays = heard.details.filter(detail => not told.has(detail))
-  for wanted in told.details.filter(detail => not heard.has(detail)) {
+  lacking = told.details.filter(detail => not heard.has(detail))
+  prove if are_distinct(told.details) { are_distinct(lacking) }
+  for at, wanted in lacking {
+    invariant faults.size == at
+    invariant if are_distinct(told.details) {
+      every later in at..lacking.size {
+        every detail in heard.details {
+          if detail.aspect == lacking[later].aspect { strays.has(detail) }
+        }
+      }
+    }
+
+    invariant if are_distinct(heard.details) {
+      are_distinct(strays) and every stray in strays {
+        every done in 0..at { stray.aspect != lacking[done].aspect }
+      }
+    }
+
+    invariant every stray in strays { heard.details.has(stray) and not told.has(stray) }
+    invariant every fault in faults { is_true_of(fault, told, heard) }
+    invariant every done in 0..at { describes(faults[done], told, heard, :lacks(lacking[done])) }
+    invariant every detail in heard.details {
+      told.has(detail)
+        or strays.has(detail)
+        or any fault in faults { describes(fault, told, heard, :adds(detail)) }
+    }
+
     subject = Subject.detail(wanted.aspect)
     if strays.find_where(stray => stands_for(stray, heard, wanted, told)) is some(index) {
       stray = strays.remove(index)

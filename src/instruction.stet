@@ -166,6 +166,12 @@ pub type Status = agreed | waiting | amended | differs | unrecognized | incomple
 // `latest` is the findings of the member's latest readback, if they've sent one.
 pub fn Instruction.status(self, member_id: Str, latest: [Finding]?) -> Status {
   claim (result is :agreed) == @has_agreed(member_id)
+  claim (result is :waiting) == (not @has_agreed(member_id) and latest is none)
+
+  // Someone who said a wrong thing is never shown as having only left something out.
+  claim if not @has_agreed(member_id) and latest is some(all) and not all.is_empty() {
+    (result is :incomplete) == every finding in all { finding.fault is :missing(_, _) }
+  }
 
   if @has_agreed(member_id) { return :agreed }
   found = latest else return :waiting

@@ -46,6 +46,12 @@ pub fn Statement.has_aspect(self, aspect: Aspect) -> Bool {
   @details.any(detail => detail.aspect == aspect)
 }
 
+pub spec fn are_distinct(details: [Detail]) -> Bool {
+  every later in 0..details.size {
+    every earlier in 0..later { details[earlier].aspect != details[later].aspect }
+  }
+}
+
 pub fn Statement.means_same(self, other: Statement) -> Bool {
   @spacecraft == other.spacecraft
     and @action == other.action
