@@ -1,4 +1,5 @@
 // Numbers and their units. All of it is integer arithmetic, so a conversion never rounds.
+part proofs/units
 
 // What a unit measures. Only quantities of one kind can be equal.
 pub table Kind | title: Str {
@@ -94,14 +95,41 @@ pub const billion = 1_000_000_000
 pub type Number = i128
   where -1_000_000_000_000_000_000_000_000 < it < 1_000_000_000_000_000_000_000_000
 
+// A decimal stands for its signed digits, without the point, divided by 10 for each place.
+spec data WrittenDecimal { digits: Int, places: Int }
+
+spec fn written_decimal(text: [u8]) -> WrittenDecimal? {
+  unsigned = if text.size > 0 and text[0] is '+' | '-' { text[1..] } else { text }
+  (whole, after_point) = unsigned.cut('.')
+  fraction = after_point else []
+  if not is_digits(whole, 15) or (after_point is not none and not is_digits(fraction, 9)) {
+    return none
+  }
+
+  size = value_of_digits(whole, 10) * 10.power(fraction.size) + value_of_digits(fraction, 10)
+  WrittenDecimal { digits: if text[0] == '-' { -size } else { size }, places: fraction.size }
+}
+
+spec fn is_digits(text: [u8], max_size: Int) -> Bool {
+  1 <= text.size <= max_size and every byte in text { '0' <= byte <= '9' }
+}
+
 // Reads a decimal such as 12, -0.5 or +2.50. One with too many digits is refused, and not rounded.
 pub fn parse_number(text: Str) -> Number? {
+  claim (result is not none) == (written_decimal(text) is not none)
+  claim if result is some(number) and written_decimal(text) is some(written) {
+    number * 10.power(written.places) == written.digits * billion
+  }
+
   is_negative = text.starts_with("-")
   unsigned = if is_negative { text.trim_prefix("-") } else { text.trim_prefix("+") }
   (whole, after_point) = unsigned.cut('.')
   fraction = after_point else "0"
   if whole.size > 15 or not 1 <= fraction.size <= 9 { return none }
 
+  proof digits_are_bounded(whole, 15)
+  proof padding_scales(fraction)
+  prove unsigned == if text.size > 0 and text[0] is '+' | '-' { text[1..] } else { text }
   billionths = i128(try whole.to_u64()) * billion + i128(try fraction.pad_end(9, '0').to_u64())
   Number.of(if is_negative { -billionths } else { billionths })
 }
