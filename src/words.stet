@@ -1,4 +1,5 @@
 // Splits a text into clauses of words, and steps through a clause.
+import ./grammar { has_byte, is_dropped, is_gap, is_run_of, is_term }
 import ./statement { Span }
 import ./units { Unit }
 import ./vocabulary { Bound, Term }
@@ -31,17 +32,32 @@ pub table Reason    | advice: Str {
 
 pub data Problem { reason: Reason, span: Span }
 
-data Word { typed: Text, span: Span }
+pub data Word { typed: Text, span: Span }
 
 // One clause, which has at least one word, and how many of its words have been read.
-pub type Words { items: List<Word>, pub readonly position: Size = 0 }
+pub type Words { pub readonly items: List<Word>, pub readonly position: Size = 0 }
+  claim @items.size > 0 and @position <= @items.size
 
 // A clause ends at a semicolon, at the end of a line, or at a period that ends a word. Only blanks
 // and those marks are dropped. A comma or a colon that ends a word becomes a word itself, so that
 // "no, burn" isn't read as "no burn".
 pub fn split_clauses(text: Str) -> List<Words> {
+  claim every clause in result { clause.position == 0 and is_run_of(clause.items, text) }
+  claim every at in 0..text.size {
+    is_dropped(text, at) or any clause in result { has_byte(clause.items, at) }
+  }
+
   var clauses = List<Words>(), items = List<Word>(), start = 0
-  for at in 0..=text.size {
+  for at in 0..text.size + 1 {
+    invariant 0 <= start <= at and (at <= text.size or (start == at and items.is_empty()))
+    invariant every clause in clauses { clause.position == 0 and is_run_of(clause.items, text) }
+    invariant leads_up_to(items, text, start)
+    invariant every done in 0..min(start, text.size) {
+      is_dropped(text, done)
+        or has_byte(items, done)
+        or any clause in clauses { has_byte(clause.items, done) }
+    }
+
     byte = text.get(at) else '\n'
     is_last_of_word = (text.get(at + 1) else ' ') is ' ' | '\t' | '\r' | '\n' | ';'
     ends_clause = byte is ';' | '\n' or (byte == '.' and is_last_of_word)
@@ -49,7 +65,7 @@ pub fn split_clauses(text: Str) -> List<Words> {
     if not (ends_clause or is_pause or byte is ' ' | '\t' | '\r') { continue }
 
     if start < at { add_word(edit items, text, start, at) }
-    if is_pause { items.push(word_at(text, at, at + 1)) }
+    if is_pause { push_word(edit items, text, at, at + 1) }
     if ends_clause and not items.is_empty() {
       clauses.push(Words { items: replace(edit items, []) })
     }
@@ -60,28 +76,45 @@ pub fn split_clauses(text: Str) -> List<Words> {
   clauses
 }
 
+// Whether a word that begins at `start` would carry on from these.
+spec fn leads_up_to(items: [Word], text: [u8], start: Int) -> Bool {
+  is_run_of(items, text) and if items.last() is some(last) { is_gap(text, last.span.end, start) }
+}
+
 const numeric = ascii_set("+-.0123456789")
 
 // A number may touch its unit, or a T+ before it, so "T+5min" is three words. A clock time or a
 // date is one.
 fn add_word(edit items: List<Word>, text: Str, start: Size, end: Size) {
+  proved require start < end <= text.size and leads_up_to(items, text, start)
+  claim leads_up_to(items, text, end)
+  claim every at: Int {
+    if start <= at < end or has_byte(old items, at) { has_byte(items, at) }
+  }
+
   var rest = start
   if end - start > 2 and text.bytes[start..start + 2].equals_no_case_ascii("t+") {
     rest = start + 2
-    items.push(word_at(text, start, rest))
+    push_word(edit items, text, start, rest)
   }
 
   cut = text.bytes[..end].skip(rest, numeric)
   if rest < cut < end and text[cut] != ',' and not text[cut..end].has(':') {
-    items.push(word_at(text, rest, cut))
+    push_word(edit items, text, rest, cut)
     rest = cut
   }
 
-  items.push(word_at(text, rest, end))
+  push_word(edit items, text, rest, end)
 }
 
-fn word_at(text: Str, start: Size, end: Size) -> Word {
-  Word { typed: text[start..end], span: Span { start, end } }
+fn push_word(edit items: List<Word>, text: Str, start: Size, end: Size) {
+  proved require start < end <= text.size and leads_up_to(items, text, start)
+  claim leads_up_to(items, text, end)
+  claim every at: Int {
+    if start <= at < end or has_byte(old items, at) { has_byte(items, at) }
+  }
+
+  items.push(Word { typed: text[start..end], span: Span { start, end } })
 }
 
 pub fn Words.is_done(self) -> Bool { @position == @items.size }
@@ -100,11 +133,23 @@ pub fn Words.next_as<T: Owned>(edit self, read: fn(Str) -> T?) -> T? {
 }
 
 pub fn Words.skip_pause(edit self) -> Bool {
+  claim if result {
+    grammar.is_pause(@items, old @position, @position)
+  } else {
+    @position == old @position
+  }
+
   @next_as(word => if word is "," | ":" { some(()) } else { none }) is not none
 }
 
 // Reads the longest listed phrase that comes next, in any case.
-fn Words.next_phrase<T: Copy + Owned>(edit self, phrases: Map<Text, T>) -> T? {
+fn Words.next_phrase<T: Copy + Equal + Owned>(edit self, phrases: Map<Text, T>) -> T? {
+  claim if result is some(meaning) {
+    grammar.is_phrase(@items, old @position, @position, phrases, meaning)
+  } else {
+    @position == old @position
+  }
+
   ahead =
     @items[@position..].first_items(vocabulary.longest_phrase).map(word => word.typed.lower_ascii())
   for size in reverse 1..=ahead.size {
@@ -117,7 +162,15 @@ fn Words.next_phrase<T: Copy + Owned>(edit self, phrases: Map<Text, T>) -> T? {
   none
 }
 
-pub fn Words.next_term(edit self) -> Term? { @next_phrase(vocabulary.terms) }
+pub fn Words.next_term(edit self) -> Term? {
+  claim if result is some(term) {
+    is_term(@items, old @position, @position, term)
+  } else {
+    @position == old @position
+  }
+
+  @next_phrase(vocabulary.terms)
+}
 
 // Reads the next term only if `pick` makes something of it.
 pub fn Words.next_term_as<T: Owned>(edit self, pick: fn(Term) -> T?) -> T? {
@@ -128,14 +181,32 @@ pub fn Words.next_term_as<T: Owned>(edit self, pick: fn(Term) -> T?) -> T? {
 }
 
 pub fn Words.skip_term(edit self, wanted: Term) -> Bool {
+  claim if result {
+    is_term(@items, old @position, @position, wanted)
+  } else {
+    @position == old @position
+  }
+
   @next_term_as(term => if term == wanted { some(()) } else { none }) is not none
 }
 
 pub fn Words.next_bound(edit self) -> Bound? {
+  claim if result is some(found) {
+    is_term(@items, old @position, @position, :bound(found))
+  } else {
+    @position == old @position
+  }
+
   @next_term_as(term => if term is :bound(bound) { some(bound) } else { none })
 }
 
 pub fn Words.next_unit(edit self) -> Unit? {
+  claim if result is some(unit) {
+    grammar.is_unit(@items, old @position, @position, unit)
+  } else {
+    @position == old @position
+  }
+
   @next_phrase(vocabulary.unit_names) else @next_as(word => vocabulary.unit_symbols.get(word))
 }
 
