@@ -1,8 +1,8 @@
 // What a run of words means. These are the terms of the parser's claims, and none of them runs.
 // Each `is_…` is about the words from position `from` up to `to`.
-import ./statement { Span }
-import ./units { Unit }
-import ./vocabulary { Term }
+import ./statement { Detail, Sense, Span }
+import ./units { Kind, Number, Unit }
+import ./vocabulary { Preposition, Term }
 import ./words { Word }
 
 pub spec fn is_blank(byte: u8) -> Bool { byte is ' ' | '\t' | '\r' }
@@ -68,4 +68,58 @@ pub spec fn is_unit(words: [Word], from: Int, to: Int, unit: Unit) -> Bool {
 
 pub spec fn is_pause(words: [Word], from: Int, to: Int) -> Bool {
   to == from + 1 and words.get(from) is some(word) and (word.typed == "," or word.typed == ":")
+}
+
+pub spec fn is_measure(words: [Word], from: Int, to: Int, number: Number, unit: Unit) -> Bool {
+  words.get(from) is some(word) and units.parse_number(word.typed) == number and is_unit(words, from + 1, to, unit)
+}
+
+// One or more lengths of time, as in "1 h 30 min", which add up to `total`.
+pub spec fn is_duration(words: [Word], from: Int, to: Int, total: Int) -> Bool {
+  decreases words.size - from
+
+  word = words.get(from) else return false
+  number = units.parse_number(word.typed) else return false
+  number >= 0 and any end in from + 2..=to {
+    any unit: Unit {
+      rest = total - units.amount(number, unit)
+      unit.kind is :duration
+        and is_unit(words, from + 1, end, unit)
+        and if end == to { rest == 0 } else { is_duration(words, end, to, rest) }
+    }
+  }
+}
+
+// "To" gives a level and "by" a change. A rate is a level by itself. A bare temperature or
+// percentage could be either, so it means nothing.
+pub spec fn has_sense(preposition: Preposition?, kind: Kind, sense: Sense) -> Bool {
+  is_rate = kind is :turn_rate | :frequency | :power | :data_rate
+  if kind is :duration { return preposition is some(:lasting) and sense is :amount }
+  match preposition {
+    some(:by) => sense is :amount
+    some(:to) => sense is :level
+    some(:at) => is_rate and sense is :level
+    some(:lasting) => false
+    none => kind is not :temperature | :percentage and (sense is :level) == is_rate
+  }
+}
+
+pub spec fn is_value(words: [Word], from: Int, to: Int, kind: Kind, sense: Sense, value: Int) -> Bool {
+  if kind is :duration { return is_duration(words, from, to, value) }
+  word = words.get(from) else return false
+  number = units.parse_number(word.typed) else return false
+  any unit: Unit {
+    unit.kind == kind
+      and is_unit(words, from + 1, to, unit)
+      and value == if sense is :level { units.level(number, unit) } else { units.amount(number, unit) }
+  }
+}
+
+// What follows a quantity's preposition: any bound, and then its value.
+pub spec fn is_quantity(words: [Word], from: Int, to: Int, preposition: Preposition?, detail: Detail) -> Bool {
+  :quantity(kind, sense, bound) = detail.aspect else return false
+  has_sense(preposition, kind, sense) and any number_at in from..to {
+    (if number_at == from { bound is :exactly } else { is_term(words, from, number_at, :bound(bound)) })
+      and is_value(words, number_at, to, kind, sense, detail.value)
+  }
 }

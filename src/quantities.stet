@@ -1,4 +1,5 @@
 // Reads quantities, such as "by 2.5 m/s", "to at most 20 °C" and "for 1 h 30 min".
+import ./grammar { is_duration, is_measure }
 import ./statement { Detail, Sense }
 import ./units { Kind, Number, Unit }
 import ./vocabulary { Bound, Preposition }
@@ -18,6 +19,20 @@ table sense_of(preposition: Preposition?, kind: Kind) -> Sense? {
 
 // Reads the rest of a quantity that began at `start`, after its preposition if it has one.
 pub fn parse(edit clause: Words, start: Size, preposition: Preposition?) -> Detail {
+  proved require start <= clause.position
+  claim clause.items == old clause.items
+  claim if succeeds {
+    clause.position > old clause.position
+      and grammar.is_quantity(
+        clause.items,
+        old clause.position,
+        clause.position,
+        preposition,
+        result,
+      )
+      and grammar.span_of(clause.items, start, clause.position) == result.span
+  }
+
   bound = clause.next_bound() else Bound.exactly
   (number, unit) = parse_measure(edit clause, start)
   var wording = measure_text(number, unit), value = units.amount(number, unit)
@@ -37,12 +52,23 @@ pub fn parse(edit clause: Words, start: Size, preposition: Preposition?) -> Deta
 
 // Reads the duration in a relative time, and returns it in billionths of a millisecond.
 pub fn parse_duration(edit clause: Words, start: Size) -> i128 {
+  claim clause.items == old clause.items
+  claim if succeeds {
+    is_duration(clause.items, old clause.position, clause.position, result)
+      and clause.position > old clause.position
+  }
+
   (number, unit) = parse_measure(edit clause, start)
   if unit.kind is not :duration { fail clause.problem_since(start, :bad_time) }
   finish_duration(edit clause, start, number, unit).0
 }
 
 fn parse_measure(edit clause: Words, start: Size) -> (Number, Unit) {
+  claim clause.items == old clause.items
+  claim if succeeds {
+    is_measure(clause.items, old clause.position, clause.position, result.0, result.1)
+  }
+
   number = clause.next_as(units.parse_number) else fail clause.problem_ahead(start, :bad_number)
   unit = clause.next_unit() else fail clause.problem_ahead(start, :bad_unit)
   (number, unit)
@@ -54,6 +80,15 @@ fn measure_text(number: Number, unit: Unit) -> Text {
 
 // Adds any smaller parts to a duration's first, as in "1 h 30 min". Returns its amount and wording.
 fn finish_duration(edit clause: Words, start: Size, number: Number, unit: Unit) -> (i128, Text) {
+  claim clause.items == old clause.items and clause.position >= old clause.position
+  claim every from: Int {
+    if succeeds
+        and unit.kind is :duration
+        and is_measure(clause.items, from, old clause.position, number, unit) {
+      is_duration(clause.items, from, clause.position, result.0)
+    }
+  }
+
   if number < 0 { fail clause.problem_since(start, :negative_duration) }
 
   (total, wording) = (units.amount(number, unit), measure_text(number, unit))

@@ -71,3 +71,16 @@ test "a clause has at most 20 details" {
   expect problems("burn Aurora {details[..20].join(" ")}") == ""
   expect problems("burn Aurora {details[..21].join(" ")}") == "too_many_details: by  1 Hz"
 }
+
+// The claims say what an accepted quantity means, but not that a good one is accepted.
+test "a duration in any of its parts is accepted as their sum" (parts: [u16?; 5]) {
+  scale = [("d", 86_400_000), ("h", 3_600_000), ("min", 60_000), ("s", 1_000), ("ms", 1)]
+  var written = "for", total_ms = 0
+  for at, part in parts {
+    count = part else continue
+    written.add(" {count} {scale[at].0}")
+    total_ms += Int(count) * scale[at].1
+  }
+
+  if written != "for" { expect are_same(written, "for {total_ms} ms") }
+}
