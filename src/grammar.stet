@@ -1,8 +1,10 @@
 // What a run of words means. These are the terms of the parser's claims, and none of them runs.
 // Each `is_…` is about the words from position `from` up to `to`.
+import time { Date, TimeOfDay }
 import ./statement { Detail, Sense, Span }
-import ./units { Kind, Number, Unit }
-import ./vocabulary { Preposition, Term }
+import ./times { Anchors }
+import ./units { billion, Kind, Number, Unit }
+import ./vocabulary { Preposition, Relation, Term }
 import ./words { Word }
 
 pub spec fn is_blank(byte: u8) -> Bool { byte is ' ' | '\t' | '\r' }
@@ -121,5 +123,110 @@ pub spec fn is_quantity(words: [Word], from: Int, to: Int, preposition: Preposit
   has_sense(preposition, kind, sense) and any number_at in from..to {
     (if number_at == from { bound is :exactly } else { is_term(words, from, number_at, :bound(bound)) })
       and is_value(words, number_at, to, kind, sense, detail.value)
+  }
+}
+
+// A day, or no words at all if `day` is none.
+pub spec fn is_day(words: [Word], from: Int, to: Int, anchors: Anchors, day: Date?) -> Bool {
+  date = day else return from == to
+  days_ahead = date.day_number() - time.date(anchors.sent_at).day_number()
+  (days_ahead == 0 and is_term(words, from, to, :time_word(:today)))
+    or (days_ahead == 1 and is_term(words, from, to, :time_word(:tomorrow)))
+    or ((from == to - 1 or is_term(words, from, to - 1, :link)) and words.get(to - 1) is some(word) and Date.parse(word.typed) == date)
+}
+
+// "In" counts from the minute that the text was sent, and "T+" from that of the posting.
+pub spec fn is_relative(words: [Word], from: Int, to: Int, anchors: Anchors, ms: Int) -> Bool {
+  any number_at in from..to {
+    (is_term(words, from, number_at, :time_word(:from_now)) and is_duration(words, number_at, to, (ms - minute_ms(anchors.sent_at)) * billion))
+      or (is_term(words, from, number_at, :time_word(:from_posting)) and is_duration(words, number_at, to, (ms - minute_ms(anchors.posted_at)) * billion))
+  }
+}
+
+spec fn minute_ms(moment: Moment) -> Int { moment.ms() - moment.ms().floor_mod(60_000) }
+
+pub spec fn ms_at(date: Date, clock: TimeOfDay) -> Int {
+  (((date.day_number() * 24 + clock.hour) * 60 + clock.minute) * 60 + clock.second) * 1_000 + clock.ms
+}
+
+// Whether the text is HH:MM, HH:MM:SS or that with up to three decimals, and then perhaps a z.
+pub spec fn spells_clock(text: [u8], clock: TimeOfDay) -> Bool {
+  size = if text.last() == 'z' { text.size - 1 } else { text.size }
+  size is 5 | 8 | 10..=12
+    and (every at in 0..size {
+      match at {
+        2 | 5 => text[at] == ':'
+        8 => text[at] == '.'
+        else => '0' <= text[at] <= '9'
+      }
+    })
+    and clock.hour == 10 * digit_at(text, 0, size) + digit_at(text, 1, size)
+    and clock.minute == 10 * digit_at(text, 3, size) + digit_at(text, 4, size)
+    and clock.second == 10 * digit_at(text, 6, size) + digit_at(text, 7, size)
+    and clock.ms == 100 * digit_at(text, 9, size) + 10 * digit_at(text, 10, size) + digit_at(text, 11, size)
+}
+
+// A digit that's left off the end is a zero.
+spec fn digit_at(text: [u8], at: Int, size: Int) -> Int {
+  if 0 <= at < size <= text.size { text[at] - '0' } else { 0 }
+}
+
+// Whether the text is a date and a clock time, as in 2027-03-01t14:00z.
+pub spec fn spells_timestamp(text: [u8], ms: Int) -> Bool {
+  (day, rest) = text.cut('t')
+  text.last() == 'z' and rest is some(clock_text) and Date.parse(day) is some(date) and any clock: TimeOfDay {
+    spells_clock(clock_text, clock) and ms == ms_at(date, clock)
+  }
+}
+
+pub spec fn is_clock(words: [Word], from: Int, to: Int, clock: TimeOfDay) -> Bool {
+  words.get(from) is some(word)
+    and spells_clock(word.typed.lower_ascii(), clock)
+    and (to == from + 1 or is_term(words, from + 1, to, :time_word(:utc)))
+}
+
+// A clock time, with its day before or after it unless one was given already. No day means today.
+pub spec fn is_clock_time(words: [Word], from: Int, to: Int, anchors: Anchors, given_day: Date?, ms: Int) -> Bool {
+  any start in from..to {
+    any end in start + 1..=to {
+      any clock: TimeOfDay {
+        any day: Date? {
+          is_clock(words, start, end, clock)
+            and ms == ms_at(day else time.date(anchors.sent_at), clock)
+            and if given_day is not none {
+              day == given_day and start == from and end == to
+            } else {
+              (end == to and is_day(words, from, start, anchors, day)) or (start == from and is_day(words, end, to, anchors, day))
+            }
+        }
+      }
+    }
+  }
+}
+
+pub spec fn is_point(words: [Word], from: Int, to: Int, anchors: Anchors, given_day: Date?, ms: Int) -> Bool {
+  is_clock_time(words, from, to, anchors, given_day, ms)
+    or (given_day is none and is_relative(words, from, to, anchors, ms))
+    or (given_day is none and to == from + 1 and words.get(from) is some(word) and spells_timestamp(word.typed.lower_ascii(), ms))
+}
+
+// No words at all mean "at".
+pub spec fn is_relation(words: [Word], from: Int, to: Int, relation: Relation) -> Bool {
+  is_term(words, from, to, :relation(relation))
+    or (relation is :at and (from == to or is_term(words, from, to, :preposition(:at))))
+    or (relation is :by and is_term(words, from, to, :preposition(:by)))
+}
+
+// Any day, any relation, and then a point in time.
+pub spec fn is_time(words: [Word], from: Int, to: Int, anchors: Anchors, detail: Detail) -> Bool {
+  :time(relation) = detail.aspect else return false
+  any relation_at in from..to {
+    any point_at in relation_at..to {
+      any day: Date? {
+        is_day(words, from, relation_at, anchors, day)
+          and is_relation(words, relation_at, point_at, relation)
+          and is_point(words, point_at, to, anchors, day, detail.value)
+      }
+    }
   }
 }

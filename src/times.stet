@@ -1,6 +1,7 @@
 // Reads times, such as "at 14:00", "tomorrow before 06:30Z", "in 20 min" and "until T+1 h". Each
 // becomes an exact moment in UTC, so it doesn't matter which form two people chose.
 import time { Date, TimeOfDay, Timestamp }
+import ./grammar
 import ./quantities
 import ./statement { Detail }
 import ./units { billion }
@@ -20,6 +21,13 @@ pub type WrittenTime { pub readonly detail: Detail, form: Form }
 
 // Returns none, and reads nothing, if a time doesn't come next.
 pub fn parse(edit clause: Words, anchors: Anchors) -> WrittenTime? {
+  claim clause.items == old clause.items
+  claim if succeeds and result is none { clause.position == old clause.position }
+  claim if succeeds and result is some(written) {
+    grammar.is_time(clause.items, old clause.position, clause.position, anchors, written.detail)
+      and grammar.span_of(clause.items, old clause.position, clause.position) == written.detail.span
+  }
+
   start = clause.position
   day = parse_day(edit clause, anchors)
   relation = clause.next_term_as(relation_of)
@@ -60,20 +68,59 @@ fn parse_point(
   given_day: Date?,
   anchors: Anchors,
 ) -> (Moment, Form)? {
+  claim clause.items == old clause.items
+  claim if succeeds and result is some((moment, _)) {
+    clause.position > old clause.position
+      and grammar.is_point(
+        clause.items,
+        old clause.position,
+        clause.position,
+        anchors,
+        given_day,
+        moment.ms(),
+      )
+  }
+
   if given_day is none {
     if parse_relative(edit clause, start, anchors) is some(moment) { return (moment, :relative) }
     if clause.next_as(parse_timestamp) is some(moment) { return (moment, :with_day) }
   }
 
+  parse_clock_time(edit clause, given_day, anchors)
+}
+
+fn parse_clock_time(edit clause: Words, given_day: Date?, anchors: Anchors) -> (Moment, Form)? {
+  claim clause.items == old clause.items
+  claim if result is some((moment, _)) {
+    grammar.is_clock_time(
+      clause.items,
+      old clause.position,
+      clause.position,
+      anchors,
+      given_day,
+      moment.ms(),
+    )
+  }
+
   var day = given_day else parse_day(edit clause, anchors)
+  spec start = clause.position
   clock = try clause.next_as(parse_clock)
   _ = clause.skip_term(:time_word(:utc))
+  prove grammar.is_clock(clause.items, start, clause.position, clock)
   if day is none { day = parse_day(edit clause, anchors) }
-  if day is some(named) { return (named.at(clock), :with_day) }
-  (time.date(anchors.sent_at).at(clock), :without_day)
+
+  moment = (day else time.date(anchors.sent_at)).at(clock)
+  prove moment.ms() == grammar.ms_at(day else time.date(anchors.sent_at), clock)
+  (moment, if day is none { :without_day } else { :with_day })
 }
 
 fn parse_relative(edit clause: Words, start: Size, anchors: Anchors) -> Moment? {
+  claim clause.items == old clause.items
+  claim if succeeds and result is none { clause.position == old clause.position }
+  claim if succeeds and result is some(moment) {
+    grammar.is_relative(clause.items, old clause.position, clause.position, anchors, moment.ms())
+  }
+
   is_from_now = clause.skip_term(:time_word(:from_now))
   if not is_from_now and not clause.skip_term(:time_word(:from_posting)) { return none }
 
@@ -92,6 +139,9 @@ pub fn minute_of(moment: Moment) -> Moment {
 }
 
 fn parse_day(edit clause: Words, anchors: Anchors) -> Date? {
+  claim clause.items == old clause.items and clause.position >= old clause.position
+  claim grammar.is_day(clause.items, old clause.position, clause.position, anchors, result)
+
   today = time.date(anchors.sent_at)
   if clause.skip_term(:time_word(:today)) { return today }
   if clause.skip_term(:time_word(:tomorrow)) {
@@ -106,6 +156,8 @@ fn parse_day(edit clause: Words, anchors: Anchors) -> Date? {
 }
 
 fn parse_clock(word: Str) -> TimeOfDay? {
+  claim if result is some(clock) { grammar.spells_clock(word.lower_ascii(), clock) }
+
   lower = word.lower_ascii()
   digits = lower.trim_suffix("z")
 
@@ -116,6 +168,8 @@ fn parse_clock(word: Str) -> TimeOfDay? {
 
 // Reads 2027-03-01T14:00Z. The Z is required, since without it that form means local time.
 fn parse_timestamp(word: Str) -> Moment? {
+  claim if result is some(moment) { grammar.spells_timestamp(word.lower_ascii(), moment.ms()) }
+
   lower = word.lower_ascii()
   if not lower.ends_with("z") { return none }
   (date, clock) = lower.cut('t')

@@ -91,3 +91,20 @@ test "after midnight, yesterday's tomorrow is today" {
   expect parser.parse("burn Aurora at 00:10", after).statements[0].means_same(told)
   expect not parser.parse("burn Aurora at 00:10 tomorrow", after).statements[0].means_same(told)
 }
+
+// The claims say what an accepted time means, but not that a good one is accepted.
+test "each minute of the next day is accepted in every form" {
+  for minute in 0..24 * 60 {
+    clock = "{(minute / 60).zero_pad(2)}:{(minute % 60).zero_pad(2)}"
+    forms: List<Text> = [
+      "{clock} tomorrow",
+      "2027-03-02T{clock}Z",
+      "T+15 h {minute} min",
+      "in {minute + 15 * 60 - 5} min",
+    ]
+
+    for form in forms {
+      expect standard("burn Aurora {form}") == "Aurora: burn at 2027-03-02T{clock}:00Z"
+    }
+  }
+}
