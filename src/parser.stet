@@ -1,6 +1,7 @@
 // Reads the restricted wording. Instructions and readbacks go through the same parser.
+import ./grammar { is_read, is_reported, Meaning, Piece, Pieces, points_at, says, says_nothing }
 import ./quantities
-import ./statement { Detail, Span, Statement }
+import ./statement { are_distinct, Detail, Span, Statement }
 import ./times { Anchors, WrittenTime }
 import ./vocabulary { Action }
 import ./words { Problem, Words }
@@ -18,8 +19,30 @@ pub data Context {
 pub data Reading { statements: List<Statement> = [], problems: List<Problem> = [] }
 
 pub fn parse(text: Str, context: Context) -> Reading {
+  // Each clause is read in full or reported, and nothing is made up.
+  claim every clause in words.split_clauses(text) {
+    is_read(clause.items, context, result) or is_reported(clause.items, result)
+  }
+
+  claim every found in result.statements {
+    are_distinct(found.details)
+      and any clause in words.split_clauses(text) { says(clause.items, context, found) }
+  }
+
+  claim result.statements.size > 0 or result.problems.size > 0
+
   var reading = Reading {}
-  for clause in take words.split_clauses(text) {
+  clauses = words.split_clauses(text)
+  spec all = clauses
+  for at, clause in take clauses {
+    invariant every done in all[..at] {
+      is_read(done.items, context, reading) or is_reported(done.items, reading)
+    }
+
+    invariant every found in reading.statements {
+      are_distinct(found.details) and any done in all { says(done.items, context, found) }
+    }
+
     if reading.statements.size + reading.problems.size > max_clauses { break }
 
     parsed = parse_clause(clause, context) catch problem {
@@ -56,12 +79,57 @@ type Part =
   | time(WrittenTime)
   | nothing
 
+spec fn Part.meaning(self) -> Meaning {
+  match self {
+    :spacecraft(name) => :spacecraft(name)
+    :command(action, is_prohibited) => :command(action, is_prohibited)
+    :quantity(detail) => :detail(detail)
+    :time(written) => :detail(written.detail)
+    :nothing => :nothing
+  }
+}
+
 fn parse_clause(take clause: Words, context: Context) -> Statement? {
+  proved require clause.position == 0
+  claim if fails problem { points_at(problem.span, old clause.items) }
+  claim if succeeds and result is none { says_nothing(old clause.items, context) }
+  claim if succeeds and result is some(found) {
+    says(old clause.items, context, found) and are_distinct(found.details)
+  }
+
+  spec items = clause.items
+  spec var pieces = List<Piece>()
   var spacecraft: (Text, Span)? = none, command: (Action, Bool, Span)? = none
   var details = List<Detail>(), written_times = List<WrittenTime>()
   while not clause.is_done() {
+    invariant clause.items == items and are_distinct(details)
+    invariant grammar.are_parts(pieces, items, clause.position, context)
+    invariant every piece in pieces {
+      match piece.meaning {
+        :nothing => true
+        :spacecraft(name) => spacecraft is some((kept, span))
+          and kept == name
+          and grammar.span_of(items, piece.from, piece.to) == span
+        :command(action, is_prohibited) => command is some((kept, is_kept_prohibited, span))
+          and kept == action
+          and is_kept_prohibited == is_prohibited
+          and grammar.span_of(items, piece.from, piece.to) == span
+        :detail(detail) => details.has(detail)
+      }
+    }
+
+    invariant every detail in details { points_at(detail.span, items) }
+    invariant every written in written_times { points_at(written.detail.span, items) }
+    invariant spacecraft is none or any piece in pieces { piece.meaning is :spacecraft(_) }
+    invariant command is none or any piece in pieces { piece.meaning is :command(_, _) }
+    invariant every detail in details {
+      any piece in pieces { piece.meaning == :detail(detail) }
+    }
+
     start = clause.position
-    match parse_part(edit clause, context) {
+    part = parse_part(edit clause, context)
+    spec pieces = pieces + [Piece { from: start, to: clause.position, meaning: part.meaning() }]
+    match part {
       :spacecraft(name) => {
         if spacecraft is not none { fail clause.problem_since(start, :second_spacecraft) }
         spacecraft = (name, clause.span_since(start))
@@ -79,6 +147,8 @@ fn parse_clause(take clause: Words, context: Context) -> Statement? {
     }
   }
 
+  spec whole = Pieces { all: pieces }
+  prove grammar.are_parts(whole.all, items, items.size, context)
   if spacecraft is none and command is none and details.is_empty() { return none }
 
   span = clause.whole_span()
@@ -114,6 +184,12 @@ fn add_detail(edit details: List<Detail>, detail: Detail) {
 }
 
 fn parse_part(edit clause: Words, context: Context) -> Part {
+  claim clause.items == old clause.items
+  claim if fails problem { points_at(problem.span, clause.items) }
+  claim if succeeds {
+    grammar.is_part(clause.items, old clause.position, clause.position, context, result.meaning())
+  }
+
   start = clause.position
   if clause.skip_pause() { return :nothing }
   if parse_spacecraft(edit clause, context) is some(name) { return :spacecraft(name) }

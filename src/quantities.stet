@@ -21,6 +21,7 @@ table sense_of(preposition: Preposition?, kind: Kind) -> Sense? {
 pub fn parse(edit clause: Words, start: Size, preposition: Preposition?) -> Detail {
   proved require start <= clause.position
   claim clause.items == old clause.items
+  claim if fails problem { grammar.points_at(problem.span, clause.items) }
   claim if succeeds {
     clause.position > old clause.position
       and grammar.is_quantity(
@@ -53,6 +54,7 @@ pub fn parse(edit clause: Words, start: Size, preposition: Preposition?) -> Deta
 // Reads the duration in a relative time, and returns it in billionths of a millisecond.
 pub fn parse_duration(edit clause: Words, start: Size) -> i128 {
   claim clause.items == old clause.items
+  claim if fails problem { grammar.points_at(problem.span, clause.items) }
   claim if succeeds {
     is_duration(clause.items, old clause.position, clause.position, result)
       and clause.position > old clause.position
@@ -65,6 +67,7 @@ pub fn parse_duration(edit clause: Words, start: Size) -> i128 {
 
 fn parse_measure(edit clause: Words, start: Size) -> (Number, Unit) {
   claim clause.items == old clause.items
+  claim if fails problem { grammar.points_at(problem.span, clause.items) }
   claim if succeeds {
     is_measure(clause.items, old clause.position, clause.position, result.0, result.1)
   }
@@ -81,6 +84,7 @@ fn measure_text(number: Number, unit: Unit) -> Text {
 // Adds any smaller parts to a duration's first, as in "1 h 30 min". Returns its amount and wording.
 fn finish_duration(edit clause: Words, start: Size, number: Number, unit: Unit) -> (i128, Text) {
   claim clause.items == old clause.items and clause.position >= old clause.position
+  claim if fails problem { grammar.points_at(problem.span, clause.items) }
   claim every from: Int {
     if succeeds
         and unit.kind is :duration

@@ -22,6 +22,7 @@ pub type WrittenTime { pub readonly detail: Detail, form: Form }
 // Returns none, and reads nothing, if a time doesn't come next.
 pub fn parse(edit clause: Words, anchors: Anchors) -> WrittenTime? {
   claim clause.items == old clause.items
+  claim if fails problem { grammar.points_at(problem.span, clause.items) }
   claim if succeeds and result is none { clause.position == old clause.position }
   claim if succeeds and result is some(written) {
     grammar.is_time(clause.items, old clause.position, clause.position, anchors, written.detail)
@@ -69,6 +70,7 @@ fn parse_point(
   anchors: Anchors,
 ) -> (Moment, Form)? {
   claim clause.items == old clause.items
+  claim if fails problem { grammar.points_at(problem.span, clause.items) }
   claim if succeeds and result is some((moment, _)) {
     clause.position > old clause.position
       and grammar.is_point(
@@ -116,6 +118,7 @@ fn parse_clock_time(edit clause: Words, given_day: Date?, anchors: Anchors) -> (
 
 fn parse_relative(edit clause: Words, start: Size, anchors: Anchors) -> Moment? {
   claim clause.items == old clause.items
+  claim if fails problem { grammar.points_at(problem.span, clause.items) }
   claim if succeeds and result is none { clause.position == old clause.position }
   claim if succeeds and result is some(moment) {
     grammar.is_relative(clause.items, old clause.position, clause.position, anchors, moment.ms())
