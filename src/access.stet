@@ -13,7 +13,7 @@ import ./state { Mission, Readback, Role, Seat, State }
 pub check Viewer { reader: Reader, id: Text, seat: Seat }
 
 // What a row holds, if it exists and belongs to the mission.
-spec fn saved<T: Copy>(row: Private<T>?, mission_id: Str) -> T? {
+pub spec fn saved<T: Copy>(row: Private<T>?, mission_id: Str) -> T? {
   stored = try row
   try stored.read(private_rows.read_as(mission_id))
 }

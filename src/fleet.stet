@@ -25,6 +25,12 @@ fn Spacecraft.spellings(self) -> List<Text> { ([@name] + @aliases).map(name => n
 
 // Each spacecraft's own name, by each of its spellings in lower case.
 pub fn names(fleet: [Spacecraft]) -> Map<Text, Text> {
+  claim every spelling, name in result {
+    any spacecraft in fleet {
+      spacecraft.name == name and spacecraft.spellings().has(spelling)
+    }
+  }
+
   var found = Map<Text, Text>()
   for spacecraft in fleet {
     for spelling in spacecraft.spellings() { found[spelling] = spacecraft.name }

@@ -110,6 +110,8 @@ pub fn Instruction.read_back(edit self, member_id: Str, readback: Reading) -> Li
     if other != member_id { identical(@as_seen_by(other), (old self).as_seen_by(other)) }
   }
 
+  claim result == (old self).judge(member_id, readback)
+
   due = @due(member_id)
   prove due.has(0) or any at in 0..@clauses.size { due.has(at) }
   found = compare.findings(@clauses.map(clause => clause.draft.statement), due, readback)
@@ -128,7 +130,12 @@ pub fn Instruction.read_back(edit self, member_id: Str, readback: Reading) -> Li
   found
 }
 
-spec fn Instruction.accepts(self, member_id: Str, readback: Reading) -> Bool {
+// The findings for a readback. `compare.findings` says what's true of them.
+pub spec fn Instruction.judge(self, member_id: Str, readback: Reading) -> [Finding] {
+  compare.findings(@clauses.map(clause => clause.draft.statement), @due(member_id), readback)
+}
+
+pub spec fn Instruction.accepts(self, member_id: Str, readback: Reading) -> Bool {
   readback.problems.size == 0
     and (every heard in readback.statements {
       any clause in @clauses { agree(clause.draft.statement, heard) }

@@ -29,10 +29,12 @@ import server/saved_state
 import ./access
 import ./accounts
 import ./glossary
+import ./instruction
 import ./messages
 import ./missions
 import ./privacy
 import ./state { database }
+import ./verdicts
 
 // A saved row can only be read for a member of its mission's crew, or by the rules.
 claim never uses private_rows.read_as except [
@@ -40,6 +42,9 @@ claim never uses private_rows.read_as except [
   access.writer_for,
   state.State.rules,
 ]
+
+// No route gives or takes a confirmation except by judging and saving a readback.
+claim never uses instruction.Instruction.read_back except [messages.save_readback]
 
 fn add_routes(edit router: http.Router<Text>) {
   glossary.add_routes(edit router)

@@ -28,6 +28,14 @@ data NewInstruction is Json { text: InstructionText, recipients: Names }
 
 fn post(caller: SignedIn<Text>, request: Request, mission: Str, new: NewInstruction) -> Response {
   database.write(request, caller, (state, tx) => {
+    // What's posted is all that the director's text says, and all of that was understood.
+    claim before Instruction.new(_, _, _, posted) {
+      last parser.parse(text, _) returned parsed
+        and text == new.text
+        and parsed.problems.is_empty()
+        and posted.map(each => each.statement) == parsed.statements
+    }
+
     director = access.director_for(state, tx, mission)
     recipients = find_recipients(state, tx, director, new.recipients)
     anchors = Anchors { sent_at: tx.now, posted_at: tx.now }
@@ -150,6 +158,15 @@ fn amend(
   new: Amendment,
 ) -> Response {
   database.write(request, caller, (state, tx) => {
+    // The clause that was asked for gets all that the director's text says.
+    claim before Instruction.amend(_, position, wording) {
+      last parser.parse(text, _) returned parsed
+        and text == new.text
+        and parsed.problems.is_empty()
+        and parsed.statements == [wording.statement]
+        and position == number - 1
+    }
+
     director = access.director_for(state, tx, mission)
     var told = access.instruction(state, director, id)
     if not 1 <= number <= told.clauses.size {
