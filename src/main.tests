@@ -3,7 +3,7 @@ import json
 import tasks
 import server/access_test { Customer }
 import server/request_search
-import server/scenarios { Reply, TestClient, anonymous, as_user, kill, start, wait }
+import server/scenarios { Reply, TestClient, anonymous, as_user, kill, power_loss, start, wait }
 import server/two_worlds
 
 fn with_server(scenario: fn()) { scenarios.run(main, scenario) }
@@ -268,6 +268,76 @@ test "amending a clause has everyone read that clause back again" with scenarios
 
     expect read_back(crew.ann, path, "burn Aurora 3 m/s in 50 min").text_at("status") == "agreed"
     expect read_back(crew.bo, path, plan).text_at("status") == "differs"
+  })
+}
+
+// In this model, each of two clauses has a speed, which a readback may leave out.
+type Speed = Int where 1 <= it <= 2
+type Step = say(is_ann: Bool, [Speed?; 2]) | reword(is_first: Bool, Speed) | crash
+type Steps = List<Step> where it.size <= 12
+
+const orders = ["burn Aurora", "boost Borealis"]
+
+data Listener { confirmed: [Bool; 2] = [false, false], status: Text = "waiting" }
+
+// The rules in NOTES.md, for one readback.
+fn Listener.hear(edit self, told: [Speed; 2], said: [Speed?; 2]) {
+  is_repeat = @status == "agreed"
+  is_wrong = [0, 1].map(at => said[at] is some(speed) and speed != told[at])
+  is_gap = [0, 1].map(at => said[at] is none and (is_repeat or not @confirmed[at]))
+  @status = if said == [none, none] {
+    "unrecognized"
+  } else if is_wrong.has(true) {
+    "differs"
+  } else if is_gap.has(true) {
+    "incomplete"
+  } else {
+    "agreed"
+  }
+
+  for at in 0..2 {
+    @confirmed[at] = @status == "agreed" or (@confirmed[at] and not is_repeat and not is_wrong[at])
+  }
+}
+
+test "the director's board agrees with a plain model" (steps: Steps) with scenarios {
+  set_time_limit(2m)
+  with_server(() => {
+    crew = found_mission()
+    path = crew.posted("{orders[0]} 1 m/s; {orders[1]} 1 m/s")
+    var told: [Speed; 2] = [1, 1], listeners = [Listener {}, Listener {}]
+    for step in steps {
+      match step {
+        :say(is_ann, said) => {
+          text = [1, 0].filter_map(at => said[at].map(speed => "{orders[at]} {speed}00 cm/s"))
+          expect read_back(if is_ann { crew.ann } else { crew.bo }, path, text.join(";")).status()
+            == 201
+          listeners[if is_ann { 0 } else { 1 }].hear(told, said)
+        }
+        :reword(is_first, speed) => {
+          at = if is_first { 0 } else { 1 }
+          expect amend(crew.dana, path, at + 1, "{orders[at]} {speed} m/s").status() == 200
+          told[at] = speed
+          for edit listener in listeners {
+            listener.confirmed[at] = false
+            if listener.status == "agreed" { listener.status = "amended" }
+          }
+        }
+        :crash => {
+          power_loss()
+          start([])
+        }
+      }
+
+      board = crew.dana.get(path)
+      for index, listener in listeners {
+        expect board.text_at("recipients.{index}.status") == listener.status
+        expect board.json_at("recipients.{index}.unconfirmed_clauses")
+          == json.encode([1, 2].filter(number => not listener.confirmed[number - 1]))
+        own = (if index == 0 { crew.ann } else { crew.bo }).get(path)
+        expect own.json_at("recipients.0") == board.json_at("recipients.{index}")
+      }
+    }
   })
 }
 
