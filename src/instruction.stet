@@ -79,6 +79,7 @@ fn Instruction.due(self, member_id: Str) -> List<Int> {
 // the member's confirmation of each clause that was due or that it got wrong.
 pub fn Instruction.read_back(edit self, member_id: Str, readback: Reading) -> List<Finding> {
   claim result.is_empty() == (old self).accepts(member_id, readback)
+  claim result == (old self).judge(member_id, readback)
   claim @has_agreed(member_id) == result.is_empty()
   claim @clauses.size == (old @clauses).size
   claim every at in 0..@clauses.size {
@@ -105,12 +106,13 @@ pub fn Instruction.read_back(edit self, member_id: Str, readback: Reading) -> Li
     }
   }
 
-  claim edits.leaves_others_alone(old self, self, member_id)
   claim every other: Text {
     if other != member_id { identical(@as_seen_by(other), (old self).as_seen_by(other)) }
   }
 
-  claim result == (old self).judge(member_id, readback)
+  // These put the above in the terms of `State.rules`, whose proofs need them.
+  claim edits.leaves_others_alone(old self, self, member_id)
+  claim every is_director: Bool { edits.is_fair_edit(old self, self, is_director) }
 
   due = @due(member_id)
   prove due.has(0) or any at in 0..@clauses.size { due.has(at) }
@@ -158,6 +160,7 @@ pub fn Instruction.amend(edit self, at: Int, take draft: Draft) {
     if other != at { identical(@clauses[other], (old @clauses)[other]) }
   }
 
+  // These put the above in the terms of `State.rules`, whose proofs need them.
   claim edits.is_fair_edit(old self, self, is_director: true)
   claim every member_id: Text {
     edits.leaves_others_alone(old self, self, member_id)
