@@ -172,7 +172,6 @@ fn pair_up(clauses: [Statement], unsaid: [Int], due: [Int], strays: [Statement])
 
   var partners = List<Int?>.filled(strays.size, none)
   for rank, guess in ranked {
-    invariant partners.size == strays.size
     invariant every index, partner in partners {
       if partner is some(at) {
         any done in 0..rank { ranked[done].stray == index and ranked[done].clause == at }

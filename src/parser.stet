@@ -39,6 +39,7 @@ pub fn parse(text: Str, context: Context) -> Reading {
       is_read(done.items, context, reading) or is_reported(done.items, reading)
     }
 
+    // No statement is made up.
     invariant every found in reading.statements {
       are_distinct(found.details) and any done in all { says(done.items, context, found) }
     }
@@ -102,7 +103,6 @@ fn parse_clause(take clause: Words, context: Context) -> Statement? {
   var spacecraft: (Text, Span)? = none, command: (Action, Bool, Span)? = none
   var details = List<Detail>(), written_times = List<WrittenTime>()
   while not clause.is_done() {
-    invariant clause.items == items and are_distinct(details)
     invariant grammar.are_parts(pieces, items, clause.position, context)
     invariant every piece in pieces {
       match piece.meaning {
@@ -118,7 +118,6 @@ fn parse_clause(take clause: Words, context: Context) -> Statement? {
       }
     }
 
-    invariant every detail in details { points_at(detail.span, items) }
     invariant every written in written_times { points_at(written.detail.span, items) }
     invariant spacecraft is none or any piece in pieces { piece.meaning is :spacecraft(_) }
     invariant command is none or any piece in pieces { piece.meaning is :command(_, _) }

@@ -14,10 +14,7 @@ proof fn zeros_scale(digits: [u8], count: Int) {
   claim value_of_digits(digits + repeated_byte('0', count), 10)
     == value_of_digits(digits, 10) * 10.power(count)
 
-  if count > 0 {
-    zeros_scale(digits, count - 1)
-    prove digits + repeated_byte('0', count) == digits + repeated_byte('0', count - 1) + ['0']
-  }
+  if count > 0 { zeros_scale(digits, count - 1) }
 }
 
 proof fn padding_scales(fraction: [u8]) {
@@ -30,13 +27,10 @@ proof fn padding_scales(fraction: [u8]) {
       and value_of_digits(padded, 10) < billion
   }
 
-  prove every at in 0..fraction.size { padded[at] == fraction[at] }
   if is_digits(fraction, 9) {
     prove fraction.char_count() == fraction.size
     zeros_scale(fraction, 9 - fraction.size)
     digits_are_bounded(padded, 9)
-    prove 10.power(9 - fraction.size) * 10.power(fraction.size) == billion by {
-      cases fraction.size
-    }
+    prove 10.power(9 - fraction.size) * 10.power(fraction.size) == billion
   }
 }
