@@ -5,7 +5,7 @@ import server/http { SignedIn }
 import server/private_rows { Private, Reader }
 import server/saved_state { Tx }
 import server/store
-import ./instruction { Instruction, Person }
+import ./instruction { Instruction, Person, Status }
 import ./state { Mission, Readback, Role, Seat, State }
 
 // A member of a mission's crew. The fields are private, so that handlers can't read a row
@@ -163,12 +163,13 @@ pub fn readback(state: State, viewer: Viewer, id: Str, member_id: Str) -> Readba
   stored.read(viewer.reader) else panic("a mission owns its readbacks")
 }
 
-pub data Answer { person: Person, latest: Readback? }
+pub data Answer { person: Person, status: Status, latest: Readback? }
 
 // All that a viewer may know of an instruction. Their pages are made from this alone.
 pub data Board { id: Text, told: Instruction, answers: List<Answer> }
 
-pub fn board(state: State, viewer: Viewer, id: Str) -> Board {
+// A summary leaves out the readbacks, since holding all of them at once is slow.
+pub fn board(state: State, viewer: Viewer, id: Str, has_readbacks: Bool) -> Board {
   // Nothing is hidden from a director.
   claim if viewer.seat.role is :director and instruction(state, viewer, id) returns told {
     succeeds
@@ -178,14 +179,19 @@ pub fn board(state: State, viewer: Viewer, id: Str) -> Board {
 
   claim if succeeds {
     every answer in result.answers {
-      answer.latest == readback(state, viewer, id, answer.person.id)
+      said = readback(state, viewer, id, answer.person.id)
+      answer.status == result.told.status(answer.person.id, said?.findings)
+        and if has_readbacks { answer.latest == said }
     }
   }
 
-  told = instruction(state, viewer, id)
-  answers = visible_recipients(viewer, told)
-    .map(person => Answer { person, latest: readback(state, viewer, id, person.id) })
+  var told = instruction(state, viewer, id)
+  if viewer.seat.role is :operator { told = told.as_seen_by(viewer.id) }
+  answers = visible_recipients(viewer, told).map(person => {
+    latest = readback(state, viewer, id, person.id)
+    status = told.status(person.id, latest?.findings)
+    Answer { person, status, latest: if has_readbacks { latest } else { none } }
+  })
 
-  if viewer.seat.role is :director { return Board { id, told, answers } }
-  Board { id, told: told.as_seen_by(viewer.id), answers }
+  Board { id, told, answers }
 }

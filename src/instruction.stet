@@ -50,7 +50,7 @@ pub fn Instruction.has_agreed(self, member_id: Str) -> Bool {
 pub fn Instruction.as_seen_by(self, member_id: Str) -> Instruction {
   claim result.has_agreed(member_id) == @has_agreed(member_id)
 
-  Instruction { ..self, clauses: @clauses.map(clause => clause.as_seen_by(member_id)) }
+  Instruction { ..copy self, clauses: @clauses.map(clause => clause.as_seen_by(member_id)) }
 }
 
 fn Clause.as_seen_by(self, member_id: Str) -> Clause {

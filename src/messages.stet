@@ -46,7 +46,7 @@ fn post(caller: SignedIn<Text>, request: Request, mission: Str, new: NewInstruct
     told = Instruction(director.person(), tx.now, recipients, drafts)
     id = tx.new_id()
     state.instructions.insert((mission, id), Private(mission, told))
-    http.json_of(201, views.instruction(access.board(state, director, id)))
+    http.json_of(201, views.instruction(access.board(state, director, id, has_readbacks: true)))
   })
 }
 
@@ -96,7 +96,9 @@ fn list(caller: SignedIn<Text>, request: Request, mission: Str, paging: Paging) 
     viewer = access.viewer_for(state, caller, mission)
     page = access.instruction_ids(state, viewer, paging.from, paging.limit)
     InstructionList {
-      instructions: page.items.map(id => views.summary(access.board(state, viewer, id))),
+      instructions: page.items.map(
+        id => views.summary(access.board(state, viewer, id, has_readbacks: false))
+      ),
       next: page.next,
     }
   })
@@ -104,7 +106,8 @@ fn list(caller: SignedIn<Text>, request: Request, mission: Str, paging: Paging) 
 
 fn show(caller: SignedIn<Text>, request: Request, mission: Str, id: Str) -> InstructionView {
   database.read(request, state => {
-    views.instruction(access.board(state, access.viewer_for(state, caller, mission), id))
+    viewer = access.viewer_for(state, caller, mission)
+    views.instruction(access.board(state, viewer, id, has_readbacks: true))
   })
 }
 
@@ -190,6 +193,6 @@ fn amend(
     state.instructions.put((mission, id), Private(mission, told))
 
     // With everyone's readbacks, this reply could be large enough to hold up other writers.
-    http.json_of(200, views.summary(access.board(state, director, id)))
+    http.json_of(200, views.summary(access.board(state, director, id, has_readbacks: false)))
   })
 }

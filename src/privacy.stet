@@ -7,8 +7,8 @@ import ./state { ReadbackText, State }
 
 type Outcome = shown(Board) | refused(error.Error)
 
-fn ask(state: State, viewer: Viewer, id: Str) -> Outcome {
-  :shown(access.board(state, viewer, id) catch refusal { return :refused(refusal) })
+fn ask(state: State, viewer: Viewer, id: Str, has_readbacks: Bool) -> Outcome {
+  :shown(access.board(state, viewer, id, has_readbacks) catch refusal { return :refused(refusal) })
 }
 
 // Whatever another member reads back, and whichever instruction the operator asks for, they get the
@@ -17,6 +17,7 @@ pub fn readback_is_hidden(
   edit state: State,
   operator: Viewer,
   asked_id: Str,
+  has_readbacks: Bool,
   writer: Viewer,
   id: Str,
   text: ReadbackText,
@@ -28,8 +29,8 @@ pub fn readback_is_hidden(
     return proof_only(true)
   }
 
-  before = ask(state, operator, asked_id)
+  before = ask(state, operator, asked_id, has_readbacks)
   _ = messages.save_readback(edit state, writer, id, text, now) catch _ {}
-  after = ask(state, operator, asked_id)
+  after = ask(state, operator, asked_id, has_readbacks)
   proof_only(identical(before, after))
 }

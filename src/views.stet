@@ -66,10 +66,7 @@ pub fn summary(board: Board) -> Summary {
     author: told.author.name,
     posted_at: told.posted_at,
     clauses: told.clauses.map(clause => clause.draft.statement.wording()),
-    recipients: answers.map(answer => Standing {
-      name: answer.person.name,
-      status: told.status(answer.person.id, answer.latest?.findings),
-    }),
+    recipients: answers.map(answer => Standing { name: answer.person.name, status: answer.status }),
   }
 }
 
