@@ -19,6 +19,10 @@
 5. Only I can read back for me, and only a director of my mission can post or amend an instruction.
 6. Nobody outside my mission sees its instructions, and no other operator sees my readback.
 7. An instruction, amendment or readback that the service has accepted survives a crash.
+8. I count as confirming a clause only through a passing readback of my own. An instruction's author,
+   recipients and time of posting never change.
+9. What the director is told about my readback is true, and leaves out no difference in a clause that
+   could be read.
 
 ## Other rules
 - Anyone may join and found a mission. A director may add any member to the crew, without asking them.
@@ -36,6 +40,8 @@
   that an instruction's quantities have to suit their action and `until` has to be later than `from`.
 - A director has to name the day of a clock time that has already passed today. If one clock time in
   a clause names its day, all of them have to.
+- A distance in meters can't come straight after a duration without its `by` or `to`, since the `30 m`
+  of `1 h 30 m` is probably meant as minutes.
 - `in` takes whole minutes. A number has up to 15 digits before its point and 9 after, and no commas.
 - A spacecraft's name or alias is one word that isn't in the vocabulary, and can't be changed or removed.
 - A director can't be a recipient of an instruction that they post.

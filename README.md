@@ -89,21 +89,64 @@ An instruction has up to 8,000 bytes, 50 clauses and 100 recipients, and a readb
 ## What's proved, and what isn't
 
 **Proved**
-- Once both texts are parsed, a recipient counts as agreed after a readback exactly when the parser
-  found no problem, it restates every clause that's due, and it says nothing else. Restating a clause
-  means the same spacecraft, action, prohibition, quantities and times.
-- A readback never confirms a clause that it doesn't restate, or changes anyone else's confirmations.
-- After an amendment nobody has confirmed that clause, so nobody counts as agreed. The other clauses
-  are unchanged.
+
+*Reading a text* (src/grammar.stet says what words mean)
+- Splitting a text drops only blanks and the marks that end clauses.
+- Each clause is read in full, or has a problem that points into it, unless the text is refused for
+  having too many clauses. A clause that's read has no unknown word. Its spacecraft, action,
+  prohibition, quantities and times are all that its words say, apart from courtesies and pauses.
+- A decimal is read exactly or refused. A duration is the sum of its parts. A quantity is a level or a
+  change as its preposition says, with the bound that was written. A time is the moment that its day
+  and clock time name, or that far from the minute of sending or of posting.
 - Two quantities of one kind convert to the same value exactly when they are equal by their units'
   definitions, including across the temperature scales.
-- Routes can read a mission's saved rows only for a member of its crew. The lookup of an instruction
-  refuses anyone but a director or a recipient, and that of a readback anyone but a director or its
-  writer. Finding the caller's role is only tested.
 
-**Checked on every write:** only a director posts, amends or changes the crew, an amended clause has no
-confirmations, nobody reads back for another, and the quotas hold.
+*Judging a readback* (src/accuracy.stet says what a right finding is)
+- A recipient's readback is read with their mission's spacecraft, and saved with its findings. They
+  then count as agreed exactly when the parser found no problem, it restates every clause that's due,
+  and it says nothing else. Restating a clause means the same spacecraft, action, prohibition,
+  quantities and times.
+- Each finding is true of the clause that it names, and has the place of the words that it's about.
+- Each problem has a finding. A statement that matches no clause is called extra, or set against a
+  clause with a finding for every difference. A clause that's due and not restated is called missing,
+  or has a statement set against it.
+- A misstatement is set against the unrestated clause that has its spacecraft and action, where neither
+  has a second such match.
+- A readback that fails confirms nothing. None confirms a clause that it doesn't restate.
+- What a director posts or amends is all that the parser made of their text, with no problem. After an
+  amendment nobody has confirmed that clause, and the other clauses are unchanged.
 
-**Only tested:** the parser, which includes picking out numbers and units, working out times and
-refusing unknown words; what the findings say; that the routes pass the right values to the proved
-functions; and that accepted writes survive crashes and races.
+*Saved data, for every route.* These are also checked on every write.
+- Only a director of the mission posts, amends, or changes its crew or spacecraft.
+- An instruction is never removed, and keeps its author, time, recipients and number of clauses.
+- A readback is saved only by its writer, who is a recipient and on the crew.
+- A confirmation is saved only by that member, along with a new readback that passed against the
+  current wording. Nobody else takes it away, except by amending the clause.
+
+*Who sees what*
+- Routes can read a mission's saved rows only for a member of its crew. The caller gets the role that's
+  saved for them in the mission that was asked for.
+- An instruction is found just for a director or a recipient, and a readback just for a director or
+  its writer.
+- Another member's readback changes nothing in the data from which an operator's page for an
+  instruction, or its line in their list, is made. Nor does it change a refusal.
+
+**Where the proofs stop**
+- They say what an accepted text means, and not that a good text is accepted. Nor do they say which
+  reading is taken where there are two, as when `tomorrow` stands between two times.
+- They take the lists of words and unit spellings as given, and trust the libraries for the calendar,
+  signing in and storing rows.
+- They say nothing of a request that panics or runs out of time, or of how long a reply takes.
+
+**Only checked on every write:** the quotas, an instruction's size, and that a mission keeps a director.
+
+**Only tested**
+- That good wording is accepted, in any order, and that each synonym means what it should.
+- That a clause is refused for an unsuited quantity, or for times that don't make sense together.
+- The standard wording in `reads_as`, `expected` and `heard`, which reason a problem gives and just
+  which words it points to, and which clause is named when the match isn't clear.
+- That handlers pass on the request's own values, that a director's text is read with the right
+  spacecraft and times, and how the results are written as JSON.
+- That the rest of the replies, including those to writes, tell no other operator or stranger of a
+  readback. A search compares them with and without it.
+- That accepted writes survive crashes, power cuts and races.

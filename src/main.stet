@@ -6,15 +6,19 @@
 //
 // What must never happen, and what stops it:
 // - A readback passes that doesn't match: the claims on `compare.findings` and
-//   `Instruction.read_back`.
-// - A conversion rounds: the proofs in units.stet.
-// - An unknown word is skipped: `parser.parse_part` reads a listed phrase or fails, and
-//   compare.tests tries stray words and characters in every position.
-// - Someone counts as agreeing to a clause that has since changed: the claims on
-//   `Instruction.amend`, and `State.rules`.
+//   `Instruction.read_back`, and the proof in verdicts.stet.
+// - A finding is false, or a difference has none: the claims on `compare.findings`, in the terms of
+//   accuracy.stet.
+// - A number, a conversion or a time is wrong or rounded: the claims in units.stet, quantities.stet
+//   and times.stet.
+// - A word is skipped: the claims on `words.split_clauses` and `parser.parse`, and
+//   `grammar.no_unknown_word_is_read`.
+// - Someone counts as agreeing without a passing readback, or to a clause that has since changed:
+//   `State.rules`, and the claims on `Instruction.amend`.
 // - Someone reads back for another, or an operator directs: `State.rules`.
-// - Someone sees another mission's rows, or another operator's readback: the claims in access.stet,
-//   and the one below.
+// - Someone sees another mission's rows: the claims in access.stet, and the first one below.
+// - An operator learns of another's readback: the proof in privacy.stet, and a search in
+//   main.tests.
 // - An accepted write is lost: each is one change to the store, and main.tests crashes the server.
 
 import cores
