@@ -142,6 +142,7 @@ An instruction has up to 8,000 bytes, 50 clauses and 100 recipients, and a readb
 
 **Only tested**
 - That good wording is accepted, in any order, and that each synonym means what it should.
+- That a text is cut into words and clauses at the right places.
 - That a clause is refused for an unsuited quantity, or for times that don't make sense together.
 - The standard wording in `reads_as`, `expected` and `heard`, which reason a problem gives and just
   which words it points to, and which clause is named when the match isn't clear.
