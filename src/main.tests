@@ -5,6 +5,7 @@ import server/access_test { Customer }
 import server/request_search
 import server/scenarios { Reply, TestClient, anonymous, as_user, kill, power_loss, start, wait }
 import server/two_worlds
+import server/verbs { Verbs }
 
 fn with_server(scenario: fn()) { scenarios.run(main, scenario) }
 
@@ -165,17 +166,12 @@ test "another operator can't tell that Ann has read back" with scenarios {
 
 // The search tries each word of every reply in every input, and GET /vocabulary has too many for it
 // to finish. That route reads no saved data.
-fn serve_data_routes() -> u8 {
+fn serve_data_routes(has_unchecked_join: Bool = false) -> u8 {
   with saved_state.Store = database.open() {
-    http.serve(
-      "127.0.0.1",
-      8090,
-      http.Config {},
-      sign_in,
-      http.coded_errors,
-      add_data_routes,
-      store: database.upkeep(),
-    )
+    http.serve("127.0.0.1", 8090, http.Config {}, sign_in, http.coded_errors, router => {
+      add_data_routes(edit router)
+      if has_unchecked_join { add_unchecked_join(edit router) }
+    }, store: database.upkeep())
   }
 
   0
@@ -429,6 +425,44 @@ test "a director manages the crew, and only the crew sees the mission" with scen
     expect bo.get(path).status() == 404
     expect bo.get("/missions").int_at("missions.size") == 0
   })
+}
+
+fn join(name: Str, path: Str = "/join") -> Reply {
+  anonymous()
+    .post(path, json.object().put("name", name).put("password", "a long password").finish())
+}
+
+test "an email address isn't accepted as a name" with scenarios {
+  with_server(() => {
+    refused = join("fay@example.org")
+    expect refused.status() == 400 and refused.text_at("error") == "bad_name"
+  })
+}
+
+// Saved data may have members who joined when any name was accepted. This route makes one.
+fn join_unchecked(_: http.Anyone<http.NoLimit>, request: http.Request) -> http.Response {
+  members.sign_up_by_name(request, database)
+}
+
+fn add_unchecked_join(edit router: http.Router<Text>) {
+  router.with(members.slow, group => group.write("POST /unchecked-join", join_unchecked))
+}
+
+test "a founder who is named by an email address can be dismissed" with scenarios {
+  scenarios.run(
+    () => serve_data_routes(has_unchecked_join: true) catch _ { 1 },
+    () => {
+      fay = as_user("fay").with_login(join("fay@example.org", "/unchecked-join"))
+      dana = sign_up("dana")
+      path = "/missions/{fay.post("/missions", `{"name":"Polar"}`).text_at("id")}"
+      expect fay.put("{path}/crew/dana", `{"role":"director"}`).status() == 200
+      expect dana.delete("{path}/crew/fay@example.org").status() == 204
+      expect fay.get(path).status() == 404
+
+      // Nobody has checked that the address is hers, so it doesn't get her onto a crew.
+      expect dana.put("{path}/crew/fay@example.org", `{"role":"operator"}`).status() == 404
+    },
+  )
 }
 
 test "a role in one mission counts for nothing in another" with scenarios {
