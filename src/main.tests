@@ -439,6 +439,30 @@ test "an email address isn't accepted as a name" with scenarios {
   })
 }
 
+test "whoever can join can be added to a crew, instructed and dismissed" with scenarios {
+  set_time_limit(2m)
+  with_server(() => {
+    crew = found_mission()
+    for mark in " !\"#$%&'()*+,-./:;<=>?@[\\]^_`\{|}~éßİ".chars {
+      names: List<Text> = ["{mark}Fay", "Fay{mark}", "Fay{mark}example.org", "a/b{mark}example.org"]
+      for name in names {
+        joined = join(name)
+        if joined.status() != 200 {
+          expect joined.text_at("error") == "bad_name"
+          continue
+        }
+
+        member = as_user("member").with_login(joined)
+        seat = "{crew.path}/crew/{name.percent_encode()}"
+        expect crew.dana.put(seat, `{"role":"operator"}`).status() == 200
+        expect read_back(member, crew.posted(plan, [name]), plan).text_at("status") == "agreed"
+        expect crew.dana.delete(seat).status() == 204
+        expect member.get(crew.path).status() == 404
+      }
+    }
+  })
+}
+
 // Saved data may have members who joined when any name was accepted. This route makes one.
 fn join_unchecked(_: http.Anyone<http.NoLimit>, request: http.Request) -> http.Response {
   members.sign_up_by_name(request, database)
