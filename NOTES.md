@@ -26,6 +26,8 @@
 
 ## Other rules
 - Anyone may join and found a mission. A director may add any member to the crew, without asking them.
+- A name with an `@` after its first character can't join, since the service can't check that an email
+  address is yours. A saved member who has such a name can be dismissed, but not added or instructed.
 - A mission always keeps at least one director.
 - Someone who is dismissed can't read or answer any more, but stays in the recipients that a director
   sees, so that their silence isn't taken for agreement.

@@ -95,7 +95,9 @@ fn set_role(
 fn dismiss(caller: SignedIn<Text>, request: Request, mission: Str, name: Str) -> Response {
   database.write(request, caller, (state, tx) => {
     _ = access.director_for(state, tx, mission)
-    member = error.found(tx.members.by_name(name))
+
+    // A saved founder may be named by an unconfirmed address. Finding them here grants nothing.
+    member = error.found(tx.members.any_by_name(name))
     _ = error.found(state.crew.get((mission, member.id)))
     state.crew.remove((mission, member.id))
     http.empty(204)
