@@ -66,6 +66,17 @@ test "two clauses with one action are told apart" {
     .contains("2 clause missing")
 }
 
+test "a wrong value isn't blamed on another clause with the same action" {
+  both = "burn Aurora 1 m/s; do not burn Aurora after 12:00"
+  expect judged(both, "do not burn Aurora after 13:00; burn Aurora 2 m/s")
+    == "2 time [after 13:00] isn't after 2027-03-01T12:00:00Z | 1 speed [2 m/s] isn't by 1 m/s"
+}
+
+test "a wrong relation is set against the time that it was given" {
+  expect judged("burn Aurora after 10:00 before 11:00", "burn Aurora until 11:00 from 10:00")
+    == "1 time [from 10:00] isn't after 2027-03-01T10:00:00Z | 1 time [until 11:00] isn't before 2027-03-01T11:00:00Z"
+}
+
 test "a wrong time is set against the time with its relation" {
   expect judged("burn Aurora from 10:00 until 11:00", "burn Aurora until 12:00")
     == "1 time missing: from 2027-03-01T10:00:00Z | 1 time [until 12:00] isn't until 2027-03-01T11:00:00Z"

@@ -60,6 +60,15 @@ test "a settled clause that's misstated is due again" {
   expect told.hears("ann", "slew Borealis 6 deg") is :incomplete
 }
 
+test "a settled clause that's misstated is due again, even if the amended one has its action" {
+  first = "burn Aurora 1 m/s; do not burn Aurora after 12:00"
+  var told = posted(first)
+  expect told.hears("ann", first) is :agreed
+  told.amend(1, drafts("do not burn Aurora after 13:00")[0])
+  expect told.hears("ann", "burn Aurora 2 m/s") is :differs
+  expect told.hears("ann", "do not burn Aurora after 13:00") is :incomplete
+}
+
 test "amending a clause back doesn't bring its confirmations back" {
   var told = posted(both)
   expect told.hears("ann", both) is :agreed
