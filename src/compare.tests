@@ -148,6 +148,73 @@ test "a readback passes just when it has the same orders" (
   expect (report == "") == (Set.of(repeated) == Set.of(orders))
 }
 
+// How many slips would turn one of Aurora's burns into the other.
+fn slips_between(a: Order, b: Order) -> Int {
+  [a.is_banned != b.is_banned, a.speed != b.speed, a.hour != b.hour, a.minutes != b.minutes].count(
+    differs => differs
+  )
+}
+
+fn every_burn() -> List<Order> {
+  values: List<Few?> = [none, 1, 2]
+  var burns = List<Order>()
+  for is_banned in [false, true] {
+    for speed in values {
+      for hour in values {
+        for minutes in values {
+          burns.push(Order { is_aurora: true, is_burn: true, is_banned, speed, hour, minutes })
+        }
+      }
+    }
+  }
+
+  burns
+}
+
+// The clauses are three slips apart, so there's no doubt which one a single slip was made in.
+test "one slip in a clause gives one finding, under that clause" (seed: u64) {
+  var rng = random.new(seed), burns = every_burn(), orders = List<Order>()
+  rng.shuffle(edit burns)
+  for burn in burns {
+    if orders.all(order => slips_between(order, burn) >= 3) { orders.push(burn) }
+  }
+
+  var said = List<Text>()
+  for order in orders {
+    near = burns.filter(burn => slips_between(order, burn) == 1)
+    said.push(as_operator(near[rng.below(near.size)], edit rng))
+  }
+
+  var shuffled = copy said
+  rng.shuffle(edit shuffled)
+  text = shuffled.join(";")
+  clauses = statements(orders.map(as_director).join(";"))
+  due = List.filled_by(orders.size, at => at).filter(_ => rng.below(2) == 0)
+  found = findings(clauses, due, parser.parse(text, context()))
+  expect found.map(finding => said[finding.clause else panic("it names no clause")]) == shuffled
+}
+
+test "a right value under a wrong word is set against that value, in either order" {
+  (leads, first, second) = each(
+    ("at|by|not before|before|after|from", "10:00", "11:00"),
+    ("by|to|by at most|to at least|by more than|to less than", "1 deg", "2 deg"),
+  )
+
+  var lead = leads.split('|').list()
+  for _ in 0..lead.size {
+    instruction = "slew Aurora {lead[0]} {first} {lead[1]} {second}"
+    (a, b) = ("{lead[2]} {first}", "{lead[3]} {second}")
+    wanted = statements(instruction)[0].details
+    for readback in ["slew Aurora {a} {b}", "slew Aurora {b} {a}"] {
+      report = judged(instruction, readback)
+      expect report.contains("[{a}] isn't {wanted[0].wording}")
+      expect report.contains("[{b}] isn't {wanted[1].wording}")
+    }
+
+    lead.push(lead.remove(0))
+  }
+}
+
 const busy = "Roger . do not fire thrusters on Aurora by at most 2.5 meters per second for 1 h 30 min ; the Borealis , heat to 20 °C tomorrow from 10:00 UTC until 2027-03-02 11:00 at T+ 5 min"
 
 test "an unknown word never passes, wherever it's put" {
