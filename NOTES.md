@@ -36,6 +36,8 @@
   it did before. Its earlier wording isn't kept, and clauses can't be added or withdrawn.
 - Someone who has agreed and reads back again has to restate every clause, and loses their agreement
   if that fails. A confirmed clause that's misstated in a later readback is due again.
+- A misstatement is set against a clause with its spacecraft and action if there's one left, and then
+  against the one that it differs from least. If it's as near to two, the one that's named is a guess.
 - A text may not say the same clause twice, and a clause has at most 20 quantities and times. Only the
   first problem in each clause is reported.
 - Two different clauses may contradict each other. The service checks agreement, not sense, except

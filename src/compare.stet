@@ -239,6 +239,7 @@ fn guesses(clauses: [Statement], unsaid: [Int], due: [Int], strays: [Statement])
 // How far a statement is from a clause. The earlier fields count for more.
 data Distance {
   has_other_spacecraft_or_action: Bool,
+  difference_count: Int,
   fewer_shared_details: Int,
   has_other_action: Bool,
   is_settled: Bool,
@@ -254,6 +255,7 @@ fn distance(told: Statement, heard: Statement, is_due: Bool) -> Distance? {
 
   Distance {
     has_other_spacecraft_or_action: has_other_spacecraft or has_other_action,
+    difference_count: differences(told, heard).size,
     fewer_shared_details: -told.details.count(detail => heard.has(detail)),
     has_other_action,
     is_settled: not is_due,
@@ -342,12 +344,24 @@ fn detail_differences(told: Statement, heard: Statement) -> List<Fault> {
   faults + strays.map(stray => Fault.extra(:detail(stray.aspect), stray.wording, stray.span))
 }
 
-// "Before 10:00" can be a wrong version of "after 10:00", unless either has a closer counterpart.
+// "Before 10:00" can be a wrong version of "after 11:00", unless either has a closer counterpart:
+// one with its aspect, or else one with its value.
 fn stands_for(stray: Detail, heard: Statement, wanted: Detail, told: Statement) -> Bool {
   if stray.aspect == wanted.aspect { return true }
   stray.aspect.title() == wanted.aspect.title()
     and not heard.has_aspect(wanted.aspect)
     and not told.has_aspect(stray.aspect)
+    and (stray.value == wanted.value
+      or not (is_reworded(wanted, told, heard) or is_reworded(stray, heard, told)))
+}
+
+// Whether the other statement has this detail's value, under an aspect that its own doesn't have.
+fn is_reworded(detail: Detail, own: Statement, other: Statement) -> Bool {
+  other.details.any(each => {
+    each.value == detail.value
+      and each.aspect.title() == detail.aspect.title()
+      and not own.has_aspect(each.aspect)
+  })
 }
 
 pub fn Subject.title(self) -> Str {
