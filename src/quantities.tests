@@ -52,6 +52,12 @@ test "a quantity that could be misread is refused" {
   expect problems("burn Aurora 2 m/s, 3 m/s") == "repeated_detail: 3 m/s"
 }
 
+test "an angle in degrees and minutes isn't taken for two angles" {
+  expect problems("slew Aurora to 45 deg 30 arcmin") == "loose_part: to 45 deg 30 arcmin"
+  expect problems("raise Aurora for 1 h, 30 m") == "loose_part: for 1 h, 30 m"
+  expect standard("slew Aurora to 45 deg by 30 arcmin") == "Aurora: slew to 45 deg by 30 arcmin"
+}
+
 test "every spelling of a unit is that unit" {
   for unit in Unit.all {
     preposition = if unit.kind is :duration { "for" } else { "by" }
