@@ -58,6 +58,17 @@ test "an angle in degrees and minutes isn't taken for two angles" {
   expect standard("slew Aurora to 45 deg by 30 arcmin") == "Aurora: slew to 45 deg by 30 arcmin"
 }
 
+test "a quantity in a larger and a smaller unit is read as one, or refused" {
+  lead = each("", "at", "by", "to", "for", "at most", "to less than")
+  gap = each("", ",", ", ,")
+  for large in Unit.all {
+    for small in Unit.all.filter(unit => unit.kind == large.kind and unit.ticks < large.ticks) {
+      text = "burn Aurora {lead} 2 {large.symbol()}{gap} 3 {small.symbol()}"
+      if problems(text) == "" { expect statements(text)[0].details.size == 1 }
+    }
+  }
+}
+
 test "every spelling of a unit is that unit" {
   for unit in Unit.all {
     preposition = if unit.kind is :duration { "for" } else { "by" }
