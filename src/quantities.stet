@@ -39,6 +39,8 @@ pub fn parse(edit clause: Words, start: Size, preposition: Preposition?) -> Deta
   var wording = measure_text(number, unit), value = units.amount(number, unit)
   if unit.kind is :duration {
     (value, wording) = finish_duration(edit clause, start, number, unit)
+  } else {
+    check_no_loose_part(edit clause, start, unit)
   }
 
   sense = sense_of(preposition, unit.kind) else fail clause.problem_since(start, :wrong_preposition)
@@ -98,18 +100,37 @@ fn finish_duration(edit clause: Words, start: Size, number: Number, unit: Unit) 
   (total, wording) = (units.amount(number, unit), measure_text(number, unit))
   before = clause.position
   if clause.next_as(units.parse_number) is some(next_number)
-      and clause.next_unit() is some(next_unit) {
-    // The "30 m" of "1 h 30 m" is surely meant as minutes, so it mustn't become a distance.
-    if next_unit is :meter { fail clause.problem_since(start, :bad_unit) }
-    if next_unit.kind is :duration and next_unit.ticks < unit.ticks {
-      // allow(may-not-terminate): each call has a smaller unit, and there are only five
-      (rest, rest_wording) = finish_duration(edit clause, start, next_number, next_unit)
-      return (total + rest, "{wording} {rest_wording}")
+      and clause.next_unit() is some(next_unit)
+      and is_smaller(next_unit, unit) {
+    // allow(may-not-terminate): each call has a smaller unit, and there are only five
+    (rest, rest_wording) = finish_duration(edit clause, start, next_number, next_unit)
+    return (total + rest, "{wording} {rest_wording}")
+  }
+
+  clause.go_back(before)
+  check_no_loose_part(edit clause, start, unit)
+  (total, wording)
+}
+
+fn is_smaller(unit: Unit, than: Unit) -> Bool { unit.kind == than.kind and unit.ticks < than.ticks }
+
+// Refuses what looks like more of the measure that just ended in `unit`, but would be read as a
+// quantity of its own: the "30 arcmin" of "to 45 deg 30 arcmin", or the "30 m" of "1 h 30 m".
+fn check_no_loose_part(edit clause: Words, start: Size, unit: Unit) {
+  claim clause.items == old clause.items
+  claim if fails problem { grammar.points_at(problem.span, clause.items) }
+  claim if succeeds { clause.position == old clause.position }
+
+  before = clause.position
+  while clause.skip_pause() {}
+  if clause.next_as(units.parse_number) is not none and clause.next_unit() is some(next_unit) {
+    may_be_minutes = next_unit is :meter and unit.kind is :duration
+    if is_smaller(next_unit, unit) or may_be_minutes {
+      fail clause.problem_since(start, :loose_part)
     }
   }
 
   clause.go_back(before)
-  (total, wording)
 }
 
 // The standard words before a number, with a space after each.

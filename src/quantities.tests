@@ -48,7 +48,7 @@ test "a quantity that could be misread is refused" {
   expect problems("raise Aurora at 400 km") == "wrong_preposition: at 400 km"
   expect problems("burn Aurora for 1 h -5 min") == "negative_duration: for 1 h -5 min"
   expect problems("burn Aurora for 5 min 5 min") == "wrong_preposition: 5 min"
-  expect problems("raise Aurora in 1 h 30 m") == "bad_unit: in 1 h 30 m"
+  expect problems("raise Aurora in 1 h 30 m") == "loose_part: in 1 h 30 m"
   expect problems("burn Aurora 2 m/s, 3 m/s") == "repeated_detail: 3 m/s"
 }
 

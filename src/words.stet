@@ -28,6 +28,7 @@ pub table Reason    | advice: Str {
   repeated_clause   | "An earlier clause says the same."
   no_clauses        | "There has to be at least one clause."
   too_many_clauses  | "There may be at most 50 clauses."
+  loose_part        | "If this is one quantity, give it in one unit, such as `min` for minutes. If it's two, put `by` or `to` before the second."
 }
 
 pub data Problem { reason: Reason, span: Span }
