@@ -69,6 +69,11 @@ test "a quantity in a larger and a smaller unit is read as one, or refused" {
   }
 }
 
+test "meters may follow a duration, where they can't be minutes" {
+  expect are_same("500 m for 10 min", "for 10 min 500 meters")
+  expect are_same("500 m for 10 min", "for 600 s, 500 m")
+}
+
 test "every spelling of a unit is that unit" {
   for unit in Unit.all {
     preposition = if unit.kind is :duration { "for" } else { "by" }
