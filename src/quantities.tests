@@ -74,6 +74,23 @@ test "meters may follow a duration, where they can't be minutes" {
   expect are_same("500 m for 10 min", "for 600 s, 500 m")
 }
 
+test "quantities of two kinds mean the same in either order, unless an m could be minutes" {
+  gap = each("", ",")
+  for first in Unit.all {
+    lead = if first.kind is :duration { "for" } else { "to" }
+    for second in Unit.all.filter(unit => unit.kind != first.kind) {
+      for spelling in vocabulary.split_phrases("{second.symbols}, {second.names}") {
+        (a, b) = ("{lead} 2 {first.symbol()}", "3 {spelling}")
+        if spelling == "m" and first is :hour | :day {
+          expect problems("burn Aurora {a}{gap} {b}") == "loose_part: {a}{gap} {b}"
+        } else if second.kind is not :duration | :temperature | :percentage {
+          expect are_same("{b}{gap} {a}", "{a}{gap} {b}")
+        }
+      }
+    }
+  }
+}
+
 test "every spelling of a unit is that unit" {
   for unit in Unit.all {
     preposition = if unit.kind is :duration { "for" } else { "by" }
