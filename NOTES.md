@@ -46,7 +46,7 @@
   a clause names its day, all of them have to.
 - Only a duration can be written in parts. A quantity with no `by`, `to` or other lead-in is refused if
   it could be more of the one before it, even after a comma: a smaller unit of the same kind, as in
-  `to 45 deg 30 arcmin`, or meters after a duration, since the `30 m` of `1 h 30 m` may mean minutes.
+  `to 45 deg 30 arcmin`, or an `m` after hours or days, since the `30 m` of `1 h 30 m` may mean minutes.
 - `in` takes whole minutes. A number has up to 15 digits before its point and 9 after, and no commas.
 - A spacecraft's name or alias is one word that isn't in the vocabulary, and can't be changed or removed.
 - A director can't be a recipient of an instruction that they post.

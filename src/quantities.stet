@@ -124,7 +124,7 @@ fn check_no_loose_part(edit clause: Words, start: Size, unit: Unit) {
   before = clause.position
   while clause.skip_pause() {}
   if clause.next_as(units.parse_number) is not none and clause.next_unit() is some(next_unit) {
-    may_be_minutes = next_unit is :meter and unit.kind is :duration
+    may_be_minutes = clause.items[clause.position - 1].typed == "m" and is_smaller(:minute, unit)
     if is_smaller(next_unit, unit) or may_be_minutes {
       fail clause.problem_since(start, :loose_part)
     }
