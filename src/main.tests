@@ -411,6 +411,36 @@ fn keyed_write(crew: Crew, first: Str, second: Str, i: Int) -> Reply {
   }
 }
 
+test "a retry shows nothing to someone who has since been dismissed or demoted" with scenarios {
+  is_dismissed = each(true, false)
+  with_server(() => {
+    crew = found_mission()
+    path = crew.posted(plan)
+    seat = "{crew.path}/crew/ann"
+    expect crew.dana.put(seat, `{"role":"director"}`).status() == 200
+    (speaker, amender) =
+      (crew.ann.with_header("idempotency-key", "a"), crew.ann.with_header("idempotency-key", "b"))
+    expect read_back(speaker, path, plan).text_at("status") == "agreed"
+    board = amend(amender, path, 1, "roll Aurora").body
+
+    // While she keeps her role, a retry gets the first reply.
+    expect crew.dana.put(seat, `{"role":"director"}`).status() == 200
+    expect amend(amender, path, 1, "roll Aurora").body == board
+
+    if is_dismissed {
+      expect crew.dana.delete(seat).status() == 204
+    } else {
+      expect crew.dana.put(seat, `{"role":"operator"}`).status() == 200
+    }
+
+    for retry in [read_back(speaker, path, plan), amend(amender, path, 1, "roll Aurora")] {
+      expect retry.status() == 409 and retry.text_at("error") == "already_done"
+    }
+
+    expect crew.dana.get(path).int_at("clauses.0.revision") == 2
+  })
+}
+
 test "a director manages the crew, and only the crew sees the mission" with scenarios {
   with_server(() => {
     Crew { path, dana, ann, bo } = found_mission()
