@@ -31,6 +31,8 @@
 - A mission always keeps at least one director.
 - Someone who is dismissed can't read or answer any more, but stays in the recipients that a director
   sees, so that their silence isn't taken for agreement.
+- Once someone is dismissed or demoted, a retry of any of their earlier writes, in any mission, gets
+  409 `already_done` in place of its first reply.
 - Only a recipient's latest readback is kept, with a count of their attempts.
 - Any director of the mission may amend a clause. It has to be read back again even if it means what
   it did before. Its earlier wording isn't kept, and clauses can't be added or withdrawn.

@@ -88,6 +88,12 @@ pub fn is_on_crew(state: State, viewer: Viewer, member_id: Str) -> Bool {
   state.crew.has((viewer.reader.owner, member_id))
 }
 
+pub fn is_director(state: State, viewer: Viewer, member_id: Str) -> Bool {
+  stored = state.crew.get((viewer.reader.owner, member_id)) else return false
+  seat = stored.read(viewer.reader) else panic("a mission owns its seats")
+  seat.role is :director
+}
+
 // A director sees all of the mission's instructions, and an operator those that were sent to them.
 pub fn read_instruction(viewer: Viewer, stored: Private<Instruction>) -> Instruction? {
   claim if result is some(told) {

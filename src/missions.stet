@@ -81,8 +81,10 @@ fn set_role(
   new: NewRole,
 ) -> Response {
   database.write(request, caller, (state, tx) => {
-    _ = access.director_for(state, tx, mission)
+    director = access.director_for(state, tx, mission)
     member = error.found(tx.members.by_name(name))
+    is_demoted = access.is_director(state, director, member.id) and new.role is :operator
+    if is_demoted { tx.withhold_stored_responses(member.id) }
     state.crew.put((mission, member.id), Private(mission, Seat {
       name: member.name,
       role: new.role,
@@ -100,6 +102,9 @@ fn dismiss(caller: SignedIn<Text>, request: Request, mission: Str, name: Str) ->
     member = error.found(tx.members.any_by_name(name))
     _ = error.found(state.crew.get((mission, member.id)))
     state.crew.remove((mission, member.id))
+
+    // A retry under an old idempotency key skips the check of access, and gets the stored reply.
+    tx.withhold_stored_responses(member.id)
     http.empty(204)
   })
 }
