@@ -1,6 +1,16 @@
 # Notes
 
 ## Open questions
+- **Who may join?** Here, anyone who can reach the service, and the quotas don't contain them. One new
+  account can fill 1 GB of memory in a minute with about 11,000 long instructions. Every mission's
+  posts and readbacks then get 507, and no route removes an instruction. A stranger can also put you
+  on the crew of a look-alike mission, which an operator can't leave. A tighter quota wouldn't stop
+  someone who joins many times, so the alternative is to join only by invitation.
+- **Should sending the same readback twice cost an agreement?** Here it can. After an amendment, a
+  second copy of the one-clause readback counts as a new try with clauses missing, unless both have the
+  same `Idempotency-Key`. The alternative is that a readback with nothing wrong in it takes nothing away.
+- **May a director give a time that has passed?** Here they may if it names its day or is relative, so
+  a wrong year, or `T+5 min` in an amendment an hour later, is accepted. It could be refused.
 - **What does "in 30 minutes" count from?** Here, from the minute in which each person sends it. An
   operator who repeats it five minutes late means a later time, so their readback differs. To count
   from one moment for everyone there is `T+30 min`, where T is the minute the instruction was posted.
@@ -34,6 +44,9 @@
 - Once someone is dismissed or demoted, a retry of any of their earlier writes, in any mission, gets
   409 `already_done` in place of its first reply.
 - Only a recipient's latest readback is kept, with a count of their attempts.
+- A clause that couldn't be read gets an `unrecognized` finding, and if it was due, a `missing` one too.
+- A readback isn't judged again after an amendment. One that failed keeps its status even if it would
+  now pass, and only the instruction's own page marks it `is_outdated`.
 - Any director of the mission may amend a clause. It has to be read back again even if it means what
   it did before. Its earlier wording isn't kept, and clauses can't be added or withdrawn.
 - Someone who has agreed and reads back again has to restate every clause, and loses their agreement
@@ -44,8 +57,8 @@
   first problem in each clause is reported.
 - Two different clauses may contradict each other. The service checks agreement, not sense, except
   that an instruction's quantities have to suit their action and `until` has to be later than `from`.
-- A director has to name the day of a clock time that has already passed today. If one clock time in
-  a clause names its day, all of them have to.
+- A director has to name the day of a clock time that's before the current minute. If one clock time
+  in a clause names its day, all of them have to.
 - Only a duration can be written in parts. A quantity with no `by`, `to` or other lead-in is refused if
   it could be more of the one before it, even after a comma: a smaller unit of the same kind, as in
   `to 45 deg 30 arcmin`, or an `m` after hours or days, since the `30 m` of `1 h 30 m` may mean minutes.

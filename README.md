@@ -10,7 +10,8 @@ anyone's version differs.
     stet build
     tmp/main
 
-It listens on `HOST`:`PORT` (127.0.0.1:8080), and keeps its data in the folder `DATA` (data/). In
+It listens on `HOST`:`PORT` (127.0.0.1:8080), and keeps its data in the folder `DATA` (data/).
+Anyone who can reach it can join and fill its memory, so keep it on a network that you trust. In
 another shell:
 
 ```sh
@@ -79,7 +80,8 @@ quantities and times. Clauses and their parts may come in any order, so use time
 - **A prohibition** (`do not`, `never`, `must not`, `no`) comes just before its action.
 - **A quantity** is a decimal and a unit: `by 5 deg` (a change), `to 20 °C` (a level), `at 2.2 GHz` (a
   rate) or `for 1 h 30 min`. A bound such as `at most` may come before the number. Case matters only
-  in a unit's symbol, so `MB` isn't `Mb`.
+  in a unit's symbol, so `MB` isn't `Mb`. Only a duration can have parts, so write `45.5 deg` and not
+  `45 deg 30 arcmin`.
 - **A time** is in UTC, after `at`, `by`, `before`, `after`, `not before`, `from` or `until`. Write
   `14:00` (today), `14:00 tomorrow`, `2027-03-01T14:00Z`, `in 20 min` (from the minute you send it) or
   `T+20 min` (from the minute the instruction was first posted).
@@ -143,11 +145,16 @@ An instruction has up to 8,000 bytes, 50 clauses and 100 recipients, and a readb
 **Only tested**
 - That good wording is accepted, in any order, and that each synonym means what it should.
 - That a text is cut into words and clauses at the right places.
-- That a clause is refused for an unsuited quantity, or for times that don't make sense together.
+- That a clause is refused for an unsuited quantity, for one that could be part of another, or for
+  times that don't make sense together.
+- That each name or alias finds its spacecraft, and that no two spacecraft share one.
+- Finding a member in an instruction's list of recipients, on which the rules about recipients rest.
+- That a confirmed clause is due again once it's misstated.
 - The standard wording in `reads_as`, `expected` and `heard`, which reason a problem gives and just
-  which words it points to, and which clause is named when the match isn't clear.
+  which words it points to, and which clause, time or quantity is named when several could be meant.
 - That handlers pass on the request's own values, that a director's text is read with the right
   spacecraft and times, and how the results are written as JSON.
 - That the rest of the replies, including those to writes, tell no other operator or stranger of a
   readback. A search compares them with and without it.
+- That a retry doesn't show its first reply to someone who has since been dismissed or demoted.
 - That accepted writes survive crashes, power cuts and races.

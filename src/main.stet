@@ -17,6 +17,8 @@
 //   `State.rules`, and the claims on `Instruction.amend`.
 // - Someone reads back for another, or an operator directs: `State.rules`.
 // - Someone sees another mission's rows: the claims in access.stet, and the first one below.
+// - Someone who is dismissed or demoted gets a stored reply by retrying: missions.stet withholds
+//   those, and main.tests tries it.
 // - An operator learns of another's readback: the proof in privacy.stet, and a search in
 //   main.tests.
 // - An accepted write is lost: each is one change to the store, and main.tests crashes the server.
