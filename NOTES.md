@@ -8,7 +8,8 @@
   someone who joins many times, so the alternative is to join only by invitation.
 - **Should sending the same readback twice cost an agreement?** Here it can. After an amendment, a
   second copy of the one-clause readback counts as a new try with clauses missing, unless both have the
-  same `Idempotency-Key`. The alternative is that a readback with nothing wrong in it takes nothing away.
+  same `Idempotency-Key`. The alternative is that a readback with nothing wrong in it takes nothing
+  away.
 - **May a director give a time that has passed?** Here they may if it names its day or is relative, so
   a wrong year, or `T+5 min` in an amendment an hour later, is accepted. It could be refused.
 - **What does "in 30 minutes" count from?** Here, from the minute in which each person sends it. An
@@ -61,7 +62,8 @@
   in a clause names its day, all of them have to.
 - Only a duration can be written in parts. A quantity with no `by`, `to` or other lead-in is refused if
   it could be more of the one before it, even after a comma: a smaller unit of the same kind, as in
-  `to 45 deg 30 arcmin`, or an `m` after hours or days, since the `30 m` of `1 h 30 m` may mean minutes.
+  `to 45 deg 30 arcmin`, or an `m` after hours or days, since the `30 m` of `1 h 30 m` may mean
+  minutes.
 - `in` takes whole minutes. A number has up to 15 digits before its point and 9 after, and no commas.
 - A spacecraft's name or alias is one word that isn't in the vocabulary, and can't be changed or removed.
 - A director can't be a recipient of an instruction that they post.
