@@ -12,14 +12,6 @@
   away.
 - **May a director give a time that has passed?** Here they may if it names its day or is relative, so
   a wrong year, or `T+5 min` in an amendment an hour later, is accepted. It could be refused.
-- **What does "in 30 minutes" count from?** Here, from the minute in which each person sends it. An
-  operator who repeats it five minutes late means a later time, so their readback differs. To count
-  from one moment for everyone there is `T+30 min`, where T is the minute the instruction was posted.
-- **Does a partly right readback earn anything?** Here it doesn't. It confirms no clause, and the next
-  try has to cover the same clauses again.
-- **Should a pasted copy pass?** Here it does, since the service can't tell pasting from typing.
-- **Is the word list the right one?** SPEC.md lists no actions, synonyms or units, so these are our
-  choice. Flight directors should review them.
 
 ## Rules that must always hold
 1. My readback passes only if every spacecraft, quantity, time and prohibition matches under the

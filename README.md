@@ -72,6 +72,9 @@ director's text that can't be read gets 422, with each problem and its place. Li
 | `unrecognized` | used wording that couldn't be read |
 | `incomplete` | left out a clause, a quantity or a time |
 
+- A partly right readback confirms nothing, so the next try has to cover the same clauses again.
+- A pasted copy passes, since the service can't tell pasting from typing.
+
 ## The wording
 
 Clauses end with a semicolon, a period or a line break. Each has one spacecraft, one action, and any
@@ -85,6 +88,9 @@ quantities and times. Clauses and their parts may come in any order, so use time
 - **A time** is in UTC, after `at`, `by`, `before`, `after`, `not before`, `from` or `until`. Write
   `14:00` (today), `14:00 tomorrow`, `2027-03-01T14:00Z`, `in 20 min` (from the minute you send it) or
   `T+20 min` (from the minute the instruction was first posted).
+
+**Prefer a clock time or `T+` to `in`.** `In 30 min` counts from each sender's own minute. An operator
+who repeats it five minutes late would act five minutes late, so their readback differs.
 
 An instruction has up to 8,000 bytes, 50 clauses and 100 recipients, and a readback up to 32,000 bytes.
 
