@@ -3,14 +3,21 @@ import json
 import tasks
 import server/access_test { Customer }
 import server/request_search
-import server/scenarios { Reply, TestClient, anonymous, as_user, kill, power_loss, start, wait }
+import server/scenarios {
+  Reply, TestClient, anonymous, as_user, kill, power_loss, run_command, start, wait,
+}
 import server/two_worlds
 import server/verbs { Verbs }
 
-fn with_server(scenario: fn()) { scenarios.run(main, scenario) }
+const join_code = "polar-night-shift-42"
+
+fn with_server(scenario: fn()) {
+  scenarios.run(main, settings: ["JOIN_CODE={join_code}"], scenario)
+}
 
 fn sign_up(name: Str) -> TestClient {
-  as_user(name).with_login(anonymous().post("/join", "name={name}&password={name}+password", :form))
+  form = "name={name}&password={name}+password&code={join_code}"
+  as_user(name).with_login(anonymous().post("/join", form, :form))
 }
 
 // A mission that Dana directs, with Ann and Bo as its operators.
@@ -178,7 +185,11 @@ fn serve_data_routes(has_unchecked_join: Bool = false) -> u8 {
 }
 
 fn without_glossary(scenario: fn()) {
-  scenarios.run(() => serve_data_routes() catch _ { 1 }, scenario)
+  scenarios.run(
+    () => serve_data_routes() catch _ { 1 },
+    settings: ["JOIN_CODE={join_code}"],
+    scenario,
+  )
 }
 
 test "no request tells another operator or a stranger that Ann has read back" with scenarios {
@@ -457,9 +468,51 @@ test "a director manages the crew, and only the crew sees the mission" with scen
   })
 }
 
-fn join(name: Str, path: Str = "/join") -> Reply {
-  anonymous()
-    .post(path, json.object().put("name", name).put("password", "a long password").finish())
+fn join(name: Str, path: Str = "/join", code: Str? = join_code) -> Reply {
+  var body = json.object().put("name", name).put("password", "a long password")
+  if code is some(sent) { body = body.put("code", sent) }
+  anonymous().post(path, body.finish())
+}
+
+fn log_in(name: Str) -> Reply { join(name, "/login", code: none) }
+
+fn is_bad_code(reply: Reply) -> Bool {
+  reply.status() == 403 and reply.text_at("error") == "bad_code"
+}
+
+test "joining takes the join code, even to learn that a name is taken" with scenarios {
+  with_server(() => {
+    _ = sign_up("ann")
+    codes: List<Str?> = [none, "polar-night-shift-4", "POLAR-NIGHT-SHIFT-42"]
+    for code in codes {
+      refused = join("fay", code: code)
+      expect is_bad_code(refused)
+      expect log_in("fay").status() == 401
+      taken = join("ann", code: code)
+      expect is_bad_code(taken) and taken.body == refused.body
+    }
+
+    expect as_user("fay").with_login(join("fay")).get("/missions").status() == 200
+    expect join("ann").status() == 409
+  })
+}
+
+test "with no join code set, nobody joins, and members still log in" with scenarios {
+  with_server(() => {
+    expect join("fay").status() == 200
+    start(["JOIN_CODE="])
+    codes: List<Str?> = [join_code, "", none]
+    for code in codes { expect is_bad_code(join("gus", code: code)) }
+    expect log_in("fay").status() == 200
+  })
+}
+
+test "the service doesn't start with a short join code" with scenarios {
+  scenarios.run(main, autostart: false, settings: ["JOIN_CODE=secret"], () => {
+    refused = run_command("")
+    expect refused.exit_code == 2
+    expect refused.stderr.contains("JOIN_CODE: must have at least 16 bytes")
+  })
 }
 
 test "an email address isn't accepted as a name" with scenarios {
@@ -505,6 +558,7 @@ fn add_unchecked_join(edit router: http.Router<Text>) {
 test "a founder who is named by an email address can be dismissed" with scenarios {
   scenarios.run(
     () => serve_data_routes(has_unchecked_join: true) catch _ { 1 },
+    settings: ["JOIN_CODE={join_code}"],
     () => {
       fay = as_user("fay").with_login(join("fay@example.org", "/unchecked-join"))
       dana = sign_up("dana")

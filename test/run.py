@@ -9,10 +9,12 @@ import urllib.request
 
 ACTIONS = ["uplink", "downlink"]
 UNITS = ["W", "Hz", "MB", "bps"]
+JOIN_CODE = "polar-night-shift-42"
 
 
 def start():
-    server = subprocess.Popen([os.environ["PROGRAM"]], stdout=subprocess.PIPE, stderr=subprocess.DEVNULL)
+    env = {**os.environ, "JOIN_CODE": JOIN_CODE}
+    server = subprocess.Popen([os.environ["PROGRAM"]], env=env, stdout=subprocess.PIPE, stderr=subprocess.DEVNULL)
     assert server.stdout.readline(), "the server didn't start"
     return server
 
@@ -32,7 +34,7 @@ def call(method, path, token=None, body=None, label=None):
 
 
 def join(name):
-    return call("POST", "/join", body={"name": name, "password": "a long password"})["token"]
+    return call("POST", "/join", body={"name": name, "password": "a long password", "code": JOIN_CODE})["token"]
 
 
 def clauses(details):
