@@ -4,7 +4,8 @@ import tasks
 import server/access_test { Customer }
 import server/request_search
 import server/scenarios {
-  Reply, TestClient, anonymous, as_user, kill, power_loss, run_command, start, wait,
+  Reply, TestClient, anonymous, as_user, checkpoint, count_writes_containing, kill, power_loss,
+  run_command, send_sigterm, start, wait,
 }
 import server/two_worlds
 import server/verbs { Verbs }
@@ -512,6 +513,69 @@ test "the service doesn't start with a short join code" with scenarios {
     refused = run_command("")
     expect refused.exit_code == 2
     expect refused.stderr.contains("JOIN_CODE: must have at least 16 bytes")
+  })
+}
+
+test "nothing but the whole join code gets anyone in" (guess: Text, size: u8) with scenarios {
+  with_server(() => {
+    part = join_code.first_bytes(size % 21)
+    for code in [guess, "{part}{guess}", "{guess}{join_code}", "{join_code}{guess}"] {
+      if code != join_code { expect is_bad_code(join("fay", code: code)) }
+    }
+
+    expect log_in("fay").status() == 401
+    expect join("fay").status() == 200
+  })
+}
+
+test "a request without the code is refused for that, whatever else is wrong" with scenarios {
+  with_server(() => {
+    odd = ["null", "true", "42", "[]", "\{}", "[\"{join_code}\"]", `"\u0000"`, `" "`]
+    bodies = odd.map(code => "\{\"name\":\"fay\",\"password\":\"a long password\",\"code\":{code}}")
+    for body in bodies + ["", "\{", "[]", "\{}", `{"name":"a@b.org","password":"x"}`] {
+      expect is_bad_code(anonymous().post("/join", body))
+    }
+
+    expect is_bad_code(anonymous().post("/join", "name=fay&password=fay+password&code=", :form))
+    expect is_bad_code(join("fay", "/join?code={join_code}", code: none))
+    expect log_in("fay").status() == 401
+  })
+}
+
+test "a join code needs 16 bytes, however many characters it has" with scenarios {
+  code = each("x", "x".repeat(15), "x".repeat(16), "é".repeat(7), "é".repeat(8), " x ".repeat(99))
+  scenarios.run(main, autostart: false, settings: ["JOIN_CODE={code}"], () => {
+    if code.size < 16 {
+      expect run_command("").exit_code == 2
+    } else {
+      start([])
+      expect is_bad_code(join("fay"))
+      expect join("fay", code: code).status() == 200
+    }
+  })
+}
+
+test "the join code is never saved, logged or shown" with scenarios {
+  scenarios.run(main, autostart: false, settings: ["JOIN_CODE={join_code}"], () => {
+    since = checkpoint()
+    start([])
+    keyed = anonymous().with_header("idempotency-key", "a")
+    replies = [
+      keyed.post("/join", "name=fayette&password=fay+password&code={join_code}", :form),
+      join("fayette"),
+      join("gus@example.org"),
+      join("gus", code: "{join_code}!"),
+      anonymous().post("/join", "\{\"code\":\"{join_code}\""),
+    ]
+
+    expect replies.map(reply => reply.status()) == [200, 409, 400, 403, 403]
+    send_sigterm()
+    expect not replies.any(reply => reply.contains(join_code))
+    expect since.places_reached(join_code) == [] and not since.output().contains(join_code)
+    expect count_writes_containing(join_code) == 0
+
+    // These show that the searches above can find a text.
+    expect count_writes_containing("fayette") > 0 and since.places_reached("data") == [:log]
   })
 }
 

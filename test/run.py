@@ -5,6 +5,7 @@ import json
 import os
 import subprocess
 import time
+import urllib.error
 import urllib.request
 
 ACTIONS = ["uplink", "downlink"]
@@ -12,8 +13,8 @@ UNITS = ["W", "Hz", "MB", "bps"]
 JOIN_CODE = "polar-night-shift-42"
 
 
-def start():
-    env = {**os.environ, "JOIN_CODE": JOIN_CODE}
+def start(**settings):
+    env = {name: value for name, value in os.environ.items() if name != "JOIN_CODE"} | settings
     server = subprocess.Popen([os.environ["PROGRAM"]], env=env, stdout=subprocess.PIPE, stderr=subprocess.DEVNULL)
     assert server.stdout.readline(), "the server didn't start"
     return server
@@ -47,7 +48,7 @@ def details(number, prepositions):
     return " ".join(f"{word} {number}{unit}" for word in prepositions for unit in UNITS)
 
 
-server = start()
+server = start(JOIN_CODE=JOIN_CODE)
 try:
     dana = join("dana")
     mission = "/missions/" + call("POST", "/missions", dana, {"name": "Polar"})["id"]
@@ -90,6 +91,16 @@ try:
     server.wait()
     server = start()
     assert call("GET", path, dana) == board, "the board changed in a crash"
+
+    # It was restarted without JOIN_CODE.
+    gus = {"name": "gus", "password": "a long password"}
+    for code in [{"code": JOIN_CODE}, {"code": ""}, {}]:
+        try:
+            call("POST", "/join", body=gus | code)
+            raise AssertionError("someone joined with no code set")
+        except urllib.error.HTTPError as refusal:
+            assert (refusal.code, json.load(refusal)["error"]) == (403, "bad_code")
+    assert call("POST", "/login", body=gus | {"name": "dana"})["token"]
 
     server.terminate()
     assert server.wait(10) == 0, "the server didn't stop cleanly"
