@@ -200,6 +200,9 @@ test "no request tells another operator or a stranger that Ann has read back" wi
     crew = found_mission()
     path = crew.posted(plan)
     outsiders = [crew.bo, sign_up("cy")]
+
+    // The search would otherwise make its logins out of a sign-up, and vary the join code in them.
+    expect anonymous().post("/login", "name=dana&password=dana+password", :form).status() == 200
     _ = worlds.secretly(owner: crew.ann, outsiders, () => read_back(crew.ann, path, text))
   })
 }
