@@ -1,11 +1,8 @@
 # Notes
 
 ## Open questions
-- **Who may join?** Here, anyone who can reach the service, and the quotas don't contain them. One new
-  account can fill 1 GB of memory in a minute with about 11,000 long instructions. Every mission's
-  posts and readbacks then get 507, and no route removes an instruction. A stranger can also put you
-  on the crew of a look-alike mission, which an operator can't leave. A tighter quota wouldn't stop
-  someone who joins many times, so the alternative is to join only by invitation.
+- **What about accounts that were made before there was a join code?** They log in as before, and are
+  trusted like any member. No route lists or removes accounts, so a stranger who is already in stays in.
 - **Should sending the same readback twice cost an agreement?** Here it can. After an amendment, a
   second copy of the one-clause readback counts as a new try with clauses missing, unless both have the
   same `Idempotency-Key`. The alternative is that a readback with nothing wrong in it takes nothing
@@ -26,9 +23,12 @@
    recipients and time of posting never change.
 9. What the director is told about my readback is true, and leaves out no difference in a clause that
    could be read.
+10. Nobody becomes a member without the join code, which is never saved, logged or shown.
 
 ## Other rules
-- Anyone may join and found a mission. A director may add any member to the crew, without asking them.
+- The join code is checked before the name and password, so a request to join whose body can't be read
+  gets 403 `bad_code` too. It has to match byte for byte, and wrong tries aren't limited.
+- Any member may found a mission. A director may add any member to the crew, without asking them.
 - A name with an `@` after its first character can't join, since the service can't check that an email
   address is yours. A saved member who has such a name can be dismissed, but not added or instructed.
 - A mission always keeps at least one director.

@@ -8,16 +8,25 @@ anyone's version differs.
 ## Running it
 
     stet build
-    tmp/main
+    export JOIN_CODE=$(python3 -c "import secrets; print(secrets.token_hex(16))")
+    tmp/main &
 
 It listens on `HOST`:`PORT` (127.0.0.1:8080), and keeps its data in the folder `DATA` (data/).
-Anyone who can reach it can join and fill its memory, so keep it on a network that you trust. In
-another shell:
+
+Joining takes the code in `JOIN_CODE`, which should be hard to guess. If that's absent or empty, nobody
+can join, and if it has 1 to 15 bytes, the service doesn't start. Members log in without it, so you can
+change it at any restart.
+
+**Members are trusted,** so give the code only to your own people. The quotas don't stop a member from
+filling the service's memory with instructions, and any member can found a mission and put others on
+its crew.
+
+To try it, in the same shell:
 
 ```sh
 api() { curl -s -X "$2" "127.0.0.1:8080$3" -H "Authorization: Bearer $1" ${4:+--json "$4"}; echo; }
 field() { python3 -c "import json, sys; print(json.load(sys.stdin)['$1'])"; }
-join() { curl -s 127.0.0.1:8080/join --json "{\"name\":\"$1\",\"password\":\"a long password\"}" | field token; }
+join() { curl -s 127.0.0.1:8080/join -d "name=$1&password=a+long+password&code=$JOIN_CODE" | field token; }
 
 dana=$(join dana); ann=$(join ann)
 mission=/missions/$(api $dana POST /missions '{"name":"Polar"}' | field id)
@@ -46,7 +55,8 @@ The last reply gives Ann the status `differs`, with this finding. Its offsets co
 
 | Route | Who | Body, or what it returns |
 |-|-|-|
-| `POST /join`, `POST /login` | anyone | `{name, password}`. The reply has a bearer `token`, which `POST /logout` ends |
+| `POST /join` | anyone with the code | `{name, password, code}`. It logs you in too. A missing or wrong code gets 403 `bad_code` |
+| `POST /login` | anyone | `{name, password}`. The reply has a bearer `token`, which `POST /logout` ends |
 | `GET /vocabulary` | anyone | Every action, synonym and unit |
 | `POST /missions` | a member | `{name}`. The founder becomes its director |
 | `GET /missions` | a member | Their missions |
@@ -131,6 +141,10 @@ An instruction has up to 8,000 bytes, 50 clauses and 100 recipients, and a readb
 - A confirmation is saved only by that member, along with a new readback that passed against the
   current wording. Nobody else takes it away, except by amending the clause.
 
+*Joining*
+- Only `POST /join` signs a member up, and only once a code has matched the service's own exactly. If
+  the service has none, nothing matches.
+
 *Who sees what*
 - Routes can read a mission's saved rows only for a member of its crew. The caller gets the role that's
   saved for them in the mission that was asked for.
@@ -149,6 +163,8 @@ An instruction has up to 8,000 bytes, 50 clauses and 100 recipients, and a readb
 **Only checked on every write:** the quotas, an instruction's size, and that a mission keeps a director.
 
 **Only tested**
+- That the codes which are compared are the request's and `JOIN_CODE`, that a short one stops the
+  service from starting, and that the code is never saved, logged or shown.
 - That good wording is accepted, in any order, and that each synonym means what it should.
 - That a text is cut into words and clauses at the right places.
 - That a clause is refused for an unsuited quantity, for one that could be part of another, or for

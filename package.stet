@@ -8,3 +8,8 @@ limits src/main.stet
   may edit ($DATA or data) including $MORE_DATA
   // Every route has to be proved to keep the rules in `State.rules`.
   nobody may use saved_state.Tx.skip_proof
+  // These would make a member without the join code.
+  nobody may use members.sign_up, members.sign_up_by_name, members.sign_up_with_identity
+  nobody may use members.sign_up_as_guest, members.add_account
+  nobody may use members.add_admin_from_env, members.add_admin_from_env_with
+  nobody may use password_reset.invite, password_reset.invite_by_hand

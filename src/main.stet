@@ -5,6 +5,8 @@
 // missions.stet have the routes, state.stet has the data, and access.stet says who may do what.
 //
 // What must never happen, and what stops it:
+// - Someone joins without the join code: the claims in accounts.stet, the first one below, and the
+//   `nobody` lines in package.stet.
 // - A readback passes that doesn't match: the claims on `compare.findings` and
 //   `Instruction.read_back`, and the proof in verdicts.stet.
 // - A finding is false, or a difference has none: the claims on `compare.findings`, in the terms of
@@ -16,7 +18,7 @@
 // - Someone counts as agreeing without a passing readback, or to a clause that has since changed:
 //   `State.rules`, and the claims on `Instruction.amend`.
 // - Someone reads back for another, or an operator directs: `State.rules`.
-// - Someone sees another mission's rows: the claims in access.stet, and the first one below.
+// - Someone sees another mission's rows: the claims in access.stet, and the second one below.
 // - Someone who is dismissed or demoted gets a stored reply by retrying: missions.stet withholds
 //   those, and main.tests tries it.
 // - An operator learns of another's readback: the proof in privacy.stet, and a search in
@@ -41,6 +43,9 @@ import ./missions
 import ./privacy
 import ./state { database }
 import ./verdicts
+
+// No account is made except by the route that asks for the join code.
+claim never uses members.sign_up_and_log_in except [accounts.join]
 
 // A saved row can only be read for a member of its mission's crew, or by the rules.
 claim never uses private_rows.read_as except [
@@ -79,7 +84,8 @@ fn main() {
 
   // Check the settings first, since opening the data may upgrade it, and that can't be undone.
   http_config.validate(host)
-  with saved_state.Store = database.open() {
+  join_code = accounts.read_join_code()
+  with saved_state.Store = database.open(), settings.Given = settings.give(join_code) {
     cores.each(config.core_count(port), _ => {
       http.serve(
         host,

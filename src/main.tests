@@ -175,7 +175,8 @@ test "another operator can't tell that Ann has read back" with scenarios {
 // The search tries each word of every reply in every input, and GET /vocabulary has too many for it
 // to finish. That route reads no saved data.
 fn serve_data_routes(has_unchecked_join: Bool = false) -> u8 {
-  with saved_state.Store = database.open() {
+  code = accounts.read_join_code()
+  with saved_state.Store = database.open(), settings.Given = settings.give(code) {
     http.serve("127.0.0.1", 8090, http.Config {}, sign_in, http.coded_errors, router => {
       add_data_routes(edit router)
       if has_unchecked_join { add_unchecked_join(edit router) }
