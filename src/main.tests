@@ -42,9 +42,23 @@ fn gather_crew(prefix: Str) -> Crew {
 }
 
 fn Crew.register_fleet(self) {
-  for spacecraft in [`{"name":"Aurora","aliases":["AU-1"]}`, `{"name":"Borealis"}`] {
+  @register([`{"name":"Aurora","aliases":["AU-1"]}`, `{"name":"Borealis"}`])
+}
+
+fn Crew.register(self, fleet: [Str]) {
+  for spacecraft in fleet {
     expect @dana.post("{@path}/spacecraft", spacecraft).status() == 201
   }
+}
+
+fn mission_with_cygnus() -> Crew {
+  crew = gather_crew("")
+  crew.register([
+    `{"name":"Aurora"}`,
+    `{"name":"Cygnus"}`,
+    `{"name":"Borealis","aliases":["BO-2","Bee"]}`,
+  ])
+  crew
 }
 
 fn Crew.send(self, text: Str, recipients: List<Text> = ["ann", "bo"]) -> Reply {
@@ -280,6 +294,40 @@ test "amending a clause has everyone read that clause back again" with scenarios
 
     expect read_back(crew.ann, path, "burn Aurora 3 m/s in 50 min").text_at("status") == "agreed"
     expect read_back(crew.bo, path, plan).text_at("status") == "differs"
+  })
+}
+
+test "sending a right readback twice keeps the agreement, and a wrong one costs it" with scenarios {
+  with_server(() => {
+    crew = mission_with_cygnus()
+    path = crew.posted("burn Aurora 1 m/s; reboot Cygnus", ["ann"])
+    expect read_back(crew.ann, path, "burn Aurora 1 m/s; reboot Cygnus").text_at("status")
+      == "agreed"
+    expect amend(crew.dana, path, 1, "burn Aurora 2 m/s").status() == 200
+    for attempt in [2, 3] {
+      reply = read_back(crew.ann, path, "burn Aurora 2 m/s")
+      expect reply.text_at("status") == "agreed" and reply.int_at("readback.attempt") == attempt
+      expect reply.json_at("readback.passed") == "true"
+        and reply.json_at("readback.findings") == "[]"
+    }
+
+    slip = read_back(crew.ann, path, "burn Aurora")
+    expect slip.text_at("status") == "incomplete" and slip.json_at("unconfirmed_clauses") == "[1,2]"
+    expect slip.json_at("readback.findings")
+      == `[{"kind":"missing","clause":1,"about":"speed","expected":"by 2 m/s"},{"kind":"missing","clause":2,"about":"clause","expected":"Cygnus: reboot"}]`
+  })
+}
+
+test "copies of a readback that arrive together all pass" with scenarios {
+  with_server(() => {
+    crew = found_mission()
+    path = crew.posted(plan)
+    _ = read_back(crew.ann, path, plan)
+    _ = amend(crew.dana, path, 1, "roll Aurora")
+    replies =
+      simulate(only: [], () => tasks.map_index(3, _ => read_back(crew.ann, path, "roll Aurora")))
+    expect replies.all(reply => reply.text_at("status") == "agreed")
+    expect crew.dana.get(path).int_at("recipients.0.readback.attempt") == 4
   })
 }
 
