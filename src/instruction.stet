@@ -87,6 +87,11 @@ pub fn Instruction.read_back(edit self, member_id: Str, readback: Reading) -> Li
     now.draft == was.draft and now.revision == was.revision
   }
 
+  // Saying only right things never costs anyone their agreement.
+  claim if (old self).has_agreed(member_id) and (old self).is_all_right(readback) {
+    @has_agreed(member_id)
+  }
+
   // A readback that fails confirms nothing, even if it was partly right.
   claim result.is_empty() or not edits.gains_confirmation(old self, self, member_id)
 
@@ -137,13 +142,18 @@ pub spec fn Instruction.judge(self, member_id: Str, readback: Reading) -> [Findi
   compare.findings(@clauses.map(clause => clause.draft.statement), @due(member_id), readback)
 }
 
-pub spec fn Instruction.accepts(self, member_id: Str, readback: Reading) -> Bool {
+// All of the readback was understood, and each of its statements restates a clause.
+spec fn Instruction.is_all_right(self, readback: Reading) -> Bool {
   readback.problems.size == 0
     and (every heard in readback.statements {
       any clause in @clauses { agree(clause.draft.statement, heard) }
     })
+}
+
+pub spec fn Instruction.accepts(self, member_id: Str, readback: Reading) -> Bool {
+  @is_all_right(readback)
     and (every clause in @clauses {
-      if @has_agreed(member_id) or not clause.confirmed_by.has(member_id) {
+      if not clause.confirmed_by.has(member_id) {
         any heard in readback.statements { agree(clause.draft.statement, heard) }
       }
     })

@@ -344,7 +344,7 @@ data Listener { confirmed: [Bool; 2] = [false, false], status: Text = "waiting" 
 fn Listener.hear(edit self, told: [Speed; 2], said: [Speed?; 2]) {
   is_repeat = @status == "agreed"
   is_wrong = [0, 1].map(at => said[at] is some(speed) and speed != told[at])
-  is_gap = [0, 1].map(at => said[at] is none and (is_repeat or not @confirmed[at]))
+  is_gap = [0, 1].map(at => said[at] is none and not @confirmed[at])
   @status = if said == [none, none] {
     "unrecognized"
   } else if is_wrong.has(true) {
