@@ -3,16 +3,13 @@
 ## Open questions
 - **What about accounts that were made before there was a join code?** They log in as before, and are
   trusted like any member. No route lists or removes accounts, so a stranger who is already in stays in.
-- **Should sending the same readback twice cost an agreement?** Here it can. After an amendment, a
-  second copy of the one-clause readback counts as a new try with clauses missing, unless both have the
-  same `Idempotency-Key`. The alternative is that a readback with nothing wrong in it takes nothing
-  away.
 - **May a director give a time that has passed?** Here they may if it names its day or is relative, so
   a wrong year, or `T+5 min` in an amendment an hour later, is accepted. It could be refused.
 
 ## Rules that must always hold
 1. My readback passes only if every spacecraft, quantity, time and prohibition matches under the
-   right action, with nothing left out and nothing added. If it does match, it passes, in any order.
+   right action, with nothing added, and nothing left out but whole clauses that I have confirmed. If
+   it does match, it passes, in any order.
 2. Two quantities match only if they are exactly equal. Nothing is rounded.
 3. A word that the service doesn't know is never skipped. It is pointed out, and the text doesn't pass.
 4. Once a clause is amended, nobody counts as agreeing until they have read that clause back again.
@@ -24,6 +21,8 @@
 9. What the director is told about my readback is true, and leaves out no difference in a clause that
    could be read.
 10. Nobody becomes a member without the join code, which is never saved, logged or shown.
+11. Once I have agreed, a readback that rightly restates one or more clauses, once each, and says
+    nothing else, never takes my agreement away.
 
 ## Other rules
 - The join code is checked before the name and password, so a request to join whose body can't be read
@@ -42,8 +41,9 @@
   now pass, and only the instruction's own page marks it `is_outdated`.
 - Any director of the mission may amend a clause. It has to be read back again even if it means what
   it did before. Its earlier wording isn't kept, and clauses can't be added or withdrawn.
-- Someone who has agreed and reads back again has to restate every clause, and loses their agreement
-  if that fails. A confirmed clause that's misstated in a later readback is due again.
+- If someone who has agreed sends a readback that fails, its findings also list the clauses that it
+  left out. A readback that passes counts as an attempt, even if it confirms nothing new.
+- A confirmed clause that's misstated in a later readback is due again.
 - A misstatement is set against a clause with its spacecraft and action if there's one left, and then
   against the one that it differs from least. If it's as near to two, the one that's named is a guess.
 - A text may not say the same clause twice, and a clause has at most 20 quantities and times. Only the

@@ -83,6 +83,8 @@ director's text that can't be read gets 422, with each problem and its place. Li
 | `incomplete` | left out a clause, a quantity or a time |
 
 - A partly right readback confirms nothing, so the next try has to cover the same clauses again.
+- Once you have agreed, you may restate just some of the clauses, so it's safe to send a right readback
+  twice. If anything else is wrong with it, you lose your agreement and owe every clause.
 - A pasted copy passes, since the service can't tell pasting from typing.
 
 ## The wording
@@ -121,13 +123,13 @@ An instruction has up to 8,000 bytes, 50 clauses and 100 recipients, and a readb
 
 *Judging a readback* (src/accuracy.stet says what a right finding is)
 - A recipient's readback is read with their mission's spacecraft, and saved with its findings. They
-  then count as agreed exactly when the parser found no problem, it restates every clause that's due,
-  and it says nothing else. Restating a clause means the same spacecraft, action, prohibition,
-  quantities and times.
+  then count as agreed exactly when the parser found no problem, it restates every clause that they
+  haven't confirmed, and it says nothing else. So someone who has agreed stays agreed if all that they
+  say is right. Restating a clause means the same spacecraft, action, prohibition, quantities and times.
 - Each finding is true of the clause that it names, and has the place of the words that it's about.
 - Each problem has a finding. A statement that matches no clause is called extra, or set against a
-  clause with a finding for every difference. A clause that's due and not restated is called missing,
-  or has a statement set against it.
+  clause with a finding for every difference. If the readback fails, a clause that's due and not
+  restated is called missing, or has a statement set against it.
 - A misstatement is set against the unrestated clause that has its spacecraft and action, where neither
   has a second such match.
 - A readback that fails confirms nothing. None confirms a clause that it doesn't restate.

@@ -49,6 +49,8 @@ pub spec fn is_faithful(clauses: [Statement], due: [Int], readback: Reading) -> 
 // `due` has the positions of the clauses that have to be restated. The others may be.
 pub fn findings(clauses: [Statement], due: [Int], readback: Reading) -> List<Finding> {
   claim result.is_empty() == is_faithful(clauses, due, readback)
+  claim (every finding in result { finding.fault is :missing(:clause, _) })
+    == is_faithful(clauses, [], readback)
   claim every finding in result { accuracy.is_true(finding, clauses, due, readback) }
   claim accuracy.are_complete(result, clauses, due, readback)
   claim accuracy.name_right_clauses(result, clauses, readback.statements)
@@ -64,6 +66,10 @@ pub fn findings(clauses: [Statement], due: [Int], readback: Reading) -> List<Fin
 
   prove every heard in readback.statements {
     if is_stray(heard, clauses) { strays.has(heard) }
+  }
+
+  prove if strays.size > 0 {
+    found[readback.problems.size].fault is not :missing(:clause, _)
   }
 
   prove every index, heard in strays {
@@ -113,6 +119,7 @@ fn misstatements(clauses: [Statement], strays: [Statement], partners: [Int?]) ->
   }
 
   claim result.is_empty() == strays.is_empty()
+  claim every finding in result { finding.fault is not :missing(:clause, _) }
   claim every finding in result {
     any index, heard in strays {
       finding.clause == partners[index]

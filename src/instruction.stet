@@ -62,8 +62,8 @@ fn Clause.as_seen_by(self, member_id: Str) -> Clause {
 // This goes up with each amendment.
 pub fn Instruction.version(self) -> Int { @clauses.sum(clause => clause.revision) }
 
-// The positions of the clauses that a readback has to restate: those that the member hasn't
-// confirmed, or all of them if they choose to read back again.
+// The positions of the clauses that a readback answers for: those that the member hasn't confirmed,
+// or all of them if they choose to read back again.
 fn Instruction.due(self, member_id: Str) -> List<Int> {
   claim every at in 0..@clauses.size {
     result.has(at) == (@has_agreed(member_id) or not @clauses[at].confirmed_by.has(member_id))
@@ -85,11 +85,6 @@ pub fn Instruction.read_back(edit self, member_id: Str, readback: Reading) -> Li
   claim every at in 0..@clauses.size {
     (was, now) = ((old @clauses)[at], @clauses[at])
     now.draft == was.draft and now.revision == was.revision
-  }
-
-  // Saying only right things never costs anyone their agreement.
-  claim if (old self).has_agreed(member_id) and (old self).is_all_right(readback) {
-    @has_agreed(member_id)
   }
 
   // A readback that fails confirms nothing, even if it was partly right.
@@ -119,9 +114,20 @@ pub fn Instruction.read_back(edit self, member_id: Str, readback: Reading) -> Li
   claim edits.leaves_others_alone(old self, self, member_id)
   claim every is_director: Bool { edits.is_fair_edit(old self, self, is_director) }
 
+  // Saying only right things never costs anyone their agreement.
+  claim if (old self).has_agreed(member_id) and (old self).is_all_right(readback) {
+    @has_agreed(member_id)
+  }
+
   due = @due(member_id)
   prove due.has(0) or any at in 0..@clauses.size { due.has(at) }
   found = compare.findings(@clauses.map(clause => clause.draft.statement), due, readback)
+
+  // Someone who has agreed may leave whole clauses out, if nothing else is wrong.
+  if @has_agreed(member_id) and found.all(finding => finding.fault is :missing(:clause, _)) {
+    return []
+  }
+
   for at, edit clause in @clauses {
     invariant every done in 0..at {
       if due.has(done) and not found.is_empty() { not @clauses[done].confirmed_by.has(member_id) }
@@ -139,6 +145,7 @@ pub fn Instruction.read_back(edit self, member_id: Str, readback: Reading) -> Li
 
 // The findings for a readback. `compare.findings` says what's true of them.
 pub spec fn Instruction.judge(self, member_id: Str, readback: Reading) -> [Finding] {
+  if @accepts(member_id, readback) { return [] }
   compare.findings(@clauses.map(clause => clause.draft.statement), @due(member_id), readback)
 }
 

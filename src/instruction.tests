@@ -41,6 +41,18 @@ test "a wrong readback takes back an earlier agreement" {
   expect told.hears("ann", "slew Borealis 5 deg") is :incomplete
 }
 
+test "someone who has agreed may leave a whole clause out, but nothing else may be wrong" {
+  var told = posted(both)
+  expect told.hears("ann", both) is :agreed
+  expect told.hears("ann", "slew Borealis 5 deg") is :agreed
+
+  text =
+    each("", "roger", "burn Aurora", "burn Aurora 2 m/s; burn AU-1 2 m/s", "burn Aurora 2 m/s; ok")
+  found = told.read_back("ann", parser.parse(text, context()))
+  expect found.any(finding => finding.clause == 1 and finding.fault is :missing(:clause, _))
+  expect told.clauses.all(clause => not clause.confirmed_by.has("ann"))
+}
+
 test "after an amendment, those who had agreed read back just that clause" {
   var told = posted(both)
   expect told.hears("ann", both) is :agreed
