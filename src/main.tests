@@ -4,11 +4,12 @@ import tasks
 import server/access_test { Customer }
 import server/request_search
 import server/scenarios {
-  Reply, TestClient, anonymous, as_user, checkpoint, count_writes_containing, kill, power_loss,
-  run_command, send_sigterm, start, wait,
+  Reply, TestClient, anonymous, as_user, checkpoint, count_writes_containing, kill, move_clock,
+  power_loss, run_command, send_sigterm, start, wait,
 }
 import server/two_worlds
 import server/verbs { Verbs }
+import ./samples
 
 const join_code = "polar-night-shift-42"
 
@@ -95,6 +96,28 @@ test "an instruction that isn't wholly understood is refused" with scenarios {
     expect refused.json_at("problems.0.at") == `{"words":"roughly","start":27,"end":34}`
     expect crew.send("").text_at("problems.0.reason") == "no_clauses"
     expect crew.send("burn Aurora at 08:00").text_at("problems.0.reason") == "time_has_passed"
+  })
+}
+
+// The words that a director's text was refused for, which have to be a time that has passed.
+fn passed_time(reply: Reply) -> Text {
+  expect reply.status() == 422 and reply.int_at("problems.size") == 1
+  expect reply.text_at("problems.0.reason") == "time_has_passed"
+  reply.text_at("problems.0.at.words")
+}
+
+test "a director can't post a time that has passed, unless it's a start" with scenarios {
+  with_server(() => {
+    crew = mission_with_cygnus()
+    move_clock(samples.moment("2027-03-01T09:00:40Z") - Moment.from_ms(checkpoint().at))
+    last_year = crew.send("burn Aurora 1 m/s at 2026-03-01T14:00Z")
+    expect passed_time(last_year) == "at 2026-03-01T14:00Z"
+    expect last_year.text_at("problems.0.advice").contains("Check its date")
+    expect passed_time(crew.send("reboot Cygnus by 08:59 today")) == "by 08:59 today"
+    expect passed_time(crew.send("do not transmit on Aurora until 08:00 today"))
+      == "until 08:00 today"
+    expect crew.send("Reboot Cygnus at 09:00 today").status() == 201
+    expect crew.send("do not transmit on Aurora from 08:00 today until 10:00 today").status() == 201
   })
 }
 
@@ -418,6 +441,19 @@ test "an amendment that's refused changes nothing" with scenarios {
     expect amend(crew.dana, path, 1, "rotate AU-1").text_at("error") == "repeated_clause"
     expect amend(crew.dana, path, 1, "roll{" ".repeat(1_000)}Aurora").status() == 409
     expect crew.dana.get(path).body == before
+  })
+}
+
+test "a time that has passed stops only the amendment that gives it" with scenarios {
+  with_server(() => {
+    crew = mission_with_cygnus()
+    path = crew.posted("burn Aurora 1 m/s at T+5 min; reboot Cygnus", ["ann"])
+    move_clock(1h)
+    expect read_back(crew.ann, path, "reboot Cygnus; burn Aurora 1 m/s at 09:05").text_at("status")
+      == "agreed"
+    expect passed_time(amend(crew.dana, path, 1, "burn Aurora 2 m/s at T+5 min")) == "at T+5 min"
+    expect crew.dana.get(path).text_at("recipients.0.status") == "agreed"
+    expect amend(crew.dana, path, 2, "reboot Borealis").status() == 200
   })
 }
 
