@@ -278,6 +278,15 @@ pub spec fn is_time(words: [Word], from: Int, to: Int, anchors: Anchors, detail:
   }
 }
 
+// Whether none of its times is before the minute of `now`, except for the start of a window.
+pub spec fn is_timely(statement: Statement, now: Moment) -> Bool {
+  every detail in statement.details {
+    if detail.aspect is :time(relation) and relation is not :from | :after | :not_before {
+      detail.value >= minute_ms(now)
+    }
+  }
+}
+
 // What one part of a clause contributes to it.
 pub type Meaning =
   | nothing

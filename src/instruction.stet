@@ -2,6 +2,7 @@
 import server/store
 import ./compare { agree, Finding }
 import ./edits
+import ./grammar
 import ./parser { Reading }
 import ./statement { Statement }
 
@@ -30,6 +31,7 @@ pub fn Instruction.new(
   drafts: [Draft],
 ) -> Instruction {
   require drafts.size > 0
+  proved require every draft in drafts { grammar.is_timely(draft.statement, posted_at) }
   claim every clause in result.clauses { clause.confirmed_by.is_empty() }
   claim result.clauses.map(clause => clause.draft) == drafts
 
@@ -169,6 +171,7 @@ pub spec fn Instruction.accepts(self, member_id: Str, readback: Reading) -> Bool
 // Rewords one clause. Even if it means what it did before, everyone has to read it back again.
 pub fn Instruction.amend(edit self, at: Int, take draft: Draft) {
   require 0 <= at < @clauses.size
+  proved require grammar.is_timely(draft.statement, draft.written_at)
   claim @clauses.size == (old @clauses).size and @clauses[at].draft == old draft
   claim @clauses[at].confirmed_by.is_empty()
   claim @clauses[at].revision == (old @clauses)[at].revision + 1

@@ -168,6 +168,7 @@ fn amend(
         and parsed.problems.is_empty()
         and parsed.statements == [wording.statement]
         and position == number - 1
+        and wording.written_at == (old tx).now
     }
 
     director = access.director_for(state, tx, mission)

@@ -30,6 +30,9 @@ pub fn parse(text: Str, context: Context) -> Reading {
   }
 
   claim result.statements.size > 0 or result.problems.size > 0
+  claim if context.is_instruction {
+    every found in result.statements { grammar.is_timely(found, context.anchors.sent_at) }
+  }
 
   var reading = Reading {}
   clauses = words.split_clauses(text)

@@ -28,8 +28,8 @@ pub fn statements(text: Str) -> List<Statement> {
 pub fn standard(text: Str) -> Text { statements(text).map(each => each.wording()).join("; ") }
 
 // Each problem's reason, and the words that it points to.
-pub fn problems(text: Str) -> Text {
-  parser.parse(text, context()).problems
+pub fn problems(text: Str, is_instruction: Bool = false) -> Text {
+  parser.parse(text, Context { ..context(), is_instruction }).problems
     .map(each => "{each.reason.name}: {each.span.of(text)}")
     .join("; ")
 }

@@ -75,12 +75,59 @@ test "a clause's times have to make sense together" {
   expect problems("burn Aurora from 23:00 today until 01:00 tomorrow") == ""
 }
 
+// Why a director may not send that text, and the words to blame.
+fn refusals(text: Str) -> Text { problems(text, is_instruction: true) }
+
 test "only a readback may give a time that has passed without its day" {
-  directing = Context { ..context(), is_instruction: true }
-  expect parser.parse("burn Aurora at 09:04", directing).problems[0].reason is :time_has_passed
-  expect parser.parse("burn Aurora at 09:04 today", directing).problems == []
-  expect parser.parse("burn Aurora at 09:05", directing).problems == []
+  expect refusals("burn Aurora at 09:04") == "time_has_passed: at 09:04"
+  expect refusals("burn Aurora from 09:04") == "time_has_passed: from 09:04"
+  expect refusals("burn Aurora at 09:05") == ""
   expect problems("burn Aurora at 09:04") == ""
+}
+
+const starts = [
+  "from", "starting", "starting at", "after", "not before", "no earlier than", "not earlier than",
+]
+
+test "only a start or a readback may give a time before this minute, however it's written" {
+  passed = [
+    "09:04 today",
+    "today 09:04:59.999",
+    "09:04 on 2027-03-01",
+    "2027-02-28 23:59",
+    "2026-03-01T14:00Z",
+    "0000-01-01T00:00Z",
+    "T+0 s",
+    "T+4 min 59.999 s",
+  ]
+
+  to_come = ["09:05", "09:05 today", "00:00 tomorrow", "9999-12-31T23:59Z", "T+5 min", "in 0 min"]
+  for lead in Relation.all.flat_map(relation => vocabulary.split_phrases(relation.phrases)) {
+    for point in passed {
+      expect refusals("burn Aurora {lead} {point}")
+        == if starts.has(lead) { "" } else { "time_has_passed: {lead} {point}" }
+      expect problems("burn Aurora {lead} {point}") == ""
+    }
+
+    for point in to_come { expect refusals("burn Aurora {lead} {point}") == "" }
+  }
+
+  for point in passed {
+    expect refusals("burn Aurora {point}") == "time_has_passed: {point}"
+  }
+}
+
+test "a time that has passed is found among others" {
+  for other in ["from 08:00 today", "from 10:00 today", "by T+1 h", "5 m/s"] {
+    expect refusals("burn Aurora {other} until 2026-03-01T14:00Z")
+      == "time_has_passed: until 2026-03-01T14:00Z"
+    expect refusals("slew Aurora; burn Aurora until T+1 min, {other}")
+      == "time_has_passed: until T+1 min"
+  }
+
+  // These most likely mean tomorrow, so they're refused for leaving out their day.
+  expect refusals("burn Aurora from 23:00 until 01:00") == "ends_before_start: until 01:00"
+  expect refusals("burn Aurora tomorrow from 06:00 until 08:00") == "day_needed: until 08:00"
 }
 
 test "after midnight, yesterday's tomorrow is today" {
