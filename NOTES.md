@@ -3,8 +3,6 @@
 ## Open questions
 - **What about accounts that were made before there was a join code?** They log in as before, and are
   trusted like any member. No route lists or removes accounts, so a stranger who is already in stays in.
-- **May a director give a time that has passed?** Here they may if it names its day or is relative, so
-  a wrong year, or `T+5 min` in an amendment an hour later, is accepted. It could be refused.
 
 ## Rules that must always hold
 1. My readback passes only if every spacecraft, quantity, time and prohibition matches under the
@@ -23,6 +21,7 @@
 10. Nobody becomes a member without the join code, which is never saved, logged or shown.
 11. Once I have agreed, a readback that rightly restates one or more clauses, once each, and says
     nothing else, never takes my agreement away.
+12. A director can't post or amend a clause with a time before the current minute, unless it's a start.
 
 ## Other rules
 - The join code is checked before the name and password, so a request to join whose body can't be read
@@ -50,8 +49,9 @@
   first problem in each clause is reported.
 - Two different clauses may contradict each other. The service checks agreement, not sense, except
   that an instruction's quantities have to suit their action and `until` has to be later than `from`.
-- A director has to name the day of a clock time that's before the current minute. If one clock time
-  in a clause names its day, all of them have to.
+- If one clock time in a clause names its day, all of them have to.
+- A clock time with no day that's at odds with its clause, as in `from 23:00 until 01:00`, is refused
+  for that, and not for having passed, since it probably means another day.
 - Only a duration can be written in parts. A quantity with no `by`, `to` or other lead-in is refused if
   it could be more of the one before it, even after a comma: a smaller unit of the same kind, as in
   `to 45 deg 30 arcmin`, or an `m` after hours or days, since the `30 m` of `1 h 30 m` may mean

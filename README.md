@@ -101,6 +101,11 @@ quantities and times. Clauses and their parts may come in any order, so use time
   `14:00` (today), `14:00 tomorrow`, `2027-03-01T14:00Z`, `in 20 min` (from the minute you send it) or
   `T+20 min` (from the minute the instruction was first posted).
 
+**A director can't give a time before the current minute.** The post or amendment gets 422, with a
+problem whose `reason` is `time_has_passed`. Only a start (`from`, `after`, `not before` and their
+synonyms) may have passed, since a window may be open already, and then a clock time has to name its
+day, as in `from 08:00 today`. Readbacks, and clauses that aren't being amended, aren't refused for this.
+
 **Prefer a clock time or `T+` to `in`.** `In 30 min` counts from each sender's own minute. An operator
 who repeats it five minutes late would act five minutes late, so their readback differs.
 
@@ -135,6 +140,7 @@ An instruction has up to 8,000 bytes, 50 clauses and 100 recipients, and a readb
 - A readback that fails confirms nothing. None confirms a clause that it doesn't restate.
 - What a director posts or amends is all that the parser made of their text, with no problem. After an
   amendment nobody has confirmed that clause, and the other clauses are unchanged.
+- A clause that's posted or amended has no time before the current minute, other than a start.
 
 *Saved data, for every route.* These are also checked on every write.
 - Only a director of the mission posts, amends, or changes its crew or spacecraft.
@@ -171,6 +177,7 @@ An instruction has up to 8,000 bytes, 50 clauses and 100 recipients, and a readb
 - That a text is cut into words and clauses at the right places.
 - That a clause is refused for an unsuited quantity, for one that could be part of another, or for
   times that don't make sense together.
+- That a readback, or a start that names its day, isn't refused for a time that has passed.
 - That each name or alias finds its spacecraft, and that no two spacecraft share one.
 - Finding a member in an instruction's list of recipients, on which the rules about recipients rest.
 - That a confirmed clause is due again once it's misstated.

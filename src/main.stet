@@ -14,6 +14,8 @@
 //   accuracy.stet.
 // - A number, a conversion or a time is wrong or rounded: the claims in units.stet, quantities.stet
 //   and times.stet.
+// - A director posts a time that has passed: the `proved require`s on `Instruction.new` and
+//   `amend`.
 // - A word is skipped: the claims on `words.split_clauses` and `parser.parse`, and
 //   `grammar.no_unknown_word_is_read`.
 // - Someone counts as agreeing without a passing readback, or to a clause that has since changed:

@@ -101,6 +101,10 @@ fn parse_clause(take clause: Words, context: Context) -> Statement? {
     says(old clause.items, context, found) and are_distinct(found.details)
   }
 
+  claim if context.is_instruction and succeeds and result is some(found) {
+    grammar.is_timely(found, context.anchors.sent_at)
+  }
+
   spec items = clause.items
   spec var pieces = List<Piece>()
   var spacecraft: (Text, Span)? = none, command: (Action, Bool, Span)? = none
@@ -122,6 +126,11 @@ fn parse_clause(take clause: Words, context: Context) -> Statement? {
     }
 
     invariant every written in written_times { points_at(written.detail.span, items) }
+    invariant every detail in details {
+      detail.aspect is :quantity(_, _, _)
+        or any written in written_times { written.detail == detail }
+    }
+
     invariant spacecraft is none or any piece in pieces { piece.meaning is :spacecraft(_) }
     invariant command is none or any piece in pieces { piece.meaning is :command(_, _) }
     invariant every detail in details {
@@ -156,11 +165,14 @@ fn parse_clause(take clause: Words, context: Context) -> Statement? {
   span = clause.whole_span()
   (action, is_prohibited, action_span) = command else fail Problem { reason: :no_action, span }
   (name, spacecraft_span) = spacecraft else fail Problem { reason: :no_spacecraft, span }
+
+  // This comes first, so that the wrong year in an `until` is called what it is.
+  if context.is_instruction { times.check_not_passed(written_times, context.anchors) }
   times.check_together(written_times)
 
   // In a readback, these are reported as differences from the instruction.
   if context.is_instruction {
-    times.check_not_passed(written_times, context.anchors)
+    times.check_days_named(written_times, context.anchors)
     check_quantities_suit(action, details)
   }
 

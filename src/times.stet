@@ -194,10 +194,24 @@ pub fn check_together(times: [WrittenTime]) {
   }
 }
 
-// A director who writes "at 00:10" at 23:50 means tomorrow, and has to say so.
+// Refuses a time that's surely before the current minute. A window may be open already, so its
+// start is let through.
 pub fn check_not_passed(times: [WrittenTime], anchors: Anchors) {
+  refuse_passed(
+    times,
+    anchors,
+    each => each.form is not :without_day
+      and each.detail.aspect is not :time(:from | :after | :not_before),
+  )
+}
+
+// A director who writes "at 00:10" at 23:50 means tomorrow, and has to say so.
+pub fn check_days_named(times: [WrittenTime], anchors: Anchors) {
+  refuse_passed(times, anchors, each => each.form is :without_day)
+}
+
+fn refuse_passed(times: [WrittenTime], anchors: Anchors, is_checked: fn(WrittenTime) -> Bool) {
   now = minute_of(anchors.sent_at).ms()
-  passed =
-    times.first_where(each => each.form is :without_day and each.detail.value < now) else return
+  passed = times.first_where(each => is_checked(each) and each.detail.value < now) else return
   fail Problem { reason: :time_has_passed, span: passed.detail.span }
 }

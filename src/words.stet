@@ -22,7 +22,7 @@ pub table Reason    | advice: Str {
   too_precise       | "`in` takes whole minutes, and `T+` takes whole milliseconds."
   day_needed        | "Another time in this clause names its day, so this one has to."
   ends_before_start | "`until` has to be later than `from`."
-  time_has_passed   | "This time has passed today. Say which day you mean."
+  time_has_passed   | "This time has passed. Check its date and hour, and name its day if it has none. `T+` counts from the first posting."
   repeated_detail   | "The clause has already given this."
   too_many_details  | "A clause may have at most 20 quantities and times."
   repeated_clause   | "An earlier clause says the same."
