@@ -138,6 +138,8 @@ An instruction has up to 8,000 bytes, 50 clauses and 100 recipients, and a readb
 - A misstatement is set against the unrestated clause that has its spacecraft and action, where neither
   has a second such match.
 - A readback that fails confirms nothing. None confirms a clause that it doesn't restate.
+- After a readback that fails, a clause stays confirmed just if it wasn't due and no finding names it.
+  So a confirmed clause is due again once a misstatement is set against it, whatever the slip was.
 - What a director posts or amends is all that the parser made of their text, with no problem. After an
   amendment nobody has confirmed that clause, and the other clauses are unchanged.
 - A clause that's posted or amended has no time before the current minute, other than a start.
@@ -180,7 +182,6 @@ An instruction has up to 8,000 bytes, 50 clauses and 100 recipients, and a readb
 - That a readback, or a start that names its day, isn't refused for a time that has passed.
 - That each name or alias finds its spacecraft, and that no two spacecraft share one.
 - Finding a member in an instruction's list of recipients, on which the rules about recipients rest.
-- That a confirmed clause is due again once it's misstated.
 - The standard wording in `reads_as`, `expected` and `heard`, which reason a problem gives and just
   which words it points to, and which clause, time or quantity is named when several could be meant.
 - That handlers pass on the request's own values, that a director's text is read with the right

@@ -143,6 +143,27 @@ pub spec fn sets_against(found: [Finding], at: Int, told: Statement, heard: Stat
   }
 }
 
+pub proof fn differing_clause_is_named(
+  found: [Finding],
+  at: Int,
+  told: Statement,
+  heard: Statement,
+) {
+  claim if sets_against(found, at, told, heard) and not agree(told, heard) {
+    any finding in found { finding.clause == at }
+  }
+
+  prove differ_in(told, heard, :spacecraft) == (told.spacecraft != heard.spacecraft)
+  prove differ_in(told, heard, :action) == (told.action != heard.action)
+  prove differ_in(told, heard, :prohibition) == (told.is_prohibited != heard.is_prohibited)
+  prove agree(told, heard)
+    or differ_in(told, heard, :spacecraft)
+    or differ_in(told, heard, :action)
+    or differ_in(told, heard, :prohibition)
+    or (any detail in told.details { differ_in(told, heard, :lacks(detail)) })
+    or any detail in heard.details { differ_in(told, heard, :adds(detail)) }
+}
+
 // Each problem is reported. Each stray is set against a clause or called extra, and each clause
 // that's due and unsaid is set against a stray or called missing.
 pub spec fn are_complete(
@@ -171,8 +192,27 @@ pub spec fn are_complete(
     })
 }
 
-// A stray that has an unsaid clause's spacecraft and action is set against that clause, unless
-// either of them has a second such match.
+// Whether `heard` can only be a wrong version of `told`, the clause at that position. It's a stray
+// with that unsaid clause's spacecraft and action, and neither of them has a second such match.
+pub spec fn misstates(
+  heard: Statement,
+  statements: [Statement],
+  at: Int,
+  told: Statement,
+  clauses: [Statement],
+) -> Bool {
+  is_unsaid(told, statements)
+    and is_stray(heard, clauses)
+    and are_alike(told, heard)
+    and (every other, rival in clauses {
+      other == at or not (is_unsaid(rival, statements) and are_alike(rival, heard))
+    })
+    and (every rival in statements {
+      rival == heard or not (is_stray(rival, clauses) and are_alike(told, rival))
+    })
+}
+
+// A stray is set against the clause that it misstates.
 pub spec fn name_right_clauses(
   found: [Finding],
   clauses: [Statement],
@@ -180,17 +220,7 @@ pub spec fn name_right_clauses(
 ) -> Bool {
   every at, told in clauses {
     every heard in statements {
-      if is_unsaid(told, statements)
-          and is_stray(heard, clauses)
-          and are_alike(told, heard)
-          and (every other, rival in clauses {
-            other == at or not (is_unsaid(rival, statements) and are_alike(rival, heard))
-          })
-          and (every rival in statements {
-            rival == heard or not (is_stray(rival, clauses) and are_alike(told, rival))
-          }) {
-        sets_against(found, at, told, heard)
-      }
+      if misstates(heard, statements, at, told, clauses) { sets_against(found, at, told, heard) }
     }
   }
 }

@@ -1,5 +1,6 @@
 // An instruction, and who has confirmed each of its clauses.
 import server/store
+import ./accuracy
 import ./compare { agree, Finding }
 import ./edits
 import ./grammar
@@ -121,9 +122,38 @@ pub fn Instruction.read_back(edit self, member_id: Str, readback: Reading) -> Li
     @has_agreed(member_id)
   }
 
+  // A readback that fails leaves just the clauses that weren't due and that no finding names.
+  claim if not result.is_empty() {
+    every at in 0..@clauses.size {
+      @clauses[at].confirmed_by.has(member_id)
+        == ((old @clauses)[at].confirmed_by.has(member_id)
+          and not (old self).has_agreed(member_id)
+          and every finding in result { finding.clause != at })
+    }
+  }
+
+  // Nobody is counted for a clause that they've just got wrong, in whatever way.
+  spec wordings = (old @clauses).map(clause => clause.draft.statement)
+  claim every at, told in wordings {
+    every heard in readback.statements {
+      if accuracy.misstates(heard, readback.statements, at, told, wordings) {
+        not @clauses[at].confirmed_by.has(member_id)
+      }
+    }
+  }
+
   due = @due(member_id)
   prove due.has(0) or any at in 0..@clauses.size { due.has(at) }
   found = compare.findings(@clauses.map(clause => clause.draft.statement), due, readback)
+  prove every at, told in wordings {
+    every heard in readback.statements {
+      if accuracy.misstates(heard, readback.statements, at, told, wordings) {
+        any finding in found { finding.clause == at }
+      }
+    }
+  } by {
+    accuracy.differing_clause_is_named(found, at, told, heard)
+  }
 
   // Someone who has agreed may leave whole clauses out, if nothing else is wrong.
   if @has_agreed(member_id) and found.all(finding => finding.fault is :missing(:clause, _)) {

@@ -72,6 +72,28 @@ test "a settled clause that's misstated is due again" {
   expect told.hears("ann", "slew Borealis 6 deg") is :incomplete
 }
 
+test "any slip in a settled clause makes that clause due again, and no other" {
+  slip = each(
+    "burn Aurora at 10:00",
+    "burn Aurora 2 m/s",
+    "burn Aurora",
+    "burn Aurora 3 m/s at 10:00",
+    "burn Aurora 2 m/s by 10:00",
+    "burn Aurora 2 m/s at 10:00 for 5 s",
+    "do not burn Aurora 2 m/s at 10:00",
+    "burn Borealis 2 m/s at 10:00",
+    "boost Aurora 2 m/s at 10:00",
+  )
+
+  first = "burn Aurora 2 m/s at 10:00; reboot Borealis; slew Borealis 5 deg"
+  var told = posted(first)
+  expect told.hears("ann", first) is :agreed
+  told.amend(2, drafts("slew Borealis 6 deg")[0])
+  expect told.hears("ann", "{slip}; slew Borealis 6 deg") is :differs | :incomplete
+  expect told.hears("ann", "slew Borealis 6 deg") is :incomplete
+  expect told.hears("ann", "slew Borealis 6 deg; burn Aurora 2 m/s at 10:00") is :agreed
+}
+
 test "a settled clause that's misstated is due again, even if the amended one has its action" {
   first = "burn Aurora 1 m/s; do not burn Aurora after 12:00"
   var told = posted(first)

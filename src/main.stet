@@ -9,7 +9,8 @@
 //   `nobody` lines in package.stet.
 // - A readback passes that doesn't match: the claims on `compare.findings` and
 //   `Instruction.read_back`, and the proof in verdicts.stet.
-// - A right readback costs someone their agreement: the claims on `Instruction.read_back`.
+// - A right readback costs someone their agreement, or a clause that they misstate stays confirmed:
+//   the claims on `Instruction.read_back`.
 // - A finding is false, or a difference has none: the claims on `compare.findings`, in the terms of
 //   accuracy.stet.
 // - A number, a conversion or a time is wrong or rounded: the claims in units.stet, quantities.stet

@@ -341,6 +341,21 @@ test "sending a right readback twice keeps the agreement, and a wrong one costs 
   })
 }
 
+test "dropping a confirmed clause's quantity makes that clause due again" with scenarios {
+  with_server(() => {
+    crew = mission_with_cygnus()
+    path = crew.posted("burn Aurora 1 m/s; reboot Cygnus", ["ann"])
+    expect read_back(crew.ann, path, "burn Aurora 1 m/s; reboot Cygnus").text_at("status")
+      == "agreed"
+    expect amend(crew.dana, path, 2, "reboot Borealis").status() == 200
+    for text in ["burn Aurora; reboot Borealis", "reboot Borealis"] {
+      reply = read_back(crew.ann, path, text)
+      expect reply.text_at("status") == "incomplete"
+      expect reply.json_at("unconfirmed_clauses") == "[1,2]"
+    }
+  })
+}
+
 test "copies of a readback that arrive together all pass" with scenarios {
   with_server(() => {
     crew = found_mission()
