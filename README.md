@@ -158,6 +158,8 @@ An instruction has up to 8,000 bytes, 50 clauses and 100 recipients, and a readb
 *Who sees what*
 - Routes can read a mission's saved rows only for a member of its crew. The caller gets the role that's
   saved for them in the mission that was asked for.
+- The recipients that are found for a list of names are those members, and nobody else. A member
+  counts as a recipient just if they're in the instruction's saved list.
 - An instruction is found just for a director or a recipient, and a readback just for a director or
   its writer.
 - Another member's readback changes nothing in the data from which an operator's page for an
@@ -181,7 +183,7 @@ An instruction has up to 8,000 bytes, 50 clauses and 100 recipients, and a readb
   times that don't make sense together.
 - That a readback, or a start that names its day, isn't refused for a time that has passed.
 - That each name or alias finds its spacecraft, and that no two spacecraft share one.
-- Finding a member in an instruction's list of recipients, on which the rules about recipients rest.
+- That an operator's list has each instruction that was sent to them.
 - The standard wording in `reads_as`, `expected` and `heard`, which reason a problem gives and just
   which words it points to, and which clause, time or quantity is named when several could be meant.
 - That handlers pass on the request's own values, that a director's text is read with the right

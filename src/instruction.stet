@@ -35,11 +35,15 @@ pub fn Instruction.new(
   proved require every draft in drafts { grammar.is_timely(draft.statement, posted_at) }
   claim every clause in result.clauses { clause.confirmed_by.is_empty() }
   claim result.clauses.map(clause => clause.draft) == drafts
+  claim result.recipients == recipients
 
   Instruction { author, posted_at, recipients, clauses: drafts.map(draft => Clause { draft }) }
 }
 
 pub fn Instruction.is_for(self, member_id: Str) -> Bool {
+  // The claims about who may see or answer an instruction all rest on this one.
+  claim result == any person in @recipients { person.id == member_id }
+
   @recipients.any(person => person.id == member_id)
 }
 

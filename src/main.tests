@@ -196,6 +196,37 @@ test "only a recipient reads back, and other operators don't see it" with scenar
   })
 }
 
+fn Crew.enlist(self, name: Str) -> TestClient {
+  operator = sign_up(name)
+  expect @dana.put("{@path}/crew/{name}", `{"role":"operator"}`).status() == 200
+  operator
+}
+
+test "only its recipients see or answer an instruction, however many they are" with scenarios {
+  with_server(() => {
+    crew = mission_with_cygnus()
+    names: List<Text> = ["ann", "bob", "cat", "dov", "eli"]
+    operators = [crew.ann] + names[1..].map(name => crew.enlist(name))
+
+    // Each bit says whether one operator is a recipient, so this tries every choice of them.
+    for bits in 1..32 {
+      chosen = [0, 1, 2, 3, 4].filter(at => ((bits >> at) & 1) == 1)
+      id = crew.send("reboot Aurora", chosen.map(at => names[at])).text_at("id")
+      path = "{crew.path}/instructions/{id}"
+      for at, operator in operators {
+        statuses = [
+          operator.get(path).status(),
+          read_back(operator, path, "reboot Aurora").status(),
+        ]
+        expect statuses == if chosen.has(at) { [200, 201] } else { [404, 404] }
+        expect operator.get("{crew.path}/instructions?limit=1").contains(id) == chosen.has(at)
+      }
+
+      expect read_back(crew.dana, path, "reboot Aurora").status() == 403
+    }
+  })
+}
+
 test "another operator can't tell that Ann has read back" with scenarios {
   with_server(() => {
     crew = found_mission()
@@ -811,8 +842,7 @@ fn set_up_customer(name: Str) -> Customer {
   crew = gather_crew(name)
 
   // A spacecraft can only be registered once, so an operator who is to try that has to be ready.
-  cy = sign_up("{name}cy")
-  expect crew.dana.put("{crew.path}/crew/{name}cy", `{"role":"operator"}`).status() == 200
+  cy = crew.enlist("{name}cy")
   crew.register_fleet()
 
   told = crew.posted("burn Aurora; slew Borealis", ["{name}ann", "{name}bo"])

@@ -57,6 +57,16 @@ fn find_recipients(state: State, tx: Tx, director: Viewer, names: [Text]) -> Lis
     }
   }
 
+  // They're all of the members who were named, and nobody else.
+  claim if succeeds {
+    (every person in result {
+      any name in names { tx.members.by_name(name)?.id == person.id }
+    })
+      and every name in names {
+        any person in result { tx.members.by_name(name)?.id == person.id }
+      }
+  }
+
   var recipients = List<Person>()
   for index, name in names {
     some(member) = tx.members.by_name(name) else fail not_on_crew(index)

@@ -34,6 +34,14 @@ def call(method, path, token=None, body=None, label=None):
     return json.loads(text)
 
 
+def refusal(*request):
+    """The status and code that a request is refused with."""
+    try:
+        call(*request)
+    except urllib.error.HTTPError as error:
+        return error.code, json.load(error)["error"]
+
+
 def join(name):
     return call("POST", "/join", body={"name": name, "password": "a long password", "code": JOIN_CODE})["token"]
 
@@ -71,6 +79,11 @@ try:
         assert len(text) <= 32000
         return call("POST", path + "/readbacks", token, {"text": text}, label)
 
+    eli = join("eli")
+    call("PUT", f"{mission}/crew/eli", dana, {"role": "operator"})
+    assert refusal("GET", path, eli) == (404, "not_found")
+    assert refusal("POST", path + "/readbacks", eli, {"text": told[0]}) == (404, "not_found")
+
     ann = operators[0]
     assert read_back(ann, "i " * 16000, "most words")["status"] == "unrecognized"
     assert read_back(ann, "i;" * 16000, "most clauses")["status"] == "unrecognized"
@@ -95,11 +108,7 @@ try:
     # It was restarted without JOIN_CODE.
     gus = {"name": "gus", "password": "a long password"}
     for code in [{"code": JOIN_CODE}, {"code": ""}, {}]:
-        try:
-            call("POST", "/join", body=gus | code)
-            raise AssertionError("someone joined with no code set")
-        except urllib.error.HTTPError as refusal:
-            assert (refusal.code, json.load(refusal)["error"]) == (403, "bad_code")
+        assert refusal("POST", "/join", None, gus | code) == (403, "bad_code")
     assert call("POST", "/login", body=gus | {"name": "dana"})["token"]
 
     server.terminate()
