@@ -151,6 +151,12 @@ An instruction has up to 8,000 bytes, 50 clauses and 100 recipients, and a readb
 - A confirmation is saved only by that member, along with a new readback that passed against the
   current wording. Nobody else takes it away, except by amending the clause.
 
+*Spacecraft*
+- A new spacecraft is added with all of its aliases, unless its name or one of those is another's, in
+  any case. So adding one never makes two share a name or an alias.
+- While no two share one, each name and alias finds its own spacecraft in the table that the parser is
+  given, and no other word finds any.
+
 *Joining*
 - Only `POST /join` signs a member up, and only once a code has matched the service's own exactly. If
   the service has none, nothing matches.
@@ -182,7 +188,7 @@ An instruction has up to 8,000 bytes, 50 clauses and 100 recipients, and a readb
 - That a clause is refused for an unsuited quantity, for one that could be part of another, or for
   times that don't make sense together.
 - That a readback, or a start that names its day, isn't refused for a time that has passed.
-- That each name or alias finds its spacecraft, and that no two spacecraft share one.
+- That the route which adds a spacecraft saves it, and that nothing else changes a mission's spacecraft.
 - That an operator's list has each instruction that was sent to them.
 - The standard wording in `reads_as`, `expected` and `heard`, which reason a problem gives and just
   which words it points to, and which clause, time or quantity is named when several could be meant.

@@ -17,6 +17,7 @@
 //   and times.stet.
 // - A director posts a time that has passed: the `proved require`s on `Instruction.new` and
 //   `amend`.
+// - An alias doesn't find its spacecraft, or two spacecraft share one: the claims in fleet.stet.
 // - A word is skipped: the claims on `words.split_clauses` and `parser.parse`, and
 //   `grammar.no_unknown_word_is_read`.
 // - Someone counts as agreeing without a passing readback, or to a clause that has since changed:

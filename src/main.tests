@@ -798,6 +798,37 @@ test "a name stands for one spacecraft, and nothing else" with scenarios {
   })
 }
 
+test "a second alias finds its spacecraft, and can't be taken" with scenarios {
+  with_server(() => {
+    crew = mission_with_cygnus()
+    path = crew.posted("reboot Borealis", ["ann"])
+    expect read_back(crew.ann, path, "reboot Bee").text_at("status") == "agreed"
+    taken = crew.dana.post("{crew.path}/spacecraft", `{"name":"Bee"}`)
+    expect taken.status() == 409 and taken.text_at("error") == "name_taken"
+  })
+}
+
+test "each of ten aliases finds its spacecraft in any text, and can't be taken" with scenarios {
+  with_server(() => {
+    crew = found_mission()
+    aliases = List.filled_by(10, at => "Dr-{at}")
+    crew.register([json.object().put("name", "Draco").put("aliases", aliases).finish()])
+    for index, name in aliases + ["Draco"] {
+      shouted = name.upper_ascii()
+      path = crew.posted("reboot {shouted}")
+      expect crew.dana.get(path).text_at("clauses.0.reads_as") == "Draco: reboot"
+      expect amend(crew.dana, path, 1, "roll {name}").text_at("clauses.0") == "Draco: roll"
+      expect read_back(crew.ann, path, "roll {name.lower_ascii()}").text_at("status") == "agreed"
+
+      // The newcomer has it as its name, or as one of its ten aliases.
+      var wanted = List.filled_by(11, at => "Lyra-{at}")
+      wanted[10 - index] = shouted
+      lyra = json.object().put("name", wanted[0]).put("aliases", wanted[1..]).finish()
+      expect crew.dana.post("{crew.path}/spacecraft", lyra).text_at("error") == "name_taken"
+    }
+  })
+}
+
 test "anyone can look up the wording" with scenarios {
   with_server(() => {
     glossary = anonymous().get("/vocabulary")
