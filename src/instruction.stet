@@ -181,12 +181,16 @@ pub fn Instruction.read_back(edit self, member_id: Str, readback: Reading) -> Li
 
 // The findings for a readback. `compare.findings` says what's true of them.
 pub spec fn Instruction.judge(self, member_id: Str, readback: Reading) -> [Finding] {
+  opaque
+
   if @accepts(member_id, readback) { return [] }
   compare.findings(@clauses.map(clause => clause.draft.statement), @due(member_id), readback)
 }
 
 // All of the readback was understood, and each of its statements restates a clause.
 spec fn Instruction.is_all_right(self, readback: Reading) -> Bool {
+  opaque
+
   readback.problems.size == 0
     and (every heard in readback.statements {
       any clause in @clauses { agree(clause.draft.statement, heard) }
