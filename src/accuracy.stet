@@ -153,9 +153,6 @@ pub proof fn differing_clause_is_named(
     any finding in found { finding.clause == at }
   }
 
-  prove differ_in(told, heard, :spacecraft) == (told.spacecraft != heard.spacecraft)
-  prove differ_in(told, heard, :action) == (told.action != heard.action)
-  prove differ_in(told, heard, :prohibition) == (told.is_prohibited != heard.is_prohibited)
   prove agree(told, heard)
     or differ_in(told, heard, :spacecraft)
     or differ_in(told, heard, :action)
