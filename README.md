@@ -83,8 +83,8 @@ director's text that can't be read gets 422, with each problem and its place. Li
 | `incomplete` | left out a clause, a quantity or a time |
 
 - A partly right readback confirms nothing, so the next try has to cover the same clauses again.
-- Once you have agreed, you may restate just some of the clauses, so it's safe to send a right readback
-  twice. If anything else is wrong with it, you lose your agreement and owe every clause.
+- Once you have agreed, you may restate just some of the clauses, so a right readback passes a second
+  time. If anything else is wrong with it, you lose your agreement and owe every clause.
 - A pasted copy passes, since the service can't tell pasting from typing.
 
 ## The wording
@@ -134,7 +134,8 @@ An instruction has up to 8,000 bytes, 50 clauses and 100 recipients, and a readb
 - Each finding is true of the clause that it names, and has the place of the words that it's about.
 - Each problem has a finding. A statement that matches no clause is called extra, or set against a
   clause with a finding for every difference. If the readback fails, a clause that's due and not
-  restated is called missing, or has a statement set against it.
+  restated is called missing, or has a statement set against it. The clauses that are due are those
+  that the recipient hasn't confirmed, or all of them if they had agreed.
 - A misstatement is set against the unrestated clause that has its spacecraft and action, where neither
   has a second such match.
 - A readback that fails confirms nothing. None confirms a clause that it doesn't restate.
@@ -159,7 +160,8 @@ An instruction has up to 8,000 bytes, 50 clauses and 100 recipients, and a readb
 
 *Joining*
 - Only `POST /join` signs a member up, and only once a code has matched the service's own exactly. If
-  the service has none, nothing matches.
+  the service has none, nothing matches. The library's other ways to make an account are ruled out by
+  name, in package.stet.
 
 *Who sees what*
 - Routes can read a mission's saved rows only for a member of its crew. The caller gets the role that's
@@ -188,7 +190,7 @@ An instruction has up to 8,000 bytes, 50 clauses and 100 recipients, and a readb
 - That a clause is refused for an unsuited quantity, for one that could be part of another, or for
   times that don't make sense together.
 - That a readback, or a start that names its day, isn't refused for a time that has passed.
-- That the route which adds a spacecraft saves it, and that nothing else changes a mission's spacecraft.
+- That a spacecraft which is added is then saved with its mission.
 - That an operator's list has each instruction that was sent to them.
 - The standard wording in `reads_as`, `expected` and `heard`, which reason a problem gives and just
   which words it points to, and which clause, time or quantity is named when several could be meant.
