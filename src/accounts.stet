@@ -23,7 +23,7 @@ pub type JoinCode { secret: settings.Secret? }
 
 pub fn read_join_code() -> JoinCode {
   secret = settings.secret("JOIN_CODE")
-  if secret is some(code) and code.expose().size < 16 {
+  if secret is some(code) and code.expose().exact_bytes().size < 16 {
     fail settings.invalid("JOIN_CODE", "must have at least 16 bytes")
   }
 

@@ -56,6 +56,10 @@ def details(number, prepositions):
     return " ".join(f"{word} {number}{unit}" for word in prepositions for unit in UNITS)
 
 
+# A code that isn't UTF-8 is measured in its own bytes, and not in those of its escapes.
+short = {**os.environb, b"JOIN_CODE": b"\xff" * 15}
+assert subprocess.run([os.environ["PROGRAM"]], env=short, capture_output=True, timeout=20).returncode == 2
+
 server = start(JOIN_CODE=JOIN_CODE)
 try:
     dana = join("dana")
