@@ -198,8 +198,6 @@ pub spec fn misstates(
   told: Statement,
   clauses: [Statement],
 ) -> Bool {
-  opaque
-
   is_unsaid(told, statements)
     and is_stray(heard, clauses)
     and are_alike(told, heard)
