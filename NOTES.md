@@ -1,8 +1,10 @@
 # Notes
 
 ## Open questions
-- **What about accounts that were made before there was a join code?** They log in as before, and are
-  trusted like any member. No route lists or removes accounts, so a stranger who is already in stays in.
+- **What about a spacecraft that was given the name or alias `Cancel` or `Scrub` before those were in
+  the vocabulary?** It keeps it, so that its clauses can still be posted and read back. In that mission
+  the word means the spacecraft, and operators cancel with the other one. A mission that has used both
+  words as names can't read a cancellation back, and no route renames a spacecraft.
 
 ## Rules that must always hold
 1. My readback passes only if every spacecraft, quantity, time and prohibition matches under the
@@ -10,18 +12,25 @@
    it does match, it passes, in any order.
 2. Two quantities match only if they are exactly equal. Nothing is rounded.
 3. A word that the service doesn't know is never skipped. It is pointed out, and the text doesn't pass.
-4. Once a clause is amended, nobody counts as agreeing until they have read that clause back again.
-5. Only I can read back for me, and only a director of my mission can post or amend an instruction.
+4. Once clauses are amended, cancelled or added, nobody counts as agreeing until they have read back
+   every one of them.
+5. Only I can read back for me, and only a director of my mission can post or change an instruction.
 6. Nobody outside my mission sees its instructions, and no other operator sees my readback.
-7. An instruction, amendment or readback that the service has accepted survives a crash.
+7. An instruction, amendment, change or readback that the service has accepted survives a crash.
 8. I count as confirming a clause only through a passing readback of my own. An instruction's author,
-   recipients and time of posting never change.
+   recipients and time of posting never change, and it never loses or renumbers a clause.
 9. What the director is told about my readback is true, and leaves out no difference in a clause that
    could be read.
 10. Nobody becomes a member without the join code, which is never saved, logged or shown.
 11. Once I have agreed, a readback that rightly restates one or more clauses, once each, and says
     nothing else, never takes my agreement away.
-12. A director can't post or amend a clause with a time before the current minute, unless it's a start.
+12. A director can't post, amend or add a clause with a time before the current minute, unless it's a
+    start.
+13. A cancelled clause is confirmed only by a readback that says it's cancelled, and a live one only by
+    a readback that doesn't.
+14. A change is made whole or not at all. Nobody sees or agrees to part of one, even after a crash.
+15. A cancelled clause keeps its number, text, author and time of writing, and never changes again. An
+    instruction whose clauses are all cancelled gains no more.
 
 ## Other rules
 - The join code is checked before the name and password, so a request to join whose body can't be read
@@ -36,17 +45,23 @@
   409 `already_done` in place of its first reply.
 - Only a recipient's latest readback is kept, with a count of their attempts.
 - A clause that couldn't be read gets an `unrecognized` finding, and if it was due, a `missing` one too.
-- A readback isn't judged again after an amendment. One that failed keeps its status even if it would
+- A readback isn't judged again after an amendment or a change. One that failed keeps its status even if it would
   now pass, and only the instruction's own page marks it `is_outdated`.
-- Any director of the mission may amend a clause. It has to be read back again even if it means what
-  it did before. Its earlier wording isn't kept, and clauses can't be added or withdrawn.
+- Any director of the mission may amend, cancel or add a clause. An amended one has to be read back
+  again even if it means what it did before, and its earlier wording isn't kept.
+- A change's refusals come after those for access, unless its body can't be read. That gets 400 first,
+  as does any one text of over 8,000 bytes.
+- A change's 422 lists the problems in all of its texts, with those in `add` last. If there are none,
+  the first `amend` text that has several clauses gets `not_one_clause`, with its `clause` in a problem.
+- An `add` text that's empty, repeats itself or has over 50 clauses gets 422, as a new instruction would.
+- A finding about `cancellation` points to the word, or to the action if the word was left out.
 - If someone who has agreed sends a readback that fails, its findings also list the clauses that it
   left out. A readback that passes counts as an attempt, even if it confirms nothing new.
 - A confirmed clause that's misstated in a later readback is due again.
 - A misstatement is set against a clause with its spacecraft and action if there's one left, and then
   against the one that it differs from least. If it's as near to two, the one that's named is a guess.
 - A text may not say the same clause twice, and a clause has at most 20 quantities and times. Only the
-  first problem in each clause is reported.
+  first problem in each clause is reported, but `cancel_in_text` comes before any other.
 - Two different clauses may contradict each other. The service checks agreement, not sense, except
   that an instruction's quantities have to suit their action and `until` has to be later than `from`.
 - If one clock time in a clause names its day, all of them have to.

@@ -15,7 +15,8 @@ It listens on `HOST`:`PORT` (127.0.0.1:8080), and keeps its data in the folder `
 
 Joining takes the code in `JOIN_CODE`, which should be hard to guess. If that's absent or empty, nobody
 can join, and if it has 1 to 15 bytes, the service doesn't start. Members log in without it, so you can
-change it at any restart.
+change it at any restart. Accounts from before there was a join code stay members, and no route lists
+or removes accounts.
 
 **Members are trusted,** so give the code only to your own people. The quotas don't stop a member from
 filling the service's memory with instructions, and any member can found a mission and put others on
