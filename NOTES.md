@@ -59,7 +59,8 @@
   left out. A readback that passes counts as an attempt, even if it confirms nothing new.
 - A confirmed clause that's misstated in a later readback is due again.
 - A misstatement is set against a clause with its spacecraft and action if there's one left, and then
-  against the one that it differs from least. If it's as near to two, the one that's named is a guess.
+  against the one that it differs from least. The cancel word alone is the least difference. If it's as
+  near to two, the one that's named is a guess.
 - A text may not say the same clause twice, and a clause has at most 20 quantities and times. Only the
   first problem in each clause is reported, but `cancel_in_text` comes before any other.
 - Two different clauses may contradict each other. The service checks agreement, not sense, except

@@ -5,7 +5,13 @@ import ./parser { Reading }
 import ./statement { are_distinct, Aspect, Detail, Statement }
 
 // One way in which what was heard can differ from what was told.
-pub type Difference = spacecraft | action | prohibition | lacks(Detail) | adds(Detail)
+pub type Difference =
+  | spacecraft
+  | action
+  | prohibition
+  | cancellation
+  | lacks(Detail)
+  | adds(Detail)
 
 spec fn gives(statement: Statement, wanted: Detail) -> Bool {
   any detail in statement.details {
@@ -18,6 +24,7 @@ pub spec fn differ_in(told: Statement, heard: Statement, difference: Difference)
     :spacecraft => told.spacecraft != heard.spacecraft
     :action => told.action != heard.action
     :prohibition => told.is_prohibited != heard.is_prohibited
+    :cancellation => told.is_cancelled != heard.is_cancelled
     :lacks(detail) => told.details.has(detail) and not gives(heard, detail)
     :adds(detail) => heard.details.has(detail) and not gives(told, detail)
   }
@@ -37,6 +44,10 @@ pub spec fn describes(
       expected == told.action.title() and said == heard.action.title() and span == heard.action_span
     (:prohibition, :different(:prohibition, expected, said, span)) =>
       expected == told.command() and said == heard.command() and span == heard.action_span
+    (:cancellation, :different(:cancellation, expected, said, span)) => expected
+        == told.full_command()
+      and said == heard.full_command()
+      and span == (heard.cancel_span else heard.action_span)
     (
       :lacks(detail),
       :missing(:detail(aspect), expected) | :different(:detail(aspect), expected, _, _),
@@ -61,6 +72,7 @@ pub spec fn is_true_of(fault: Fault, told: Statement, heard: Statement) -> Bool 
     :different(:spacecraft, _, _, _) => shows(fault, told, heard, :spacecraft)
     :different(:action, _, _, _) => shows(fault, told, heard, :action)
     :different(:prohibition, _, _, _) => shows(fault, told, heard, :prohibition)
+    :different(:cancellation, _, _, _) => shows(fault, told, heard, :cancellation)
     :different(_, _, _, _) => is_lacking and is_added
     // A wrong value isn't passed off as a gap. The parser's statements have distinct details.
     :missing(:detail(aspect), _) =>
@@ -157,6 +169,7 @@ pub proof fn differing_clause_is_named(
     or differ_in(told, heard, :spacecraft)
     or differ_in(told, heard, :action)
     or differ_in(told, heard, :prohibition)
+    or differ_in(told, heard, :cancellation)
     or (any detail in told.details { differ_in(told, heard, :lacks(detail)) })
     or any detail in heard.details { differ_in(told, heard, :adds(detail)) }
 }

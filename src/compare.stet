@@ -8,7 +8,7 @@ import ./statement { are_distinct, Aspect, Detail, Span, Statement }
 import ./words { Problem, Reason }
 
 // What a finding is about.
-pub type Subject = clause | spacecraft | action | prohibition | detail(Aspect)
+pub type Subject = clause | spacecraft | action | prohibition | detail(Aspect) | cancellation
 
 // The texts are in standard words, and each span is in the readback's own text.
 pub type Fault =
@@ -24,6 +24,7 @@ pub spec fn agree(told: Statement, heard: Statement) -> Bool {
   told.spacecraft == heard.spacecraft
     and told.action == heard.action
     and told.is_prohibited == heard.is_prohibited
+    and told.is_cancelled == heard.is_cancelled
     and (every a in told.details {
       any b in heard.details { a.aspect == b.aspect and a.value == b.value }
     })
@@ -246,6 +247,7 @@ fn guesses(clauses: [Statement], unsaid: [Int], due: [Int], strays: [Statement])
 // How far a statement is from a clause. The earlier fields count for more.
 data Distance {
   has_other_spacecraft_or_action: Bool,
+  differs_beyond_cancellation: Bool,
   difference_count: Int,
   fewer_shared_details: Int,
   has_other_action: Bool,
@@ -260,9 +262,13 @@ fn distance(told: Statement, heard: Statement, is_due: Bool) -> Distance? {
   has_other_action = told.action != heard.action
   if has_other_spacecraft and has_other_action { return none }
 
+  faults = differences(told, heard)
   Distance {
     has_other_spacecraft_or_action: has_other_spacecraft or has_other_action,
-    difference_count: differences(told, heard).size,
+    differs_beyond_cancellation: faults.any(
+      fault => fault is not :different(:cancellation, _, _, _)
+    ),
+    difference_count: faults.size,
     fewer_shared_details: -told.details.count(detail => heard.has(detail)),
     has_other_action,
     is_settled: not is_due,
@@ -279,6 +285,11 @@ fn differences(told: Statement, heard: Statement) -> List<Fault> {
   }
 
   var faults = List<Fault>()
+  if told.is_cancelled != heard.is_cancelled {
+    span = heard.cancel_span else heard.action_span
+    faults.push(:different(:cancellation, told.full_command(), heard.full_command(), span))
+  }
+
   if told.spacecraft != heard.spacecraft {
     faults.push(:different(:spacecraft, told.spacecraft, heard.spacecraft, heard.spacecraft_span))
   }
@@ -378,5 +389,6 @@ pub fn Subject.title(self) -> Str {
     :action => "action"
     :prohibition => "prohibition"
     :detail(aspect) => aspect.title()
+    :cancellation => "cancellation"
   }
 }

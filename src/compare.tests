@@ -45,6 +45,37 @@ test "a dropped prohibition is a difference" {
     == "2 prohibition [transmit] isn't do not transmit"
 }
 
+test "a cancel word that's dropped or added is a difference, beside any others" {
+  expect judged("cancel burn Aurora 1 m/s", "Aurora, scrub burn 100 cm/s") == ""
+  expect judged("cancel burn Aurora", "burn Aurora") == "1 cancellation [burn] isn't cancel burn"
+  expect judged("burn Aurora", "burn Aurora, scrub") == "1 cancellation [scrub] isn't burn"
+  expect judged("cancel burn Aurora 1 m/s", "burn Aurora 2 m/s")
+    == "1 cancellation [burn] isn't cancel burn | 1 speed [2 m/s] isn't by 1 m/s"
+  expect judged("cancel burn Aurora", "cancel burn Aurora; burn Aurora")
+    == "clause extra [burn Aurora]"
+  expect judged("cancel burn Aurora; slew Aurora", "slew Aurora")
+    == "1 clause missing: cancel Aurora: burn"
+}
+
+test "cancelling isn't forbidding" {
+  expect judged("cancel burn Aurora", "do not burn Aurora")
+    == "1 cancellation [do not burn] isn't cancel burn | 1 prohibition [do not burn] isn't burn"
+  expect judged("cancel do not burn Aurora", "cancel burn Aurora")
+    == "1 prohibition [burn] isn't do not burn"
+  expect judged("cancel do not burn Aurora", "never burn Aurora, scrub") == ""
+}
+
+test "a cancelled burn is told apart from the one that replaces it" {
+  replaced = "cancel burn Aurora 1 m/s; burn Aurora 2 m/s"
+  expect judged(replaced, "cancel burn Aurora 2 m/s; burn Aurora 1 m/s")
+    == "2 cancellation [cancel] isn't burn | 1 cancellation [burn] isn't cancel burn"
+}
+
+test "a cancelled clause that's said as a live one isn't taken for part of another" {
+  expect judged("burn Aurora 1 m/s at 10:00; cancel burn Aurora 1 m/s", "burn Aurora 1 m/s")
+    == "2 cancellation [burn] isn't cancel burn | 1 clause missing: Aurora: burn by 1 m/s at 2027-03-01T10:00:00Z"
+}
+
 test "the right values under the wrong actions don't pass" {
   expect judged(
     "burn Aurora for 30 s; transmit Aurora for 1 min",
@@ -103,6 +134,7 @@ data Order {
   is_aurora: Bool,
   is_burn: Bool,
   is_banned: Bool,
+  is_cancelled: Bool = false,
   speed: Few?,
   hour: Few?,
   minutes: Few?,
@@ -114,6 +146,7 @@ fn as_director(order: Order) -> Text {
     if order.is_burn { "burn" } else { "slew" },
   ]
   parts.push(if order.is_aurora { "Aurora" } else { "Borealis" })
+  if order.is_cancelled { parts.push("cancel") }
   if order.speed is some(speed) { parts.push("by {speed * 5} m/s") }
   if order.hour is some(hour) { parts.push("at {9 + hour}:00") }
   if order.minutes is some(minutes) { parts.push("for {minutes} min") }
@@ -124,6 +157,7 @@ fn as_operator(order: Order, edit rng: random.Rng) -> Text {
   ban = if order.is_banned { "never " } else { "" }
   var parts: List<Text> = [ban + if order.is_burn { "fire thrusters" } else { "rotate" }]
   parts.push(if order.is_aurora { "au-1" } else { "BOREALIS" })
+  if order.is_cancelled { parts.push("scrub") }
   if order.speed is some(speed) { parts.push("{speed * 18}km/h") }
   if order.hour is some(hour) { parts.push("in {hour * 60 - 5} minutes") }
   if order.minutes is some(minutes) { parts.push("lasting {minutes * 60} s") }
@@ -237,7 +271,7 @@ test "a stray character never passes, wherever it's put" {
 }
 
 // Pieces of the wording, which are shuffled into clauses that are often nearly right.
-const pieces = "Aurora|burn|do not|on|,|by|to|at|for|in|T+|at most|less than|until|after|tomorrow|10:00|23:59:59.999|2027-03-02|UTC|5|-0.25|1.5 h|20 min|3 ms|km|7 W|9 °F|2 deg|by 50 %|at 9999-12-31T23:59Z|before 0000-01-01T00:00Z".split(
+const pieces = "Aurora|burn|do not|scrub|on|,|by|to|at|for|in|T+|at most|less than|until|after|tomorrow|10:00|23:59:59.999|2027-03-02|UTC|5|-0.25|1.5 h|20 min|3 ms|km|7 W|9 °F|2 deg|by 50 %|at 9999-12-31T23:59Z|before 0000-01-01T00:00Z".split(
   '|'
 ).map(each => Text(each))
 

@@ -15,6 +15,7 @@ data UnitEntry is Json { measures: Text, symbols: Synonyms, names: Synonyms }
 data Glossary is Json {
   actions: List<ActionEntry>,
   prohibitions: Synonyms,
+  cancellations: Synonyms,
   prepositions: List<Synonyms>,
   bounds: List<Synonyms>,
   units: List<UnitEntry>,
@@ -31,6 +32,7 @@ fn show(_: Anyone) -> Glossary {
       takes: Kind.all.filter(kind => vocabulary.takes(action, kind)).map(kind => Text(kind.title)),
     }),
     prohibitions: split_phrases(vocabulary.prohibitions),
+    cancellations: split_phrases(vocabulary.cancellations),
     prepositions: Preposition.all.map(each => split_phrases(each.phrases)),
     bounds: Bound.all.map(each => split_phrases(each.phrases)),
     units: Unit.all.map(unit => UnitEntry {

@@ -75,6 +75,12 @@ pub spec fn is_pause(words: [Word], from: Int, to: Int) -> Bool {
   to == from + 1 and words.get(from) is some(word) and (word.typed == "," or word.typed == ":")
 }
 
+pub spec fn is_cancellation(words: [Word], from: Int, to: Int) -> Bool {
+  to == from + 1
+    and words.get(from) is some(word)
+    and vocabulary.cancel_words.has(word.typed.lower_ascii())
+}
+
 pub spec fn is_measure(words: [Word], from: Int, to: Int, number: Number, unit: Unit) -> Bool {
   words.get(from) is some(word)
     and units.parse_number(word.typed) == number
@@ -292,6 +298,7 @@ pub type Meaning =
   | nothing
   | spacecraft(Text)
   | command(Action, is_prohibited: Bool)
+  | cancellation
   | detail(Detail)
 
 // Only a pause or a listed courtesy means nothing.
@@ -309,6 +316,8 @@ pub spec fn is_part(words: [Word], from: Int, to: Int, context: Context, meaning
       is_term(words, from, action_at, :prohibition)
         and is_term(words, action_at, to, :action(action))
     }
+    :cancellation =>
+      is_cancellation(words, from, to) and not context.fleet.has(words[from].typed.lower_ascii())
     :detail(detail) => span_of(words, from, to) == detail.span
       and is_detail(words, from, to, context.anchors, detail)
   }
@@ -345,6 +354,7 @@ pub spec fn has_piece(statement: Statement, words: [Word], piece: Piece) -> Bool
     :command(action, is_prohibited) => action == statement.action
       and is_prohibited == statement.is_prohibited
       and span == statement.action_span
+    :cancellation => statement.is_cancelled and span == statement.cancel_span
     :detail(detail) => statement.details.has(detail)
   }
 }
@@ -356,6 +366,8 @@ pub spec fn says(words: [Word], context: Context, statement: Statement) -> Bool 
       and (every piece in pieces.all { has_piece(statement, words, piece) })
       and (any piece in pieces.all { piece.meaning is :spacecraft(_) })
       and (any piece in pieces.all { piece.meaning is :command(_, _) })
+      and statement.is_cancelled == (statement.cancel_span is not none)
+      and (not statement.is_cancelled or any piece in pieces.all { piece.meaning is :cancellation })
       and every detail in statement.details {
         any piece in pieces.all { piece.meaning == :detail(detail) }
       }
@@ -392,6 +404,7 @@ pub spec fn is_known(words: [Word], at: Int) -> Bool {
   word = words.get(at) else return false
   lower = word.typed.lower_ascii()
   is_pause(words, at, at + 1)
+    or is_cancellation(words, at, at + 1)
     or units.parse_number(word.typed) is not none
     or Date.parse(word.typed) is not none
     or (any clock: TimeOfDay { spells_clock(lower, clock) })

@@ -834,6 +834,7 @@ test "anyone can look up the wording" with scenarios {
     glossary = anonymous().get("/vocabulary")
     expect glossary.json_at("actions.0.phrases") == `["burn","thrust","fire thrusters"]`
     expect glossary.json_at("actions.0.takes") == `["duration","speed","mass","percentage"]`
+    expect glossary.json_at("cancellations") == `["cancel","scrub"]`
     expect glossary.text_at("units.0.symbols.0") == "ms"
   })
 }

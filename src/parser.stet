@@ -79,6 +79,7 @@ pub fn parse(text: Str, context: Context) -> Reading {
 type Part =
   | spacecraft(Text)
   | command(action: Action, is_prohibited: Bool)
+  | cancellation
   | quantity(Detail)
   | time(WrittenTime)
   | nothing
@@ -87,6 +88,7 @@ spec fn Part.meaning(self) -> Meaning {
   match self {
     :spacecraft(name) => :spacecraft(name)
     :command(action, is_prohibited) => :command(action, is_prohibited)
+    :cancellation => :cancellation
     :quantity(detail) => :detail(detail)
     :time(written) => :detail(written.detail)
     :nothing => :nothing
@@ -105,9 +107,12 @@ fn parse_clause(take clause: Words, context: Context) -> Statement? {
     grammar.is_timely(found, context.anchors.sent_at)
   }
 
+  if context.is_instruction { check_no_cancel_word(clause, context) }
+
   spec items = clause.items
   spec var pieces = List<Piece>()
   var spacecraft: (Text, Span)? = none, command: (Action, Bool, Span)? = none
+  var cancel_span: Span? = none
   var details = List<Detail>(), written_times = List<WrittenTime>()
   while not clause.is_done() {
     invariant grammar.are_parts(pieces, items, clause.position, context)
@@ -121,6 +126,8 @@ fn parse_clause(take clause: Words, context: Context) -> Statement? {
           and kept == action
           and is_kept_prohibited == is_prohibited
           and grammar.span_of(items, piece.from, piece.to) == span
+        :cancellation =>
+          cancel_span is some(span) and grammar.span_of(items, piece.from, piece.to) == span
         :detail(detail) => details.has(detail)
       }
     }
@@ -133,6 +140,7 @@ fn parse_clause(take clause: Words, context: Context) -> Statement? {
 
     invariant spacecraft is none or any piece in pieces { piece.meaning is :spacecraft(_) }
     invariant command is none or any piece in pieces { piece.meaning is :command(_, _) }
+    invariant cancel_span is none or any piece in pieces { piece.meaning is :cancellation }
     invariant every detail in details {
       any piece in pieces { piece.meaning == :detail(detail) }
     }
@@ -149,6 +157,10 @@ fn parse_clause(take clause: Words, context: Context) -> Statement? {
         if command is not none { fail clause.problem_since(start, :second_action) }
         command = (action, is_prohibited, clause.span_since(start))
       }
+      :cancellation => {
+        if cancel_span is not none { fail clause.problem_since(start, :repeated_detail) }
+        cancel_span = clause.span_since(start)
+      }
       :quantity(detail) => add_detail(edit details, detail)
       :time(written) => {
         add_detail(edit details, written.detail)
@@ -160,7 +172,10 @@ fn parse_clause(take clause: Words, context: Context) -> Statement? {
 
   spec whole = Pieces { all: pieces }
   prove grammar.are_parts(whole.all, items, items.size, context)
-  if spacecraft is none and command is none and details.is_empty() { return none }
+  is_cancelled = cancel_span is not none
+  if spacecraft is none and command is none and details.is_empty() and not is_cancelled {
+    return none
+  }
 
   span = clause.whole_span()
   (action, is_prohibited, action_span) = command else fail Problem { reason: :no_action, span }
@@ -176,7 +191,28 @@ fn parse_clause(take clause: Words, context: Context) -> Statement? {
     check_quantities_suit(action, details)
   }
 
-  Statement { spacecraft: name, action, is_prohibited, details, span, spacecraft_span, action_span }
+  Statement {
+    spacecraft: name,
+    action,
+    is_prohibited,
+    details,
+    span,
+    spacecraft_span,
+    action_span,
+    is_cancelled,
+    cancel_span,
+  }
+}
+
+fn check_no_cancel_word(clause: Words, context: Context) {
+  word = clause.items.first_where(each => is_cancel_word(each.typed, context)) else return
+  fail Problem { reason: :cancel_in_text, span: word.span }
+}
+
+// A spacecraft that was given such a name before the word was reserved keeps it.
+fn is_cancel_word(word: Str, context: Context) -> Bool {
+  lower = word.lower_ascii()
+  vocabulary.cancel_words.has(lower) and not context.fleet.has(lower)
 }
 
 fn check_quantities_suit(action: Action, details: [Detail]) {
@@ -207,6 +243,7 @@ fn parse_part(edit clause: Words, context: Context) -> Part {
   start = clause.position
   if clause.skip_pause() { return :nothing }
   if parse_spacecraft(edit clause, context) is some(name) { return :spacecraft(name) }
+  if skip_cancel_word(edit clause, context) { return :cancellation }
   if times.parse(edit clause, context.anchors) is some(written) { return :time(written) }
   if clause.is_at_number() { return :quantity(quantities.parse(edit clause, start, none)) }
 
@@ -232,4 +269,8 @@ fn parse_part(edit clause: Words, context: Context) -> Part {
 
 fn parse_spacecraft(edit clause: Words, context: Context) -> Text? {
   clause.next_as(word => Text(try context.fleet.get(word.lower_ascii())))
+}
+
+fn skip_cancel_word(edit clause: Words, context: Context) -> Bool {
+  clause.next_as(word => if is_cancel_word(word, context) { some(()) } else { none }) is not none
 }

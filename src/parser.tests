@@ -88,3 +88,43 @@ test "turning a spacecraft on isn't taken for slewing it" {
   expect problems("do not turn on Aurora") == "stray_prohibition: do not"
   expect problems("turn on Aurora") == "unknown_word: turn"
 }
+
+test "a readback may have a cancel word between any two parts of a clause" {
+  word = each("cancel", "scrub", "Scrub,", "CANCEL:")
+  parts: List<Text> = ["do not burn", "on Aurora", "1 m/s", "for 1 h 30 min", "at 10:00"]
+  for at in 0..=parts.size {
+    text = "{parts[..at].join(" ")} {word} {parts[at..].join(" ")}; slew Aurora"
+    expect standard(text)
+      == "cancel Aurora: do not burn by 1 m/s for 1 h 30 min at 2027-03-01T10:00:00Z; Aurora: slew"
+  }
+}
+
+test "a cancel word that's alone, repeated or prohibited is refused" {
+  expect problems("burn Aurora; cancel") == "no_action: cancel"
+  expect problems("Roger, scrub. burn Aurora") == "no_action: Roger, scrub"
+  expect problems("cancel scrub burn Aurora") == "repeated_detail: scrub"
+  expect problems("cancel burn Aurora, cancel") == "repeated_detail: cancel"
+  for phrase in vocabulary.split_phrases(vocabulary.prohibitions) {
+    expect problems("{phrase} cancel burn Aurora") == "stray_prohibition: {phrase}"
+    expect problems("burn Aurora, {phrase} scrub") == "stray_prohibition: {phrase}"
+  }
+}
+
+test "a director's text may not have a cancel word, wherever it's put" {
+  word = each("cancel", "SCRUB")
+  expect problems(word, is_instruction: true) == "cancel_in_text: {word}"
+  parts = "do not burn on Aurora by 1 m/s at 10:00".words().map(part => Text(part))
+  for at in 0..=parts.size {
+    text = "slew Aurora; {parts[..at].join(" ")} {word} {parts[at..].join(" ")}"
+    expect problems(text, is_instruction: true) == "cancel_in_text: {word}"
+  }
+}
+
+test "a spacecraft that was named Scrub before the word was reserved keeps its name" {
+  var older = context()
+  older.fleet["scrub"] = "Scrub"
+  expect parse("reboot Scrub; cancel roll scrub", older).statements.map(each => each.wording())
+    == ["Scrub: reboot", "cancel Scrub: roll"]
+  expect parse("scrub roll Aurora", older).problems.map(each => each.reason) == [:second_spacecraft]
+  expect parse("reboot Scrub", Context { ..older, is_instruction: true }).problems == []
+}

@@ -36,6 +36,8 @@ pub data Statement {
   span: Span,
   spacecraft_span: Span,
   action_span: Span,  // This includes any prohibition.
+  is_cancelled: Bool = false,
+  cancel_span: Span? = none,  // where a readback says so
 }
 
 pub fn Statement.has(self, wanted: Detail) -> Bool {
@@ -56,6 +58,7 @@ pub fn Statement.means_same(self, other: Statement) -> Bool {
   @spacecraft == other.spacecraft
     and @action == other.action
     and @is_prohibited == other.is_prohibited
+    and @is_cancelled == other.is_cancelled
     and @details.all(detail => other.has(detail))
     and other.details.all(detail => @has(detail))
 }
@@ -65,9 +68,16 @@ pub fn Statement.command(self) -> Text {
   if @is_prohibited { "do not {@action.title()}" } else { @action.title() }
 }
 
+// The command with its cancellation, as in "cancel do not burn".
+pub fn Statement.full_command(self) -> Text { @cancel_prefix() + @command() }
+
+fn Statement.cancel_prefix(self) -> Text {
+  if @is_cancelled { "cancel " } else { "" }
+}
+
 // The statement in standard words, which read back as the same statement.
 pub fn Statement.wording(self) -> Text {
-  var text = "{@spacecraft}: {@command()}"
+  var text = "{@cancel_prefix()}{@spacecraft}: {@command()}"
   for detail in @details { text.add(" {detail.wording}") }
   text
 }

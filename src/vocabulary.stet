@@ -91,6 +91,9 @@ pub table TimeWord | phrases: Str {
 pub const prohibitions =
   "do not, don't, don’t, never, no, must not, shall not, will not, won't, won’t"
 
+// A readback has one of these in a clause that has been called off. Each is a single word.
+pub const cancellations = "cancel, scrub"
+
 // The only words that mean nothing. A word that could change an instruction, such as "and", "then"
 // or "about", must not be added here.
 pub const courtesies = "please, the, i, we, will, shall, must, roger, copy, wilco"
@@ -136,12 +139,13 @@ fn all_terms() -> Map<Text, Term> {
   found
 }
 
+pub const cancel_words: Set<Text> = Set.of(split_phrases(cancellations))
 pub const unit_symbols: Map<Text, Unit> = units_by(unit => Text(unit.symbols))
 pub const unit_names: Map<Text, Unit> = units_by(unit => Text(unit.names))
 
 // Each word of every phrase, in lower case. None may name a spacecraft.
 pub const reserved_words: Set<Text> = Set.of(
-  (terms.keys() + unit_symbols.keys() + unit_names.keys()).flat_map(
+  (terms.keys() + cancel_words.keys() + unit_symbols.keys() + unit_names.keys()).flat_map(
     phrase => phrase.words().map(word => word.lower_ascii())
   )
 )

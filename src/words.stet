@@ -29,6 +29,7 @@ pub table Reason    | advice: Str {
   no_clauses        | "There has to be at least one clause."
   too_many_clauses  | "There may be at most 50 clauses."
   loose_part        | "If this is one quantity, give it in one unit, such as `min` for minutes. If it's two, put `by` or `to` before the second."
+  cancel_in_text    | "Only a readback says `cancel` or `scrub`. To call a clause off, send a change that cancels its number."
 }
 
 pub data Problem { reason: Reason, span: Span }
