@@ -1,5 +1,5 @@
 // How a saved instruction may change. `State.rules` asks these of every write.
-import ./instruction { Instruction }
+import ./instruction { Clause, Instruction }
 
 pub fn keeps_heading(before: Instruction, after: Instruction) -> Bool {
   after.author == before.author
@@ -12,12 +12,22 @@ pub fn keeps_heading(before: Instruction, after: Instruction) -> Bool {
 pub fn is_fair_edit(before: Instruction, after: Instruction, is_director: Bool) -> Bool {
   every at in 0..min(before.clauses.size, after.clauses.size) {
     (was, now) = (before.clauses[at], after.clauses[at])
-    (now.draft == was.draft and now.revision == was.revision)
-      or (is_director and now.revision > was.revision and now.confirmed_by.is_empty())
+    (now.draft == was.draft
+        and now.revision == was.revision
+        and now.cancellation == was.cancellation)
+      or (is_director and is_fair_revision(was, now))
   }
 }
 
-// Only an amendment takes away another member's confirmation, and nothing gives them one.
+// A live clause is reworded or cancelled, but not both, and then nobody has confirmed it.
+fn is_fair_revision(was: Clause, now: Clause) -> Bool {
+  not was.is_cancelled()
+    and (not now.is_cancelled() or now.draft == was.draft)
+    and now.revision > was.revision
+    and now.confirmed_by.is_empty()
+}
+
+// Only a new revision takes away another member's confirmation, and nothing gives them one.
 pub fn leaves_others_alone(before: Instruction, after: Instruction, member_id: Str) -> Bool {
   every at in 0..min(before.clauses.size, after.clauses.size) {
     (was, now) = (before.clauses[at], after.clauses[at])

@@ -12,8 +12,22 @@ pub data Person { id: Text, name: Text }
 // One wording of a clause. Relative times in `text` counted from `written_at`.
 pub data Draft { text: Text, statement: Statement, author: Text, written_at: Moment }
 
+pub data Cancellation { author: Text, made_at: Moment }
+
 // The confirmations are kept with the wording that they confirm, so they go when it does.
-pub data Clause { draft: Draft, revision: Int = 1, confirmed_by: Set<Text> = Set() }
+pub data Clause {
+  draft: Draft,
+  revision: Int = 1,
+  confirmed_by: Set<Text> = Set(),
+  cancellation: Cancellation? = none,
+}
+
+pub fn Clause.is_cancelled(self) -> Bool { @cancellation is not none }
+
+// What a recipient has to restate: the director's words, and whether they've been called off.
+pub fn Clause.statement(self) -> Statement {
+  Statement { ..@draft.statement, is_cancelled: @is_cancelled() }
+}
 
 pub type Instruction {
   pub readonly author: Person,
@@ -53,6 +67,8 @@ pub fn Instruction.has_agreed(self, member_id: Str) -> Bool {
   @clauses.all(clause => clause.confirmed_by.has(member_id))
 }
 
+pub fn Instruction.is_cancelled(self) -> Bool { @clauses.all(clause => clause.is_cancelled()) }
+
 // A copy that has nobody's confirmations but that member's.
 pub fn Instruction.as_seen_by(self, member_id: Str) -> Instruction {
   claim result.has_agreed(member_id) == @has_agreed(member_id)
@@ -63,10 +79,10 @@ pub fn Instruction.as_seen_by(self, member_id: Str) -> Instruction {
 fn Clause.as_seen_by(self, member_id: Str) -> Clause {
   var confirmed_by = Set<Text>()
   if @confirmed_by.has(member_id) { confirmed_by.add(member_id) }
-  Clause { draft: @draft, revision: @revision, confirmed_by }
+  Clause { draft: @draft, revision: @revision, confirmed_by, cancellation: @cancellation }
 }
 
-// This goes up with each amendment.
+// This goes up with each amendment or change.
 pub fn Instruction.version(self) -> Int { @clauses.sum(clause => clause.revision) }
 
 // The positions of the clauses that a readback answers for: those that the member hasn't confirmed,
@@ -91,7 +107,7 @@ pub fn Instruction.read_back(edit self, member_id: Str, readback: Reading) -> Li
   claim @clauses.size == (old @clauses).size
   claim every at in 0..@clauses.size {
     (was, now) = ((old @clauses)[at], @clauses[at])
-    now.draft == was.draft and now.revision == was.revision
+    now.draft == was.draft and now.revision == was.revision and now.cancellation == was.cancellation
   }
 
   // A readback that fails confirms nothing, even if it was partly right.
@@ -101,7 +117,7 @@ pub fn Instruction.read_back(edit self, member_id: Str, readback: Reading) -> Li
   claim every at in 0..@clauses.size {
     if @clauses[at].confirmed_by.has(member_id)
         and not (old @clauses)[at].confirmed_by.has(member_id) {
-      any heard in readback.statements { agree(@clauses[at].draft.statement, heard) }
+      any heard in readback.statements { agree(@clauses[at].statement(), heard) }
     }
   }
 
@@ -137,7 +153,7 @@ pub fn Instruction.read_back(edit self, member_id: Str, readback: Reading) -> Li
   }
 
   // Nobody is counted for a clause that they've just got wrong, in whatever way.
-  spec wordings = (old @clauses).map(clause => clause.draft.statement)
+  spec wordings = (old @clauses).map(clause => clause.statement())
   claim every at, told in wordings {
     every heard in readback.statements {
       if accuracy.misstates(heard, readback.statements, at, told, wordings) {
@@ -148,7 +164,7 @@ pub fn Instruction.read_back(edit self, member_id: Str, readback: Reading) -> Li
 
   due = @due(member_id)
   prove due.has(0) or any at in 0..@clauses.size { due.has(at) }
-  found = compare.findings(@clauses.map(clause => clause.draft.statement), due, readback)
+  found = compare.findings(@clauses.map(clause => clause.statement()), due, readback)
   prove every at, told in wordings {
     every heard in readback.statements {
       if accuracy.misstates(heard, readback.statements, at, told, wordings) {
@@ -184,7 +200,7 @@ pub spec fn Instruction.judge(self, member_id: Str, readback: Reading) -> [Findi
   opaque
 
   if @accepts(member_id, readback) { return [] }
-  compare.findings(@clauses.map(clause => clause.draft.statement), @due(member_id), readback)
+  compare.findings(@clauses.map(clause => clause.statement()), @due(member_id), readback)
 }
 
 // All of the readback was understood, and each of its statements restates a clause.
@@ -193,7 +209,7 @@ spec fn Instruction.is_all_right(self, readback: Reading) -> Bool {
 
   readback.problems.size == 0
     and (every heard in readback.statements {
-      any clause in @clauses { agree(clause.draft.statement, heard) }
+      any clause in @clauses { agree(clause.statement(), heard) }
     })
 }
 
@@ -201,14 +217,14 @@ pub spec fn Instruction.accepts(self, member_id: Str, readback: Reading) -> Bool
   @is_all_right(readback)
     and (every clause in @clauses {
       if not clause.confirmed_by.has(member_id) {
-        any heard in readback.statements { agree(clause.draft.statement, heard) }
+        any heard in readback.statements { agree(clause.statement(), heard) }
       }
     })
 }
 
 // Rewords one clause. Even if it means what it did before, everyone has to read it back again.
 pub fn Instruction.amend(edit self, at: Int, take draft: Draft) {
-  require 0 <= at < @clauses.size
+  require 0 <= at < @clauses.size and not @clauses[at].is_cancelled()
   proved require grammar.is_timely(draft.statement, draft.written_at)
   claim @clauses.size == (old @clauses).size and @clauses[at].draft == old draft
   claim @clauses[at].confirmed_by.is_empty()
@@ -225,7 +241,29 @@ pub fn Instruction.amend(edit self, at: Int, take draft: Draft) {
       and not edits.gains_confirmation(old self, self, member_id)
   }
 
-  @clauses[at] = Clause { draft, revision: @clauses[at].revision + 1 }
+  @clauses[at] = Clause { draft, revision: @clauses[at].revision + 1, cancellation: none }
+}
+
+pub type Edit = cancel(Cancellation)
+
+// What a director does in one step. `edits` is by the position of the clause.
+pub data Change { edits: Map<Int, Edit> }
+
+// Everyone has to read back each clause that the change touches.
+pub fn Instruction.apply(edit self, change: Change) {
+  require every at, _ in change.edits {
+    0 <= at < @clauses.size and not @clauses[at].is_cancelled()
+  }
+
+  for at, step in change.edits {
+    match step {
+      :cancel(cancellation) => @clauses[at] = @clauses[at].cancelled(cancellation)
+    }
+  }
+}
+
+fn Clause.cancelled(self, cancellation: Cancellation) -> Clause {
+  Clause { draft: @draft, revision: @revision + 1, cancellation }
 }
 
 // Where a recipient stands. The last three are about their latest readback, worst first.

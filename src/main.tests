@@ -400,6 +400,140 @@ test "copies of a readback that arrive together all pass" with scenarios {
   })
 }
 
+fn change(client: TestClient, path: Str, body: Str) -> Reply { client.post("{path}/changes", body) }
+
+// A recipient's status, and the clauses that they owe.
+fn standing(reply: Reply, at: Str = "") -> Text {
+  "{reply.text_at("{at}status")} {reply.json_at("{at}unconfirmed_clauses")}"
+}
+
+fn Crew.standing_of_ann(self, path: Str) -> Text { standing(@dana.get(path), "recipients.0.") }
+
+// A readback's status, and the clause and subject of each finding.
+fn verdict(reply: Reply) -> Text {
+  var text = reply.text_at("status")
+  for at in 0..reply.int_at("readback.findings.size") {
+    finding = "readback.findings.{at}"
+    text.add(", {reply.int_at("{finding}.clause")} {reply.text_at("{finding}.about")}")
+  }
+
+  text
+}
+
+fn refusal(reply: Reply) -> Text { "{reply.status()} {reply.text_at("error")}" }
+
+// Posts an instruction that Ann agrees to, and returns its path.
+fn Crew.agreed(self, text: Str) -> Text {
+  path = @posted(text)
+  expect read_back(@ann, path, text).text_at("status") == "agreed"
+  path
+}
+
+const burn_and_reboot = "burn Aurora 1 m/s; reboot Cygnus"
+
+test "a cancelled clause keeps its words, and everyone has to read it back" with scenarios {
+  with_server(() => {
+    crew = mission_with_cygnus()
+    path = crew.agreed(burn_and_reboot)
+    before = crew.dana.get(path)
+    wait(10m)
+    reply = change(crew.dana, path, `{"cancel":[1]}`)
+    expect reply.status() == 200 and reply.json_at("is_cancelled") == "false"
+    expect reply.json_at("clauses") == `["cancel Aurora: burn by 1 m/s","Cygnus: reboot"]`
+
+    for client in [crew.dana, crew.ann] {
+      page = client.get(path)
+      expect page.text_at("clauses.0.reads_as") == "cancel Aurora: burn by 1 m/s"
+      expect page.int_at("clauses.0.revision") == 2 and page.json_at("is_cancelled") == "false"
+      expect page.text_at("clauses.0.cancelled_by") == "dana"
+      expect page.text_at("clauses.0.cancelled_at").starts_with("2027-03-01T09:10")
+      for kept in ["0.number", "0.text", "0.author", "0.written_at", "1"] {
+        expect page.json_at("clauses.{kept}") == before.json_at("clauses.{kept}")
+      }
+
+      expect standing(page, "recipients.0.") == "amended [1]"
+      expect page.json_at("recipients.0.readback.is_outdated") == "true"
+      expect client.get("{crew.path}/instructions").json_at("instructions.0.clauses")
+        == reply.json_at("clauses")
+    }
+
+    expect verdict(read_back(crew.ann, path, "Aurora, scrub burn 100 cm/s")) == "agreed"
+    gap = read_back(crew.bo, path, "reboot Cygnus")
+    expect verdict(gap) == "incomplete, 1 clause"
+    expect gap.text_at("readback.findings.0.expected") == "cancel Aurora: burn by 1 m/s"
+    expect verdict(read_back(crew.bo, path, "reboot Cygnus; burn Aurora 1 m/s, cancel")) == "agreed"
+  })
+}
+
+test "a readback has to say just which clauses are cancelled" with scenarios {
+  with_server(() => {
+    crew = mission_with_cygnus()
+    path = crew.agreed(burn_and_reboot)
+    expect change(crew.dana, path, `{"cancel":[1]}`).status() == 200
+    expect verdict(read_back(crew.ann, path, "Aurora, scrub burn 100 cm/s")) == "agreed"
+
+    stale = read_back(crew.ann, path, burn_and_reboot)
+    expect stale.text_at("status") == "differs"
+    expect stale.json_at("readback.findings")
+      == `[{"kind":"different","clause":1,"about":"cancellation","expected":"cancel burn","heard":"burn","at":{"words":"burn","start":0,"end":4}}]`
+    expect verdict(read_back(crew.ann, path, "do not burn Aurora 1 m/s; reboot Cygnus"))
+      == "differs, 1 cancellation, 1 prohibition"
+    expect verdict(read_back(crew.ann, path, "cancel burn Aurora 1 m/s; cancel reboot Cygnus"))
+      == "differs, 2 cancellation"
+    expect verdict(read_back(crew.ann, path, "cancel burn Aurora; reboot Cygnus"))
+      == "incomplete, 1 speed"
+    for text in [
+      "do not cancel burn Aurora 1 m/s; reboot Cygnus",
+      "cancel scrub burn Aurora 1 m/s; reboot Cygnus",
+      "cancel burn Aurora 1 m/s; reboot Cygnus; cancel",
+    ] {
+      expect read_back(crew.ann, path, text).text_at("status") == "unrecognized"
+    }
+  })
+}
+
+test "a cancelled clause can't be changed again, or said by another" with scenarios {
+  with_server(() => {
+    crew = mission_with_cygnus()
+    path = crew.agreed(burn_and_reboot)
+    expect change(crew.dana, path, `{"cancel":[1]}`).status() == 200
+    before = crew.dana.get(path).body
+
+    expect refusal(change(crew.dana, path, `{"cancel":[2,1]}`)) == "409 already_cancelled"
+    expect refusal(change(crew.dana, path, `{"cancel":[1,3]}`)) == "404 not_found"
+    expect refusal(amend(crew.dana, path, 1, "roll Vega")) == "409 already_cancelled"
+    expect refusal(amend(crew.dana, path, 2, "burn Aurora 100 cm/s")) == "409 repeated_clause"
+    expect amend(crew.dana, path, 2, "cancel reboot Cygnus").text_at("problems.0.reason")
+      == "cancel_in_text"
+    expect crew.dana.get(path).body == before
+
+    expect change(crew.dana, path, `{"cancel":[2]}`).json_at("is_cancelled") == "true"
+    expect crew.ann.get(path).json_at("is_cancelled") == "true"
+  })
+}
+
+test "a change that's refused changes nothing" with scenarios {
+  with_server(() => {
+    crew = mission_with_cygnus()
+    path = crew.agreed(burn_and_reboot)
+    before = crew.dana.get(path).body
+    for (body, expected) in [
+      (`{}`, "400 bad_request"),
+      (`{"cancel":[]}`, "400 bad_request"),
+      (`{"cancel":[1,1]}`, "400 bad_request"),
+      (`{"cancel":[3,3]}`, "400 bad_request"),
+      (`{"cancel":[1,0]}`, "404 not_found"),
+      (`{"cancel":[-9223372036854775808]}`, "404 not_found"),
+    ] {
+      expect refusal(change(crew.dana, path, body)) == expected
+    }
+
+    expect crew.send("scrub reboot Borealis").text_at("problems.0.reason") == "cancel_in_text"
+    expect refusal(change(crew.ann, path, `{"cancel":[1]}`)) == "403 not_a_director"
+    expect crew.dana.get(path).body == before and crew.standing_of_ann(path) == "agreed []"
+  })
+}
+
 // In this model, each of two clauses has a speed, which a readback may leave out.
 type Speed = Int where 1 <= it <= 2
 type Step = say(is_ann: Bool, [Speed?; 2]) | reword(is_first: Bool, Speed) | crash
@@ -881,6 +1015,8 @@ fn set_up_customer(name: Str) -> Customer {
   _ = read_back(crew.ann, told, "burn Aurora; {name}")
   _ = read_back(crew.bo, told, "slew Borealis; burn Aurora")
   _ = amend(crew.dana, told, 2, "roll Borealis")
+  longer = crew.posted("yaw Aurora; spin Aurora; vent Aurora; cool Aurora", ["{name}ann"])
+  _ = change(crew.dana, longer, `{"cancel":[1,2]}`)
   Crew { path, dana, ann, bo } = crew
   Customer {
     people: [dana, ann, cy],
@@ -889,6 +1025,7 @@ fn set_up_customer(name: Str) -> Customer {
       (cy, "POST /missions/:mission/spacecraft"),
       (ann, "POST /missions/:mission/instructions"),
       (ann, "PUT /missions/:mission/instructions/:id/clauses/:number"),
+      (ann, "POST /missions/:mission/instructions/:id/changes"),
     ],
     leavers: [(bo, dana.new_request("DELETE", "{path}/crew/{name}bo", ""))],
   }

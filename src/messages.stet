@@ -1,4 +1,4 @@
-// The routes for instructions, their readbacks and their amendments.
+// The routes for instructions, their readbacks, their amendments and their changes.
 import error
 import json { Json }
 import server/http { Request, Response, SignedIn }
@@ -6,6 +6,7 @@ import server/private_rows { Private }
 import server/saved_state { Tx }
 import server/verbs { Verbs }
 import ./access { Viewer }
+import ./changes { NewChange }
 import ./fleet
 import ./instruction { Draft, Instruction, Person }
 import ./missions { Paging }
@@ -21,6 +22,7 @@ pub fn add_routes(edit router: http.Router<Text>) {
   router.read("GET /missions/:mission/instructions/:id", show)
   router.write("POST /missions/:mission/instructions/:id/readbacks", read_back)
   router.write("PUT /missions/:mission/instructions/:id/clauses/:number", amend)
+  router.write("POST /missions/:mission/instructions/:id/changes", change)
 }
 
 type Names = List<Text> where 1 <= it.size <= 100
@@ -183,9 +185,7 @@ fn amend(
 
     director = access.director_for(state, tx, mission)
     var told = access.instruction(state, director, id)
-    if not 1 <= number <= told.clauses.size {
-      fail error.new(404, "There's no such clause.", code: "not_found")
-    }
+    changes.check_changeable(told, [number])
 
     anchors = Anchors { sent_at: tx.now, posted_at: told.posted_at }
     reading = parser.parse(new.text, context(state, director, anchors, is_instruction: true))
@@ -204,6 +204,23 @@ fn amend(
     state.instructions.put((mission, id), Private(mission, told))
 
     // With everyone's readbacks, this reply could be large enough to hold up other writers.
+    http.json_of(200, views.summary(access.board(state, director, id, has_readbacks: false)))
+  })
+}
+
+// All of a change is saved in the instruction's one row, so nobody can see or confirm part of it.
+fn change(
+  caller: SignedIn<Text>,
+  request: Request,
+  mission: Str,
+  id: Str,
+  new: NewChange,
+) -> Response {
+  database.write(request, caller, (state, tx) => {
+    director = access.director_for(state, tx, mission)
+    var told = access.instruction(state, director, id)
+    told.apply(changes.read(new, told, director.person().name, tx.now))
+    state.instructions.put((mission, id), Private(mission, told))
     http.json_of(200, views.summary(access.board(state, director, id, has_readbacks: false)))
   })
 }

@@ -125,7 +125,7 @@ pub State is saved_state.Stored {
     proved require heading_is_fixed
 
     amendments_are_fair = tx.keeps_rule(
-      "only a director amends a clause, and then nobody has confirmed it",
+      "only a director amends or cancels a live clause, and then nobody has confirmed it",
       instructions.all_changes(before.instructions, ((id, _), old_row, new_row) => {
         (some(was), some(now)) = (old_row, new_row) else return true
         edits.is_fair_edit(opened(was), opened(now), before.is_director(id, tx.user_id))

@@ -2,7 +2,7 @@
 // would notice if a rule were weakened or removed.
 
 import ./edits
-import ./instruction { Draft, Person }
+import ./instruction { Cancellation, Change, Draft, Edit, Person }
 import ./samples
 import ./parser
 
@@ -198,4 +198,25 @@ test "only a director amends a clause, and then nobody has confirmed it" {
 
   _ = amended.read_back("ann", parser.parse("slew Aurora", samples.context()))
   expect not edits.is_fair_edit(order(), amended, is_director: true)
+}
+
+fn cancelled(take told: Instruction, author: Str = "dana") -> Instruction {
+  step = Edit.cancel(Cancellation { author, made_at: Moment.epoch() })
+  told.apply(Change { edits: Map.of_pairs([(0, step)]) })
+  told
+}
+
+test "only a director cancels a clause, and doesn't reword it as they do" {
+  who = each("dana", "ann", "")
+  expect is_allowed_from(after_ann_agreed(), who, state => save(edit state, cancelled(order())))
+    == (who == "dana")
+  expect not is_allowed(who, state => save(edit state, cancelled(order(clauses: ["slew Aurora"]))))
+}
+
+test "a cancelled clause never changes again" {
+  var before = sample(), revived = order()
+  save(edit before, cancelled(order()))
+  for _ in 0..2 { revived.amend(0, draft("burn Aurora")) }
+  told = each(order(), revived, cancelled(revived), cancelled(order(), author: "bo"))
+  expect not is_allowed_from(before, "dana", state => save(edit state, told))
 }

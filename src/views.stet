@@ -16,6 +16,8 @@ data ClauseView is Json {
   revision: Int,
   author: Text,
   written_at: Moment,
+  cancelled_by: Text?,
+  cancelled_at: Moment?,
 }
 
 pub data InstructionView is Json {
@@ -23,6 +25,7 @@ pub data InstructionView is Json {
   author: Text,
   posted_at: Moment,
   t_zero: Moment,
+  is_cancelled: Bool,
   clauses: List<ClauseView>,
   recipients: List<RecipientView>,
 }
@@ -34,15 +37,18 @@ pub fn instruction(board: Board) -> InstructionView {
     author: told.author.name,
     posted_at: told.posted_at,
     t_zero: times.minute_of(told.posted_at),
+    is_cancelled: told.is_cancelled(),
     clauses: List.filled_by(told.clauses.size, at => {
       clause = told.clauses[at]
       ClauseView {
         number: at + 1,
         text: clause.draft.text,
-        reads_as: clause.draft.statement.wording(),
+        reads_as: clause.statement().wording(),
         revision: clause.revision,
         author: clause.draft.author,
         written_at: clause.draft.written_at,
+        cancelled_by: clause.cancellation?.author,
+        cancelled_at: clause.cancellation?.made_at,
       }
     }),
     recipients: answers.map(answer => recipient(told, answer.person, answer.latest)),
@@ -55,6 +61,7 @@ pub data Summary is Json {
   id: Text,
   author: Text,
   posted_at: Moment,
+  is_cancelled: Bool,
   clauses: List<Text>,
   recipients: List<Standing>,
 }
@@ -65,7 +72,8 @@ pub fn summary(board: Board) -> Summary {
     id,
     author: told.author.name,
     posted_at: told.posted_at,
-    clauses: told.clauses.map(clause => clause.draft.statement.wording()),
+    is_cancelled: told.is_cancelled(),
+    clauses: told.clauses.map(clause => clause.statement().wording()),
     recipients: answers.map(answer => Standing { name: answer.person.name, status: answer.status }),
   }
 }
@@ -75,7 +83,7 @@ data ReadbackView is Json {
   text: Text,
   sent_at: Moment,
   attempt: Int,
-  is_outdated: Bool,  // The instruction has been amended since.
+  is_outdated: Bool,  // The instruction has been changed since.
   findings: List<FindingView>,
 }
 
