@@ -12,6 +12,11 @@ pub data Person { id: Text, name: Text }
 // One wording of a clause. Relative times in `text` counted from `written_at`.
 pub data Draft { text: Text, statement: Statement, author: Text, written_at: Moment }
 
+// `text` is all that the statement was read from, and the draft keeps just its own clause.
+pub fn Draft.new(statement: Statement, text: Str, author: Str, written_at: Moment) -> Draft {
+  Draft { text: statement.span.of(text), statement, author, written_at }
+}
+
 pub data Cancellation { author: Text, made_at: Moment }
 
 // The confirmations are kept with the wording that they confirm, so they go when it does.
@@ -244,7 +249,7 @@ pub fn Instruction.amend(edit self, at: Int, take draft: Draft) {
   @clauses[at] = Clause { draft, revision: @clauses[at].revision + 1, cancellation: none }
 }
 
-pub type Edit = cancel(Cancellation)
+pub type Edit = cancel(Cancellation) | amend(Draft)
 
 // What a director does in one step. `edits` is by the position of the clause.
 pub data Change { edits: Map<Int, Edit> }
@@ -258,6 +263,7 @@ pub fn Instruction.apply(edit self, change: Change) {
   for at, step in change.edits {
     match step {
       :cancel(cancellation) => @clauses[at] = @clauses[at].cancelled(cancellation)
+      :amend(draft) => @amend(at, draft)
     }
   }
 }

@@ -501,6 +501,8 @@ test "a cancelled clause can't be changed again, or said by another" with scenar
 
     expect refusal(change(crew.dana, path, `{"cancel":[2,1]}`)) == "409 already_cancelled"
     expect refusal(change(crew.dana, path, `{"cancel":[1,3]}`)) == "404 not_found"
+    expect refusal(change(crew.dana, path, `{"amend":[{"clause":1,"text":"roll Vega"}]}`))
+      == "409 already_cancelled"
     expect refusal(amend(crew.dana, path, 1, "roll Vega")) == "409 already_cancelled"
     expect refusal(amend(crew.dana, path, 2, "burn Aurora 100 cm/s")) == "409 repeated_clause"
     expect amend(crew.dana, path, 2, "cancel reboot Cygnus").text_at("problems.0.reason")
@@ -522,6 +524,17 @@ test "a change that's refused changes nothing" with scenarios {
       (`{"cancel":[]}`, "400 bad_request"),
       (`{"cancel":[1,1]}`, "400 bad_request"),
       (`{"cancel":[3,3]}`, "400 bad_request"),
+      (`{"cancel":[],"amend":[]}`, "400 bad_request"),
+      (`{"cancel":[1],"amend":[{"clause":1,"text":"roll Aurora"}]}`, "400 bad_request"),
+      (`{"amend":[{"clause":1,"text":"roll Aurora"},{"clause":1,"text":"?"}]}`, "400 bad_request"),
+      (`{"amend":[{"clause":1,"text":"?"},{"clause":3,"text":"roll Aurora"}]}`, "404 not_found"),
+      (`{"cancel":[1],"amend":[{"clause":2,"text":"reboot Vega"}]}`, "422 unrecognized"),
+      (`{"cancel":[1],"amend":[{"clause":2,"text":"roll Bee; yaw Bee"}]}`, "422 not_one_clause"),
+      (`{"cancel":[1],"amend":[{"clause":2,"text":"thrust Aurora 1 m/s"}]}`, "409 repeated_clause"),
+      (
+        `{"amend":[{"clause":1,"text":"roll Bee"},{"clause":2,"text":"roll Borealis"}]}`,
+        "409 repeated_clause",
+      ),
       (`{"cancel":[1,0]}`, "404 not_found"),
       (`{"cancel":[-9223372036854775808]}`, "404 not_found"),
     ] {
@@ -531,6 +544,46 @@ test "a change that's refused changes nothing" with scenarios {
     expect crew.send("scrub reboot Borealis").text_at("problems.0.reason") == "cancel_in_text"
     expect refusal(change(crew.ann, path, `{"cancel":[1]}`)) == "403 not_a_director"
     expect crew.dana.get(path).body == before and crew.standing_of_ann(path) == "agreed []"
+  })
+}
+
+test "each problem in a change says which text it's in" with scenarios {
+  with_server(() => {
+    crew = mission_with_cygnus()
+    path = crew.agreed(burn_and_reboot)
+    vega = change(crew.dana, path, `{"cancel":[1],"amend":[{"clause":2,"text":"reboot Vega"}]}`)
+    expect vega.int_at("problems.size") == 1 and vega.int_at("problems.0.clause") == 2
+    expect vega.json_at("problems.0.at") == `{"words":"Vega","start":7,"end":11}`
+
+    two = change(crew.dana, path, `{"amend":[{"clause":2,"text":"roll Bee; yaw Bee"}]}`)
+    expect two.int_at("problems.0.clause") == 2
+    expect two.text_at("problems.0.reason") == "not_one_clause"
+
+    both = change(
+      crew.dana,
+      path,
+      `{"amend":[{"clause":2,"text":"scrub roll Bee"},{"clause":1,"text":"roll Bee at 08:00"}]}`,
+    )
+
+    expect [0, 1].map(at => both.int_at("problems.{at}.clause")) == [2, 1]
+    expect [0, 1].map(at => both.text_at("problems.{at}.reason"))
+      == ["cancel_in_text", "time_has_passed"]
+  })
+}
+
+test "one change may swap two clauses" with scenarios {
+  with_server(() => {
+    crew = mission_with_cygnus()
+    path = crew.agreed(burn_and_reboot)
+    reply = change(
+      crew.dana,
+      path,
+      `{"amend":[{"clause":1,"text":"reboot Cygnus"},{"clause":2,"text":"burn Aurora 1 m/s"}]}`,
+    )
+
+    expect reply.status() == 200
+    expect reply.json_at("clauses") == `["Cygnus: reboot","Aurora: burn by 1 m/s"]`
+    expect crew.standing_of_ann(path) == "amended [1,2]"
   })
 }
 
@@ -1016,7 +1069,11 @@ fn set_up_customer(name: Str) -> Customer {
   _ = read_back(crew.bo, told, "slew Borealis; burn Aurora")
   _ = amend(crew.dana, told, 2, "roll Borealis")
   longer = crew.posted("yaw Aurora; spin Aurora; vent Aurora; cool Aurora", ["{name}ann"])
-  _ = change(crew.dana, longer, `{"cancel":[1,2]}`)
+  _ = change(
+    crew.dana,
+    longer,
+    `{"cancel":[1,2],"amend":[{"clause":3,"text":"vent Borealis"},{"clause":4,"text":"cool Borealis"}]}`,
+  )
   Crew { path, dana, ann, bo } = crew
   Customer {
     people: [dana, ann, cy],

@@ -6,13 +6,12 @@ import server/private_rows { Private }
 import server/saved_state { Tx }
 import server/verbs { Verbs }
 import ./access { Viewer }
-import ./changes { NewChange }
+import ./changes { BadWording, NewChange }
 import ./fleet
 import ./instruction { Draft, Instruction, Person }
 import ./missions { Paging }
 import ./parser { Context }
 import ./state { database, InstructionText, Readback, ReadbackText, State }
-import ./statement { Statement }
 import ./times { Anchors }
 import ./views { InstructionView, Summary }
 
@@ -44,7 +43,7 @@ fn post(caller: SignedIn<Text>, request: Request, mission: Str, new: NewInstruct
     reading = parser.parse(new.text, context(state, director, anchors, is_instruction: true))
     if not reading.problems.is_empty() { return views.refusal(reading.problems, new.text) }
 
-    drafts = reading.statements.map(statement => draft(statement, new.text, director, tx.now))
+    drafts = reading.statements.map(each => Draft(each, new.text, director.person().name, tx.now))
     told = Instruction(director.person(), tx.now, recipients, drafts)
     id = tx.new_id()
     state.instructions.insert((mission, id), Private(mission, told))
@@ -89,15 +88,6 @@ fn not_on_crew(index: Int) -> error.Error {
 
 fn context(state: State, viewer: Viewer, anchors: Anchors, is_instruction: Bool) -> Context {
   Context { fleet: fleet.names(access.mission(state, viewer).fleet), anchors, is_instruction }
-}
-
-fn draft(statement: Statement, text: Str, director: Viewer, now: Moment) -> Draft {
-  Draft {
-    text: statement.span.of(text),
-    statement,
-    author: director.person().name,
-    written_at: now,
-  }
 }
 
 data InstructionList { instructions: List<Summary>, next: Text? }
@@ -200,7 +190,7 @@ fn amend(
       }
     }
 
-    told.amend(number - 1, draft(statement, new.text, director, tx.now))
+    told.amend(number - 1, Draft(statement, new.text, director.person().name, tx.now))
     state.instructions.put((mission, id), Private(mission, told))
 
     // With everyone's readbacks, this reply could be large enough to hold up other writers.
@@ -219,7 +209,14 @@ fn change(
   database.write(request, caller, (state, tx) => {
     director = access.director_for(state, tx, mission)
     var told = access.instruction(state, director, id)
-    told.apply(changes.read(new, told, director.person().name, tx.now))
+    anchors = Anchors { sent_at: tx.now, posted_at: told.posted_at }
+    directing = context(state, director, anchors, is_instruction: true)
+    wanted = changes.read(new, told, directing, director.person().name) catch BadWording(bad) {
+      return views.change_refusal(bad)
+    }
+
+    told.apply(wanted)
+    changes.check_no_repeats(told)
     state.instructions.put((mission, id), Private(mission, told))
     http.json_of(200, views.summary(access.board(state, director, id, has_readbacks: false)))
   })

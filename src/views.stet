@@ -2,6 +2,7 @@
 import json { Json }
 import server/http { Response }
 import ./access { Board }
+import ./changes { BadText, BadWording, Rewording }
 import ./compare { Finding }
 import ./instruction { Instruction, Person, Status }
 import ./state { Readback }
@@ -168,19 +169,36 @@ fn quote(span: Span, text: Str) -> Quote {
   Quote { words: span.of(text), start: span.start, end: span.end }
 }
 
-data ProblemView is Json { reason: Text, advice: Text, at: Quote }
+data ProblemView is Json { clause: Int?, reason: Text, advice: Text, at: Quote }
 data Refusal is Json { error: Text, message: Text, problems: List<ProblemView> }
 
 // The reply to a director whose text couldn't be read.
 pub fn refusal(problems: [Problem], text: Str) -> Response {
+  unrecognized([BadText { clause: none, text, problems }])
+}
+
+pub fn change_refusal(bad: BadWording) -> Response {
+  match bad {
+    :unrecognized(texts) => unrecognized(texts)
+    :not_one_clause(Rewording { clause, text }) => {
+      (reason, advice) = ("not_one_clause", "An amendment is one clause.")
+      at = quote(Span { start: 0, end: text.size }, text)
+      problem = ProblemView { clause, reason, advice, at }
+      http.json(422, json.encode(Refusal { error: reason, message: advice, problems: [problem] }))
+    }
+  }
+}
+
+fn unrecognized(texts: [BadText]) -> Response {
   body = Refusal {
     error: "unrecognized",
     message: "The text isn't in the restricted wording.",
-    problems: problems.map(each => ProblemView {
+    problems: texts.flat_map(bad => bad.problems.map(each => ProblemView {
+      clause: bad.clause,
       reason: each.reason.name,
       advice: each.reason.advice,
-      at: quote(each.span, text),
-    }),
+      at: quote(each.span, bad.text),
+    })),
   }
 
   http.json(422, json.encode(body))
