@@ -2,12 +2,17 @@
 import error
 import json { Json }
 import ./instruction { Cancellation, Change, Draft, Edit, Instruction }
-import ./parser { Context }
+import ./parser { Context, Reading }
 import ./state { InstructionText }
 import ./words { Problem }
 
 // Clauses are numbered from 1 here.
-pub data NewChange is Json { cancel: List<Int> = [], amend: List<Rewording> = [] }
+pub data NewChange is Json {
+  cancel: List<Int> = [],
+  amend: List<Rewording> = [],
+  add: InstructionText?,
+}
+
 pub data Rewording is Json { clause: Int, text: InstructionText }
 
 // Why a change's texts were refused.
@@ -17,7 +22,7 @@ pub data BadText { clause: Int?, text: Text, problems: List<Problem> }
 // Fails with the first refusal that applies.
 pub fn read(new: NewChange, told: Instruction, context: Context, author: Str) -> Change {
   numbers = new.cancel + new.amend.map(each => each.clause)
-  if numbers.is_empty() { fail error.bad_request("There's nothing to change.") }
+  if numbers.is_empty() and new.add is none { fail error.bad_request("There's nothing to change.") }
   if Set.of(numbers).size < numbers.size { fail error.bad_request("A clause is named twice.") }
   check_changeable(told, numbers)
 
@@ -28,9 +33,16 @@ pub fn read(new: NewChange, told: Instruction, context: Context, author: Str) ->
     if not problems.is_empty() { bad.push(BadText { clause, text, problems }) }
   }
 
+  now = context.anchors.sent_at
+  var additions = List<Draft>()
+  if new.add is some(text) {
+    Reading { statements, problems } = parser.parse(text, context)
+    if not problems.is_empty() { bad.push(BadText { clause: none, text, problems }) }
+    additions = statements.map(statement => Draft(statement, text, author, now))
+  }
+
   if not bad.is_empty() { fail BadWording.unrecognized(bad) }
 
-  now = context.anchors.sent_at
   var edits = Map<Int, Edit>()
   for number in new.cancel {
     edits[number - 1] = :cancel(Cancellation { author, made_at: now })
@@ -41,7 +53,7 @@ pub fn read(new: NewChange, told: Instruction, context: Context, author: Str) ->
     edits[rewording.clause - 1] = :amend(Draft(statement, rewording.text, author, now))
   }
 
-  Change { edits }
+  Change { edits, additions }
 }
 
 // Fails unless each number is that of a live clause.

@@ -5,10 +5,17 @@ pub fn keeps_heading(before: Instruction, after: Instruction) -> Bool {
   after.author == before.author
     and after.posted_at == before.posted_at
     and after.recipients == before.recipients
-    and after.clauses.size == before.clauses.size
+    and after.clauses.size >= before.clauses.size
 }
 
-// The next three compare the clauses that both have, since `keeps_heading` sees to their number.
+// Only a director adds clauses, to an instruction that's still live, and nobody has confirmed them.
+pub fn adds_fairly(before: Instruction, after: Instruction, is_director: Bool) -> Bool {
+  every at in before.clauses.size..after.clauses.size {
+    is_director and not before.is_cancelled() and after.clauses[at].confirmed_by.is_empty()
+  }
+}
+
+// The next three compare the clauses that both have, since the two above see to the rest.
 pub fn is_fair_edit(before: Instruction, after: Instruction, is_director: Bool) -> Bool {
   every at in 0..min(before.clauses.size, after.clauses.size) {
     (was, now) = (before.clauses[at], after.clauses[at])

@@ -252,10 +252,11 @@ pub fn Instruction.amend(edit self, at: Int, take draft: Draft) {
 pub type Edit = cancel(Cancellation) | amend(Draft)
 
 // What a director does in one step. `edits` is by the position of the clause.
-pub data Change { edits: Map<Int, Edit> }
+pub data Change { edits: Map<Int, Edit>, additions: List<Draft> = [] }
 
 // Everyone has to read back each clause that the change touches.
 pub fn Instruction.apply(edit self, change: Change) {
+  require not @is_cancelled()
   require every at, _ in change.edits {
     0 <= at < @clauses.size and not @clauses[at].is_cancelled()
   }
@@ -266,6 +267,8 @@ pub fn Instruction.apply(edit self, change: Change) {
       :amend(draft) => @amend(at, draft)
     }
   }
+
+  @clauses.append(change.additions.map(draft => Clause { draft }))
 }
 
 fn Clause.cancelled(self, cancellation: Cancellation) -> Clause {

@@ -535,12 +535,23 @@ test "a change that's refused changes nothing" with scenarios {
         `{"amend":[{"clause":1,"text":"roll Bee"},{"clause":2,"text":"roll Borealis"}]}`,
         "409 repeated_clause",
       ),
+      (`{"add":null}`, "400 bad_request"),
+      (`{"cancel":[3],"add":"reboot Borealis"}`, "404 not_found"),
+      (`{"cancel":[1],"add":""}`, "422 unrecognized"),
+      (`{"add":"roll Bee; roll Borealis"}`, "422 unrecognized"),
+      (`{"amend":[{"clause":2,"text":"roll Bee; yaw Bee"}],"add":"?"}`, "422 unrecognized"),
+      (`{"add":"reboot Cygnus; reboot Vega"}`, "422 unrecognized"),
+      (`{"cancel":[1],"add":"burn Aurora 100 cm/s"}`, "409 repeated_clause"),
+      (`{"amend":[{"clause":2,"text":"roll Bee"}],"add":"roll Bee"}`, "409 repeated_clause"),
       (`{"cancel":[1,0]}`, "404 not_found"),
       (`{"cancel":[-9223372036854775808]}`, "404 not_found"),
     ] {
       expect refusal(change(crew.dana, path, body)) == expected
     }
 
+    scrub = change(crew.dana, path, `{"add":"scrub reboot Borealis"}`)
+    expect scrub.status() == 422 and scrub.text_at("problems.0.reason") == "cancel_in_text"
+    expect not scrub.json_at("problems.0").contains(`"clause":`)
     expect crew.send("scrub reboot Borealis").text_at("problems.0.reason") == "cancel_in_text"
     expect refusal(change(crew.ann, path, `{"cancel":[1]}`)) == "403 not_a_director"
     expect crew.dana.get(path).body == before and crew.standing_of_ann(path) == "agreed []"
@@ -584,6 +595,85 @@ test "one change may swap two clauses" with scenarios {
     expect reply.status() == 200
     expect reply.json_at("clauses") == `["Cygnus: reboot","Aurora: burn by 1 m/s"]`
     expect crew.standing_of_ann(path) == "amended [1,2]"
+  })
+}
+
+test "one change cancels, amends and adds, and a later one calls the rest off" with scenarios {
+  with_server(() => {
+    crew = mission_with_cygnus()
+    path = crew.agreed(
+      "burn Aurora 1 m/s at T+30 min; do not transmit on Aurora for 10 min; reboot Cygnus"
+    )
+    move_clock(10m)
+    reply = change(
+      crew.dana,
+      path,
+      `{"cancel":[3],"amend":[{"clause":1,"text":"burn Aurora 1 m/s at T+40 min"}],"add":"image Borealis in 5 min"}`,
+    )
+
+    expect reply.status() == 200 and crew.standing_of_ann(path) == "amended [1,3,4]"
+    page = crew.dana.get(path)
+    expect [0, 1, 2, 3].map(at => page.int_at("clauses.{at}.revision")) == [2, 1, 2, 1]
+    expect page.text_at("clauses.3.text") == "image Borealis in 5 min"
+    half = "burn Aurora 1 m/s at 09:40; cancel reboot Cygnus"
+    expect standing(read_back(crew.ann, path, half)) == "incomplete [1,3,4]"
+    expect standing(read_back(crew.ann, path, "{half}; image Bee at 09:15")) == "agreed []"
+
+    move_clock(50m)
+    late = change(crew.dana, path, `{"cancel":[1],"add":"reboot Borealis at T+5 min"}`)
+    expect passed_time(late) == "at T+5 min" and crew.standing_of_ann(path) == "agreed []"
+    all_off = change(crew.dana, path, `{"cancel":[1,2,4]}`)
+    expect all_off.status() == 200 and all_off.json_at("is_cancelled") == "true"
+    expect refusal(change(crew.dana, path, `{"add":"reboot Borealis"}`)) == "409 already_cancelled"
+    expect refusal(amend(crew.dana, path, 1, "reboot Borealis")) == "409 already_cancelled"
+
+    text = "cancel burn Aurora 1 m/s at 09:40; cancel transmit on Aurora for 600 s; cancel image Bee at 09:15"
+    expect verdict(read_back(crew.ann, path, text)) == "differs, 2 prohibition"
+    expect verdict(
+      read_back(crew.ann, path, text.replace("cancel transmit", "cancel do not transmit"))
+    ) == "agreed"
+  })
+}
+
+test "added clauses are numbered on, and outdate earlier readbacks" with scenarios {
+  with_server(() => {
+    crew = mission_with_cygnus()
+    path = crew.agreed(burn_and_reboot)
+    expect change(crew.dana, path, `{"add":"roll Bee. yaw Bee"}`).status() == 200
+    page = crew.dana.get(path)
+    expect [2, 3].map(at => page.text_at("clauses.{at}.text")) == ["roll Bee", "yaw Bee"]
+    expect standing(page, "recipients.0.") == "amended [3,4]"
+    expect page.json_at("recipients.0.readback.is_outdated") == "true"
+    expect standing(page, "recipients.1.") == "waiting [1,2,3,4]"
+  })
+}
+
+test "cancelled clauses count towards the 50, and can all be read back at once" with scenarios {
+  with_server(() => {
+    crew = mission_with_cygnus()
+    numbers = List.filled_by(50, at => at + 1)
+    slews = numbers.map(number => "slew Aurora by {number} deg")
+    path = crew.posted(slews[..49].join("; "))
+    expect change(crew.dana, path, json.object().put("add", slews[49]).finish()).status() == 200
+    before = crew.dana.get(path).body
+    expect refusal(change(crew.dana, path, `{"cancel":[1],"add":"reboot Cygnus"}`))
+      == "409 conflict"
+    expect refusal(change(crew.dana, path, `{"add":"slew Aurora 1 deg"}`)) == "409 repeated_clause"
+    expect crew.dana.get(path).body == before
+
+    expect change(crew.dana, path, json.object().put("cancel", numbers).finish()).status() == 200
+    expect verdict(read_back(crew.ann, path, slews.map(slew => "cancel {slew}").join("; ")))
+      == "agreed"
+  })
+}
+
+test "cancelled clauses count towards the 8,000 bytes, at their text's size" with scenarios {
+  with_server(() => {
+    crew = mission_with_cygnus()
+    path = crew.posted("burn Aurora; slew{" ".repeat(7_971)}Aurora")
+    expect refusal(change(crew.dana, path, `{"cancel":[2],"add":"roll  Bee"}`)) == "409 conflict"
+    expect change(crew.dana, path, `{"add":"roll Bee"}`).status() == 200
+    expect change(crew.dana, path, `{"cancel":[1,2,3]}`).status() == 200
   })
 }
 
@@ -1072,7 +1162,7 @@ fn set_up_customer(name: Str) -> Customer {
   _ = change(
     crew.dana,
     longer,
-    `{"cancel":[1,2],"amend":[{"clause":3,"text":"vent Borealis"},{"clause":4,"text":"cool Borealis"}]}`,
+    `{"cancel":[1,2],"amend":[{"clause":3,"text":"vent Borealis"},{"clause":4,"text":"cool Borealis"}],"add":"heat Aurora"}`,
   )
   Crew { path, dana, ann, bo } = crew
   Customer {

@@ -7,6 +7,7 @@ import ./compare { Finding }
 import ./edits
 import ./fleet { Spacecraft }
 import ./instruction { Instruction }
+import ./parser
 
 pub type MissionName = Text where 1 <= it.size <= 200
 
@@ -115,7 +116,7 @@ pub State is saved_state.Stored {
     proved require directors_post
 
     heading_is_fixed = tx.keeps_rule(
-      "an instruction stays, with its author, time, recipients and number of clauses",
+      "an instruction stays, with its author, time and recipients, and loses no clause",
       instructions.all_changes(before.instructions, (_, old_row, new_row) => {
         was = old_row else return true
         new_row is some(now) and edits.keeps_heading(opened(was), opened(now))
@@ -133,6 +134,16 @@ pub State is saved_state.Stored {
     )
 
     proved require amendments_are_fair
+
+    additions_are_fair = tx.keeps_rule(
+      "only a director adds a clause, to a live instruction, and nobody has confirmed it",
+      instructions.all_changes(before.instructions, ((id, _), old_row, new_row) => {
+        (some(was), some(now)) = (old_row, new_row) else return true
+        edits.adds_fairly(opened(was), opened(now), before.is_director(id, tx.user_id))
+      }),
+    )
+
+    proved require additions_are_fair
 
     own_answers_only = tx.keeps_rule(
       "nobody reads back for another",
@@ -165,7 +176,7 @@ pub State is saved_state.Stored {
 
     proved require confirmations_are_earned
 
-    // Otherwise amendments could make an instruction too long to be read back.
+    // Without these two, changes could make an instruction too long to be read back.
     tx.guard_rule(
       "an instruction's clauses have at most 8,000 bytes",
       instructions.all_new_values(
@@ -174,6 +185,16 @@ pub State is saved_state.Stored {
         size => size <= max_instruction_size,
       ),
       message: "The instruction would be too long.",
+    )
+
+    tx.guard_rule(
+      "an instruction has at most 50 clauses",
+      instructions.all_new_values(
+        before.instructions,
+        row => opened(row).clauses.size,
+        size => size <= parser.max_clauses,
+      ),
+      message: "The instruction would have too many clauses.",
     )
 
     tx.guard_rule(

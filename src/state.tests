@@ -104,13 +104,12 @@ test "an instruction is posted now, by its author, to others on the crew, with n
   expect not is_allowed("dana", state => save(edit state, told, "j"))
 }
 
-test "nobody changes an instruction's author, time, recipients or number of clauses" {
+test "nobody changes an instruction's author, time or recipients" {
   told = each(
     order(author: "bo"),
     order(posted_at: Moment.epoch() + 1m),
     order(recipients: ["ann"]),
     order(recipients: ["ann", "bo", "dana"]),
-    order(clauses: ["burn Aurora", "slew Aurora"]),
   )
 
   expect not is_allowed(each("dana", "ann"), state => save(edit state, told))
@@ -219,4 +218,29 @@ test "a cancelled clause never changes again" {
   for _ in 0..2 { revived.amend(0, draft("burn Aurora")) }
   told = each(order(), revived, cancelled(revived), cancelled(order(), author: "bo"))
   expect not is_allowed_from(before, "dana", state => save(edit state, told))
+}
+
+test "only a director adds a clause, and nobody removes or renumbers one" {
+  who = each("dana", "ann", "")
+  longer = order(clauses: ["burn Aurora", "slew Aurora"])
+  expect is_allowed(who, state => save(edit state, longer)) == (who == "dana")
+  expect not is_allowed(who, state => save(edit state, order(clauses: [
+    "slew Aurora", "burn Aurora",
+  ])))
+
+  var before = sample()
+  save(edit before, longer)
+  expect not is_allowed_from(before, who, state => save(edit state, order()))
+}
+
+test "a new clause has no confirmations, and doesn't revive a cancelled instruction" {
+  longer = order(clauses: ["burn Aurora", "slew Aurora"])
+  var agreed = copy longer
+  expect agreed.read_back("ann", parser.parse("burn Aurora; slew Aurora", samples.context())) == []
+  expect not is_allowed_from(after_ann_agreed(), "dana", state => save(edit state, agreed))
+
+  var before = sample()
+  expect is_allowed_from(before, "dana", state => save(edit state, cancelled(longer)))
+  save(edit before, cancelled(order()))
+  expect not is_allowed_from(before, "dana", state => save(edit state, cancelled(longer)))
 }
