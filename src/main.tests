@@ -10,6 +10,7 @@ import server/scenarios {
 import server/two_worlds
 import server/verbs { Verbs }
 import ./samples
+import ./changes
 
 const join_code = "polar-night-shift-42"
 
@@ -677,21 +678,31 @@ test "cancelled clauses count towards the 8,000 bytes, at their text's size" wit
   })
 }
 
-// In this model, each of two clauses has a speed, which a readback may leave out.
+// In this model, an instruction has two clauses and may gain a third. Each has a speed, and a
+// readback may leave any of them out. `echo` rightly restates the chosen ones.
 type Speed = Int where 1 <= it <= 2
-type Step = say(is_ann: Bool, [Speed?; 2]) | reword(is_first: Bool, Speed) | crash
+data Order { speed: Speed, is_cancelled: Bool = false }
+type Touch = keep | cancel | amend(Speed)
+
+type Step =
+  | say(is_ann: Bool, [Order?; 3])
+  | echo(is_ann: Bool, [Bool; 3])
+  | reword(is_first: Bool, Speed)
+  | revise([Touch; 3], added: Speed?)
+  | crash
+
 type Steps = List<Step> where it.size <= 12
 
-const orders = ["burn Aurora", "boost Borealis"]
+const orders = ["burn Aurora", "boost Borealis", "lower Cygnus"]
 
-data Listener { confirmed: [Bool; 2] = [false, false], status: Text = "waiting" }
+data Listener { confirmed: [Bool; 3] = [false; 3], status: Text = "waiting" }
 
 // The rules in NOTES.md, for one readback.
-fn Listener.hear(edit self, told: [Speed; 2], said: [Speed?; 2]) {
+fn Listener.hear(edit self, told: [Order], said: [Order?; 3]) {
   is_repeat = @status == "agreed"
-  is_wrong = [0, 1].map(at => said[at] is some(speed) and speed != told[at])
-  is_gap = [0, 1].map(at => said[at] is none and not @confirmed[at])
-  @status = if said == [none, none] {
+  is_wrong = [0, 1, 2].map(at => said[at] is not none and said[at] != told.get(at))
+  is_gap = [0, 1, 2].map(at => at < told.size and said[at] is none and not @confirmed[at])
+  @status = if said == [none, none, none] {
     "unrecognized"
   } else if is_wrong.has(true) {
     "differs"
@@ -701,33 +712,89 @@ fn Listener.hear(edit self, told: [Speed; 2], said: [Speed?; 2]) {
     "agreed"
   }
 
-  for at in 0..2 {
+  for at in 0..told.size {
     @confirmed[at] = @status == "agreed" or (@confirmed[at] and not is_repeat and not is_wrong[at])
   }
+}
+
+data Model {
+  told: List<Order> = [Order { speed: 1 }, Order { speed: 1 }],
+  listeners: [Listener; 2] = [Listener {}, Listener {}],
+}
+
+// The rules for one change. Returns the status of its reply.
+fn Model.revise(edit self, touches: [Touch; 3], added: Speed?) -> Int {
+  named = [0, 1, 2].filter(at => touches[at] is not :keep)
+  if named.is_empty() and added is none { return 400 }
+  if named.any(at => at >= @told.size) { return 404 }
+  if named.any(at => @told[at].is_cancelled) or @told.all(each => each.is_cancelled) { return 409 }
+
+  for at in named {
+    if touches[at] is :amend(speed) {
+      @told[at].speed = speed
+    } else {
+      @told[at].is_cancelled = true
+    }
+  }
+
+  if added is some(speed) { @told.push(Order { speed }) }
+  for edit listener in @listeners {
+    for at in named { listener.confirmed[at] = false }
+    if listener.status == "agreed" { listener.status = "amended" }
+  }
+
+  200
+}
+
+fn change_body(touches: [Touch; 3], added: Speed?) -> Text {
+  cancel = [1, 2, 3].filter(number => touches[number - 1] is :cancel)
+  rewordings = [0, 1, 2].filter_map(at => {
+    :amend(speed) = touches[at] else return none
+    changes.Rewording { clause: at + 1, text: "{orders[at]} {speed} m/s" }
+  })
+
+  var body = json.object().put("cancel", cancel).put("amend", rewordings)
+  if added is some(speed) { body = body.put("add", "{orders[2]} {speed} m/s") }
+  body.finish()
+}
+
+fn Model.speak(edit self, crew: Crew, path: Str, is_ann: Bool, said: [Order?; 3]) {
+  text = [2, 1, 0].filter_map(at => said[at].map(order => {
+    "{orders[at]} {order.speed}00 cm/s {if order.is_cancelled { "scrub" } else { "" }}"
+  }))
+
+  expect read_back(if is_ann { crew.ann } else { crew.bo }, path, text.join(";")).status() == 201
+  @listeners[if is_ann { 0 } else { 1 }].hear(@told, said)
 }
 
 test "the director's board agrees with a plain model" (steps: Steps) with scenarios {
   set_time_limit(2m)
   with_server(() => {
-    crew = found_mission()
+    crew = mission_with_cygnus()
     path = crew.posted("{orders[0]} 1 m/s; {orders[1]} 1 m/s")
-    var told: [Speed; 2] = [1, 1], listeners = [Listener {}, Listener {}]
+    var model = Model {}
     for step in steps {
       match step {
-        :say(is_ann, said) => {
-          text = [1, 0].filter_map(at => said[at].map(speed => "{orders[at]} {speed}00 cm/s"))
-          expect read_back(if is_ann { crew.ann } else { crew.bo }, path, text.join(";")).status()
-            == 201
-          listeners[if is_ann { 0 } else { 1 }].hear(told, said)
+        :say(is_ann, said) => model.speak(crew, path, is_ann, said)
+        :echo(is_ann, chosen) => {
+          var said: [Order?; 3] = [none; 3]
+          for at, order in model.told {
+            if chosen[at] { said[at] = order }
+          }
+
+          model.speak(crew, path, is_ann, said)
         }
         :reword(is_first, speed) => {
           at = if is_first { 0 } else { 1 }
-          expect amend(crew.dana, path, at + 1, "{orders[at]} {speed} m/s").status() == 200
-          told[at] = speed
-          for edit listener in listeners {
-            listener.confirmed[at] = false
-            if listener.status == "agreed" { listener.status = "amended" }
-          }
+          var touches = [Touch.keep; 3]
+          touches[at] = :amend(speed)
+          expect amend(crew.dana, path, at + 1, "{orders[at]} {speed} m/s").status()
+            == model.revise(touches, none)
+        }
+        :revise(touches, speed) => {
+          added = if model.told.size < 3 { speed } else { none }
+          expect change(crew.dana, path, change_body(touches, added)).status()
+            == model.revise(touches, added)
         }
         :crash => {
           power_loss()
@@ -736,12 +803,18 @@ test "the director's board agrees with a plain model" (steps: Steps) with scenar
       }
 
       board = crew.dana.get(path)
-      for index, listener in listeners {
+      expect board.int_at("clauses.size") == model.told.size
+      expect board.json_at("is_cancelled") == "{model.told.all(order => order.is_cancelled)}"
+      for index, listener in model.listeners {
         expect board.text_at("recipients.{index}.status") == listener.status
-        expect board.json_at("recipients.{index}.unconfirmed_clauses")
-          == json.encode([1, 2].filter(number => not listener.confirmed[number - 1]))
+        expect board.json_at("recipients.{index}.unconfirmed_clauses") == json.encode(
+          [1, 2, 3].filter(
+            number => number <= model.told.size and not listener.confirmed[number - 1]
+          )
+        )
         own = (if index == 0 { crew.ann } else { crew.bo }).get(path)
         expect own.json_at("recipients.0") == board.json_at("recipients.{index}")
+        expect own.json_at("clauses") == board.json_at("clauses")
       }
     }
   })
