@@ -907,6 +907,69 @@ fn keyed_write(crew: Crew, first: Str, second: Str, i: Int) -> Reply {
   }
 }
 
+test "a retried change gets its first reply, and outlasts a crash" with scenarios {
+  with_server(() => {
+    crew = mission_with_cygnus()
+    path = crew.posted("reboot Cygnus")
+    (dana, body) =
+      (crew.dana.with_header("idempotency-key", "a"), `{"cancel":[1],"add":"reboot Borealis"}`)
+    first = change(dana, path, body)
+    expect first.status() == 200 and first.json_at("is_cancelled") == "false"
+    retry = change(dana, path, body)
+    expect retry.status() == 200 and retry.body == first.body
+
+    power_loss()
+    start([])
+    expect crew.listed_clauses() == `["cancel Cygnus: reboot","Borealis: reboot"]`
+  })
+}
+
+// The clauses of the newest instruction.
+fn Crew.listed_clauses(self) -> Text {
+  @dana.get("{@path}/instructions").json_at("instructions.0.clauses")
+}
+
+const replan = `{"cancel":[1],"amend":[{"clause":2,"text":"roll Cygnus"}],"add":"yaw Bee"}`
+const planned = `["Aurora: burn by 1 m/s","Cygnus: reboot"]`
+const replanned = `["cancel Aurora: burn by 1 m/s","Cygnus: roll","Borealis: yaw"]`
+
+test "whatever fails, a change is made whole or not at all, and only once" with scenarios {
+  with_server(() => {
+    crew = mission_with_cygnus()
+    path = crew.agreed(burn_and_reboot)
+    dana = crew.dana.with_header("idempotency-key", "a")
+    reply = simulate(() => change(dana, path, replan))
+
+    found = (crew.listed_clauses(), crew.standing_of_ann(path))
+    expect found == (replanned, "amended [1,2,3]")
+      or (found == (planned, "agreed []") and reply.end is not :status(200))
+    expect change(dana, path, replan).json_at("clauses") == replanned
+    expect crew.dana.get(path).int_at("clauses.1.revision") == 2
+  })
+}
+
+test "nobody who races a change sees or agrees to part of it" with scenarios {
+  with_server(() => {
+    crew = mission_with_cygnus()
+    path = crew.posted(burn_and_reboot)
+    replies = simulate(only: [], () => tasks.map_index(5, i => match i {
+      0 | 1 => change(crew.dana, path, replan)
+      2 => read_back(crew.ann, path, burn_and_reboot)
+      3 => read_back(crew.bo, path, "cancel burn Aurora 1 m/s; reboot Cygnus")
+      else => crew.ann.get("{crew.path}/instructions")
+    }))
+
+    expect [replies[0].status(), replies[1].status()].sorted() == [200, 409]
+    expect replies[3].text_at("status") == "differs"
+    seen = replies[4].json_at("instructions.0.clauses")
+    expect seen == planned or seen == replanned
+    came_first = replies[2].text_at("status") == "agreed"
+    expect crew.standing_of_ann(path)
+      == if came_first { "amended [1,2,3]" } else { "differs [1,2,3]" }
+    expect crew.listed_clauses() == replanned
+  })
+}
+
 test "a retry shows nothing to someone who has since been dismissed or demoted" with scenarios {
   is_dismissed = each(true, false)
   with_server(() => {

@@ -101,6 +101,23 @@ try:
     assert read_back(ann, ";".join(reversed(told)).ljust(32000), "passing")["status"] == "agreed"
     call("PUT", path + "/clauses/50", dana, {"text": "reboot S999"}, "amendment")
     assert read_back(ann, "S999 restart")["status"] == "agreed"
+
+    # The largest changes: a full body of texts, every clause reworded, added or cancelled.
+    def change(path, body, label):
+        return call("POST", path + "/changes", dana, body, label)
+
+    def rewordings(texts):
+        return [{"clause": number, "text": text} for number, text in enumerate(texts, 1)]
+
+    assert refusal("POST", path + "/changes", dana, {"amend": rewordings(["i " * 1980] * 50)}) == (422, "unrecognized")
+    assert refusal("POST", path + "/changes", dana, {"cancel": list(range(30000))}) == (404, "not_found")
+    change(path, {"amend": rewordings(text.ljust(3900) for text in reversed(told))}, "most amendments")
+    grown = call("POST", mission + "/instructions", dana, {"text": told[0], "recipients": names})
+    grown = change(f"{mission}/instructions/{grown['id']}", {"add": ";".join(told[1:]).ljust(8000)}, "most additions")
+    assert len(grown["clauses"]) == 50
+    assert change(path, {"cancel": list(range(1, 51))}, "most cancellations")["is_cancelled"]
+    assert read_back(ann, ";".join("scrub " + text for text in told), "all cancelled")["status"] == "agreed"
+
     board = call("GET", path, dana, label="board")
     call("GET", mission + "/instructions", dana, label="list")
 
