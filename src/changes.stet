@@ -1,6 +1,7 @@
 // Checks and reads a director's request to change an instruction.
 import error
 import json { Json }
+import ./compare
 import ./instruction { Cancellation, Change, Draft, Edit, Instruction }
 import ./parser { Context, Reading }
 import ./state { InstructionText }
@@ -21,6 +22,43 @@ pub data BadText { clause: Int?, text: Text, problems: List<Problem> }
 
 // Fails with the first refusal that applies.
 pub fn read(new: NewChange, told: Instruction, context: Context, author: Str) -> Change {
+  spec written_at = context.anchors.sent_at
+
+  // It does all that was asked, and all of each text was understood.
+  claim if succeeds {
+    every number in new.cancel {
+      result.edits.get(number - 1) is some(:cancel(made))
+        and made.author == author
+        and made.made_at == written_at
+    }
+  }
+
+  claim if succeeds {
+    every rewording in new.amend {
+      parsed = parser.parse(rewording.text, context)
+      result.edits.get(rewording.clause - 1) is some(:amend(draft))
+        and parsed.problems.is_empty()
+        and parsed.statements == [draft.statement]
+        and draft.written_at == written_at
+    }
+  }
+
+  claim if succeeds and new.add is some(text) {
+    parsed = parser.parse(text, context)
+    parsed.problems.is_empty()
+      and result.additions.map(draft => draft.statement) == parsed.statements
+      and every draft in result.additions { draft.written_at == written_at }
+  }
+
+  // It does nothing else.
+  claim if succeeds {
+    (new.add is not none or result.additions.is_empty()) and every at, _ in result.edits {
+      new.cancel.has(at + 1) or any rewording in new.amend { rewording.clause == at + 1 }
+    }
+  }
+
+  claim if succeeds and context.is_instruction { result.is_timely() }
+
   numbers = new.cancel + new.amend.map(each => each.clause)
   if numbers.is_empty() and new.add is none { fail error.bad_request("There's nothing to change.") }
   if Set.of(numbers).size < numbers.size { fail error.bad_request("A clause is named twice.") }
@@ -29,6 +67,8 @@ pub fn read(new: NewChange, told: Instruction, context: Context, author: Str) ->
   readings = new.amend.map(each => parser.parse(each.text, context))
   var bad = List<BadText>()
   for index, Rewording { clause, text } in new.amend {
+    invariant bad.is_empty() == every done in 0..index { readings[done].problems.is_empty() }
+
     problems = readings[index].problems
     if not problems.is_empty() { bad.push(BadText { clause, text, problems }) }
   }
@@ -49,6 +89,12 @@ pub fn read(new: NewChange, told: Instruction, context: Context, author: Str) ->
   }
 
   for index, rewording in new.amend {
+    invariant every done in 0..index {
+      edits.get(new.amend[done].clause - 1) is some(:amend(draft))
+        and readings[done].statements == [draft.statement]
+        and draft.written_at == now
+    }
+
     [statement] = readings[index].statements else fail BadWording.not_one_clause(rewording)
     edits[rewording.clause - 1] = :amend(Draft(statement, rewording.text, author, now))
   }
@@ -74,6 +120,12 @@ pub fn check_changeable(told: Instruction, numbers: [Int]) {
 // A readback may not repeat itself, so it couldn't restate two clauses that say the same. Drafts
 // are compared, so that a plan can't both call a step off and order it.
 pub fn check_no_repeats(told: Instruction) {
+  claim succeeds == every later, clause in told.clauses {
+    every earlier in 0..later {
+      not compare.agree(told.clauses[earlier].draft.statement, clause.draft.statement)
+    }
+  }
+
   for later, clause in told.clauses {
     said = clause.draft.statement
     if told.clauses[..later].find_where(each => each.draft.statement.means_same(said)) is some(at) {

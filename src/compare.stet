@@ -21,10 +21,13 @@ pub type Fault =
 pub data Finding { clause: Int?, fault: Fault }
 
 pub spec fn agree(told: Statement, heard: Statement) -> Bool {
+  told.is_cancelled == heard.is_cancelled and agree_but_for_cancellation(told, heard)
+}
+
+pub spec fn agree_but_for_cancellation(told: Statement, heard: Statement) -> Bool {
   told.spacecraft == heard.spacecraft
     and told.action == heard.action
     and told.is_prohibited == heard.is_prohibited
-    and told.is_cancelled == heard.is_cancelled
     and (every a in told.details {
       any b in heard.details { a.aspect == b.aspect and a.value == b.value }
     })

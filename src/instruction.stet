@@ -1,7 +1,7 @@
 // An instruction, and who has confirmed each of its clauses.
 import server/store
 import ./accuracy
-import ./compare { agree, Finding }
+import ./compare { agree, agree_but_for_cancellation, Finding }
 import ./edits
 import ./grammar
 import ./parser { Reading }
@@ -72,7 +72,11 @@ pub fn Instruction.has_agreed(self, member_id: Str) -> Bool {
   @clauses.all(clause => clause.confirmed_by.has(member_id))
 }
 
-pub fn Instruction.is_cancelled(self) -> Bool { @clauses.all(clause => clause.is_cancelled()) }
+pub fn Instruction.is_cancelled(self) -> Bool {
+  claim result == every clause in @clauses { clause.cancellation is not none }
+
+  @clauses.all(clause => clause.is_cancelled())
+}
 
 // A copy that has nobody's confirmations but that member's.
 pub fn Instruction.as_seen_by(self, member_id: Str) -> Instruction {
@@ -117,6 +121,16 @@ pub fn Instruction.read_back(edit self, member_id: Str, readback: Reading) -> Li
 
   // A readback that fails confirms nothing, even if it was partly right.
   claim result.is_empty() or not edits.gains_confirmation(old self, self, member_id)
+
+  // A cancelled clause is only confirmed by saying that it's cancelled, and a live one by not.
+  claim every at, was in old @clauses {
+    if @clauses[at].confirmed_by.has(member_id) and not was.confirmed_by.has(member_id) {
+      any heard in readback.statements {
+        heard.is_cancelled == (was.cancellation is not none)
+          and agree_but_for_cancellation(was.draft.statement, heard)
+      }
+    }
+  }
 
   // Nobody is counted for a clause that they haven't restated, or for another's readback.
   claim every at in 0..@clauses.size {
@@ -232,7 +246,7 @@ pub fn Instruction.amend(edit self, at: Int, take draft: Draft) {
   require 0 <= at < @clauses.size and not @clauses[at].is_cancelled()
   proved require grammar.is_timely(draft.statement, draft.written_at)
   claim @clauses.size == (old @clauses).size and @clauses[at].draft == old draft
-  claim @clauses[at].confirmed_by.is_empty()
+  claim @clauses[at].confirmed_by.is_empty() and @clauses[at].cancellation is none
   claim @clauses[at].revision == (old @clauses)[at].revision + 1
   claim every member_id: Text { not @has_agreed(member_id) }
   claim every other in 0..@clauses.size {
@@ -254,6 +268,14 @@ pub type Edit = cancel(Cancellation) | amend(Draft)
 // What a director does in one step. `edits` is by the position of the clause.
 pub data Change { edits: Map<Int, Edit>, additions: List<Draft> = [] }
 
+// Whether no new wording has a time that had passed when it was written.
+pub spec fn Change.is_timely(self) -> Bool {
+  (every draft in @additions { grammar.is_timely(draft.statement, draft.written_at) })
+    and every _, step in @edits {
+      if step is :amend(draft) { grammar.is_timely(draft.statement, draft.written_at) }
+    }
+}
+
 // Everyone has to read back each clause that the change touches.
 pub fn Instruction.apply(edit self, change: Change) {
   require not @is_cancelled()
@@ -261,7 +283,34 @@ pub fn Instruction.apply(edit self, change: Change) {
     0 <= at < @clauses.size and not @clauses[at].is_cancelled()
   }
 
+  proved require change.is_timely()
+  claim @clauses.size == (old @clauses).size + change.additions.size
+  claim every at, was in old @clauses { follows(@clauses[at], was, change.edits.get(at)) }
+  claim every index, draft in change.additions {
+    added = @clauses[(old @clauses).size + index]
+    added.draft == draft and added.cancellation is none and added.confirmed_by.is_empty()
+  }
+
+  // Nobody is left agreeing to a plan that has changed.
+  claim if change.additions.size > 0 or any at: Int { change.edits.has(at) } {
+    every member_id: Text { not @has_agreed(member_id) }
+  }
+
+  // These put the above in the terms of `State.rules`, whose proofs need them.
+  claim edits.keeps_heading(old self, self)
+  claim edits.is_fair_edit(old self, self, is_director: true)
+  claim edits.adds_fairly(old self, self, is_director: true)
+  claim every member_id: Text {
+    edits.leaves_others_alone(old self, self, member_id)
+      and not edits.gains_confirmation(old self, self, member_id)
+  }
+
   for at, step in change.edits {
+    invariant @clauses.size == (old @clauses).size
+    invariant every other, was in old @clauses {
+      follows(@clauses[other], was, if _rest.has(other) { none } else { change.edits.get(other) })
+    }
+
     match step {
       :cancel(cancellation) => @clauses[at] = @clauses[at].cancelled(cancellation)
       :amend(draft) => @amend(at, draft)
@@ -269,6 +318,16 @@ pub fn Instruction.apply(edit self, change: Change) {
   }
 
   @clauses.append(change.additions.map(draft => Clause { draft }))
+}
+
+// Whether `now` is what that edit makes of a clause. With no edit, it keeps its confirmations too.
+spec fn follows(now: Clause, was: Clause, step: Edit?) -> Bool {
+  is_due_again = now.revision == was.revision + 1 and now.confirmed_by.is_empty()
+  match step {
+    none => identical(now, was)
+    some(:cancel(made)) => is_due_again and now.draft == was.draft and now.cancellation == made
+    some(:amend(draft)) => is_due_again and now.draft == draft and now.cancellation is none
+  }
 }
 
 fn Clause.cancelled(self, cancellation: Cancellation) -> Clause {

@@ -1,27 +1,33 @@
 // Read It Back: a message service in which an instruction is acknowledged by restating it.
 //
 // A text goes through words.stet and parser.stet to become statements. compare.stet sets those
-// against an instruction's, and instruction.stet keeps who has confirmed what. messages.stet and
-// missions.stet have the routes, state.stet has the data, and access.stet says who may do what.
+// against an instruction's, and instruction.stet keeps who has confirmed what. changes.stet reads a
+// director's change of plan. messages.stet and missions.stet have the routes, state.stet has the
+// data, and access.stet says who may do what.
 //
 // What must never happen, and what stops it:
 // - Someone joins without the join code: the claims in accounts.stet, the first one below, and the
 //   `nobody` lines in package.stet.
 // - A readback passes that doesn't match: the claims on `compare.findings` and
 //   `Instruction.read_back`, and the proof in verdicts.stet.
+// - A cancelled clause is confirmed as a live one, or the reverse: the claims on
+//   `Instruction.read_back`.
 // - A right readback costs someone their agreement, or a clause that they misstate stays confirmed:
 //   the claims on `Instruction.read_back`.
 // - A finding is false, or a difference has none: the claims on `compare.findings`, in the terms of
 //   accuracy.stet.
 // - A number, a conversion or a time is wrong or rounded: the claims in units.stet, quantities.stet
 //   and times.stet.
-// - A director posts a time that has passed: the `proved require`s on `Instruction.new` and
-//   `amend`.
+// - A director posts a time that has passed: the `proved require`s on `Instruction.new`,
+//   `amend` and `apply`.
 // - An alias doesn't find its spacecraft, or two spacecraft share one: the claims in fleet.stet.
 // - A word is skipped: the claims on `words.split_clauses` and `parser.parse`, and
 //   `grammar.no_unknown_word_is_read`.
 // - Someone counts as agreeing without a passing readback, or to a clause that has since changed:
-//   `State.rules`, and the claims on `Instruction.amend`.
+//   `State.rules`, and the claims on `Instruction.amend` and `apply`.
+// - A clause is lost, or changes after it was cancelled: `State.rules`.
+// - Part of a change is made: the claims on `changes.read` and `Instruction.apply`. It's saved in
+//   one row, and main.tests races it and crashes the server.
 // - Someone reads back for another, or an operator directs: `State.rules`.
 // - Someone sees another mission's rows: the claims in access.stet, and the second one below.
 // - Someone who is dismissed or demoted gets a stored reply by retrying: missions.stet withholds

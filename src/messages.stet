@@ -207,6 +207,15 @@ fn change(
   new: NewChange,
 ) -> Response {
   database.write(request, caller, (state, tx) => {
+    // What's applied is what was read from the request, as a director's text that's sent now.
+    claim before Instruction.apply(_, applied) {
+      last changes.read(asked, _, used, _) returned made
+        and asked == new
+        and used.is_instruction
+        and used.anchors.sent_at == (old tx).now
+        and identical(applied, made)
+    }
+
     director = access.director_for(state, tx, mission)
     var told = access.instruction(state, director, id)
     anchors = Anchors { sent_at: tx.now, posted_at: told.posted_at }

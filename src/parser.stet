@@ -31,7 +31,9 @@ pub fn parse(text: Str, context: Context) -> Reading {
 
   claim result.statements.size > 0 or result.problems.size > 0
   claim if context.is_instruction {
-    every found in result.statements { grammar.is_timely(found, context.anchors.sent_at) }
+    every found in result.statements {
+      grammar.is_timely(found, context.anchors.sent_at) and not found.is_cancelled
+    }
   }
 
   var reading = Reading {}
@@ -104,7 +106,7 @@ fn parse_clause(take clause: Words, context: Context) -> Statement? {
   }
 
   claim if context.is_instruction and succeeds and result is some(found) {
-    grammar.is_timely(found, context.anchors.sent_at)
+    grammar.is_timely(found, context.anchors.sent_at) and not found.is_cancelled
   }
 
   if context.is_instruction { check_no_cancel_word(clause, context) }
