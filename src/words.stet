@@ -52,6 +52,8 @@ pub fn split_clauses(text: Str) -> List<Words> {
   var clauses = List<Words>(), items = List<Word>(), start = 0
   for at in 0..text.size + 1 {
     invariant 0 <= start <= at and (at <= text.size or (start == at and items.is_empty()))
+
+    // Nothing but blanks has been skipped within the clause so far.
     invariant leads_up_to(items, text, start)
     invariant every done in 0..min(start, text.size) {
       is_dropped(text, done)
