@@ -18,6 +18,9 @@ can join, and if it has 1 to 15 bytes, the service doesn't start. Members log in
 change it at any restart. Accounts from before there was a join code stay members, and no route lists
 or removes accounts.
 
+Data from before clauses could be cancelled opens with nothing cancelled. An earlier build won't open it
+after that, so take a backup before you upgrade.
+
 **Members are trusted,** so give the code only to your own people. The quotas don't stop a member from
 filling the service's memory with instructions, and any member can found a mission and put others on
 its crew.
@@ -69,6 +72,7 @@ The last reply gives Ann the status `differs`, with this finding. Its offsets co
 | `GET /missions/:m/instructions/:id` | a director or recipient | The clauses, and each recipient's status and latest readback |
 | `POST …/:id/readbacks` | a recipient | `{text}`. It's saved with 201 whether it passes or not, so look at `status` |
 | `PUT …/:id/clauses/:number` | a director | `{text}`, which replaces that one clause |
+| `POST …/:id/changes` | a director | Any of `{cancel, amend, add}`, which are made in one step |
 
 An operator sees only the instructions that were sent to them, and only their own answers. A
 director's text that can't be read gets 422, with each problem and its place. Lists take `limit`, and
@@ -79,7 +83,7 @@ director's text that can't be read gets 422, with each problem and its place. Li
 | `waiting` | hasn't answered |
 | `agreed` | has confirmed every clause as it now stands |
 | `amended` | had agreed, and now has to read back the `unconfirmed_clauses` |
-| `differs` | said something else, added something or dropped a prohibition |
+| `differs` | said something else, added something, or dropped a prohibition or a cancellation |
 | `unrecognized` | used wording that couldn't be read |
 | `incomplete` | left out a clause, a quantity or a time |
 
@@ -87,6 +91,36 @@ director's text that can't be read gets 422, with each problem and its place. Li
 - Once you have agreed, you may restate just some of the clauses, so a right readback passes a second
   time. If anything else is wrong with it, you lose your agreement and owe every clause.
 - A pasted copy passes, since the service can't tell pasting from typing.
+
+## Changing the plan
+
+```json
+{"cancel": [1], "amend": [{"clause": 2, "text": "reboot Aurora at 14:00"}], "add": "image Aurora in 5 min"}
+```
+
+A change is made whole or not at all, and its reply is the instruction's summary. Every recipient then
+has to read back each clause that it touched, and keeps their other confirmations.
+
+- `cancel` calls clauses off for good, even if their times have passed. Each keeps its number and text,
+  gains `cancelled_by` and `cancelled_at`, and reads as `cancel Aurora: burn by 1 m/s`. Once all of them
+  are cancelled, the instruction has `is_cancelled`.
+- `amend` rewords clauses, and `add` has one or more new ones, which are numbered on from the last.
+
+**To read a cancellation back,** restate the whole clause with `cancel` or `scrub` as one more part, as
+in `Aurora, scrub burn 1 m/s`. Dropping or adding that word gets a finding about `cancellation`.
+Cancelling isn't forbidding: `do not burn` doesn't confirm a cancelled burn, and a cancelled prohibition
+is `cancel do not burn`. The word is unrecognized alone, twice in a clause, or in `do not cancel`.
+
+A change gets the first of these refusals that applies.
+
+| Refusal | When |
+|-|-|
+| 400 `bad_request` | There's nothing to change, or a clause is named twice |
+| 404 | A number isn't one of the clauses before the change |
+| 409 `already_cancelled` | A clause that it names is cancelled, or the whole instruction is. An amendment gets this too |
+| 422 | A text is refused. A problem in an `amend` text has its `clause`. On any route, a director's text with `cancel` or `scrub` gets the reason `cancel_in_text` |
+| 409 `repeated_clause` | Two clauses would say the same, whether cancelled or not |
+| 409 `conflict` | There would be over 50 clauses or 8,000 bytes, counting cancelled ones |
 
 ## The wording
 
@@ -102,10 +136,11 @@ quantities and times. Clauses and their parts may come in any order, so use time
   `14:00` (today), `14:00 tomorrow`, `2027-03-01T14:00Z`, `in 20 min` (from the minute you send it) or
   `T+20 min` (from the minute the instruction was first posted).
 
-**A director can't give a time before the current minute.** The post or amendment gets 422, with a
-problem whose `reason` is `time_has_passed`. Only a start (`from`, `after`, `not before` and their
+**A director can't give a time before the current minute.** The post, amendment or change gets 422, with
+a problem whose `reason` is `time_has_passed`. Only a start (`from`, `after`, `not before` and their
 synonyms) may have passed, since a window may be open already, and then a clock time has to name its
-day, as in `from 08:00 today`. Readbacks, and clauses that aren't being amended, aren't refused for this.
+day, as in `from 08:00 today`. Readbacks, and clauses that aren't being amended, aren't refused for
+this.
 
 **Prefer a clock time or `T+` to `in`.** `In 30 min` counts from each sender's own minute. An operator
 who repeats it five minutes late would act five minutes late, so their readback differs.
@@ -120,7 +155,8 @@ An instruction has up to 8,000 bytes, 50 clauses and 100 recipients, and a readb
 - Splitting a text drops only blanks and the marks that end clauses.
 - Each clause is read in full, or has a problem that points into it, unless the text is refused for
   having too many clauses. A clause that's read has no unknown word. Its spacecraft, action,
-  prohibition, quantities and times are all that its words say, apart from courtesies and pauses.
+  prohibition, cancellation, quantities and times are all that its words say, apart from courtesies and
+  pauses. No clause of a director's text is read as a cancellation.
 - A decimal is read exactly or refused. A duration is the sum of its parts. A quantity is a level or a
   change as its preposition says, with the bound that was written. A time is the moment that its day
   and clock time name, or that far from the minute of sending or of posting.
@@ -132,6 +168,8 @@ An instruction has up to 8,000 bytes, 50 clauses and 100 recipients, and a readb
   then count as agreed exactly when the parser found no problem, it restates every clause that they
   haven't confirmed, and it says nothing else. So someone who has agreed stays agreed if all that they
   say is right. Restating a clause means the same spacecraft, action, prohibition, quantities and times.
+- A cancelled clause is confirmed only by a readback that restates it as cancelled, and a live one only
+  by a readback that restates it as live.
 - Each finding is true of the clause that it names, and has the place of the words that it's about.
 - Each problem has a finding. A statement that matches no clause is called extra, or set against a
   clause with a finding for every difference. If the readback fails, a clause that's due and not
@@ -142,16 +180,23 @@ An instruction has up to 8,000 bytes, 50 clauses and 100 recipients, and a readb
 - A readback that fails confirms nothing. None confirms a clause that it doesn't restate.
 - After a readback that fails, a clause stays confirmed just if it wasn't due and no finding names it.
   So a confirmed clause is due again once a misstatement is set against it, whatever the slip was.
-- What a director posts or amends is all that the parser made of their text, with no problem. After an
-  amendment nobody has confirmed that clause, and the other clauses are unchanged.
-- A clause that's posted or amended has no time before the current minute, other than a start.
+
+*Posting and changing*
+- What a director posts, amends or adds is all that the parser made of their text, with no problem.
+- A change that's made cancels, amends and adds all that it asked for, and nothing else.
+- After an amendment or a change, nobody has confirmed a clause that it touched. The other clauses are
+  unchanged, and keep their confirmations.
+- A clause that's posted, amended or added has no time before the current minute, other than a start.
 
 *Saved data, for every route.* These are also checked on every write.
-- Only a director of the mission posts, amends, or changes its crew or spacecraft.
-- An instruction is never removed, and keeps its author, time, recipients and number of clauses.
+- Only a director of the mission posts, amends, cancels or adds clauses, or changes its crew or
+  spacecraft.
+- An instruction is never removed, keeps its author, time and recipients, and never has fewer clauses.
+- Cancelling a clause keeps its text, author and time of writing, and it's never reworded or revived. An
+  instruction whose clauses are all cancelled gains no more.
 - A readback is saved only by its writer, who is a recipient and on the crew.
 - A confirmation is saved only by that member, along with a new readback that passed against the
-  current wording. Nobody else takes it away, except by amending the clause.
+  current wording. Nobody else takes it away, except by amending or cancelling the clause.
 
 *Spacecraft*
 - A new spacecraft is added with all of its aliases, unless its name or one of those is another's, in
@@ -191,6 +236,9 @@ An instruction has up to 8,000 bytes, 50 clauses and 100 recipients, and a readb
 - That a clause is refused for an unsuited quantity, for one that could be part of another, or for
   times that don't make sense together.
 - That a readback, or a start that names its day, isn't refused for a time that has passed.
+- That a good change is accepted, and which refusal a bad one gets. The check for two clauses that say
+  the same is proved right, but that a change goes through it is only tested.
+- That a cancel word is refused when it's repeated or follows a prohibition.
 - That a spacecraft which is added is then saved with its mission.
 - That an operator's list has each instruction that was sent to them.
 - The standard wording in `reads_as`, `expected` and `heard`, which reason a problem gives and just
@@ -200,4 +248,4 @@ An instruction has up to 8,000 bytes, 50 clauses and 100 recipients, and a readb
 - That the rest of the replies, including those to writes, tell no other operator or stranger of a
   readback. A search compares them with and without it.
 - That a retry doesn't show its first reply to someone who has since been dismissed or demoted.
-- That accepted writes survive crashes, power cuts and races.
+- That accepted writes survive crashes, power cuts and races, and that those never leave part of a change.
