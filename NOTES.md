@@ -1,10 +1,11 @@
 # Notes
 
 ## Open questions
-- **What about a spacecraft that was given the name or alias `Cancel` or `Scrub` before those were in
-  the vocabulary?** It keeps it, so that its clauses can still be posted and read back. In that mission
-  the word means the spacecraft, and operators cancel with the other one. A mission that has used both
-  words as names can't read a cancellation back, and no route renames a spacecraft.
+- **Should an operator's outstanding list keep an instruction that they have agreed to, while another
+  recipient hasn't?** It doesn't, although the ticket calls an instruction outstanding "while any of its
+  recipients isn't `agreed`". Ann could otherwise watch her list to learn when Bob's readback passes or
+  fails, which rule 6 forbids. So an operator's list goes by their own status alone, and a director's
+  by everyone's. To have it the other way, rule 6 has to allow that.
 
 ## Rules that must always hold
 1. My readback passes only if every spacecraft, quantity, time and prohibition matches under the
@@ -31,6 +32,9 @@
 14. A change is made whole or not at all. Nobody sees or agrees to part of one, even after a crash.
 15. A cancelled clause keeps its number, text, author and time of writing, and never changes again. An
     instruction whose clauses are all cancelled gains no more.
+16. An instruction that I still have to read back is always in my outstanding list, however old it is.
+17. If a director's outstanding list is empty, every recipient has agreed to every instruction of the
+    mission as it now stands.
 
 ## Other rules
 - The join code is checked before the name and password, so a request to join whose body can't be read

@@ -111,6 +111,11 @@ in `Aurora, scrub burn 1 m/s`. Dropping or adding that word gets a finding about
 Cancelling isn't forbidding: `do not burn` doesn't confirm a cancelled burn, and a cancelled prohibition
 is `cancel do not burn`. The word is unrecognized alone, twice in a clause, or in `do not cancel`.
 
+A spacecraft that was called `Cancel` or `Scrub` before those words were in the vocabulary keeps that
+name or alias. In its mission the word means the spacecraft, and operators cancel with the other one. A
+mission that has used both words as names can't read a cancellation back, and no route renames a
+spacecraft.
+
 A change gets the first of these refusals that applies.
 
 | Refusal | When |
