@@ -129,6 +129,25 @@ pub fn instruction_ids(state: State, viewer: Viewer, cursor: Str, limit: Int) ->
   inbox.reversed().page(cursor, limit, ((_, id), _) => id)
 }
 
+// The same, for just the instructions that are outstanding.
+pub fn outstanding_ids(state: State, viewer: Viewer, cursor: Str, limit: Int) -> store.Page<Text> {
+  outstanding(state, viewer).reversed().page(cursor, limit, ((_, id), _) => id)
+}
+
+type Walk =
+  store.Iter<(Text, Text), Private<Instruction>, store.InMemory, store.ByIndex<(Text, Text)>>
+
+// A director waits for every recipient. An operator's list goes by their own agreement alone, or it
+// would tell them when the others' readbacks pass.
+fn outstanding(state: State, viewer: Viewer) -> Walk {
+  mission_id = viewer.reader.owner
+  if viewer.seat.role is :director {
+    return state.instructions.all_with_key(it => it.outstanding, mission_id)
+  }
+
+  state.instructions.all_with_key(it => it.owed, (mission_id, viewer.id))
+}
+
 // The instruction, if the viewer is one of those who have to read it back.
 pub fn instruction_to_read_back(state: State, viewer: Viewer, id: Str) -> Instruction {
   spec row = saved(state.instructions.row((viewer.reader.owner, id)), viewer.reader.owner)

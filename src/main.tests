@@ -229,12 +229,15 @@ test "only its recipients see or answer an instruction, however many they are" w
 }
 
 test "another operator can't tell that Ann has read back" with scenarios {
+  has_bo_agreed = each(false, true)
   with_server(() => {
     crew = found_mission()
     path = crew.posted(plan)
-    pages: List<Text> = ["/missions", crew.path, "{crew.path}/instructions", path]
+    if has_bo_agreed { _ = read_back(crew.bo, path, plan) }
+    list = "{crew.path}/instructions"
+    pages: List<Text> = ["/missions", crew.path, list, "{list}?outstanding=true", path]
     before = pages.map(page => crew.bo.get(page).body)
-    for text in ["burn Aurora", plan] {
+    for text in ["burn Aurora", plan, "burn Aurora"] {
       expect read_back(crew.ann, path, text).status() == 201
       expect pages.map(page => crew.bo.get(page).body) == before
     }
@@ -817,6 +820,157 @@ test "the director's board agrees with a plain model" (steps: Steps) with scenar
         expect own.json_at("clauses") == board.json_at("clauses")
       }
     }
+  })
+}
+
+// The paths of the instructions on a page of a list.
+fn Crew.paths_on(self, page: Reply) -> List<Text> {
+  List.filled_by(
+    page.int_at("instructions.size"),
+    at => "{@path}/instructions/{page.text_at("instructions.{at}.id")}",
+  )
+}
+
+fn Crew.outstanding_page(self, client: TestClient, paging: Str = "") -> Reply {
+  client.get("{@path}/instructions?outstanding=true{paging}")
+}
+
+// The whole of a list that fits on one page.
+fn Crew.outstanding(self, client: TestClient) -> List<Text> {
+  page = @outstanding_page(client)
+  expect page.json_at("next") == "null"
+  @paths_on(page)
+}
+
+// Dana's list, Ann's and Bo's.
+fn Crew.outstanding_lists(self) -> List<List<Text>> {
+  [@dana, @ann, @bo].map(client => @outstanding(client))
+}
+
+// Both have agreed to the first, Ann alone to the second, and Bo has got the third wrong.
+fn Crew.post_three(self) -> (Text, Text, Text) {
+  (a, b, c) = (@agreed("reboot Aurora"), @agreed("reboot Cygnus"), @posted("burn Aurora 1 m/s"))
+  expect read_back(@bo, a, "reboot Aurora").text_at("status") == "agreed"
+  expect read_back(@bo, c, "burn Aurora 2 m/s").text_at("status") == "differs"
+  (a, b, c)
+}
+
+test "the outstanding list leaves out what's agreed, and has the same summaries" with scenarios {
+  with_server(() => {
+    crew = mission_with_cygnus()
+    (_, b, c) = crew.post_three()
+    for client in [crew.dana, crew.bo] {
+      expect crew.outstanding(client) == [c, b]
+      (kept, whole) = (crew.outstanding_page(client), client.get("{crew.path}/instructions"))
+      for at in 0..2 {
+        expect kept.json_at("instructions.{at}") == whole.json_at("instructions.{at}")
+      }
+    }
+
+    own = crew.outstanding_page(crew.bo)
+    expect own.json_at("instructions.0.recipients") == `[{"name":"bo","status":"differs"}]`
+    expect own.json_at("instructions.1.recipients") == `[{"name":"bo","status":"waiting"}]`
+
+    // If the second were in Ann's list, she would know that Bo hasn't agreed to it.
+    expect crew.outstanding(crew.ann) == [c]
+  })
+}
+
+test "`outstanding` is true, false or left out" with scenarios {
+  with_server(() => {
+    crew = mission_with_cygnus()
+    (a, b, c) = crew.post_three()
+    path = "{crew.path}/instructions"
+    expect crew.paths_on(crew.dana.get(path)) == [c, b, a]
+    for client in [crew.dana, crew.ann] {
+      expect client.get("{path}?outstanding=false").body == client.get(path).body
+    }
+
+    for rest in [
+      "=maybe", "", "=", "=1", "=0", "=on", "=off", "=yes", "=TRUE", "=False", "=true+", "=null",
+      "=%FF", "=true&outstanding=maybe", "=maybe&outstanding=true",
+    ] {
+      expect refusal(crew.dana.get("{path}?outstanding{rest}")) == "400 bad_request"
+    }
+
+    expect crew.dana.get("/missions?outstanding=maybe").status() == 200
+    expect crew.outstanding_page(sign_up("cy")).status() == 404
+  })
+}
+
+test "a cancellation or a failed readback makes an instruction outstanding again" with scenarios {
+  with_server(() => {
+    crew = mission_with_cygnus()
+    (a, b, c) = crew.post_three()
+    for client in [crew.ann, crew.bo] {
+      _ = read_back(client, b, "reboot Cygnus")
+      _ = read_back(client, c, "burn Aurora 1 m/s")
+    }
+
+    expect crew.outstanding_lists() == [[], [], []]
+    expect change(crew.dana, a, `{"cancel":[1]}`).status() == 200
+    expect crew.outstanding_lists() == [[a], [a], [a]]
+    everyone = [crew.dana, crew.ann, crew.bo]
+    pages = everyone.map(client => crew.outstanding_page(client))
+    expect pages.all(page => page.json_at("instructions.0.is_cancelled") == "true")
+
+    power_loss()
+    start([])
+    expect everyone.map(client => crew.outstanding_page(client).body)
+      == pages.map(page => page.body)
+    for client in [crew.ann, crew.bo] { _ = read_back(client, a, "scrub reboot Aurora") }
+    expect crew.outstanding_lists() == [[], [], []]
+
+    _ = read_back(crew.ann, c, "burn Aurora")
+    expect crew.outstanding_lists() == [[c], [c], []]
+    for client in [crew.dana, crew.ann] {
+      expect crew.outstanding_page(client).text_at("instructions.0.recipients.0.status")
+        == "incomplete"
+    }
+  })
+}
+
+test "outstanding pages are full, and `next` works after its page is agreed" with scenarios {
+  with_server(() => {
+    crew = mission_with_cygnus()
+    paths = List.filled_by(120, _ => crew.posted("reboot Aurora", ["ann"]))
+    for path in paths { _ = read_back(crew.ann, path, "reboot Aurora") }
+    for number in [1, 2, 3, 60, 120] { _ = amend(crew.dana, paths[number - 1], 1, "reboot Cygnus") }
+
+    readers = [crew.ann, crew.dana]
+    firsts = readers.map(client => crew.outstanding_page(client, "&limit=2"))
+    for at, client in readers {
+      second = crew.page_after(client, firsts[at])
+      third = crew.page_after(client, second)
+      expect crew.paths_on(firsts[at]) == [paths[119], paths[59]]
+      expect crew.paths_on(second) == [paths[2], paths[1]]
+      expect crew.paths_on(third) == [paths[0]] and third.json_at("next") == "null"
+      expect crew.outstanding_page(client, "&limit=5").json_at("next") == "null"
+    }
+
+    for path in crew.paths_on(firsts[0]) {
+      expect read_back(crew.ann, path, "reboot Cygnus").text_at("status") == "agreed"
+    }
+
+    for at, client in readers {
+      expect crew.paths_on(crew.page_after(client, firsts[at])) == [paths[2], paths[1]]
+    }
+  })
+}
+
+fn Crew.page_after(self, client: TestClient, page: Reply) -> Reply {
+  @outstanding_page(client, "&limit=2&from={page.text_at("next")}")
+}
+
+test "a dismissed recipient keeps an instruction outstanding" with scenarios {
+  with_server(() => {
+    crew = mission_with_cygnus()
+    path = crew.posted("reboot Aurora", ["bo"])
+    expect crew.dana.delete("{crew.path}/crew/bo").status() == 204
+    expect crew.outstanding(crew.dana) == [path]
+    expect crew.outstanding_page(crew.dana).json_at("instructions.0.recipients")
+      == `[{"name":"bo","status":"waiting"}]`
+    expect crew.outstanding_page(crew.bo).status() == 404
   })
 }
 

@@ -93,10 +93,25 @@ fn context(state: State, viewer: Viewer, anchors: Anchors, is_instruction: Bool)
 data InstructionList { instructions: List<Summary>, next: Text? }
 InstructionList is Json { writes_null = true }
 
-fn list(caller: SignedIn<Text>, request: Request, mission: Str, paging: Paging) -> InstructionList {
+// A Bool would take other spellings too, such as `1`.
+type TrueOrFalse = Text where it == "true" or it == "false", "has to be true or false"
+data Filter is http.Query { outstanding: TrueOrFalse = "false" }
+
+fn list(
+  caller: SignedIn<Text>,
+  request: Request,
+  mission: Str,
+  paging: Paging,
+  filter: Filter,
+) -> InstructionList {
   database.read(request, state => {
     viewer = access.viewer_for(state, caller, mission)
-    page = access.instruction_ids(state, viewer, paging.from, paging.limit)
+    page = if filter.outstanding == "true" {
+      access.outstanding_ids(state, viewer, paging.from, paging.limit)
+    } else {
+      access.instruction_ids(state, viewer, paging.from, paging.limit)
+    }
+
     InstructionList {
       instructions: page.items.map(
         id => views.summary(access.board(state, viewer, id, has_readbacks: false))

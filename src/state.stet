@@ -52,11 +52,21 @@ pub data Readback {
   findings: List<Finding>,
 }
 
-pub data InstructionIndexes { inbox: store.Index<(Text, Text)> }  // by mission and recipient
+pub data InstructionIndexes {
+  inbox: store.Index<(Text, Text)>,  // by mission and recipient
+  owed: store.Index<(Text, Text)>,   // the same, while that recipient hasn't agreed
+  outstanding: store.Index<Text>,    // by mission, while any recipient hasn't agreed
+}
 
 InstructionIndexes is store.Indexes<(Text, Text), Private<Instruction>> {
   fn add_keys(edit self, key: (Text, Text), stored: Private<Instruction>) {
-    for person in stored.read_for_index(@inbox).recipients { @inbox.add((key.0, person.id)) }
+    told = stored.read_for_index(@inbox)
+    for person in told.recipients {
+      @inbox.add((key.0, person.id))
+      if not told.has_agreed(person.id) { @owed.add((key.0, person.id)) }
+    }
+
+    if told.recipients.any(person => not told.has_agreed(person.id)) { @outstanding.add(key.0) }
   }
 }
 
