@@ -1,4 +1,5 @@
 // These tests run the real server on a simulated network, disk and clock.
+import arrays
 import json
 import tasks
 import server/access_test { Customer }
@@ -268,15 +269,17 @@ fn without_glossary(scenario: fn()) {
 
 test "no request tells another operator or a stranger that Ann has read back" with scenarios {
   set_time_limit(5m)
-  text = each(plan, "burn Aurora")
+  (text, has_bo_agreed) = (each(plan, "burn Aurora"), each(false, true))
   two_worlds.run(without_glossary, worlds => {
     crew = found_mission()
     path = crew.posted(plan)
+    if has_bo_agreed { _ = read_back(crew.bo, path, plan) }
     outsiders = [crew.bo, sign_up("cy")]
 
     // The search would otherwise make its logins out of a sign-up, and vary the join code in them.
     expect anonymous().post("/login", "name=dana&password=dana+password", :form).status() == 200
     _ = worlds.secretly(owner: crew.ann, outsiders, () => read_back(crew.ann, path, text))
+    worlds.also_get(["{crew.path}/instructions?outstanding=true"])
   })
 }
 
@@ -819,6 +822,10 @@ test "the director's board agrees with a plain model" (steps: Steps) with scenar
         expect own.json_at("recipients.0") == board.json_at("recipients.{index}")
         expect own.json_at("clauses") == board.json_at("clauses")
       }
+
+      [ann_owes, bo_owes] = arrays.map(model.listeners, listener => listener.status != "agreed")
+      expect crew.outstanding_lists()
+        == [ann_owes or bo_owes, ann_owes, bo_owes].map(is_listed => [path].filter(_ => is_listed))
     }
   })
 }
@@ -971,6 +978,71 @@ test "a dismissed recipient keeps an instruction outstanding" with scenarios {
     expect crew.outstanding_page(crew.dana).json_at("instructions.0.recipients")
       == `[{"name":"bo","status":"waiting"}]`
     expect crew.outstanding_page(crew.bo).status() == 404
+  })
+}
+
+test "the outstanding list follows the caller's mission and present role" with scenarios {
+  with_server(() => {
+    crew = mission_with_cygnus()
+    (_, b, c) = crew.post_three()
+    for_ann = crew.posted("roll Aurora", ["ann"])
+
+    other = Crew {
+      ..crew,
+      path: "/missions/{crew.dana.post("/missions", `{"name":"Tropic"}`).text_at("id")}",
+    }
+
+    other.register_fleet()
+    for name in ["ann", "bo"] {
+      _ = crew.dana.put("{other.path}/crew/{name}", `{"role":"operator"}`)
+    }
+
+    elsewhere = other.posted("yaw Aurora", ["bo"])
+    expect other.outstanding_lists() == [[elsewhere], [], [elsewhere]]
+    expect crew.outstanding_lists() == [[for_ann, c, b], [for_ann, c], [c, b]]
+
+    for name in ["ann", "bo"] {
+      _ = crew.dana.put("{crew.path}/crew/{name}", `{"role":"director"}`)
+    }
+
+    _ = crew.dana.put("{crew.path}/crew/dana", `{"role":"operator"}`)
+    expect crew.outstanding_lists() == [[], [for_ann, c, b], [for_ann, c, b]]
+
+    // Someone who comes back still owes what they did.
+    expect crew.ann.delete("{crew.path}/crew/bo").status() == 204
+    _ = crew.ann.put("{crew.path}/crew/bo", `{"role":"operator"}`)
+    expect crew.outstanding(crew.bo) == [c, b]
+  })
+}
+
+test "an outstanding list that races the last readback and a change shows one moment"
+    with scenarios {
+  with_server(() => {
+    crew = mission_with_cygnus()
+    path = crew.agreed(burn_and_reboot)
+    replies = simulate(only: [], () => tasks.map_index(3, i => match i {
+      0 => read_back(crew.bo, path, burn_and_reboot)
+      1 => change(crew.dana, path, `{"cancel":[1]}`)
+      else => crew.outstanding_page(crew.dana)
+    }))
+
+    if crew.paths_on(replies[2]).is_empty() {
+      expect replies[0].text_at("status") == "agreed"
+    } else {
+      expect replies[2].text_at("instructions.0.recipients.1.status") != "agreed"
+    }
+
+    expect crew.outstanding_lists() == [[path], [path], [path]]
+  })
+}
+
+test "whatever fails, the outstanding lists agree with the board" with scenarios {
+  with_server(() => {
+    crew = mission_with_cygnus()
+    path = crew.agreed(burn_and_reboot)
+    _ = simulate(() => read_back(crew.bo, path, burn_and_reboot))
+    owed = [path].filter(_ => crew.dana.get(path).text_at("recipients.1.status") != "agreed")
+    expect crew.outstanding_lists() == [owed, [], owed]
   })
 }
 
