@@ -119,7 +119,8 @@ try:
     assert read_back(ann, ";".join("scrub " + text for text in told), "all cancelled")["status"] == "agreed"
 
     board = call("GET", path, dana, label="board")
-    call("GET", mission + "/instructions", dana, label="list")
+    listed = call("GET", mission + "/instructions", dana, label="list")
+    assert call("GET", mission + "/instructions?outstanding=true", dana, label="outstanding list") == listed
 
     server.kill()
     server.wait()
