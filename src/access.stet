@@ -131,15 +131,34 @@ pub fn instruction_ids(state: State, viewer: Viewer, cursor: Str, limit: Int) ->
 
 // The same, for just the instructions that are outstanding.
 pub fn outstanding_ids(state: State, viewer: Viewer, cursor: Str, limit: Int) -> store.Page<Text> {
+  claim every id in result.items {
+    outstanding(state, viewer).rows_left().has((viewer.reader.owner, id))
+  }
+
   outstanding(state, viewer).reversed().page(cursor, limit, ((_, id), _) => id)
 }
 
-type Walk =
+pub type Walk =
   store.Iter<(Text, Text), Private<Instruction>, store.InMemory, store.ByIndex<(Text, Text)>>
 
 // A director waits for every recipient. An operator's list goes by their own agreement alone, or it
 // would tell them when the others' readbacks pass.
-fn outstanding(state: State, viewer: Viewer) -> Walk {
+pub fn outstanding(state: State, viewer: Viewer) -> Walk {
+  claim every key, _ in result.rows_left() {
+    key.0 == viewer.reader.owner and state.instructions.row(key) is not none
+  }
+
+  claim every id: Text {
+    if saved(state.instructions.row((viewer.reader.owner, id)), viewer.reader.owner) is some(told) {
+      result.rows_left().has((viewer.reader.owner, id))
+        == if viewer.seat.role is :director {
+          any person in told.recipients { not told.has_agreed(person.id) }
+        } else {
+          told.is_for(viewer.id) and not told.has_agreed(viewer.id)
+        }
+    }
+  }
+
   mission_id = viewer.reader.owner
   if viewer.seat.role is :director {
     return state.instructions.all_with_key(it => it.outstanding, mission_id)

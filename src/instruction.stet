@@ -152,6 +152,10 @@ pub fn Instruction.read_back(edit self, member_id: Str, readback: Reading) -> Li
     if other != member_id { identical(@as_seen_by(other), (old self).as_seen_by(other)) }
   }
 
+  claim every other: Text {
+    if other != member_id { @has_agreed(other) == (old self).has_agreed(other) }
+  }
+
   // These put the above in the terms of `State.rules`, whose proofs need them.
   claim edits.leaves_others_alone(old self, self, member_id)
   claim every is_director: Bool { edits.is_fair_edit(old self, self, is_director) }

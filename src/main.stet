@@ -32,8 +32,10 @@
 // - Someone sees another mission's rows: the claims in access.stet, and the second one below.
 // - Someone who is dismissed or demoted gets a stored reply by retrying: missions.stet withholds
 //   those, and main.tests tries it.
-// - An operator learns of another's readback: the proof in privacy.stet, and a search in
+// - An operator learns of another's readback: the proofs in privacy.stet, and a search in
 //   main.tests.
+// - An outstanding list leaves out an instruction that someone still has to read back: the claims
+//   on `access.outstanding`, and the tests of its pages in main.tests.
 // - An accepted write is lost: each is one change to the store, and main.tests crashes the server.
 
 import cores

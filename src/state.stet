@@ -60,8 +60,30 @@ pub data InstructionIndexes {
 
 InstructionIndexes is store.Indexes<(Text, Text), Private<Instruction>> {
   fn add_keys(edit self, key: (Text, Text), stored: Private<Instruction>) {
+    spec saved = stored.read_for_index(old @inbox)
+    claim every mission_id: Text, member_id: Text {
+      @owed.has((mission_id, member_id))
+        == ((old @owed).has((mission_id, member_id))
+          or (mission_id == key.0 and saved.is_for(member_id) and not saved.has_agreed(member_id)))
+    }
+
+    claim every mission_id: Text {
+      @outstanding.has(mission_id)
+        == ((old @outstanding).has(mission_id)
+          or (mission_id == key.0
+            and any person in saved.recipients { not saved.has_agreed(person.id) }))
+    }
+
     told = stored.read_for_index(@inbox)
-    for person in told.recipients {
+    for at, person in told.recipients {
+      invariant every mission_id: Text, member_id: Text {
+        @owed.has((mission_id, member_id))
+          == ((old @owed).has((mission_id, member_id))
+            or (mission_id == key.0
+              and not told.has_agreed(member_id)
+              and any done in 0..at { told.recipients[done].id == member_id }))
+      }
+
       @inbox.add((key.0, person.id))
       if not told.has_agreed(person.id) { @owed.add((key.0, person.id)) }
     }
