@@ -78,6 +78,8 @@
   minutes.
 - `in` takes whole minutes. A number has up to 15 digits before its point and 9 after, and no commas.
 - A spacecraft's name or alias is one word that isn't in the vocabulary, and can't be changed or removed.
+- A `next` belongs to the list that gave it. One from the whole list gets the first page of the
+  outstanding list, and the reverse, as any unknown `from` does.
 - A director can't be a recipient of an instruction that they post.
 - Quotas: 100 missions founded by a member; 1,000 crew, 1,000 spacecraft and 100,000 instructions in a
   mission; 10 aliases for a spacecraft.

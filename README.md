@@ -68,7 +68,7 @@ The last reply gives Ann the status `differs`, with this finding. Its offsets co
 | `PUT`, `DELETE /missions/:m/crew/:name` | a director | `{role}`, which is `director` or `operator` |
 | `POST /missions/:m/spacecraft` | a director | `{name, aliases}` |
 | `POST /missions/:m/instructions` | a director | `{text, recipients}` |
-| `GET /missions/:m/instructions` | its crew | Summaries, newest first |
+| `GET /missions/:m/instructions` | its crew | Summaries, newest first. With `outstanding=true`, just those that are outstanding |
 | `GET /missions/:m/instructions/:id` | a director or recipient | The clauses, and each recipient's status and latest readback |
 | `POST …/:id/readbacks` | a recipient | `{text}`. It's saved with 201 whether it passes or not, so look at `status` |
 | `PUT …/:id/clauses/:number` | a director | `{text}`, which replaces that one clause |
@@ -91,6 +91,24 @@ director's text that can't be read gets 422, with each problem and its place. Li
 - Once you have agreed, you may restate just some of the clauses, so a right readback passes a second
   time. If anything else is wrong with it, you lose your agreement and owe every clause.
 - A pasted copy passes, since the service can't tell pasting from typing.
+
+## What's still outstanding
+
+`GET /missions/:m/instructions?outstanding=true` leaves out the instructions that are settled, so that an
+old one which has been changed isn't buried.
+
+- **A director** gets each instruction that has a recipient who isn't `agreed`, even a dismissed one. If
+  the first page is empty, every recipient has agreed to every instruction as it now stands.
+- **An operator** gets each one that they still have to read back. It leaves their list once they agree,
+  whatever the others have done, since an operator may not learn of another's readback.
+
+That goes for an instruction that's cancelled, or whose times have passed. One comes back, in its old
+place, if an amendment, a change or a failed readback takes an agreement away. To see those that came
+back while you were paging, start again from the first page.
+
+The summaries, their order, `limit`, `from` and `next` are those of the whole list. Every page but the
+last is full, and a `next` still works after its page's instructions have been agreed. With
+`outstanding=false` you get the whole list, and any other value gets 400 `bad_request`.
 
 ## Changing the plan
 
@@ -224,6 +242,11 @@ An instruction has up to 8,000 bytes, 50 clauses and 100 recipients, and a readb
 - Another member's readback changes nothing in the data from which an operator's page for an
   instruction, or its line in their list, is made. Nor does it change a refusal.
 
+*The outstanding list.* These are about the instructions that its pages are cut from.
+- A director's has just the mission's instructions that some recipient hasn't agreed to as they now stand.
+- An operator's has just those that were sent to them, and that they haven't agreed to.
+- Another member's readback puts no instruction in an operator's, and takes none out.
+
 **Where the proofs stop**
 - They say what an accepted text means, and not that a good text is accepted. Nor do they say which
   reading is taken where there are two, as when `tomorrow` stands between two times.
@@ -246,6 +269,8 @@ An instruction has up to 8,000 bytes, 50 clauses and 100 recipients, and a readb
 - That a cancel word is refused when it's repeated or follows a prohibition.
 - That a spacecraft which is added is then saved with its mission.
 - That an operator's list has each instruction that was sent to them.
+- That `outstanding=true` gets the outstanding list, and that its pages are full, in order and leave
+  nothing out, even among 100,000 instructions.
 - The standard wording in `reads_as`, `expected` and `heard`, which reason a problem gives and just
   which words it points to, and which clause, time or quantity is named when several could be meant.
 - That handlers pass on the request's own values, that a director's text is read with the right
