@@ -1,5 +1,4 @@
 // These tests run the real server on a simulated network, disk and clock.
-import arrays
 import json
 import tasks
 import server/access_test { Customer }
@@ -823,9 +822,9 @@ test "the director's board agrees with a plain model" (steps: Steps) with scenar
         expect own.json_at("clauses") == board.json_at("clauses")
       }
 
-      [ann_owes, bo_owes] = arrays.map(model.listeners, listener => listener.status != "agreed")
+      owes = model.listeners.map(listener => listener.status != "agreed")
       expect crew.outstanding_lists()
-        == [ann_owes or bo_owes, ann_owes, bo_owes].map(is_listed => [path].filter(_ => is_listed))
+        == [owes.has(true), owes[0], owes[1]].map(is_listed => [path].filter(_ => is_listed))
     }
   })
 }
