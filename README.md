@@ -187,26 +187,31 @@ An instruction has up to 8,000 bytes, 50 clauses and 100 recipients, and a readb
   definitions, including across the temperature scales.
 
 *Judging a readback* (src/accuracy.stet says what a right finding is)
-- A recipient's readback is read with their mission's spacecraft, and saved with its findings. They
-  then count as agreed exactly when the parser found no problem, it restates every clause that they
-  haven't confirmed, and it says nothing else. So someone who has agreed stays agreed if all that they
-  say is right. Restating a clause means the same spacecraft, action, prohibition, quantities and times.
+- A recipient's readback is read with their mission's spacecraft, and saved with its findings.
+- They then count as agreed exactly when the parser finds no problem in it, it restates every clause
+  that they haven't confirmed, and it says nothing else. Restating a clause means the same spacecraft,
+  action, prohibition, quantities and times.
+- Someone who has agreed stays agreed if they rightly restate some of the clauses, and the parser finds
+  no problem. Saying a clause twice is a problem, and so is `roger` alone.
 - A cancelled clause is confirmed only by a readback that restates it as cancelled, and a live one only
   by a readback that restates it as live.
-- Each finding is true of the clause that it names, and has the place of the words that it's about.
-- Each problem has a finding. A statement that matches no clause is called extra, or set against a
-  clause with a finding for every difference. If the readback fails, a clause that's due and not
-  restated is called missing, or has a statement set against it. The clauses that are due are those
-  that the recipient hasn't confirmed, or all of them if they had agreed.
-- A misstatement is set against the unrestated clause that has its spacecraft and action, where neither
-  has a second such match.
+- Each finding is true of the clause that it names, as that stood when the readback was sent. One about
+  words that were said gives their place.
+- A failed readback has a finding for each problem. Each wrong statement is called extra, or is compared
+  with a clause and gets a finding for every difference. Each clause that's due and wasn't restated is
+  called missing, or is compared with a wrong statement. *Due* means not yet confirmed, or every clause
+  for someone who had agreed.
+- A wrong statement is compared with the clause that has its spacecraft and action, if that clause wasn't
+  also restated rightly, and neither of them has a second such match.
 - A readback that fails confirms nothing. None confirms a clause that it doesn't restate.
-- After a readback that fails, a clause stays confirmed just if it wasn't due and no finding names it.
-  So a confirmed clause is due again once a misstatement is set against it, whatever the slip was.
+- A readback that fails takes back the confirmation of each clause that was due or that a finding names,
+  and no other. Wording that can't be read names no clause, so if you owe one clause and garble another
+  that you had confirmed, that one stays confirmed (see REVIEWS.md).
 
-*Posting and changing*
+*Posting and changing.* These are proved of the instruction that the request makes. That it's then saved
+is only tested.
 - What a director posts, amends or adds is all that the parser made of their text, with no problem.
-- A change that's made cancels, amends and adds all that it asked for, and nothing else.
+- A change that's accepted cancels, amends and adds all that it asked for, and nothing else.
 - After an amendment or a change, nobody has confirmed a clause that it touched. The other clauses are
   unchanged, and keep their confirmations.
 - A clause that's posted, amended or added has no time before the current minute, other than a start.
@@ -235,23 +240,25 @@ An instruction has up to 8,000 bytes, 50 clauses and 100 recipients, and a readb
 *Who sees what*
 - Routes can read a mission's saved rows only for a member of its crew. The caller gets the role that's
   saved for them in the mission that was asked for.
-- The recipients that are found for a list of names are those members, and nobody else. A member
-  counts as a recipient just if they're in the instruction's saved list.
-- An instruction is found just for a director or a recipient, and a readback just for a director or
-  its writer.
+- The names that a director gives as recipients find those members, and nobody else. Only those in an
+  instruction's saved list count as its recipients.
+- Only a director or a recipient can look an instruction up, and only a director or its writer can look
+  a readback up.
 - Another member's readback changes nothing in the data from which an operator's page for an
   instruction, or its line in their list, is made. Nor does it change a refusal.
 
-*The outstanding list.* These are about the instructions that its pages are cut from.
-- A director's has just the mission's instructions that some recipient hasn't agreed to as they now stand.
-- An operator's has just those that were sent to them, and that they haven't agreed to.
-- Another member's readback puts no instruction in an operator's, and takes none out.
+*The outstanding list.* Which instructions belong in it is proved. That its pages show them all is only
+tested, and so is the promise that an empty list means everyone has agreed.
+- For a director, they're exactly the mission's instructions that some recipient hasn't agreed to as they
+  now stand.
+- For an operator, they're exactly those that were sent to them, and that they haven't agreed to.
+- Another member's readback puts no instruction in an operator's list, and takes none out.
 
 **Where the proofs stop**
 - They say what an accepted text means, and not that a good text is accepted. Nor do they say which
   reading is taken where there are two, as when `tomorrow` stands between two times.
 - They take the lists of words and unit spellings as given, and trust the libraries for the calendar,
-  signing in and storing rows.
+  signing in, and storing and indexing rows.
 - They say nothing of a request that panics or runs out of time, or of how long a reply takes.
 
 **Only checked on every write:** the quotas, an instruction's size, and that a mission keeps a director.
@@ -267,7 +274,8 @@ An instruction has up to 8,000 bytes, 50 clauses and 100 recipients, and a readb
 - That a good change is accepted, and which refusal a bad one gets. The check for two clauses that say
   the same is proved right, but that a change goes through it is only tested.
 - That a cancel word is refused when it's repeated or follows a prohibition.
-- That a spacecraft which is added is then saved with its mission.
+- That a new spacecraft is then saved with its mission.
+- That the `text` which is shown for a clause is the director's words for all of that clause.
 - That an operator's list has each instruction that was sent to them.
 - That `outstanding=true` gets the outstanding list, and that its pages are full, in order and leave
   nothing out, even among 100,000 instructions.
