@@ -1,11 +1,7 @@
 # Notes
 
 ## Open questions
-- **Should an operator's outstanding list keep an instruction that they have agreed to, while another
-  recipient hasn't?** It doesn't, although the ticket calls an instruction outstanding "while any of its
-  recipients isn't `agreed`". Ann could otherwise watch her list to learn when Bob's readback passes or
-  fails, which rule 6 forbids. So an operator's list goes by their own status alone, and a director's
-  by everyone's. To have it the other way, rule 6 has to allow that.
+None.
 
 ## Rules that must always hold
 1. My readback passes only if every spacecraft, quantity, time and prohibition matches under the
