@@ -437,6 +437,29 @@ fn Crew.agreed(self, text: Str) -> Text {
 
 const burn_and_reboot = "burn Aurora 1 m/s; reboot Cygnus"
 
+test "a roger from someone who has agreed is refused, and costs them nothing" with scenarios {
+  with_server(() => {
+    crew = mission_with_cygnus()
+    path = crew.posted("reboot Cygnus", ["ann"])
+    early = read_back(crew.ann, path, "roger")
+    expect early.status() == 201 and standing(early) == "unrecognized [1]"
+    passing = read_back(crew.ann, path, "reboot Cygnus")
+    expect standing(passing) == "agreed []" and passing.int_at("readback.attempt") == 2
+
+    for text in ["Roger", "", " \n", "Roger, wilco. Copy;"] {
+      refused = read_back(crew.ann, path, text)
+      expect refused.status() == 422 and refused.int_at("problems.size") == 1
+      expect refused.text_at("problems.0.reason") == "no_clauses"
+      expect crew.dana.get(path).json_at("recipients.0") == passing.body
+      expect crew.outstanding_lists() == [[], [], []]
+    }
+
+    slip = read_back(crew.ann, path, "Roger, prograde")
+    expect slip.status() == 201 and standing(slip) == "unrecognized [1]"
+    expect slip.int_at("readback.attempt") == 3
+  })
+}
+
 test "a cancelled clause keeps its words, and everyone has to read it back" with scenarios {
   with_server(() => {
     crew = mission_with_cygnus()
