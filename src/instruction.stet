@@ -165,6 +165,13 @@ pub fn Instruction.read_back(edit self, member_id: Str, readback: Reading) -> Li
     @has_agreed(member_id)
   }
 
+  // Courtesies alone confirm nothing, and take no confirmation away.
+  claim if readback.has_no_clause() {
+    every at, was in old @clauses {
+      @clauses[at].confirmed_by.has(member_id) == was.confirmed_by.has(member_id)
+    }
+  }
+
   // A readback that fails leaves just the clauses that weren't due and that no finding names.
   claim if not result.is_empty() {
     every at in 0..@clauses.size {

@@ -18,6 +18,11 @@ pub data Context {
 // Each clause gives a statement or its first problem, unless it has only courtesies.
 pub data Reading { statements: List<Statement> = [], problems: List<Problem> = [] }
 
+// Whether the text was blank, or had only courtesies.
+pub fn Reading.has_no_clause(self) -> Bool {
+  @statements.is_empty() and @problems.all(problem => problem.reason is :no_clauses)
+}
+
 pub fn parse(text: Str, context: Context) -> Reading {
   // Each clause is read in full or reported, and nothing is made up.
   claim every clause in words.split_clauses(text) {

@@ -59,6 +59,18 @@ test "a text needs a clause, and may not repeat one" {
   expect problems("burn Aurora; au-1 thrust") == "repeated_clause: au-1 thrust"
 }
 
+test "a text has no clause just if it has only courtesies, pauses and blanks" (picks: List<u8>) {
+  fillers =
+    vocabulary.split_phrases(vocabulary.courtesies) + ["ROGER", "", ",", ":", ".", ";", "\n"]
+  parts = picks.map(pick => fillers[Int(pick) % fillers.size])
+  expect parse(parts.join(" "), context()).has_no_clause()
+  for word in ["burn Aurora", "Aurora", "scrub", "no", "5", "on", "ok", "?"] {
+    at = parts.size / 2
+    expect not parse("{parts[..at].join(" ")} {word} {parts[at..].join(" ")}", context())
+      .has_no_clause()
+  }
+}
+
 test "a text has at most 50 clauses" {
   orders = Action.all.flat_map(action => ["{action.title()} Aurora", "{action.title()} Borealis"])
   expect problems(orders[..50].join(";")) == ""
