@@ -31,6 +31,7 @@ None.
 16. An instruction that I still have to read back is always in my outstanding list, however old it is.
 17. If a director's outstanding list is empty, every recipient has agreed to every instruction of the
     mission as it now stands.
+18. Courtesies alone never confirm anything, and never take away what I have confirmed.
 
 ## Other rules
 - The join code is checked before the name and password, so a request to join whose body can't be read

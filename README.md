@@ -70,7 +70,7 @@ The last reply gives Ann the status `differs`, with this finding. Its offsets co
 | `POST /missions/:m/instructions` | a director | `{text, recipients}` |
 | `GET /missions/:m/instructions` | its crew | Summaries, newest first. With `outstanding=true`, just those that are outstanding |
 | `GET /missions/:m/instructions/:id` | a director or recipient | The clauses, and each recipient's status and latest readback |
-| `POST …/:id/readbacks` | a recipient | `{text}`. It's saved with 201 whether it passes or not, so look at `status` |
+| `POST …/:id/readbacks` | a recipient | `{text}`. It's saved with 201 whether it passes or not, so look at `status`. One exception is below |
 | `PUT …/:id/clauses/:number` | a director | `{text}`, which replaces that one clause |
 | `POST …/:id/changes` | a director | Any of `{cancel, amend, add}`, which are made in one step |
 
@@ -90,6 +90,9 @@ director's text that can't be read gets 422, with each problem and its place. Li
 - A partly right readback confirms nothing, so the next try has to cover the same clauses again.
 - Once you have agreed, you may restate just some of the clauses, so a right readback passes a second
   time. If anything else is wrong with it, you lose your agreement and owe every clause.
+- Once you have agreed, a text with no clause (it's blank, or only courtesies such as `roger`) gets 422,
+  with a problem whose `reason` is `no_clauses`. It isn't saved or counted as an attempt. From anyone
+  else it's saved, and is `unrecognized`.
 - A pasted copy passes, since the service can't tell pasting from typing.
 
 ## What's still outstanding
@@ -187,12 +190,14 @@ An instruction has up to 8,000 bytes, 50 clauses and 100 recipients, and a readb
   definitions, including across the temperature scales.
 
 *Judging a readback* (src/accuracy.stet says what a right finding is)
-- A recipient's readback is read with their mission's spacecraft, and saved with its findings.
+- A recipient's readback is read with their mission's spacecraft, and saved with its findings. It's
+  turned away, with nothing saved, exactly when they have agreed and the parser finds no clause in it.
 - They then count as agreed exactly when the parser finds no problem in it, it restates every clause
   that they haven't confirmed, and it says nothing else. Restating a clause means the same spacecraft,
   action, prohibition, quantities and times.
 - Someone who has agreed stays agreed if they rightly restate some of the clauses, and the parser finds
-  no problem. Saying a clause twice is a problem, and so is `roger` alone.
+  no problem. Saying a clause twice is a problem.
+- A readback in which the parser finds no clause confirms nothing, and takes no confirmation away.
 - A cancelled clause is confirmed only by a readback that restates it as cancelled, and a live one only
   by a readback that restates it as live.
 - Each finding is true of the clause that it names, as that stood when the readback was sent. One about
@@ -268,6 +273,7 @@ tested, and so is the promise that an empty list means everyone has agreed.
   service from starting, and that the code is never saved, logged or shown.
 - That good wording is accepted, in any order, and that each synonym means what it should.
 - That a text is cut into words and clauses at the right places.
+- That the parser finds no clause in just those texts that are blank or have only courtesies.
 - That a clause is refused for an unsuited quantity, for one that could be part of another, or for
   times that don't make sense together.
 - That a readback, or a start that names its day, isn't refused for a time that has passed.

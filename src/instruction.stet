@@ -110,6 +110,8 @@ fn Instruction.due(self, member_id: Str) -> List<Int> {
 // A readback with no findings confirms the instruction. Any other confirms nothing, and takes back
 // the member's confirmation of each clause that was due or that it got wrong.
 pub fn Instruction.read_back(edit self, member_id: Str, readback: Reading) -> List<Finding> {
+  // That could neither pass nor cost the agreement, so the caller has to turn it away.
+  proved require not (@has_agreed(member_id) and readback.has_no_clause())
   claim result.is_empty() == (old self).accepts(member_id, readback)
   claim result == (old self).judge(member_id, readback)
   claim @has_agreed(member_id) == result.is_empty()

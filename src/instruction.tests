@@ -46,8 +46,12 @@ test "someone who has agreed may leave a whole clause out, but nothing else may 
   expect told.hears("ann", both) is :agreed
   expect told.hears("ann", "slew Borealis 5 deg") is :agreed
 
-  text =
-    each("", "roger", "burn Aurora", "burn Aurora 2 m/s; burn AU-1 2 m/s", "burn Aurora 2 m/s; ok")
+  text = each(
+    "roger, prograde",
+    "burn Aurora",
+    "burn Aurora 2 m/s; burn AU-1 2 m/s",
+    "burn Aurora 2 m/s; ok",
+  )
   found = told.read_back("ann", parser.parse(text, context()))
   expect found.any(finding => finding.clause == 1 and finding.fault is :missing(:clause, _))
   expect told.clauses.all(clause => not clause.confirmed_by.has("ann"))

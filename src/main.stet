@@ -14,6 +14,8 @@
 //   `Instruction.read_back`.
 // - A right readback costs someone their agreement, or a clause that they misstate stays confirmed:
 //   the claims on `Instruction.read_back`.
+// - Courtesies alone give or take a confirmation: the `proved require` and a claim on
+//   `Instruction.read_back`, and the proof in verdicts.stet.
 // - A finding is false, or a difference has none: the claims on `compare.findings`, in the terms of
 //   accuracy.stet.
 // - A number, a conversion or a time is wrong or rounded: the claims in units.stet, quantities.stet

@@ -460,6 +460,22 @@ test "a roger from someone who has agreed is refused, and costs them nothing" wi
   })
 }
 
+test "a roger that races a passing readback never undoes it" with scenarios {
+  with_server(() => {
+    crew = mission_with_cygnus()
+    path = crew.posted("reboot Cygnus")
+    replies = simulate(
+      only: [],
+      () => tasks.map(["roger", "reboot Cygnus", "wilco"], text => read_back(crew.ann, path, text)),
+    )
+
+    expect crew.standing_of_ann(path) == "agreed []"
+    expect crew.dana.get(path).json_at("recipients.0") == replies[1].body
+    expect replies[1].int_at("readback.attempt")
+      == 3 - replies.count(reply => reply.status() == 422)
+  })
+}
+
 test "a cancelled clause keeps its words, and everyone has to read it back" with scenarios {
   with_server(() => {
     crew = mission_with_cygnus()
@@ -725,9 +741,11 @@ const orders = ["burn Aurora", "boost Borealis", "lower Cygnus"]
 
 data Listener { confirmed: [Bool; 3] = [false; 3], status: Text = "waiting" }
 
-// The rules in NOTES.md, for one readback.
-fn Listener.hear(edit self, told: [Order], said: [Order?; 3]) {
+// The rules in NOTES.md, for one readback. Returns the status of its reply.
+fn Listener.hear(edit self, told: [Order], said: [Order?; 3]) -> Int {
   is_repeat = @status == "agreed"
+  if is_repeat and said == [none, none, none] { return 422 }
+
   is_wrong = [0, 1, 2].map(at => said[at] is not none and said[at] != told.get(at))
   is_gap = [0, 1, 2].map(at => at < told.size and said[at] is none and not @confirmed[at])
   @status = if said == [none, none, none] {
@@ -743,6 +761,8 @@ fn Listener.hear(edit self, told: [Order], said: [Order?; 3]) {
   for at in 0..told.size {
     @confirmed[at] = @status == "agreed" or (@confirmed[at] and not is_repeat and not is_wrong[at])
   }
+
+  201
 }
 
 data Model {
@@ -791,8 +811,8 @@ fn Model.speak(edit self, crew: Crew, path: Str, is_ann: Bool, said: [Order?; 3]
     "{orders[at]} {order.speed}00 cm/s {if order.is_cancelled { "scrub" } else { "" }}"
   }))
 
-  expect read_back(if is_ann { crew.ann } else { crew.bo }, path, text.join(";")).status() == 201
-  @listeners[if is_ann { 0 } else { 1 }].hear(@told, said)
+  expect read_back(if is_ann { crew.ann } else { crew.bo }, path, text.join(";")).status()
+    == @listeners[if is_ann { 0 } else { 1 }].hear(@told, said)
 }
 
 test "the director's board agrees with a plain model" (steps: Steps) with scenarios {

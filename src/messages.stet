@@ -14,6 +14,7 @@ import ./parser { Context }
 import ./state { database, InstructionText, Readback, ReadbackText, State }
 import ./times { Anchors }
 import ./views { InstructionView, Summary }
+import ./words { Problem }
 
 pub fn add_routes(edit router: http.Router<Text>) {
   router.write("POST /missions/:mission/instructions", post)
@@ -141,10 +142,17 @@ fn read_back(
 ) -> Response {
   database.write(request, caller, (state, tx) => {
     viewer = access.writer_for(state, tx, mission)
-    (told, said) = save_readback(edit state, viewer, id, new.text, tx.now)
-    http.json_of(201, views.recipient(told, viewer.person(), said))
+    {
+      (told, said) = save_readback(edit state, viewer, id, new.text, tx.now)
+      http.json_of(201, views.recipient(told, viewer.person(), said))
+    } catch NothingSaid(bad) {
+      views.refusal(bad.problems, new.text)
+    }
   })
 }
+
+// Someone who has agreed sent a text with no clause, such as "roger".
+pub data NothingSaid { problems: List<Problem> }
 
 // Judges and saves the viewer's readback. Returns it, with the instruction as it now stands.
 pub fn save_readback(
@@ -158,8 +166,11 @@ pub fn save_readback(
   var told = access.instruction_to_read_back(state, viewer, id)
   anchors = Anchors { sent_at: now, posted_at: told.posted_at }
   reading = parser.parse(text, context(state, viewer, anchors, is_instruction: false))
-  findings = told.read_back(person.id, reading)
+  if told.has_agreed(person.id) and reading.has_no_clause() {
+    fail NothingSaid { problems: reading.problems }
+  }
 
+  findings = told.read_back(person.id, reading)
   attempt = (access.readback(state, viewer, id, person.id)?.attempt else 0) + 1
   said = Readback { text, sent_at: now, attempt, version: told.version(), findings }
   state.instructions.put((mission, id), Private(mission, told))

@@ -7,8 +7,9 @@ import ./parser { Context }
 import ./state { ReadbackText, State }
 import ./times { Anchors }
 
-// A recipient's readback is never turned away. It's read with their mission's spacecraft, and set
-// against the instruction as it stood. They then count as agreed just if it restated what was due.
+// A recipient's readback is read with their mission's spacecraft. It's turned away, with nothing
+// saved, just if they have agreed and it has no clause. Any other is set against the instruction as
+// it stood, and they then count as agreed just if it restated what was due.
 pub fn saved_verdict_is_right(
   edit state: State,
   viewer: Viewer,
@@ -26,9 +27,15 @@ pub fn saved_verdict_is_right(
     is_instruction: false,
   })
 
-  _ = messages.save_readback(edit state, viewer, id, text, now) catch _ { return proof_only(false) }
+  is_idle = was.has_agreed(member_id) and reading.has_no_clause()
+  before = copy state
+  _ = messages.save_readback(edit state, viewer, id, text, now) catch _ {
+    return proof_only(is_idle and identical(state, before))
+  }
+
   proof_only(
-    saved(state.readbacks.row((mission_id, id, member_id)), mission_id) is some(said)
+    not is_idle
+      and saved(state.readbacks.row((mission_id, id, member_id)), mission_id) is some(said)
       and saved(state.instructions.row((mission_id, id)), mission_id) is some(told)
       and said.text == text
       and said.sent_at == now

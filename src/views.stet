@@ -172,7 +172,7 @@ fn quote(span: Span, text: Str) -> Quote {
 data ProblemView is Json { clause: Int?, reason: Text, advice: Text, at: Quote }
 data Refusal is Json { error: Text, message: Text, problems: List<ProblemView> }
 
-// The reply to a director whose text couldn't be read.
+// The reply to a text that's refused for its wording.
 pub fn refusal(problems: [Problem], text: Str) -> Response {
   unrecognized([BadText { clause: none, text, problems }])
 }
