@@ -437,6 +437,75 @@ fn Crew.agreed(self, text: Str) -> Text {
 
 const burn_and_reboot = "burn Aurora 1 m/s; reboot Cygnus"
 
+// Ann agrees to the burn and the reboot, and Dana then amends the reboot to "image Cygnus".
+fn Crew.amended_for_ann(self) -> Text {
+  path = @posted(burn_and_reboot, ["ann"])
+  expect read_back(@ann, path, burn_and_reboot).text_at("status") == "agreed"
+  expect amend(@dana, path, 2, "image Cygnus").status() == 200
+  path
+}
+
+test "a slip that can't be read makes every clause due, even after a crash" with scenarios {
+  with_server(() => {
+    crew = mission_with_cygnus()
+    path = crew.amended_for_ann()
+    slip = read_back(crew.ann, path, "burn Aurora 50 mph; image Cygnus")
+    expect standing(slip) == "unrecognized [1,2]" and slip.int_at("readback.findings.size") == 1
+    expect slip.text_at("readback.findings.0.about") == "bad_unit"
+
+    power_loss()
+    start([])
+    expect crew.standing_of_ann(path) == "unrecognized [1,2]"
+    expect verdict(read_back(crew.ann, path, "image Cygnus")) == "incomplete, 1 clause"
+    expect crew.outstanding_lists() == [[path], [path], []]
+    expect standing(read_back(crew.ann, path, "Burn Aurora 1 m/s; image Cygnus")) == "agreed []"
+  })
+}
+
+test "a slip in the amended clause makes every clause due, but a gap or a roger doesn't"
+    with scenarios {
+  with_server(() => {
+    crew = mission_with_cygnus()
+    slip = read_back(crew.ann, crew.amended_for_ann(), "image Borealis")
+    expect verdict(slip) == "differs, 2 spacecraft" and standing(slip) == "differs [1,2]"
+
+    for (text, expected) in [
+      ("burn Aurora 1 m/s", "incomplete [2]"),
+      ("roger", "unrecognized [2]"),
+      ("", "unrecognized [2]"),
+    ] {
+      path = crew.amended_for_ann()
+      expect standing(read_back(crew.ann, path, text)) == expected
+      expect standing(read_back(crew.ann, path, "image Cygnus")) == "agreed []"
+    }
+  })
+}
+
+test "saying a confirmed clause both rightly and wrongly makes every clause due" with scenarios {
+  with_server(() => {
+    crew = mission_with_cygnus()
+    path = crew.posted(burn_and_reboot)
+    expect change(crew.dana, path, `{"cancel":[1]}`).status() == 200
+    expect verdict(read_back(crew.ann, path, "scrub burn Aurora 1 m/s; reboot Cygnus")) == "agreed"
+    expect change(crew.dana, path, `{"add":"image Cygnus"}`).status() == 200
+    slip = read_back(crew.ann, path, "scrub burn Aurora 1 m/s; burn Aurora 1 m/s; image Cygnus")
+    expect standing(slip) == "differs [1,2,3]"
+    expect standing(read_back(crew.ann, path, "Image Cygnus")) == "incomplete [1,2,3]"
+  })
+}
+
+test "a slip that's set against another clause makes every clause due" with scenarios {
+  with_server(() => {
+    crew = mission_with_cygnus()
+    path = crew.agreed("burn Aurora 1 m/s at 10:00; burn Cygnus 2 m/s at 11:00; reboot Cygnus")
+    expect amend(crew.dana, path, 3, "image Cygnus").status() == 200
+    expect standing(read_back(crew.ann, path, "burn Cygnus 1 m/s at 10:00; image Cygnus"))
+      == "differs [1,2,3]"
+    expect verdict(read_back(crew.ann, path, "Burn Cygnus 2 m/s at 11:00; image Cygnus"))
+      == "incomplete, 1 clause"
+  })
+}
+
 test "a roger from someone who has agreed is refused, and costs them nothing" with scenarios {
   with_server(() => {
     crew = mission_with_cygnus()
