@@ -174,6 +174,11 @@ pub fn Instruction.read_back(edit self, member_id: Str, readback: Reading) -> Li
     }
   }
 
+  // Whoever says anything wrong or unreadable has to restate every clause.
+  claim if not (old self).is_all_right(readback) and not readback.has_no_clause() {
+    every clause in @clauses { not clause.confirmed_by.has(member_id) }
+  }
+
   // A readback that fails leaves just the clauses that weren't due and that no finding names.
   claim if not result.is_empty() {
     every at in 0..@clauses.size {
@@ -236,7 +241,7 @@ pub spec fn Instruction.judge(self, member_id: Str, readback: Reading) -> [Findi
 }
 
 // All of the readback was understood, and each of its statements restates a clause.
-spec fn Instruction.is_all_right(self, readback: Reading) -> Bool {
+pub spec fn Instruction.is_all_right(self, readback: Reading) -> Bool {
   opaque
 
   readback.problems.size == 0

@@ -792,7 +792,8 @@ test "cancelled clauses count towards the 8,000 bytes, at their text's size" wit
 }
 
 // In this model, an instruction has two clauses and may gain a third. Each has a speed, and a
-// readback may leave any of them out. `echo` rightly restates the chosen ones.
+// readback may leave any of them out. `echo` rightly restates the chosen ones, and `garble` adds
+// wording that can't be read.
 type Speed = Int where 1 <= it <= 2
 data Order { speed: Speed, is_cancelled: Bool = false }
 type Touch = keep | cancel | amend(Speed)
@@ -800,6 +801,7 @@ type Touch = keep | cancel | amend(Speed)
 type Step =
   | say(is_ann: Bool, [Order?; 3])
   | echo(is_ann: Bool, [Bool; 3])
+  | garble(is_ann: Bool, [Bool; 3])
   | reword(is_first: Bool, Speed)
   | revise([Touch; 3], added: Speed?)
   | crash
@@ -811,24 +813,25 @@ const orders = ["burn Aurora", "boost Borealis", "lower Cygnus"]
 data Listener { confirmed: [Bool; 3] = [false; 3], status: Text = "waiting" }
 
 // The rules in NOTES.md, for one readback. Returns the status of its reply.
-fn Listener.hear(edit self, told: [Order], said: [Order?; 3]) -> Int {
-  is_repeat = @status == "agreed"
-  if is_repeat and said == [none, none, none] { return 422 }
+fn Listener.hear(edit self, told: [Order], said: [Order?; 3], is_garbled: Bool) -> Int {
+  is_blank = said == [none, none, none] and not is_garbled
+  if is_blank and @status == "agreed" { return 422 }
 
-  is_wrong = [0, 1, 2].map(at => said[at] is not none and said[at] != told.get(at))
-  is_gap = [0, 1, 2].map(at => at < told.size and said[at] is none and not @confirmed[at])
-  @status = if said == [none, none, none] {
-    "unrecognized"
-  } else if is_wrong.has(true) {
+  is_wrong = [0, 1, 2].any(at => said[at] is not none and said[at] != told.get(at))
+  has_gap = [0, 1, 2].any(at => at < told.size and said[at] is none and not @confirmed[at])
+  @status = if is_wrong {
     "differs"
-  } else if is_gap.has(true) {
+  } else if is_blank or is_garbled {
+    "unrecognized"
+  } else if has_gap {
     "incomplete"
   } else {
     "agreed"
   }
 
-  for at in 0..told.size {
-    @confirmed[at] = @status == "agreed" or (@confirmed[at] and not is_repeat and not is_wrong[at])
+  if is_wrong or is_garbled { @confirmed = [false; 3] }
+  if @status == "agreed" {
+    for at in 0..told.size { @confirmed[at] = true }
   }
 
   201
@@ -875,13 +878,21 @@ fn change_body(touches: [Touch; 3], added: Speed?) -> Text {
   body.finish()
 }
 
-fn Model.speak(edit self, crew: Crew, path: Str, is_ann: Bool, said: [Order?; 3]) {
-  text = [2, 1, 0].filter_map(at => said[at].map(order => {
+fn Model.speak(
+  edit self,
+  crew: Crew,
+  path: Str,
+  is_ann: Bool,
+  said: [Order?; 3],
+  is_garbled: Bool = false,
+) {
+  var text = [2, 1, 0].filter_map(at => said[at].map(order => {
     "{orders[at]} {order.speed}00 cm/s {if order.is_cancelled { "scrub" } else { "" }}"
   }))
 
+  if is_garbled { text.push("{orders[0]} 50 mph") }
   expect read_back(if is_ann { crew.ann } else { crew.bo }, path, text.join(";")).status()
-    == @listeners[if is_ann { 0 } else { 1 }].hear(@told, said)
+    == @listeners[if is_ann { 0 } else { 1 }].hear(@told, said, is_garbled)
 }
 
 test "the director's board agrees with a plain model" (steps: Steps) with scenarios {
@@ -893,13 +904,13 @@ test "the director's board agrees with a plain model" (steps: Steps) with scenar
     for step in steps {
       match step {
         :say(is_ann, said) => model.speak(crew, path, is_ann, said)
-        :echo(is_ann, chosen) => {
+        :echo(is_ann, chosen) | :garble(is_ann, chosen) => {
           var said: [Order?; 3] = [none; 3]
           for at, order in model.told {
             if chosen[at] { said[at] = order }
           }
 
-          model.speak(crew, path, is_ann, said)
+          model.speak(crew, path, is_ann, said, is_garbled: step is :garble(_, _))
         }
         :reword(is_first, speed) => {
           at = if is_first { 0 } else { 1 }

@@ -9,7 +9,8 @@ import ./times { Anchors }
 
 // A recipient's readback is read with their mission's spacecraft. It's turned away, with nothing
 // saved, just if they have agreed and it has no clause. Any other is set against the instruction as
-// it stood, and they then count as agreed just if it restated what was due.
+// it stood, and they then count as agreed just if it restated what was due. If it said anything
+// wrong or unreadable, all of the clauses are due next time.
 pub fn saved_verdict_is_right(
   edit state: State,
   viewer: Viewer,
@@ -41,5 +42,8 @@ pub fn saved_verdict_is_right(
       and said.sent_at == now
       and said.findings == was.judge(member_id, reading)
       and told.has_agreed(member_id) == was.accepts(member_id, reading)
+      and (was.is_all_right(reading)
+        or reading.has_no_clause()
+        or every clause in told.clauses { not clause.confirmed_by.has(member_id) })
   )
 }
