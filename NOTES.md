@@ -32,6 +32,8 @@ None.
 17. If a director's outstanding list is empty, every recipient has agreed to every instruction of the
     mission as it now stands.
 18. Courtesies alone never confirm anything, and never take away what I have confirmed.
+19. Once I have said anything wrong or unreadable in a readback, I'm not `agreed` until one readback has
+    rightly restated every clause.
 
 ## Other rules
 - The join code is checked before the name and password, so a request to join whose body can't be read
@@ -58,7 +60,6 @@ None.
 - A finding about `cancellation` points to the word, or to the action if the word was left out.
 - If someone who has agreed sends a readback that fails, its findings also list the clauses that it
   left out. A readback that passes counts as an attempt, even if it confirms nothing new.
-- A confirmed clause that's misstated in a later readback is due again.
 - A misstatement is set against a clause with its spacecraft and action if there's one left, and then
   against the one that it differs from least. The cancel word alone is the least difference. If it's as
   near to two, the one that's named is a guess.

@@ -87,7 +87,10 @@ director's text that can't be read gets 422, with each problem and its place. Li
 | `unrecognized` | used wording that couldn't be read |
 | `incomplete` | left out a clause, a quantity or a time |
 
-- A partly right readback confirms nothing, so the next try has to cover the same clauses again.
+- A partly right readback confirms nothing.
+- **A readback that fails makes every clause due,** even those that you had confirmed, since which clause
+  you meant is a guess. Two kinds take no confirmation away: one whose only findings are whole clauses
+  that are `missing`, and one that has no clause.
 - Once you have agreed, you may restate just some of the clauses, so a right readback passes a second
   time. If anything else is wrong with it, you lose your agreement and owe every clause.
 - Once you have agreed, a text with no clause (it's blank, or only courtesies such as `roger`) gets 422,
@@ -209,9 +212,8 @@ An instruction has up to 8,000 bytes, 50 clauses and 100 recipients, and a readb
 - A wrong statement is compared with the clause that has its spacecraft and action, if that clause wasn't
   also restated rightly, and neither of them has a second such match.
 - A readback that fails confirms nothing. None confirms a clause that it doesn't restate.
-- A readback that fails takes back the confirmation of each clause that was due or that a finding names,
-  and no other. Wording that can't be read names no clause, so if you owe one clause and garble another
-  that you had confirmed, that one stays confirmed (see REVIEWS.md).
+- A readback that says anything wrong, or in which the parser finds any problem but having no clause,
+  takes back all of its writer's confirmations. One that says only right things takes back none.
 
 *Posting and changing.* These are proved of the instruction that the request makes. That it's then saved
 is only tested.

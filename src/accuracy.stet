@@ -155,25 +155,6 @@ pub spec fn sets_against(found: [Finding], at: Int, told: Statement, heard: Stat
   }
 }
 
-pub proof fn differing_clause_is_named(
-  found: [Finding],
-  at: Int,
-  told: Statement,
-  heard: Statement,
-) {
-  claim if sets_against(found, at, told, heard) and not agree(told, heard) {
-    any finding in found { finding.clause == at }
-  }
-
-  prove agree(told, heard)
-    or differ_in(told, heard, :spacecraft)
-    or differ_in(told, heard, :action)
-    or differ_in(told, heard, :prohibition)
-    or differ_in(told, heard, :cancellation)
-    or (any detail in told.details { differ_in(told, heard, :lacks(detail)) })
-    or any detail in heard.details { differ_in(told, heard, :adds(detail)) }
-}
-
 // Each problem is reported. Each stray is set against a clause or called extra, and each clause
 // that's due and unsaid is set against a stray or called missing.
 pub spec fn are_complete(
@@ -204,7 +185,7 @@ pub spec fn are_complete(
 
 // Whether `heard` can only be a wrong version of `told`, the clause at that position. It's a stray
 // with that unsaid clause's spacecraft and action, and neither of them has a second such match.
-pub spec fn misstates(
+spec fn misstates(
   heard: Statement,
   statements: [Statement],
   at: Int,

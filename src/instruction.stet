@@ -1,6 +1,5 @@
 // An instruction, and who has confirmed each of its clauses.
 import server/store
-import ./accuracy
 import ./compare { agree, agree_but_for_cancellation, Finding }
 import ./edits
 import ./grammar
@@ -108,7 +107,7 @@ fn Instruction.due(self, member_id: Str) -> List<Int> {
 }
 
 // A readback with no findings confirms the instruction. Any other confirms nothing, and takes back
-// the member's confirmation of each clause that was due or that it got wrong.
+// all of the member's confirmations, unless it only left whole clauses out or had no clause.
 pub fn Instruction.read_back(edit self, member_id: Str, readback: Reading) -> List<Finding> {
   // That could neither pass nor cost the agreement, so the caller has to turn it away.
   proved require not (@has_agreed(member_id) and readback.has_no_clause())
@@ -162,9 +161,11 @@ pub fn Instruction.read_back(edit self, member_id: Str, readback: Reading) -> Li
   claim edits.leaves_others_alone(old self, self, member_id)
   claim every is_director: Bool { edits.is_fair_edit(old self, self, is_director) }
 
-  // Saying only right things never costs anyone their agreement.
-  claim if (old self).has_agreed(member_id) and (old self).is_all_right(readback) {
-    @has_agreed(member_id)
+  // Saying only right things never costs anyone a confirmation, or their agreement.
+  claim if (old self).is_all_right(readback) {
+    every at, was in old @clauses {
+      if was.confirmed_by.has(member_id) { @clauses[at].confirmed_by.has(member_id) }
+    }
   }
 
   // Courtesies alone confirm nothing, and take no confirmation away.
@@ -179,54 +180,19 @@ pub fn Instruction.read_back(edit self, member_id: Str, readback: Reading) -> Li
     every clause in @clauses { not clause.confirmed_by.has(member_id) }
   }
 
-  // A readback that fails leaves just the clauses that weren't due and that no finding names.
-  claim if not result.is_empty() {
-    every at in 0..@clauses.size {
-      @clauses[at].confirmed_by.has(member_id)
-        == ((old @clauses)[at].confirmed_by.has(member_id)
-          and not (old self).has_agreed(member_id)
-          and every finding in result { finding.clause != at })
-    }
-  }
-
-  // Nobody is counted for a clause that they've just got wrong, in whatever way.
-  spec wordings = (old @clauses).map(clause => clause.statement())
-  claim every at, told in wordings {
-    every heard in readback.statements {
-      if accuracy.misstates(heard, readback.statements, at, told, wordings) {
-        not @clauses[at].confirmed_by.has(member_id)
-      }
-    }
-  }
-
   due = @due(member_id)
   prove due.has(0) or any at in 0..@clauses.size { due.has(at) }
   found = compare.findings(@clauses.map(clause => clause.statement()), due, readback)
-  prove every at, told in wordings {
-    every heard in readback.statements {
-      if accuracy.misstates(heard, readback.statements, at, told, wordings) {
-        any finding in found { finding.clause == at }
-      }
-    }
-  } by {
-    accuracy.differing_clause_is_named(found, at, told, heard)
-  }
+  has_no_slip = found.all(finding => finding.fault is :missing(:clause, _))
 
   // Someone who has agreed may leave whole clauses out, if nothing else is wrong.
-  if @has_agreed(member_id) and found.all(finding => finding.fault is :missing(:clause, _)) {
-    return []
-  }
+  if @has_agreed(member_id) and has_no_slip { return [] }
 
-  for at, edit clause in @clauses {
-    invariant every done in 0..at {
-      if due.has(done) and not found.is_empty() { not @clauses[done].confirmed_by.has(member_id) }
-    }
-
-    if found.is_empty() {
-      clause.confirmed_by.add(member_id)
-    } else if due.has(at) or found.any(finding => finding.clause == at) {
-      _ = clause.confirmed_by.swap_remove(member_id)
-    }
+  if found.is_empty() {
+    for edit clause in @clauses { clause.confirmed_by.add(member_id) }
+  } else if not has_no_slip and not readback.has_no_clause() {
+    // Which clause a slip was made in is only a guess.
+    for edit clause in @clauses { _ = clause.confirmed_by.swap_remove(member_id) }
   }
 
   found

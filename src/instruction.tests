@@ -62,10 +62,17 @@ test "after an amendment, those who had agreed read back just that clause" {
   expect told.hears("ann", both) is :agreed
   told.amend(1, drafts("slew Borealis 6 deg")[0])
   expect told.status("ann", []) is :amended
-  expect told.hears("ann", "slew Borealis 5 deg") is :differs
   expect told.hears("ann", "burn Aurora 2 m/s") is :incomplete
   expect told.hears("ann", "slew Borealis 6 deg") is :agreed
   expect told.hears("bo", "slew Borealis 6 deg") is :incomplete
+}
+
+test "restating a clause as it was before its amendment makes every clause due" {
+  var told = posted(both)
+  expect told.hears("ann", both) is :agreed
+  told.amend(1, drafts("slew Borealis 6 deg")[0])
+  expect told.hears("ann", "slew Borealis 5 deg") is :differs
+  expect told.hears("ann", "slew Borealis 6 deg") is :incomplete
 }
 
 test "a settled clause that's misstated is due again" {
@@ -76,7 +83,7 @@ test "a settled clause that's misstated is due again" {
   expect told.hears("ann", "slew Borealis 6 deg") is :incomplete
 }
 
-test "any slip in a settled clause makes that clause due again, and no other" {
+test "any slip in a settled clause makes every clause due" {
   slip = each(
     "burn Aurora at 10:00",
     "burn Aurora 2 m/s",
@@ -95,7 +102,8 @@ test "any slip in a settled clause makes that clause due again, and no other" {
   told.amend(2, drafts("slew Borealis 6 deg")[0])
   expect told.hears("ann", "{slip}; slew Borealis 6 deg") is :differs | :incomplete
   expect told.hears("ann", "slew Borealis 6 deg") is :incomplete
-  expect told.hears("ann", "slew Borealis 6 deg; burn Aurora 2 m/s at 10:00") is :agreed
+  expect told.hears("ann", "slew Borealis 6 deg; burn Aurora 2 m/s at 10:00") is :incomplete
+  expect told.hears("ann", first.replace("5 deg", "6 deg")) is :agreed
 }
 
 test "a settled clause that's misstated is due again, even if the amended one has its action" {

@@ -12,8 +12,9 @@
 //   `Instruction.read_back`, and the proof in verdicts.stet.
 // - A cancelled clause is confirmed as a live one, or the reverse: the claims on
 //   `Instruction.read_back`.
-// - A right readback costs someone their agreement, or a clause that they misstate stays confirmed:
-//   the claims on `Instruction.read_back`.
+// - A right readback costs someone their agreement, or a confirmation outlasts anything wrong or
+//   unreadable that they say: the claims on `Instruction.read_back`, and the proof in
+//   verdicts.stet.
 // - Courtesies alone give or take a confirmation: the `proved require` and a claim on
 //   `Instruction.read_back`, and the proof in verdicts.stet.
 // - A finding is false, or a difference has none: the claims on `compare.findings`, in the terms of

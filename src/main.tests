@@ -743,9 +743,9 @@ test "one change cancels, amends and adds, and a later one calls the rest off" w
 
     text = "cancel burn Aurora 1 m/s at 09:40; cancel transmit on Aurora for 600 s; cancel image Bee at 09:15"
     expect verdict(read_back(crew.ann, path, text)) == "differs, 2 prohibition"
-    expect verdict(
-      read_back(crew.ann, path, text.replace("cancel transmit", "cancel do not transmit"))
-    ) == "agreed"
+    mended = text.replace("cancel transmit", "cancel do not transmit")
+    expect verdict(read_back(crew.ann, path, mended)) == "incomplete, 3 clause"
+    expect verdict(read_back(crew.ann, path, "{mended}; cancel reboot Cygnus")) == "agreed"
   })
 }
 
