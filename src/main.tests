@@ -110,7 +110,7 @@ fn passed_time(reply: Reply) -> Text {
 test "a director can't post a time that has passed, unless it's a start" with scenarios {
   with_server(() => {
     crew = mission_with_cygnus()
-    move_clock(samples.moment("2027-03-01T09:00:40Z") - Moment.from_ms(checkpoint().at))
+    set_clock("2027-03-01T09:00:40Z")
     last_year = crew.send("burn Aurora 1 m/s at 2026-03-01T14:00Z")
     expect passed_time(last_year) == "at 2026-03-01T14:00Z"
     expect last_year.text_at("problems.0.advice").contains("Check its date")
@@ -1198,6 +1198,65 @@ test "a time that has passed stops only the amendment that gives it" with scenar
     expect passed_time(amend(crew.dana, path, 1, "burn Aurora 2 m/s at T+5 min")) == "at T+5 min"
     expect crew.dana.get(path).text_at("recipients.0.status") == "agreed"
     expect amend(crew.dana, path, 2, "reboot Borealis").status() == 200
+  })
+}
+
+fn set_clock(moment: Str) {
+  move_clock(samples.moment(moment) - Moment.from_ms(checkpoint().at))
+}
+
+const silence = "do not transmit on Aurora"
+
+test "a director can't post, amend or add a clause whose times no moment fits" with scenarios {
+  with_server(() => {
+    set_clock("2027-03-02T00:50:00Z")
+    crew = mission_with_cygnus()
+    path = crew.agreed("reboot Cygnus")
+    for window in [
+      "after 23:00 before 03:00",
+      "from 23:00 until 03:00",
+      "after 23:00 before 00:30",
+      "not before 23:00 until 22:00",
+      "from 23:00 by 22:00",
+      "after 23:00 before 23:00",
+      "at 23:00 before 22:00",
+      "at 22:00 after 22:00",
+      "after T+60 min before T+30 min",
+    ] {
+      text = "{silence} {window}"
+      rewordings = [changes.Rewording { clause: 1, text }]
+      for reply in [
+        crew.send(text),
+        amend(crew.dana, path, 1, text),
+        change(crew.dana, path, json.object().put("amend", rewordings).finish()),
+        change(crew.dana, path, json.object().put("add", text).finish()),
+      ] {
+        expect reply.status() == 422 and reply.int_at("problems.size") == 1
+        expect reply.text_at("problems.0.reason") == "ends_before_start"
+        expect reply.text_at("problems.0.advice").starts_with("No moment fits")
+      }
+    }
+
+    expect crew.standing_of_ann(path) == "agreed []"
+  })
+}
+
+test "a window that has a moment is accepted, and differs if it's read back swapped"
+    with scenarios {
+  with_server(() => {
+    set_clock("2027-03-02T00:50:00Z")
+    crew = mission_with_cygnus()
+    for window in [
+      "after 23:00 today before 03:00 tomorrow",
+      "not before 23:00 by 23:00",
+      "at 22:00 from 22:00 until 23:00",
+    ] {
+      expect crew.send("{silence} {window}").status() == 201
+    }
+
+    path = crew.posted("{silence} after 22:00 before 23:00")
+    expect verdict(read_back(crew.ann, path, "{silence} after 23:00 before 22:00"))
+      == "differs, 1 time, 1 time"
   })
 }
 
