@@ -284,9 +284,31 @@ pub spec fn is_time(words: [Word], from: Int, to: Int, anchors: Anchors, detail:
   }
 }
 
-// Whether none of its times is before the minute of `now`, except for the start of a window.
+// A moment, in halves of a millisecond, so that there's one between any two times.
+pub spec data Instant { halves: Int }
+
+pub spec fn allows(detail: Detail, moment: Instant) -> Bool {
+  :time(relation) = detail.aspect else return true
+  own = 2 * detail.value
+  match relation {
+    :at => moment.halves == own
+    :by => moment.halves <= own
+    :from | :not_before => moment.halves >= own
+    :after => moment.halves > own
+    :before | :until => moment.halves < own
+  }
+}
+
+pub spec fn have_moment(details: [Detail]) -> Bool {
+  any moment: Instant {
+    every detail in details { allows(detail, moment) }
+  }
+}
+
+// Whether some moment fits all of its times, and none of them is before the minute of `now`, except
+// for the start of a window.
 pub spec fn is_timely(statement: Statement, now: Moment) -> Bool {
-  every detail in statement.details {
+  have_moment(statement.details) and every detail in statement.details {
     if detail.aspect is :time(relation) and relation is not :from | :after | :not_before {
       detail.value >= minute_ms(now)
     }

@@ -252,7 +252,7 @@ pub type Edit = cancel(Cancellation) | amend(Draft)
 // What a director does in one step. `edits` is by the position of the clause.
 pub data Change { edits: Map<Int, Edit>, additions: List<Draft> = [] }
 
-// Whether no new wording has a time that had passed when it was written.
+// Whether each new wording's times made sense when it was written.
 pub spec fn Change.is_timely(self) -> Bool {
   (every draft in @additions { grammar.is_timely(draft.statement, draft.written_at) })
     and every _, step in @edits {

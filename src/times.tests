@@ -130,6 +130,43 @@ test "a time that has passed is found among others" {
   expect refusals("burn Aurora tomorrow from 06:00 until 08:00") == "day_needed: until 08:00"
 }
 
+table fits(relation: Relation, is_earlier: Bool, is_later: Bool) -> Bool {
+  :at                  | false | false => true
+  :by                  | _     | false => true
+  :from or :not_before | false | _     => true
+  :after               | _     | true  => true
+  :before or :until    | true  | _     => true
+  _                    | _     | _     => false
+}
+
+// Each relation is left out, or has one of three hours, and is written with any of its synonyms.
+test "a director's times are refused just if no moment fits them, and a readback's are read" {
+  for choice in 0..4.pow(Relation.all.size) {
+    var hours = Map<Relation, Int>(), parts = List<Text>()
+    for at, relation in Relation.all {
+      digit = (choice >> (2 * at)) & 3
+      if digit == 0 { continue }
+      phrases = vocabulary.split_phrases(relation.phrases)
+      hours[relation] = 9 + digit
+      parts.insert(choice % (parts.size + 1), "{phrases[choice % phrases.size]} {9 + digit}:00")
+    }
+
+    has_moment = List
+      .filled_by(48, half_hours => half_hours)
+      .any(
+        half_hours => hours.all(
+          (relation, hour) => fits(relation, half_hours < 2 * hour, half_hours > 2 * hour)
+        )
+      )
+
+    text = "burn Aurora {parts.join(" ")}"
+    expect refusals(text).cut(':').0 == if has_moment { "" } else { "ends_before_start" }
+    is_backward =
+      hours.get(:from) is some(from) and hours.get(:until) is some(until) and until <= from
+    expect problems(text).cut(':').0 == if is_backward { "ends_before_start" } else { "" }
+  }
+}
+
 test "after midnight, yesterday's tomorrow is today" {
   posted_at = moment("2027-12-31T23:50:00Z")
   before = Context { ..context(), anchors: Anchors { sent_at: posted_at, posted_at } }
