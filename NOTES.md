@@ -34,6 +34,7 @@ None.
 18. Courtesies alone never confirm anything, and never take away what I have confirmed.
 19. Once I have said anything wrong or unreadable in a readback, I'm not `agreed` until one readback has
     rightly restated every clause.
+20. A director can't post, amend or add a clause whose times no moment fits.
 
 ## Other rules
 - The join code is checked before the name and password, so a request to join whose body can't be read
@@ -66,10 +67,14 @@ None.
 - A text may not say the same clause twice, and a clause has at most 20 quantities and times. Only the
   first problem in each clause is reported, but `cancel_in_text` comes before any other.
 - Two different clauses may contradict each other. The service checks agreement, not sense, except
-  that an instruction's quantities have to suit their action and `until` has to be later than `from`.
+  that an instruction's quantities have to suit their action and some moment has to fit a clause's times.
+- A readback gets `ends_before_start` only if its `until` isn't later than its `from`. Any other times
+  that no moment fits are compared with the instruction's.
+- There's a moment between any two times, so `after 10:00 before 10:00:00.001` is accepted.
 - If one clock time in a clause names its day, all of them have to.
 - A clock time with no day that's at odds with its clause, as in `from 23:00 until 01:00`, is refused
-  for that, and not for having passed, since it probably means another day.
+  for that, and not for having passed, since it probably means another day. An end that has passed
+  and names its day, or is written with `T+`, gets `time_has_passed` even if it's before its start.
 - Only a duration can be written in parts. A quantity with no `by`, `to` or other lead-in is refused if
   it could be more of the one before it, even after a comma: a smaller unit of the same kind, as in
   `to 45 deg 30 arcmin`, or an `m` after hours or days, since the `30 m` of `1 h 30 m` may mean

@@ -171,6 +171,12 @@ synonyms) may have passed, since a window may be open already, and then a clock 
 day, as in `from 08:00 today`. Readbacks, and clauses that aren't being amended, aren't refused for
 this.
 
+**Some moment has to fit all of a clause's times,** or the post, amendment or change gets 422 with
+`ends_before_start`. `At`, `by`, `from` and `not before` include their own moment, while `after`,
+`before` and `until` don't, and the same goes for their synonyms. So for a night, write `after 23:00
+today before 03:00 tomorrow`. A saved clause that breaks this rule can still be read back, amended or
+cancelled.
+
 **Prefer a clock time or `T+` to `in`.** `In 30 min` counts from each sender's own minute. An operator
 who repeats it five minutes late would act five minutes late, so their readback differs.
 
@@ -222,6 +228,7 @@ is only tested.
 - After an amendment or a change, nobody has confirmed a clause that it touched. The other clauses are
   unchanged, and keep their confirmations.
 - A clause that's posted, amended or added has no time before the current minute, other than a start.
+  Some moment fits all of its times.
 
 *Saved data, for every route.* These are also checked on every write.
 - Only a director of the mission posts, amends, cancels or adds clauses, or changes its crew or
@@ -277,7 +284,9 @@ tested, and so is the promise that an empty list means everyone has agreed.
 - That a text is cut into words and clauses at the right places.
 - That the parser finds no clause in just those texts that are blank or have only courtesies.
 - That a clause is refused for an unsuited quantity, for one that could be part of another, or for
-  times that don't make sense together.
+  naming the day of only some of its clock times.
+- That times which a moment fits aren't refused with `ends_before_start`, and that a saved clause whose
+  times none fits can still be read back and changed.
 - That a readback, or a start that names its day, isn't refused for a time that has passed.
 - That a good change is accepted, and which refusal a bad one gets. The check for two clauses that say
   the same is proved right, but that a change goes through it is only tested.

@@ -21,8 +21,8 @@
 //   accuracy.stet.
 // - A number, a conversion or a time is wrong or rounded: the claims in units.stet, quantities.stet
 //   and times.stet.
-// - A director posts a time that has passed: the `proved require`s on `Instruction.new`,
-//   `amend` and `apply`.
+// - A director posts a time that has passed, or times that no moment fits: the `proved require`s on
+//   `Instruction.new`, `amend` and `apply`.
 // - An alias doesn't find its spacecraft, or two spacecraft share one: the claims in fleet.stet.
 // - A word is skipped: the claims on `words.split_clauses` and `parser.parse`, and
 //   `grammar.no_unknown_word_is_read`.

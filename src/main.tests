@@ -1,5 +1,5 @@
 // These tests run the real server on a simulated network, disk and clock.
-import json
+import json { Json }
 import tasks
 import server/access_test { Customer }
 import server/request_search
@@ -7,10 +7,12 @@ import server/scenarios {
   Reply, TestClient, anonymous, as_user, checkpoint, count_writes_containing, kill, move_clock,
   power_loss, run_command, send_sigterm, start, wait,
 }
+import server/private_rows { Private }
 import server/two_worlds
 import server/verbs { Verbs }
 import ./samples
 import ./changes
+import ./instruction { Draft, Instruction, Person }
 
 const join_code = "polar-night-shift-42"
 
@@ -246,12 +248,12 @@ test "another operator can't tell that Ann has read back" with scenarios {
 
 // The search tries each word of every reply in every input, and GET /vocabulary has too many for it
 // to finish. That route reads no saved data.
-fn serve_data_routes(has_unchecked_join: Bool = false) -> u8 {
+fn serve_data_routes(has_unchecked_routes: Bool = false) -> u8 {
   code = accounts.read_join_code()
   with saved_state.Store = database.open(), settings.Given = settings.give(code) {
     http.serve("127.0.0.1", 8090, http.Config {}, sign_in, http.coded_errors, router => {
       add_data_routes(edit router)
-      if has_unchecked_join { add_unchecked_join(edit router) }
+      if has_unchecked_routes { add_unchecked_routes(edit router) }
     }, store: database.upkeep())
   }
 
@@ -1569,26 +1571,76 @@ fn join_unchecked(_: http.Anyone<http.NoLimit>, request: http.Request) -> http.R
   members.sign_up_by_name(request, database)
 }
 
-fn add_unchecked_join(edit router: http.Router<Text>) {
+// It may also have clauses whose times no moment fits. This route posts one, by reading the text as
+// a readback.
+fn post_unchecked(
+  caller: http.SignedIn<Text>,
+  request: http.Request,
+  mission: Str,
+  new: Unchecked,
+) -> http.Response {
+  database.write(request, caller, (state, tx) => {
+    dana = access.director_for(state, tx, mission).person()
+    ann = tx.members.by_name("ann") else panic("Ann has joined")
+    drafts = samples.statements(new.text).map(each => Draft(each, new.text, dana.name, tx.now))
+    told = Instruction(dana, tx.now, [Person { id: ann.id, name: ann.name }], drafts)
+    id = tx.new_id()
+    state.instructions.insert((mission, id), Private(mission, told))
+    http.text(201, id)
+  })
+}
+
+data Unchecked is Json { text: Text }
+
+fn add_unchecked_routes(edit router: http.Router<Text>) {
   router.with(members.slow, group => group.write("POST /unchecked-join", join_unchecked))
+  router.write("POST /missions/:mission/unchecked", post_unchecked)
+}
+
+fn with_unchecked_routes(scenario: fn()) {
+  scenarios.run(
+    () => serve_data_routes(has_unchecked_routes: true) catch _ { 1 },
+    settings: ["JOIN_CODE={join_code}"],
+    scenario,
+  )
 }
 
 test "a founder who is named by an email address can be dismissed" with scenarios {
-  scenarios.run(
-    () => serve_data_routes(has_unchecked_join: true) catch _ { 1 },
-    settings: ["JOIN_CODE={join_code}"],
-    () => {
-      fay = as_user("fay").with_login(join("fay@example.org", "/unchecked-join"))
-      dana = sign_up("dana")
-      path = "/missions/{fay.post("/missions", `{"name":"Polar"}`).text_at("id")}"
-      expect fay.put("{path}/crew/dana", `{"role":"director"}`).status() == 200
-      expect dana.delete("{path}/crew/fay@example.org").status() == 204
-      expect fay.get(path).status() == 404
+  with_unchecked_routes(() => {
+    fay = as_user("fay").with_login(join("fay@example.org", "/unchecked-join"))
+    dana = sign_up("dana")
+    path = "/missions/{fay.post("/missions", `{"name":"Polar"}`).text_at("id")}"
+    expect fay.put("{path}/crew/dana", `{"role":"director"}`).status() == 200
+    expect dana.delete("{path}/crew/fay@example.org").status() == 204
+    expect fay.get(path).status() == 404
 
-      // Nobody has checked that the address is hers, so it doesn't get her onto a crew.
-      expect dana.put("{path}/crew/fay@example.org", `{"role":"operator"}`).status() == 404
-    },
-  )
+    // Nobody has checked that the address is hers, so it doesn't get her onto a crew.
+    expect dana.put("{path}/crew/fay@example.org", `{"role":"operator"}`).status() == 404
+  })
+}
+
+test "a saved clause whose times no moment fits can be read back, amended or cancelled"
+    with scenarios {
+  is_amended = each(false, true)
+  with_unchecked_routes(() => {
+    crew = mission_with_cygnus()
+    empty = "{silence} after 23:00 before 03:00"
+    text = "{empty}; reboot Borealis"
+    id = crew.dana.post("{crew.path}/unchecked", json.object().put("text", text).finish()).body
+    path = "{crew.path}/instructions/{id}"
+    power_loss()
+    start([])
+
+    expect verdict(read_back(crew.ann, path, text)) == "agreed"
+    expect amend(crew.dana, path, 2, "image Cygnus").status() == 200
+    if is_amended {
+      expect amend(crew.dana, path, 1, silence).status() == 200
+      expect verdict(read_back(crew.ann, path, "{silence}; image Cygnus")) == "agreed"
+    } else {
+      expect change(crew.dana, path, `{"cancel":[1]}`).status() == 200
+      expect verdict(read_back(crew.ann, path, "cancel {empty}; image Cygnus")) == "agreed"
+    }
+  })
 }
 
 test "a role in one mission counts for nothing in another" with scenarios {

@@ -194,6 +194,7 @@ fn parse_clause(take clause: Words, context: Context) -> Statement? {
 
   // In a readback, these are reported as differences from the instruction.
   if context.is_instruction {
+    times.check_some_moment_fits(details)
     times.check_days_named(written_times, context.anchors)
     check_quantities_suit(action, details)
   }

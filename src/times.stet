@@ -194,6 +194,36 @@ pub fn check_together(times: [WrittenTime]) {
   }
 }
 
+// Refuses a director's clause if one of its times ends before another starts.
+pub fn check_some_moment_fits(details: [Detail]) {
+  claim if succeeds { grammar.have_moment(details) }
+
+  start = details.filter_map(earliest).max() else i128.min_value()
+  if details.first_where(each => latest(each) is some(end) and end < start) is some(ended) {
+    fail Problem { reason: :ends_before_start, span: ended.span }
+  }
+
+  prove every detail in details { grammar.allows(detail, grammar.Instant { halves: start }) }
+}
+
+// These two return the first and last moments that a time allows, if it sets such a limit. They're
+// in halves of a millisecond, so that "after" and "before" can leave out just their own moment.
+fn earliest(detail: Detail) -> i128? {
+  match detail.aspect {
+    :time(:at | :from | :not_before) => 2 * detail.value
+    :time(:after) => 2 * detail.value + 1
+    else => none
+  }
+}
+
+fn latest(detail: Detail) -> i128? {
+  match detail.aspect {
+    :time(:at | :by) => 2 * detail.value
+    :time(:before | :until) => 2 * detail.value - 1
+    else => none
+  }
+}
+
 // Refuses a time that's surely before the current minute. A window may be open already, so its
 // start is let through.
 pub fn check_not_passed(times: [WrittenTime], anchors: Anchors) {

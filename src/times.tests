@@ -118,7 +118,7 @@ test "only a start or a readback may give a time before this minute, however it'
 }
 
 test "a time that has passed is found among others" {
-  for other in ["from 08:00 today", "from 10:00 today", "by T+1 h", "5 m/s"] {
+  for other in ["from 08:00 today", "from 10:00 today", "after 10:00 today", "by T+1 h", "5 m/s"] {
     expect refusals("burn Aurora {other} until 2026-03-01T14:00Z")
       == "time_has_passed: until 2026-03-01T14:00Z"
     expect refusals("slew Aurora; burn Aurora until T+1 min, {other}")
@@ -127,6 +127,7 @@ test "a time that has passed is found among others" {
 
   // These most likely mean tomorrow, so they're refused for leaving out their day.
   expect refusals("burn Aurora from 23:00 until 01:00") == "ends_before_start: until 01:00"
+  expect refusals("burn Aurora before 01:00 after 23:00") == "ends_before_start: before 01:00"
   expect refusals("burn Aurora tomorrow from 06:00 until 08:00") == "day_needed: until 08:00"
 }
 
@@ -165,6 +166,11 @@ test "a director's times are refused just if no moment fits them, and a readback
       hours.get(:from) is some(from) and hours.get(:until) is some(until) and until <= from
     expect problems(text).cut(':').0 == if is_backward { "ends_before_start" } else { "" }
   }
+}
+
+test "a window may be as short as times can tell" {
+  expect refusals("burn Aurora after 10:00 before 10:00:00.001") == ""
+  expect refusals("burn Aurora from 10:00:00.001 by 10:00") == "ends_before_start: by 10:00"
 }
 
 test "after midnight, yesterday's tomorrow is today" {

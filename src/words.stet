@@ -21,7 +21,7 @@ pub table Reason    | advice: Str {
   bad_time          | "Write a time as 14:00, 14:00 tomorrow, 2027-03-01T14:00Z, in 20 min or T+20 min."
   too_precise       | "`in` takes whole minutes, and `T+` takes whole milliseconds."
   day_needed        | "Another time in this clause names its day, so this one has to."
-  ends_before_start | "`until` has to be later than `from`."
+  ends_before_start | "No moment fits all of this clause's times. Check their order, and name their days if they run past midnight."
   time_has_passed   | "This time has passed. Check its date and hour, and name its day if it has none. `T+` counts from the first posting."
   repeated_detail   | "The clause has already given this."
   too_many_details  | "A clause may have at most 20 quantities and times."
