@@ -783,6 +783,26 @@ test "cancelled clauses count towards the 50, and can all be read back at once" 
   })
 }
 
+test "a clause in the part of a readback that wasn't read isn't called missing" with scenarios {
+  with_server(() => {
+    crew = mission_with_cygnus()
+    numbers = List.filled_by(26, at => at + 1)
+    slews = numbers.map(number => "slew Aurora by {number} deg")
+    path = crew.posted(slews.join("; "))
+    lines = numbers.map(number => "{number}. {slews[number - 1]}")
+    cut_short = read_back(crew.ann, path, lines.join("\n"))
+    expect standing(cut_short) == "unrecognized {json.encode(numbers)}"
+    expect not crew.dana.get(path).json_at("recipients.0.readback.findings").contains(`"missing"`)
+
+    // Each line's number has a finding too.
+    expect cut_short.int_at("readback.findings.size") == 27
+    expect cut_short.text_at("readback.findings.26.about") == "too_many_clauses"
+    expect cut_short.text_at("readback.findings.26.advice").contains("rest of the text wasn't read")
+
+    expect verdict(read_back(crew.ann, path, slews[..25].join("\n"))) == "incomplete, 26 clause"
+  })
+}
+
 test "cancelled clauses count towards the 8,000 bytes, at their text's size" with scenarios {
   with_server(() => {
     crew = mission_with_cygnus()
