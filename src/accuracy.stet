@@ -136,6 +136,7 @@ pub spec fn is_true(finding: Finding, clauses: [Statement], due: [Int], readback
     (none, :unrecognized(problem)) => readback.problems.has(problem)
     (some(at), :missing(:clause, _)) => clauses.get(at) is some(told)
       and due.has(at)
+      and not readback.is_cut_short()
       and is_unsaid(told, readback.statements)
       and calls_missing(finding, at, told)
     else => any heard in readback.statements {

@@ -120,6 +120,15 @@ test "a clause that's left out, added or not understood doesn't pass" {
   expect judged("burn Aurora", "roger") == "unrecognized [roger] | 1 clause missing: Aurora: burn"
 }
 
+test "a clause that's said rightly is never called missing, however much comes before it" {
+  filler = each("1", "roger", "reboot Aurora", "roll Borealis by # deg")
+  for count in 0..60 {
+    before = List.filled_by(count, at => filler.replace("#", "{at}")).join("; ")
+    expect not judged("burn Aurora; slew Aurora", "burn Aurora; {before}; slew Aurora")
+      .contains("clause missing")
+  }
+}
+
 test "a clause that isn't due may be left out, but not misstated" {
   expect judged("burn Aurora; slew Borealis", "slew Borealis", [1]) == ""
   expect judged("burn Aurora; slew Borealis", "slew Borealis; burn Aurora", [1]) == ""

@@ -23,6 +23,11 @@ pub fn Reading.has_no_clause(self) -> Bool {
   @statements.is_empty() and @problems.all(problem => problem.reason is :no_clauses)
 }
 
+// Whether the text had so many clauses that the rest of it wasn't read.
+pub fn Reading.is_cut_short(self) -> Bool {
+  @problems.any(problem => problem.reason is :too_many_clauses)
+}
+
 pub fn parse(text: Str, context: Context) -> Reading {
   // Each clause is read in full or reported, and nothing is made up.
   claim every clause in words.split_clauses(text) {
