@@ -17,7 +17,8 @@ None.
 8. I count as confirming a clause only through a passing readback of my own. An instruction's author,
    recipients and time of posting never change, and it never loses or renumbers a clause.
 9. What the director is told about my readback is true, and leaves out no difference in a clause that
-   could be read.
+   could be read. A readback may have 50 clauses. If it has more, what follows the 51st isn't read, and
+   no whole clause is called `missing`.
 10. Nobody becomes a member without the join code, which is never saved, logged or shown.
 11. Once I have agreed, a readback that rightly restates one or more clauses, once each, and says
     nothing else, never takes my agreement away.
@@ -48,7 +49,8 @@ None.
 - Once someone is dismissed or demoted, a retry of any of their earlier writes, in any mission, gets
   409 `already_done` in place of its first reply.
 - Only a recipient's latest readback is kept, with a count of their attempts.
-- A clause that couldn't be read gets an `unrecognized` finding, and if it was due, a `missing` one too.
+- A clause that couldn't be read gets an `unrecognized` finding, and if it was due, a `missing` one too,
+  unless the readback has too many clauses.
 - A readback isn't judged again after an amendment or a change. One that failed keeps its status even if it would
   now pass, and only the instruction's own page marks it `is_outdated`.
 - Any director of the mission may amend, cancel or add a clause. An amended one has to be read back

@@ -180,7 +180,10 @@ cancelled.
 **Prefer a clock time or `T+` to `in`.** `In 30 min` counts from each sender's own minute. An operator
 who repeats it five minutes late would act five minutes late, so their readback differs.
 
-An instruction has up to 8,000 bytes, 50 clauses and 100 recipients, and a readback up to 32,000 bytes.
+An instruction has up to 8,000 bytes, 50 clauses and 100 recipients, and a readback up to 32,000 bytes
+and 50 clauses. A line's number, as in `1. slew Aurora`, counts as a clause. A readback that has more
+fails with `too_many_clauses`. What follows its 51st clause isn't read, so the director isn't told that
+any whole clause is `missing`.
 
 ## What's proved, and what isn't
 
@@ -214,7 +217,7 @@ An instruction has up to 8,000 bytes, 50 clauses and 100 recipients, and a readb
 - A failed readback has a finding for each problem. Each wrong statement is called extra, or is compared
   with a clause and gets a finding for every difference. Each clause that's due and wasn't restated is
   called missing, or is compared with a wrong statement. *Due* means not yet confirmed, or every clause
-  for someone who had agreed.
+  for someone who had agreed. But if the readback has too many clauses, no whole clause is called missing.
 - A wrong statement is compared with the clause that has its spacecraft and action, if that clause wasn't
   also restated rightly, and neither of them has a second such match.
 - A readback that fails confirms nothing. None confirms a clause that it doesn't restate.

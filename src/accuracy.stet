@@ -157,7 +157,7 @@ pub spec fn sets_against(found: [Finding], at: Int, told: Statement, heard: Stat
 }
 
 // Each problem is reported. Each stray is set against a clause or called extra, and each clause
-// that's due and unsaid is set against a stray or called missing.
+// that's due and unsaid is set against a stray or called missing, if the whole text was read.
 pub spec fn are_complete(
   found: [Finding],
   clauses: [Statement],
@@ -176,7 +176,7 @@ pub spec fn are_complete(
       }
     })
     and (every at, told in clauses {
-      if due.has(at) and is_unsaid(told, statements) {
+      if not readback.is_cut_short() and due.has(at) and is_unsaid(told, statements) {
         (any finding in found { calls_missing(finding, at, told) }) or any heard in statements {
           is_stray(heard, clauses) and sets_against(found, at, told, heard)
         }

@@ -62,7 +62,10 @@ pub fn findings(clauses: [Statement], due: [Int], readback: Reading) -> List<Fin
   strays = readback.statements.filter(heard => not clauses.any(told => told.means_same(heard)))
   unsaid = unsaid_clauses(clauses, readback.statements)
   partners = pair_up(clauses, unsaid, due, strays)
-  omitted = unsaid.filter(at => due.has(at) and not partners.has(at))
+
+  // A clause may have been said in the part of the text that wasn't read.
+  is_cut_short = readback.is_cut_short()
+  omitted = unsaid.filter(at => not is_cut_short and due.has(at) and not partners.has(at))
 
   found = readback.problems.map(problem => Finding { clause: none, fault: :unrecognized(problem) })
     + misstatements(clauses, strays, partners)
@@ -93,7 +96,9 @@ pub fn findings(clauses: [Statement], due: [Int], readback: Reading) -> List<Fin
   }
 
   prove every at, told in clauses {
-    if due.has(at) and is_unsaid(told, readback.statements) { omitted.has(at) or partners.has(at) }
+    if not is_cut_short and due.has(at) and is_unsaid(told, readback.statements) {
+      omitted.has(at) or partners.has(at)
+    }
   }
 
   found

@@ -129,6 +129,11 @@ test "a clause that's said rightly is never called missing, however much comes b
   }
 }
 
+test "a readback that's cut short keeps its other findings" {
+  report = judged("burn Aurora 1 m/s; slew Aurora", "burn Aurora{"; 1".repeat(50)}; slew Aurora")
+  expect report.ends_with("; slew Aurora] | 1 speed missing: by 1 m/s")
+}
+
 test "a clause that isn't due may be left out, but not misstated" {
   expect judged("burn Aurora; slew Borealis", "slew Borealis", [1]) == ""
   expect judged("burn Aurora; slew Borealis", "slew Borealis; burn Aurora", [1]) == ""

@@ -27,7 +27,7 @@ pub table Reason    | advice: Str {
   too_many_details  | "A clause may have at most 20 quantities and times."
   repeated_clause   | "An earlier clause says the same."
   no_clauses        | "There has to be at least one clause."
-  too_many_clauses  | "There may be at most 50 clauses."
+  too_many_clauses  | "There may be at most 50 clauses, and a line's number counts as one. After the 51st, the rest of the text wasn't read."
   loose_part        | "If this is one quantity, give it in one unit, such as `min` for minutes. If it's two, put `by` or `to` before the second."
   cancel_in_text    | "Only a readback says `cancel` or `scrub`. To call a clause off, send a change that cancels its number."
 }
