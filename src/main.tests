@@ -124,6 +124,28 @@ test "a director can't post a time that has passed, unless it's a start" with sc
   })
 }
 
+test "a mistyped time after at or by is shown how to write a time" with scenarios {
+  with_server(() => {
+    set_clock("2027-03-02T00:50:00Z")
+    crew = mission_with_cygnus()
+    path = crew.posted("transmit on Aurora at 09:00")
+    for (words, reason) in [
+      ("at 9:00", "bad_time"),
+      ("by 9:00", "bad_time"),
+      ("at 24:00", "bad_time"),
+      ("at 23:50?", "bad_time"),
+      ("at 2027-02-30T10:00Z", "bad_time"),
+      ("At 2,5 GHz", "bad_number"),
+    ] {
+      refused = crew.send("transmit on Aurora {words}")
+      expect refused.status() == 422 and refused.text_at("problems.0.reason") == reason
+      heard = read_back(crew.ann, path, "transmit on Aurora {words}")
+      expect heard.text_at("readback.findings.0.kind") == "unrecognized"
+      expect heard.text_at("readback.findings.0.about") == reason
+    }
+  })
+}
+
 test "an instruction goes to other members of the crew" with scenarios {
   with_server(() => {
     crew = found_mission()
