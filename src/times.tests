@@ -69,6 +69,23 @@ test "a malformed time is refused, and never rounded" {
   expect problems("burn Aurora after {written}") == "bad_time: after {written}"
 }
 
+// Only a time can follow "after", so that shows which words are times.
+test "a word with a colon after at or by is read as a time, or else is a bad time" {
+  lead = each("at", "BY")
+  for head in ["", "-", "x", "T+", "2027-03-02T", "2027-02-30T"] {
+    for hour in ["", "9", "10", "24", "1h", "2,5"] {
+      for rest in ["0", "30", "60", "30:15", ":30", "30z", "30pm", "30?", "30+01:00"] {
+        word = "{head}{hour}:{rest}"
+        is_time = problems("burn Aurora after {word}") == ""
+        for is_instruction in [false, true] {
+          expect problems("burn Aurora {lead} {word}", is_instruction)
+            == if is_time { "" } else { "bad_time: {lead} {word}" }
+        }
+      }
+    }
+  }
+}
+
 test "a clause's times have to make sense together" {
   expect problems("burn Aurora tomorrow from 10:00 until 12:00") == "day_needed: until 12:00"
   expect problems("burn Aurora from 23:00 until 01:00") == "ends_before_start: until 01:00"
