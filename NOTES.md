@@ -81,6 +81,8 @@ None.
   it could be more of the one before it, even after a comma: a smaller unit of the same kind, as in
   `to 45 deg 30 arcmin`, or an `m` after hours or days, since the `30 m` of `1 h 30 m` may mean
   minutes.
+- Straight after `at` or `by`, a word that has a colon and isn't a valid time gets `bad_time`. So do
+  `at T+1:30` and `at 9:`, but the colon of `at 2.2GHz:` or `by: 5 deg` is a pause.
 - `in` takes whole minutes. A number has up to 15 digits before its point and 9 after, and no commas.
 - A spacecraft's name or alias is one word that isn't in the vocabulary, and can't be changed or removed.
 - A `next` belongs to the list that gave it. One from the whole list gets the first page of the

@@ -3,7 +3,7 @@
 import time { Date, TimeOfDay, Timestamp }
 import ./grammar
 import ./quantities
-import ./statement { Detail }
+import ./statement { Detail, Span }
 import ./units { billion }
 import ./vocabulary { Relation, Term }
 import ./words { Problem, Words }
@@ -32,6 +32,7 @@ pub fn parse(edit clause: Words, anchors: Anchors) -> WrittenTime? {
   start = clause.position
   day = parse_day(edit clause, anchors)
   relation = clause.next_term_as(relation_of)
+  if relation is some(:at | :by) { check_not_mistyped(clause, start) }
   if parse_point(edit clause, start, day, anchors) is some((moment, form)) {
     chosen = relation else Relation.at
     detail = Detail {
@@ -51,6 +52,24 @@ pub fn parse(edit clause: Words, anchors: Anchors) -> WrittenTime? {
 
   clause.go_back(start)
   none
+}
+
+// Refuses a next word that has a colon and isn't a time, or it would be taken for a bad number.
+fn check_not_mistyped(clause: Words, start: Size) {
+  claim if fails problem { grammar.points_at(problem.span, clause.items) }
+
+  ahead = clause.items[clause.position..]
+  word = ahead.first() else return
+  if parse_clock(word.typed) is not none or parse_timestamp(word.typed) is not none { return }
+
+  // A colon by itself is a pause.
+  if word.typed.has(':') and word.typed != ":" { fail clause.problem_ahead(start, :bad_time) }
+
+  // "T+1:30" and "9:" have each been split in two.
+  if ahead.get(1) is some(rest) and rest.span.start == word.span.end and rest.typed.has(':') {
+    span = Span { start: clause.items[start].span.start, end: rest.span.end }
+    fail Problem { reason: :bad_time, span }
+  }
 }
 
 fn relation_of(term: Term) -> Relation? {

@@ -86,6 +86,15 @@ test "a word with a colon after at or by is read as a time, or else is a bad tim
   }
 }
 
+test "a colon that ends a word is a pause, unless it cuts a time short" {
+  expect problems("burn Aurora at 9: 30") == "bad_time: at 9:"
+  expect problems("at 9:30: burn Aurora") == "bad_time: at 9:30"
+  expect problems("slew Aurora by: 5 deg") == "bad_number: by:"
+  for lead in ["at 09:30", "at 2027-03-02T09:30Z", "at T+5min", "at 2.2GHz", "by 5 W"] {
+    expect problems("{lead}: transmit Aurora") == ""
+  }
+}
+
 test "a clause's times have to make sense together" {
   expect problems("burn Aurora tomorrow from 10:00 until 12:00") == "day_needed: until 12:00"
   expect problems("burn Aurora from 23:00 until 01:00") == "ends_before_start: until 01:00"
