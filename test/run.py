@@ -101,6 +101,10 @@ try:
     assert read_back(ann, ";".join(reversed(told)).ljust(32000), "passing")["status"] == "agreed"
     call("PUT", path + "/clauses/50", dana, {"text": "reboot S999"}, "amendment")
     assert read_back(ann, "S999 restart")["status"] == "agreed"
+    assert refusal("POST", path + "/readbacks", ann, {"text": "i;" * 16000}) == (422, "unrecognized")
+    cut_short = read_back(ann, "1;" * 16000, "too many clauses")
+    assert {finding["kind"] for finding in cut_short["readback"]["findings"]} == {"unrecognized"}
+    assert len(cut_short["unconfirmed_clauses"]) == 50
 
     # The largest changes: a full body of texts, every clause reworded, added or cancelled.
     def change(path, body, label):
