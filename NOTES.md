@@ -1,7 +1,10 @@
 # Notes
 
 ## Open questions
-None.
+- **Should `ends_before_start` also come first when the end has passed and names its day?** It doesn't.
+  The ticket asks for the order that `from` and `until` have, and there such an end, or one that's written
+  with `T+`, gets `time_has_passed`, so that a wrong year is called what it is. So at 00:50, "after 23:00
+  before 00:30" gets `ends_before_start`, and with `today` on both times it gets `time_has_passed`.
 
 ## Rules that must always hold
 1. My readback passes only if every spacecraft, quantity, time and prohibition matches under the
@@ -75,8 +78,7 @@ None.
 - There's a moment between any two times, so `after 10:00 before 10:00:00.001` is accepted.
 - If one clock time in a clause names its day, all of them have to.
 - A clock time with no day that's at odds with its clause, as in `from 23:00 until 01:00`, is refused
-  for that, and not for having passed, since it probably means another day. An end that has passed
-  and names its day, or is written with `T+`, gets `time_has_passed` even if it's before its start.
+  for that, and not for having passed, since it probably means another day.
 - Only a duration can be written in parts. A quantity with no `by`, `to` or other lead-in is refused if
   it could be more of the one before it, even after a comma: a smaller unit of the same kind, as in
   `to 45 deg 30 arcmin`, or an `m` after hours or days, since the `30 m` of `1 h 30 m` may mean

@@ -70,7 +70,7 @@ The last reply gives Ann the status `differs`, with this finding. Its offsets co
 | `POST /missions/:m/instructions` | a director | `{text, recipients}` |
 | `GET /missions/:m/instructions` | its crew | Summaries, newest first. With `outstanding=true`, just those that are outstanding |
 | `GET /missions/:m/instructions/:id` | a director or recipient | The clauses, and each recipient's status and latest readback |
-| `POST …/:id/readbacks` | a recipient | `{text}`. It's saved with 201 whether it passes or not, so look at `status`. One exception is below |
+| `POST …/:id/readbacks` | a recipient | `{text}`. It's saved with 201 whether it passes or not, so look at `status`. Once you've agreed, one with no clause gets 422 |
 | `PUT …/:id/clauses/:number` | a director | `{text}`, which replaces that one clause |
 | `POST …/:id/changes` | a director | Any of `{cancel, amend, add}`, which are made in one step |
 
@@ -217,7 +217,8 @@ any whole clause is `missing`.
 - A failed readback has a finding for each problem. Each wrong statement is called extra, or is compared
   with a clause and gets a finding for every difference. Each clause that's due and wasn't restated is
   called missing, or is compared with a wrong statement. *Due* means not yet confirmed, or every clause
-  for someone who had agreed. But if the readback has too many clauses, no whole clause is called missing.
+  for someone who had agreed. But a readback that gets `too_many_clauses` has no whole clause called
+  missing.
 - A wrong statement is compared with the clause that has its spacecraft and action, if that clause wasn't
   also restated rightly, and neither of them has a second such match.
 - A readback that fails confirms nothing. None confirms a clause that it doesn't restate.
