@@ -46,23 +46,17 @@ fn gather_crew(prefix: Str) -> Crew {
 }
 
 fn Crew.register_fleet(self) {
-  @register([`{"name":"Aurora","aliases":["AU-1"]}`, `{"name":"Borealis"}`])
+  @register([
+    `{"name":"Aurora","aliases":["AU-1"]}`,
+    `{"name":"Borealis","aliases":["BO-2","Bee"]}`,
+    `{"name":"Cygnus"}`,
+  ])
 }
 
 fn Crew.register(self, fleet: [Str]) {
   for spacecraft in fleet {
     expect @dana.post("{@path}/spacecraft", spacecraft).status() == 201
   }
-}
-
-fn mission_with_cygnus() -> Crew {
-  crew = gather_crew("")
-  crew.register([
-    `{"name":"Aurora"}`,
-    `{"name":"Cygnus"}`,
-    `{"name":"Borealis","aliases":["BO-2","Bee"]}`,
-  ])
-  crew
 }
 
 fn Crew.send(self, text: Str, recipients: List<Text> = ["ann", "bo"]) -> Reply {
@@ -111,7 +105,7 @@ fn passed_time(reply: Reply) -> Text {
 
 test "a director can't post a time that has passed, unless it's a start" with scenarios {
   with_server(() => {
-    crew = mission_with_cygnus()
+    crew = found_mission()
     set_clock("2027-03-01T09:00:40Z")
     last_year = crew.send("burn Aurora 1 m/s at 2026-03-01T14:00Z")
     expect passed_time(last_year) == "at 2026-03-01T14:00Z"
@@ -127,7 +121,7 @@ test "a director can't post a time that has passed, unless it's a start" with sc
 test "a mistyped time after at or by is shown how to write a time" with scenarios {
   with_server(() => {
     set_clock("2027-03-02T00:50:00Z")
-    crew = mission_with_cygnus()
+    crew = found_mission()
     path = crew.posted("transmit on Aurora at 09:00")
     for (words, reason) in [
       ("at 9:00", "bad_time"),
@@ -229,7 +223,7 @@ fn Crew.enlist(self, name: Str) -> TestClient {
 
 test "only its recipients see or answer an instruction, however many they are" with scenarios {
   with_server(() => {
-    crew = mission_with_cygnus()
+    crew = found_mission()
     names: List<Text> = ["ann", "bob", "cat", "dov", "eli"]
     operators = [crew.ann] + names[1..].map(name => crew.enlist(name))
 
@@ -270,7 +264,7 @@ test "another operator can't tell that Ann has read back" with scenarios {
 
 // The search tries each word of every reply in every input, and GET /vocabulary has too many for it
 // to finish. That route reads no saved data.
-fn serve_data_routes(has_unchecked_routes: Bool = false) -> u8 {
+fn serve_data_routes(has_unchecked_routes: Bool) -> u8 {
   code = accounts.read_join_code()
   with saved_state.Store = database.open(), settings.Given = settings.give(code) {
     http.serve("127.0.0.1", 8090, http.Config {}, sign_in, http.coded_errors, router => {
@@ -282,9 +276,9 @@ fn serve_data_routes(has_unchecked_routes: Bool = false) -> u8 {
   0
 }
 
-fn without_glossary(scenario: fn()) {
+fn with_data_routes(has_unchecked_routes: Bool = false, scenario: fn()) {
   scenarios.run(
-    () => serve_data_routes() catch _ { 1 },
+    () => serve_data_routes(has_unchecked_routes) catch _ { 1 },
     settings: ["JOIN_CODE={join_code}"],
     scenario,
   )
@@ -293,17 +287,21 @@ fn without_glossary(scenario: fn()) {
 test "no request tells another operator or a stranger that Ann has read back" with scenarios {
   set_time_limit(5m)
   (text, has_bo_agreed) = (each(plan, "burn Aurora"), each(false, true))
-  two_worlds.run(without_glossary, worlds => {
-    crew = found_mission()
-    path = crew.posted(plan)
-    if has_bo_agreed { _ = read_back(crew.bo, path, plan) }
-    outsiders = [crew.bo, sign_up("cy")]
+  two_worlds.run(
+    scenario => with_data_routes(scenario),
+    worlds => {
+      crew = found_mission()
+      path = crew.posted(plan)
+      if has_bo_agreed { _ = read_back(crew.bo, path, plan) }
+      outsiders = [crew.bo, sign_up("cy")]
 
-    // The search would otherwise make its logins out of a sign-up, and vary the join code in them.
-    expect anonymous().post("/login", "name=dana&password=dana+password", :form).status() == 200
-    _ = worlds.secretly(owner: crew.ann, outsiders, () => read_back(crew.ann, path, text))
-    worlds.also_get(["{crew.path}/instructions?outstanding=true"])
-  })
+      // The search would otherwise make its logins out of a sign-up, and vary the join code in
+      // them.
+      expect anonymous().post("/login", "name=dana&password=dana+password", :form).status() == 200
+      _ = worlds.secretly(owner: crew.ann, outsiders, () => read_back(crew.ann, path, text))
+      worlds.also_get(["{crew.path}/instructions?outstanding=true"])
+    },
+  )
 }
 
 test "a relative time that's repeated later is a later time" with scenarios {
@@ -383,7 +381,7 @@ test "amending a clause has everyone read that clause back again" with scenarios
 
 test "sending a right readback twice keeps the agreement, and a wrong one costs it" with scenarios {
   with_server(() => {
-    crew = mission_with_cygnus()
+    crew = found_mission()
     path = crew.posted("burn Aurora 1 m/s; reboot Cygnus", ["ann"])
     expect read_back(crew.ann, path, "burn Aurora 1 m/s; reboot Cygnus").text_at("status")
       == "agreed"
@@ -404,7 +402,7 @@ test "sending a right readback twice keeps the agreement, and a wrong one costs 
 
 test "dropping a confirmed clause's quantity makes that clause due again" with scenarios {
   with_server(() => {
-    crew = mission_with_cygnus()
+    crew = found_mission()
     path = crew.posted("burn Aurora 1 m/s; reboot Cygnus", ["ann"])
     expect read_back(crew.ann, path, "burn Aurora 1 m/s; reboot Cygnus").text_at("status")
       == "agreed"
@@ -471,7 +469,7 @@ fn Crew.amended_for_ann(self) -> Text {
 
 test "a slip that can't be read makes every clause due, even after a crash" with scenarios {
   with_server(() => {
-    crew = mission_with_cygnus()
+    crew = found_mission()
     path = crew.amended_for_ann()
     slip = read_back(crew.ann, path, "burn Aurora 50 mph; image Cygnus")
     expect standing(slip) == "unrecognized [1,2]" and slip.int_at("readback.findings.size") == 1
@@ -489,7 +487,7 @@ test "a slip that can't be read makes every clause due, even after a crash" with
 test "a slip in the amended clause makes every clause due, but a gap or a roger doesn't"
     with scenarios {
   with_server(() => {
-    crew = mission_with_cygnus()
+    crew = found_mission()
     slip = read_back(crew.ann, crew.amended_for_ann(), "image Borealis")
     expect verdict(slip) == "differs, 2 spacecraft" and standing(slip) == "differs [1,2]"
 
@@ -507,7 +505,7 @@ test "a slip in the amended clause makes every clause due, but a gap or a roger 
 
 test "saying a confirmed clause both rightly and wrongly makes every clause due" with scenarios {
   with_server(() => {
-    crew = mission_with_cygnus()
+    crew = found_mission()
     path = crew.posted(burn_and_reboot)
     expect change(crew.dana, path, `{"cancel":[1]}`).status() == 200
     expect verdict(read_back(crew.ann, path, "scrub burn Aurora 1 m/s; reboot Cygnus")) == "agreed"
@@ -520,7 +518,7 @@ test "saying a confirmed clause both rightly and wrongly makes every clause due"
 
 test "a slip that's set against another clause makes every clause due" with scenarios {
   with_server(() => {
-    crew = mission_with_cygnus()
+    crew = found_mission()
     path = crew.agreed("burn Aurora 1 m/s at 10:00; burn Cygnus 2 m/s at 11:00; reboot Cygnus")
     expect amend(crew.dana, path, 3, "image Cygnus").status() == 200
     expect standing(read_back(crew.ann, path, "burn Cygnus 1 m/s at 10:00; image Cygnus"))
@@ -532,7 +530,7 @@ test "a slip that's set against another clause makes every clause due" with scen
 
 test "a roger from someone who has agreed is refused, and costs them nothing" with scenarios {
   with_server(() => {
-    crew = mission_with_cygnus()
+    crew = found_mission()
     path = crew.posted("reboot Cygnus", ["ann"])
     early = read_back(crew.ann, path, "roger")
     expect early.status() == 201 and standing(early) == "unrecognized [1]"
@@ -555,7 +553,7 @@ test "a roger from someone who has agreed is refused, and costs them nothing" wi
 
 test "a roger that races a passing readback never undoes it" with scenarios {
   with_server(() => {
-    crew = mission_with_cygnus()
+    crew = found_mission()
     path = crew.posted("reboot Cygnus")
     replies = simulate(
       only: [],
@@ -571,7 +569,7 @@ test "a roger that races a passing readback never undoes it" with scenarios {
 
 test "a cancelled clause keeps its words, and everyone has to read it back" with scenarios {
   with_server(() => {
-    crew = mission_with_cygnus()
+    crew = found_mission()
     path = crew.agreed(burn_and_reboot)
     before = crew.dana.get(path)
     wait(10m)
@@ -605,7 +603,7 @@ test "a cancelled clause keeps its words, and everyone has to read it back" with
 
 test "a readback has to say just which clauses are cancelled" with scenarios {
   with_server(() => {
-    crew = mission_with_cygnus()
+    crew = found_mission()
     path = crew.agreed(burn_and_reboot)
     expect change(crew.dana, path, `{"cancel":[1]}`).status() == 200
     expect verdict(read_back(crew.ann, path, "Aurora, scrub burn 100 cm/s")) == "agreed"
@@ -632,7 +630,7 @@ test "a readback has to say just which clauses are cancelled" with scenarios {
 
 test "a cancelled clause can't be changed again, or said by another" with scenarios {
   with_server(() => {
-    crew = mission_with_cygnus()
+    crew = found_mission()
     path = crew.agreed(burn_and_reboot)
     expect change(crew.dana, path, `{"cancel":[1]}`).status() == 200
     before = crew.dana.get(path).body
@@ -654,7 +652,7 @@ test "a cancelled clause can't be changed again, or said by another" with scenar
 
 test "a change that's refused changes nothing" with scenarios {
   with_server(() => {
-    crew = mission_with_cygnus()
+    crew = found_mission()
     path = crew.agreed(burn_and_reboot)
     before = crew.dana.get(path).body
     for (body, expected) in [
@@ -698,7 +696,7 @@ test "a change that's refused changes nothing" with scenarios {
 
 test "each problem in a change says which text it's in" with scenarios {
   with_server(() => {
-    crew = mission_with_cygnus()
+    crew = found_mission()
     path = crew.agreed(burn_and_reboot)
     vega = change(crew.dana, path, `{"cancel":[1],"amend":[{"clause":2,"text":"reboot Vega"}]}`)
     expect vega.int_at("problems.size") == 1 and vega.int_at("problems.0.clause") == 2
@@ -722,7 +720,7 @@ test "each problem in a change says which text it's in" with scenarios {
 
 test "one change may swap two clauses" with scenarios {
   with_server(() => {
-    crew = mission_with_cygnus()
+    crew = found_mission()
     path = crew.agreed(burn_and_reboot)
     reply = change(
       crew.dana,
@@ -738,7 +736,7 @@ test "one change may swap two clauses" with scenarios {
 
 test "one change cancels, amends and adds, and a later one calls the rest off" with scenarios {
   with_server(() => {
-    crew = mission_with_cygnus()
+    crew = found_mission()
     path = crew.agreed(
       "burn Aurora 1 m/s at T+30 min; do not transmit on Aurora for 10 min; reboot Cygnus"
     )
@@ -775,7 +773,7 @@ test "one change cancels, amends and adds, and a later one calls the rest off" w
 
 test "added clauses are numbered on, and outdate earlier readbacks" with scenarios {
   with_server(() => {
-    crew = mission_with_cygnus()
+    crew = found_mission()
     path = crew.agreed(burn_and_reboot)
     expect change(crew.dana, path, `{"add":"roll Bee. yaw Bee"}`).status() == 200
     page = crew.dana.get(path)
@@ -788,7 +786,7 @@ test "added clauses are numbered on, and outdate earlier readbacks" with scenari
 
 test "cancelled clauses count towards the 50, and can all be read back at once" with scenarios {
   with_server(() => {
-    crew = mission_with_cygnus()
+    crew = found_mission()
     numbers = List.filled_by(50, at => at + 1)
     slews = numbers.map(number => "slew Aurora by {number} deg")
     path = crew.posted(slews[..49].join("; "))
@@ -807,7 +805,7 @@ test "cancelled clauses count towards the 50, and can all be read back at once" 
 
 test "a clause in the part of a readback that wasn't read isn't called missing" with scenarios {
   with_server(() => {
-    crew = mission_with_cygnus()
+    crew = found_mission()
     numbers = List.filled_by(26, at => at + 1)
     slews = numbers.map(number => "slew Aurora by {number} deg")
     path = crew.posted(slews.join("; "))
@@ -827,7 +825,7 @@ test "a clause in the part of a readback that wasn't read isn't called missing" 
 
 test "cancelled clauses count towards the 8,000 bytes, at their text's size" with scenarios {
   with_server(() => {
-    crew = mission_with_cygnus()
+    crew = found_mission()
     path = crew.posted("burn Aurora; slew{" ".repeat(7_971)}Aurora")
     expect refusal(change(crew.dana, path, `{"cancel":[2],"add":"roll  Bee"}`)) == "409 conflict"
     expect change(crew.dana, path, `{"add":"roll Bee"}`).status() == 200
@@ -942,7 +940,7 @@ fn Model.speak(
 test "the director's board agrees with a plain model" (steps: Steps) with scenarios {
   set_time_limit(2m)
   with_server(() => {
-    crew = mission_with_cygnus()
+    crew = found_mission()
     path = crew.posted("{orders[0]} 1 m/s; {orders[1]} 1 m/s")
     var model = Model {}
     for step in steps {
@@ -1030,7 +1028,7 @@ fn Crew.post_three(self) -> (Text, Text, Text) {
 
 test "the outstanding list leaves out what's agreed, and has the same summaries" with scenarios {
   with_server(() => {
-    crew = mission_with_cygnus()
+    crew = found_mission()
     (_, b, c) = crew.post_three()
     for client in [crew.dana, crew.bo] {
       expect crew.outstanding(client) == [c, b]
@@ -1051,7 +1049,7 @@ test "the outstanding list leaves out what's agreed, and has the same summaries"
 
 test "`outstanding` is true, false or left out" with scenarios {
   with_server(() => {
-    crew = mission_with_cygnus()
+    crew = found_mission()
     (a, b, c) = crew.post_three()
     path = "{crew.path}/instructions"
     expect crew.paths_on(crew.dana.get(path)) == [c, b, a]
@@ -1073,7 +1071,7 @@ test "`outstanding` is true, false or left out" with scenarios {
 
 test "a cancellation or a failed readback makes an instruction outstanding again" with scenarios {
   with_server(() => {
-    crew = mission_with_cygnus()
+    crew = found_mission()
     (a, b, c) = crew.post_three()
     for client in [crew.ann, crew.bo] {
       _ = read_back(client, b, "reboot Cygnus")
@@ -1105,7 +1103,7 @@ test "a cancellation or a failed readback makes an instruction outstanding again
 
 test "outstanding pages are full, and `next` works after its page is agreed" with scenarios {
   with_server(() => {
-    crew = mission_with_cygnus()
+    crew = found_mission()
     paths = List.filled_by(120, _ => crew.posted("reboot Aurora", ["ann"]))
     for path in paths { _ = read_back(crew.ann, path, "reboot Aurora") }
     for number in [1, 2, 3, 60, 120] { _ = amend(crew.dana, paths[number - 1], 1, "reboot Cygnus") }
@@ -1137,7 +1135,7 @@ fn Crew.page_after(self, client: TestClient, page: Reply) -> Reply {
 
 test "a dismissed recipient keeps an instruction outstanding" with scenarios {
   with_server(() => {
-    crew = mission_with_cygnus()
+    crew = found_mission()
     path = crew.posted("reboot Aurora", ["bo"])
     expect crew.dana.delete("{crew.path}/crew/bo").status() == 204
     expect crew.outstanding(crew.dana) == [path]
@@ -1149,7 +1147,7 @@ test "a dismissed recipient keeps an instruction outstanding" with scenarios {
 
 test "the outstanding list follows the caller's mission and present role" with scenarios {
   with_server(() => {
-    crew = mission_with_cygnus()
+    crew = found_mission()
     (_, b, c) = crew.post_three()
     for_ann = crew.posted("roll Aurora", ["ann"])
 
@@ -1184,7 +1182,7 @@ test "the outstanding list follows the caller's mission and present role" with s
 test "an outstanding list that races the last readback and a change shows one moment"
     with scenarios {
   with_server(() => {
-    crew = mission_with_cygnus()
+    crew = found_mission()
     path = crew.agreed(burn_and_reboot)
     replies = simulate(only: [], () => tasks.map_index(3, i => match i {
       0 => read_back(crew.bo, path, burn_and_reboot)
@@ -1204,7 +1202,7 @@ test "an outstanding list that races the last readback and a change shows one mo
 
 test "whatever fails, the outstanding lists agree with the board" with scenarios {
   with_server(() => {
-    crew = mission_with_cygnus()
+    crew = found_mission()
     path = crew.agreed(burn_and_reboot)
     _ = simulate(() => read_back(crew.bo, path, burn_and_reboot))
     owed = [path].filter(_ => crew.dana.get(path).text_at("recipients.1.status") != "agreed")
@@ -1234,7 +1232,7 @@ test "an amendment that's refused changes nothing" with scenarios {
 
 test "a time that has passed stops only the amendment that gives it" with scenarios {
   with_server(() => {
-    crew = mission_with_cygnus()
+    crew = found_mission()
     path = crew.posted("burn Aurora 1 m/s at T+5 min; reboot Cygnus", ["ann"])
     move_clock(1h)
     expect read_back(crew.ann, path, "reboot Cygnus; burn Aurora 1 m/s at 09:05").text_at("status")
@@ -1254,7 +1252,7 @@ const silence = "do not transmit on Aurora"
 test "a director can't post, amend or add a clause whose times no moment fits" with scenarios {
   with_server(() => {
     set_clock("2027-03-02T00:50:00Z")
-    crew = mission_with_cygnus()
+    crew = found_mission()
     path = crew.agreed("reboot Cygnus")
     for window in [
       "after 23:00 before 03:00",
@@ -1289,7 +1287,7 @@ test "a window that has a moment is accepted, and differs if it's read back swap
     with scenarios {
   with_server(() => {
     set_clock("2027-03-02T00:50:00Z")
-    crew = mission_with_cygnus()
+    crew = found_mission()
     for window in [
       "after 23:00 today before 03:00 tomorrow",
       "not before 23:00 by 23:00",
@@ -1360,7 +1358,7 @@ fn keyed_write(crew: Crew, first: Str, second: Str, i: Int) -> Reply {
 
 test "a retried change gets its first reply, and outlasts a crash" with scenarios {
   with_server(() => {
-    crew = mission_with_cygnus()
+    crew = found_mission()
     path = crew.posted("reboot Cygnus")
     (dana, body) =
       (crew.dana.with_header("idempotency-key", "a"), `{"cancel":[1],"add":"reboot Borealis"}`)
@@ -1386,7 +1384,7 @@ const replanned = `["cancel Aurora: burn by 1 m/s","Cygnus: roll","Borealis: yaw
 
 test "whatever fails, a change is made whole or not at all, and only once" with scenarios {
   with_server(() => {
-    crew = mission_with_cygnus()
+    crew = found_mission()
     path = crew.agreed(burn_and_reboot)
     dana = crew.dana.with_header("idempotency-key", "a")
     reply = simulate(() => change(dana, path, replan))
@@ -1401,7 +1399,7 @@ test "whatever fails, a change is made whole or not at all, and only once" with 
 
 test "nobody who races a change sees or agrees to part of it" with scenarios {
   with_server(() => {
-    crew = mission_with_cygnus()
+    crew = found_mission()
     path = crew.posted(burn_and_reboot)
     replies = simulate(only: [], () => tasks.map_index(5, i => match i {
       0 | 1 => change(crew.dana, path, replan)
@@ -1467,13 +1465,17 @@ test "a director manages the crew, and only the crew sees the mission" with scen
   })
 }
 
-fn join(name: Str, path: Str = "/join", code: Str? = join_code) -> Reply {
+fn credentials(name: Str, code: Str? = none) -> Text {
   var body = json.object().put("name", name).put("password", "a long password")
   if code is some(sent) { body = body.put("code", sent) }
-  anonymous().post(path, body.finish())
+  body.finish()
 }
 
-fn log_in(name: Str) -> Reply { join(name, "/login", code: none) }
+fn join(name: Str, code: Str? = join_code) -> Reply {
+  anonymous().post("/join", credentials(name, code))
+}
+
+fn log_in(name: Str) -> Reply { anonymous().post("/login", credentials(name)) }
 
 fn is_bad_code(reply: Reply) -> Bool {
   reply.status() == 403 and reply.text_at("error") == "bad_code"
@@ -1535,7 +1537,7 @@ test "a request without the code is refused for that, whatever else is wrong" wi
     }
 
     expect is_bad_code(anonymous().post("/join", "name=fay&password=fay+password&code=", :form))
-    expect is_bad_code(join("fay", "/join?code={join_code}", code: none))
+    expect is_bad_code(anonymous().post("/join?code={join_code}", credentials("fay")))
     expect log_in("fay").status() == 401
   })
 }
@@ -1639,17 +1641,10 @@ fn add_unchecked_routes(edit router: http.Router<Text>) {
   router.write("POST /missions/:mission/unchecked", post_unchecked)
 }
 
-fn with_unchecked_routes(scenario: fn()) {
-  scenarios.run(
-    () => serve_data_routes(has_unchecked_routes: true) catch _ { 1 },
-    settings: ["JOIN_CODE={join_code}"],
-    scenario,
-  )
-}
-
 test "a founder who is named by an email address can be dismissed" with scenarios {
-  with_unchecked_routes(() => {
-    fay = as_user("fay").with_login(join("fay@example.org", "/unchecked-join"))
+  with_data_routes(has_unchecked_routes: true, () => {
+    joined = anonymous().post("/unchecked-join", credentials("fay@example.org"))
+    fay = as_user("fay").with_login(joined)
     dana = sign_up("dana")
     path = "/missions/{fay.post("/missions", `{"name":"Polar"}`).text_at("id")}"
     expect fay.put("{path}/crew/dana", `{"role":"director"}`).status() == 200
@@ -1664,8 +1659,8 @@ test "a founder who is named by an email address can be dismissed" with scenario
 test "a saved clause whose times no moment fits can be read back, amended or cancelled"
     with scenarios {
   is_amended = each(false, true)
-  with_unchecked_routes(() => {
-    crew = mission_with_cygnus()
+  with_data_routes(has_unchecked_routes: true, () => {
+    crew = found_mission()
     empty = "{silence} after 23:00 before 03:00"
     text = "{empty}; reboot Borealis"
     id = crew.dana.post("{crew.path}/unchecked", json.object().put("text", text).finish()).body
@@ -1708,13 +1703,13 @@ test "a name stands for one spacecraft, and nothing else" with scenarios {
     expect dana.post("{path}/spacecraft", `{"name":"Cirrus","aliases":["never"]}`).status() == 400
     expect ann.post("{path}/spacecraft", `{"name":"Cirrus"}`).status() == 403
     expect ann.get(path).json_at("spacecraft")
-      == `[{"name":"Aurora","aliases":["AU-1"]},{"name":"Borealis","aliases":[]}]`
+      == `[{"name":"Aurora","aliases":["AU-1"]},{"name":"Borealis","aliases":["BO-2","Bee"]},{"name":"Cygnus","aliases":[]}]`
   })
 }
 
 test "a second alias finds its spacecraft, and can't be taken" with scenarios {
   with_server(() => {
-    crew = mission_with_cygnus()
+    crew = found_mission()
     path = crew.posted("reboot Borealis", ["ann"])
     expect read_back(crew.ann, path, "reboot Bee").text_at("status") == "agreed"
     taken = crew.dana.post("{crew.path}/spacecraft", `{"name":"Bee"}`)
