@@ -13,62 +13,10 @@ import server/verbs { Verbs }
 import ./samples
 import ./changes
 import ./instruction { Draft, Instruction, Person }
-
-const join_code = "polar-night-shift-42"
-
-fn with_server(scenario: fn()) {
-  scenarios.run(main, settings: ["JOIN_CODE={join_code}"], scenario)
-}
-
-fn sign_up(name: Str) -> TestClient {
-  form = "name={name}&password={name}+password&code={join_code}"
-  as_user(name).with_login(anonymous().post("/join", form, :form))
-}
-
-// A mission that Dana directs, with Ann and Bo as its operators.
-data Crew { path: Text, dana: TestClient, ann: TestClient, bo: TestClient }
-
-fn found_mission() -> Crew {
-  crew = gather_crew("")
-  crew.register_fleet()
-  crew
-}
-
-fn gather_crew(prefix: Str) -> Crew {
-  dana = sign_up("{prefix}dana")
-  path = "/missions/{dana.post("/missions", json.object().put("name", "{prefix}Polar").finish()).text_at("id")}"
-  crew = Crew { path, dana, ann: sign_up("{prefix}ann"), bo: sign_up("{prefix}bo") }
-  for name in ["ann", "bo"] {
-    expect dana.put("{path}/crew/{prefix}{name}", `{"role":"operator"}`).status() == 200
-  }
-
-  crew
-}
-
-fn Crew.register_fleet(self) {
-  @register([
-    `{"name":"Aurora","aliases":["AU-1"]}`,
-    `{"name":"Borealis","aliases":["BO-2","Bee"]}`,
-    `{"name":"Cygnus"}`,
-  ])
-}
-
-fn Crew.register(self, fleet: [Str]) {
-  for spacecraft in fleet {
-    expect @dana.post("{@path}/spacecraft", spacecraft).status() == 201
-  }
-}
-
-fn Crew.send(self, text: Str, recipients: List<Text> = ["ann", "bo"]) -> Reply {
-  @dana.post(
-    "{@path}/instructions",
-    json.object().put("text", text).put("recipients", recipients).finish(),
-  )
-}
-
-// Returns the new instruction's path.
-fn Crew.posted(self, text: Str, recipients: List<Text> = ["ann", "bo"]) -> Text {
-  "{@path}/instructions/{@send(text, recipients).text_at("id")}"
+import ./scenes/helpers {
+  amend, burn_and_reboot, change, credentials, Crew, found_mission, gather_crew, join, join_code,
+  log_in, passed_time, plan, read_back, refusal, set_clock, sign_up, silence, standing, verdict,
+  with_data_routes, with_server,
 }
 
 test "an instruction is shown in standard words, to its recipients alone" with scenarios {
@@ -94,13 +42,6 @@ test "an instruction that isn't wholly understood is refused" with scenarios {
     expect crew.send("").text_at("problems.0.reason") == "no_clauses"
     expect crew.send("burn Aurora at 08:00").text_at("problems.0.reason") == "time_has_passed"
   })
-}
-
-// The words that a director's text was refused for, which have to be a time that has passed.
-fn passed_time(reply: Reply) -> Text {
-  expect reply.status() == 422 and reply.int_at("problems.size") == 1
-  expect reply.text_at("problems.0.reason") == "time_has_passed"
-  reply.text_at("problems.0.at.words")
 }
 
 test "a director can't post a time that has passed, unless it's a start" with scenarios {
@@ -152,12 +93,6 @@ test "an instruction goes to other members of the crew" with scenarios {
     expect crew.send("burn Aurora", []).status() == 400
   })
 }
-
-fn read_back(client: TestClient, path: Str, text: Str) -> Reply {
-  client.post("{path}/readbacks", json.object().put("text", text).finish())
-}
-
-const plan = "burn Aurora 2.5 m/s at 14:00; do not transmit Borealis for 10 min"
 
 test "the director sees who agreed, who left something out, and where a version differs"
     with scenarios {
@@ -215,12 +150,6 @@ test "only a recipient reads back, and other operators don't see it" with scenar
   })
 }
 
-fn Crew.enlist(self, name: Str) -> TestClient {
-  operator = sign_up(name)
-  expect @dana.put("{@path}/crew/{name}", `{"role":"operator"}`).status() == 200
-  operator
-}
-
 test "only its recipients see or answer an instruction, however many they are" with scenarios {
   with_server(() => {
     crew = found_mission()
@@ -264,7 +193,7 @@ test "another operator can't tell that Ann has read back" with scenarios {
 
 // The search tries each word of every reply in every input, and GET /vocabulary has too many for it
 // to finish. That route reads no saved data.
-fn serve_data_routes(has_unchecked_routes: Bool) -> u8 {
+pub fn serve_data_routes(has_unchecked_routes: Bool) -> u8 {
   code = accounts.read_join_code()
   with saved_state.Store = database.open(), settings.Given = settings.give(code) {
     http.serve("127.0.0.1", 8090, http.Config {}, sign_in, http.coded_errors, router => {
@@ -274,14 +203,6 @@ fn serve_data_routes(has_unchecked_routes: Bool) -> u8 {
   }
 
   0
-}
-
-fn with_data_routes(has_unchecked_routes: Bool = false, scenario: fn()) {
-  scenarios.run(
-    () => serve_data_routes(has_unchecked_routes) catch _ { 1 },
-    settings: ["JOIN_CODE={join_code}"],
-    scenario,
-  )
 }
 
 test "no request tells another operator or a stranger that Ann has read back" with scenarios {
@@ -350,10 +271,6 @@ test "a director lists every instruction, and an operator their own, newest firs
     expect second.json_at("instructions.0.recipients") == `[{"name":"bo","status":"agreed"}]`
     expect second.int_at("instructions.size") == 1 and second.json_at("next") == "null"
   })
-}
-
-fn amend(client: TestClient, path: Str, number: Int, text: Str) -> Reply {
-  client.put("{path}/clauses/{number}", json.object().put("text", text).finish())
 }
 
 test "amending a clause has everyone read that clause back again" with scenarios {
@@ -427,37 +344,6 @@ test "copies of a readback that arrive together all pass" with scenarios {
     expect crew.dana.get(path).int_at("recipients.0.readback.attempt") == 4
   })
 }
-
-fn change(client: TestClient, path: Str, body: Str) -> Reply { client.post("{path}/changes", body) }
-
-// A recipient's status, and the clauses that they owe.
-fn standing(reply: Reply, at: Str = "") -> Text {
-  "{reply.text_at("{at}status")} {reply.json_at("{at}unconfirmed_clauses")}"
-}
-
-fn Crew.standing_of_ann(self, path: Str) -> Text { standing(@dana.get(path), "recipients.0.") }
-
-// A readback's status, and the clause and subject of each finding.
-fn verdict(reply: Reply) -> Text {
-  var text = reply.text_at("status")
-  for at in 0..reply.int_at("readback.findings.size") {
-    finding = "readback.findings.{at}"
-    text.add(", {reply.int_at("{finding}.clause")} {reply.text_at("{finding}.about")}")
-  }
-
-  text
-}
-
-fn refusal(reply: Reply) -> Text { "{reply.status()} {reply.text_at("error")}" }
-
-// Posts an instruction that Ann agrees to, and returns its path.
-fn Crew.agreed(self, text: Str) -> Text {
-  path = @posted(text)
-  expect read_back(@ann, path, text).text_at("status") == "agreed"
-  path
-}
-
-const burn_and_reboot = "burn Aurora 1 m/s; reboot Cygnus"
 
 // Ann agrees to the burn and the reboot, and Dana then amends the reboot to "image Cygnus".
 fn Crew.amended_for_ann(self) -> Text {
@@ -994,30 +880,6 @@ test "the director's board agrees with a plain model" (steps: Steps) with scenar
   })
 }
 
-// The paths of the instructions on a page of a list.
-fn Crew.paths_on(self, page: Reply) -> List<Text> {
-  List.filled_by(
-    page.int_at("instructions.size"),
-    at => "{@path}/instructions/{page.text_at("instructions.{at}.id")}",
-  )
-}
-
-fn Crew.outstanding_page(self, client: TestClient, paging: Str = "") -> Reply {
-  client.get("{@path}/instructions?outstanding=true{paging}")
-}
-
-// The whole of a list that fits on one page.
-fn Crew.outstanding(self, client: TestClient) -> List<Text> {
-  page = @outstanding_page(client)
-  expect page.json_at("next") == "null"
-  @paths_on(page)
-}
-
-// Dana's list, Ann's and Bo's.
-fn Crew.outstanding_lists(self) -> List<List<Text>> {
-  [@dana, @ann, @bo].map(client => @outstanding(client))
-}
-
 // Both have agreed to the first, Ann alone to the second, and Bo has got the third wrong.
 fn Crew.post_three(self) -> (Text, Text, Text) {
   (a, b, c) = (@agreed("reboot Aurora"), @agreed("reboot Cygnus"), @posted("burn Aurora 1 m/s"))
@@ -1129,10 +991,6 @@ test "outstanding pages are full, and `next` works after its page is agreed" wit
   })
 }
 
-fn Crew.page_after(self, client: TestClient, page: Reply) -> Reply {
-  @outstanding_page(client, "&limit=2&from={page.text_at("next")}")
-}
-
 test "a dismissed recipient keeps an instruction outstanding" with scenarios {
   with_server(() => {
     crew = found_mission()
@@ -1242,12 +1100,6 @@ test "a time that has passed stops only the amendment that gives it" with scenar
     expect amend(crew.dana, path, 2, "reboot Borealis").status() == 200
   })
 }
-
-fn set_clock(moment: Str) {
-  move_clock(samples.moment(moment) - Moment.from_ms(checkpoint().at))
-}
-
-const silence = "do not transmit on Aurora"
 
 test "a director can't post, amend or add a clause whose times no moment fits" with scenarios {
   with_server(() => {
@@ -1373,11 +1225,6 @@ test "a retried change gets its first reply, and outlasts a crash" with scenario
   })
 }
 
-// The clauses of the newest instruction.
-fn Crew.listed_clauses(self) -> Text {
-  @dana.get("{@path}/instructions").json_at("instructions.0.clauses")
-}
-
 const replan = `{"cancel":[1],"amend":[{"clause":2,"text":"roll Cygnus"}],"add":"yaw Bee"}`
 const planned = `["Aurora: burn by 1 m/s","Cygnus: reboot"]`
 const replanned = `["cancel Aurora: burn by 1 m/s","Cygnus: roll","Borealis: yaw"]`
@@ -1464,18 +1311,6 @@ test "a director manages the crew, and only the crew sees the mission" with scen
     expect bo.get("/missions").int_at("missions.size") == 0
   })
 }
-
-fn credentials(name: Str, code: Str? = none) -> Text {
-  var body = json.object().put("name", name).put("password", "a long password")
-  if code is some(sent) { body = body.put("code", sent) }
-  body.finish()
-}
-
-fn join(name: Str, code: Str? = join_code) -> Reply {
-  anonymous().post("/join", credentials(name, code))
-}
-
-fn log_in(name: Str) -> Reply { anonymous().post("/login", credentials(name)) }
 
 fn is_bad_code(reply: Reply) -> Bool {
   reply.status() == 403 and reply.text_at("error") == "bad_code"
