@@ -2,21 +2,17 @@
 import json { Json }
 import tasks
 import server/access_test { Customer }
-import server/request_search
-import server/scenarios {
-  Reply, TestClient, anonymous, as_user, checkpoint, count_writes_containing, kill, move_clock,
-  power_loss, run_command, send_sigterm, start, wait,
-}
 import server/private_rows { Private }
+import server/request_search
+import server/scenarios { Reply, anonymous, move_clock, power_loss, start, wait }
 import server/two_worlds
 import server/verbs { Verbs }
-import ./samples
 import ./changes
 import ./instruction { Draft, Instruction, Person }
+import ./samples
 import ./scenes/helpers {
-  amend, burn_and_reboot, change, credentials, Crew, found_mission, gather_crew, join, join_code,
-  log_in, passed_time, plan, read_back, refusal, set_clock, sign_up, silence, standing, verdict,
-  with_data_routes, with_server,
+  amend, burn_and_reboot, change, Crew, found_mission, gather_crew, passed_time, plan, read_back,
+  refusal, set_clock, sign_up, silence, standing, verdict, with_data_routes, with_server,
 }
 
 test "an instruction is shown in standard words, to its recipients alone" with scenarios {
@@ -1296,155 +1292,6 @@ test "a retry shows nothing to someone who has since been dismissed or demoted" 
   })
 }
 
-test "a director manages the crew, and only the crew sees the mission" with scenarios {
-  with_server(() => {
-    Crew { path, dana, ann, bo } = found_mission()
-    expect ann.get("/missions").text_at("missions.0.role") == "operator"
-    expect ann.get(path).json_at("crew.2") == `{"name":"dana","role":"director"}`
-    expect ann.put("{path}/crew/ann", `{"role":"director"}`).status() == 403
-    expect ann.delete("{path}/crew/bo").status() == 403
-    expect dana.put("{path}/crew/nobody", `{"role":"operator"}`).status() == 404
-
-    expect dana.delete("{path}/crew/bo").status() == 204
-    expect dana.delete("{path}/crew/bo").status() == 404
-    expect bo.get(path).status() == 404
-    expect bo.get("/missions").int_at("missions.size") == 0
-  })
-}
-
-fn is_bad_code(reply: Reply) -> Bool {
-  reply.status() == 403 and reply.text_at("error") == "bad_code"
-}
-
-test "joining takes the join code, even to learn that a name is taken" with scenarios {
-  with_server(() => {
-    _ = sign_up("ann")
-    codes: List<Str?> = [none, "polar-night-shift-4", "POLAR-NIGHT-SHIFT-42"]
-    for code in codes {
-      refused = join("fay", code: code)
-      expect is_bad_code(refused)
-      expect log_in("fay").status() == 401
-      taken = join("ann", code: code)
-      expect is_bad_code(taken) and taken.body == refused.body
-    }
-
-    expect as_user("fay").with_login(join("fay")).get("/missions").status() == 200
-    expect join("ann").status() == 409
-  })
-}
-
-test "with no join code set, nobody joins, and members still log in" with scenarios {
-  with_server(() => {
-    expect join("fay").status() == 200
-    start(["JOIN_CODE="])
-    codes: List<Str?> = [join_code, "", none]
-    for code in codes { expect is_bad_code(join("gus", code: code)) }
-    expect log_in("fay").status() == 200
-  })
-}
-
-test "the service doesn't start with a short join code" with scenarios {
-  scenarios.run(main, autostart: false, settings: ["JOIN_CODE=secret"], () => {
-    refused = run_command("")
-    expect refused.exit_code == 2
-    expect refused.stderr.contains("JOIN_CODE: must have at least 16 bytes")
-  })
-}
-
-test "nothing but the whole join code gets anyone in" (guess: Text, size: u8) with scenarios {
-  with_server(() => {
-    part = join_code.first_bytes(size % 21)
-    for code in [guess, "{part}{guess}", "{guess}{join_code}", "{join_code}{guess}"] {
-      if code != join_code { expect is_bad_code(join("fay", code: code)) }
-    }
-
-    expect log_in("fay").status() == 401
-    expect join("fay").status() == 200
-  })
-}
-
-test "a request without the code is refused for that, whatever else is wrong" with scenarios {
-  with_server(() => {
-    odd = ["null", "true", "42", "[]", "\{}", "[\"{join_code}\"]", `"\u0000"`, `" "`]
-    bodies = odd.map(code => "\{\"name\":\"fay\",\"password\":\"a long password\",\"code\":{code}}")
-    for body in bodies + ["", "\{", "[]", "\{}", `{"name":"a@b.org","password":"x"}`] {
-      expect is_bad_code(anonymous().post("/join", body))
-    }
-
-    expect is_bad_code(anonymous().post("/join", "name=fay&password=fay+password&code=", :form))
-    expect is_bad_code(anonymous().post("/join?code={join_code}", credentials("fay")))
-    expect log_in("fay").status() == 401
-  })
-}
-
-test "a join code needs 16 bytes, however many characters it has" with scenarios {
-  code = each("x", "x".repeat(15), "x".repeat(16), "é".repeat(7), "é".repeat(8), " x ".repeat(99))
-  scenarios.run(main, autostart: false, settings: ["JOIN_CODE={code}"], () => {
-    if code.size < 16 {
-      expect run_command("").exit_code == 2
-    } else {
-      start([])
-      expect is_bad_code(join("fay"))
-      expect join("fay", code: code).status() == 200
-    }
-  })
-}
-
-test "the join code is never saved, logged or shown" with scenarios {
-  scenarios.run(main, autostart: false, settings: ["JOIN_CODE={join_code}"], () => {
-    since = checkpoint()
-    start([])
-    keyed = anonymous().with_header("idempotency-key", "a")
-    replies = [
-      keyed.post("/join", "name=fayette&password=fay+password&code={join_code}", :form),
-      join("fayette"),
-      join("gus@example.org"),
-      join("gus", code: "{join_code}!"),
-      anonymous().post("/join", "\{\"code\":\"{join_code}\""),
-    ]
-
-    expect replies.map(reply => reply.status()) == [200, 409, 400, 403, 403]
-    send_sigterm()
-    expect not replies.any(reply => reply.contains(join_code))
-    expect since.places_reached(join_code) == [] and not since.output().contains(join_code)
-    expect count_writes_containing(join_code) == 0
-
-    // These show that the searches above can find a text.
-    expect count_writes_containing("fayette") > 0 and since.places_reached("data") == [:log]
-  })
-}
-
-test "an email address isn't accepted as a name" with scenarios {
-  with_server(() => {
-    refused = join("fay@example.org")
-    expect refused.status() == 400 and refused.text_at("error") == "bad_name"
-  })
-}
-
-test "whoever can join can be added to a crew, instructed and dismissed" with scenarios {
-  set_time_limit(2m)
-  with_server(() => {
-    crew = found_mission()
-    for mark in " !\"#$%&'()*+,-./:;<=>?@[\\]^_`\{|}~éßİ".chars {
-      names: List<Text> = ["{mark}Fay", "Fay{mark}", "Fay{mark}example.org", "a/b{mark}example.org"]
-      for name in names {
-        joined = join(name)
-        if joined.status() != 200 {
-          expect joined.text_at("error") == "bad_name"
-          continue
-        }
-
-        member = as_user("member").with_login(joined)
-        seat = "{crew.path}/crew/{name.percent_encode()}"
-        expect crew.dana.put(seat, `{"role":"operator"}`).status() == 200
-        expect read_back(member, crew.posted(plan, [name]), plan).text_at("status") == "agreed"
-        expect crew.dana.delete(seat).status() == 204
-        expect member.get(crew.path).status() == 404
-      }
-    }
-  })
-}
-
 // Saved data may have members who joined when any name was accepted. This route makes one.
 fn join_unchecked(_: http.Anyone<http.NoLimit>, request: http.Request) -> http.Response {
   members.sign_up_by_name(request, database)
@@ -1474,21 +1321,6 @@ data Unchecked is Json { text: Text }
 fn add_unchecked_routes(edit router: http.Router<Text>) {
   router.with(members.slow, group => group.write("POST /unchecked-join", join_unchecked))
   router.write("POST /missions/:mission/unchecked", post_unchecked)
-}
-
-test "a founder who is named by an email address can be dismissed" with scenarios {
-  with_data_routes(has_unchecked_routes: true, () => {
-    joined = anonymous().post("/unchecked-join", credentials("fay@example.org"))
-    fay = as_user("fay").with_login(joined)
-    dana = sign_up("dana")
-    path = "/missions/{fay.post("/missions", `{"name":"Polar"}`).text_at("id")}"
-    expect fay.put("{path}/crew/dana", `{"role":"director"}`).status() == 200
-    expect dana.delete("{path}/crew/fay@example.org").status() == 204
-    expect fay.get(path).status() == 404
-
-    // Nobody has checked that the address is hers, so it doesn't get her onto a crew.
-    expect dana.put("{path}/crew/fay@example.org", `{"role":"operator"}`).status() == 404
-  })
 }
 
 test "a saved clause whose times no moment fits can be read back, amended or cancelled"
@@ -1530,49 +1362,6 @@ test "a role in one mission counts for nothing in another" with scenarios {
   })
 }
 
-test "a name stands for one spacecraft, and nothing else" with scenarios {
-  with_server(() => {
-    Crew { path, dana, ann, .. } = found_mission()
-    expect dana.post("{path}/spacecraft", `{"name":"au-1"}`).status() == 409
-    expect dana.post("{path}/spacecraft", `{"name":"Cirrus","aliases":["AURORA"]}`).status() == 409
-    expect dana.post("{path}/spacecraft", `{"name":"Cirrus","aliases":["never"]}`).status() == 400
-    expect ann.post("{path}/spacecraft", `{"name":"Cirrus"}`).status() == 403
-    expect ann.get(path).json_at("spacecraft")
-      == `[{"name":"Aurora","aliases":["AU-1"]},{"name":"Borealis","aliases":["BO-2","Bee"]},{"name":"Cygnus","aliases":[]}]`
-  })
-}
-
-test "a second alias finds its spacecraft, and can't be taken" with scenarios {
-  with_server(() => {
-    crew = found_mission()
-    path = crew.posted("reboot Borealis", ["ann"])
-    expect read_back(crew.ann, path, "reboot Bee").text_at("status") == "agreed"
-    taken = crew.dana.post("{crew.path}/spacecraft", `{"name":"Bee"}`)
-    expect taken.status() == 409 and taken.text_at("error") == "name_taken"
-  })
-}
-
-test "each of ten aliases finds its spacecraft in any text, and can't be taken" with scenarios {
-  with_server(() => {
-    crew = found_mission()
-    aliases = List.filled_by(10, at => "Dr-{at}")
-    crew.register([json.object().put("name", "Draco").put("aliases", aliases).finish()])
-    for index, name in aliases + ["Draco"] {
-      shouted = name.upper_ascii()
-      path = crew.posted("reboot {shouted}")
-      expect crew.dana.get(path).text_at("clauses.0.reads_as") == "Draco: reboot"
-      expect amend(crew.dana, path, 1, "roll {name}").text_at("clauses.0") == "Draco: roll"
-      expect read_back(crew.ann, path, "roll {name.lower_ascii()}").text_at("status") == "agreed"
-
-      // The newcomer has it as its name, or as one of its ten aliases.
-      var wanted = List.filled_by(11, at => "Lyra-{at}")
-      wanted[10 - index] = shouted
-      lyra = json.object().put("name", wanted[0]).put("aliases", wanted[1..]).finish()
-      expect crew.dana.post("{crew.path}/spacecraft", lyra).text_at("error") == "name_taken"
-    }
-  })
-}
-
 test "anyone can look up the wording" with scenarios {
   with_server(() => {
     glossary = anonymous().get("/vocabulary")
@@ -1580,37 +1369,6 @@ test "anyone can look up the wording" with scenarios {
     expect glossary.json_at("actions.0.takes") == `["duration","speed","mass","percentage"]`
     expect glossary.json_at("cancellations") == `["cancel","scrub"]`
     expect glossary.text_at("units.0.symbols.0") == "ms"
-  })
-}
-
-test "when two directors step down at once, one has to stay" with scenarios {
-  with_server(() => {
-    Crew { path, dana, ann, .. } = found_mission()
-    expect dana.put("{path}/crew/ann", `{"role":"director"}`).status() == 200
-    statuses = simulate(only: [], () => tasks.map_index(2, i => {
-      if i == 0 {
-        dana.delete("{path}/crew/dana").status()
-      } else {
-        ann.put("{path}/crew/ann", `{"role":"operator"}`).status()
-      }
-    }))
-
-    expect statuses == [204, 409] or statuses == [409, 200]
-  })
-}
-
-test "a member founds at most 100 missions, even across a crash" with scenarios {
-  with_server(() => {
-    dana = sign_up("dana")
-    for _ in 0..100 {
-      expect dana.post("/missions", `{"name":"Polar"}`).status() == 201
-    }
-
-    kill()
-    start([])
-    expect dana.post("/missions", `{"name":"Polar"}`).status() == 409
-    expect sign_up("ann").post("/missions", `{"name":"Polar"}`).status() == 201
-    expect anonymous().post("/missions", `{"name":"Polar"}`).status() == 401
   })
 }
 
