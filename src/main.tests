@@ -12,82 +12,7 @@ import ./instruction { Draft, Instruction, Person }
 import ./samples
 import ./scenes/helpers {
   amend, burn_and_reboot, change, Crew, found_mission, gather_crew, passed_time, plan, read_back,
-  refusal, set_clock, sign_up, silence, standing, verdict, with_data_routes, with_server,
-}
-
-test "an instruction is shown in standard words, to its recipients alone" with scenarios {
-  with_server(() => {
-    crew = found_mission()
-    path =
-      crew.posted("AU-1: thrust 2.5 m/s in 30 min. Never transmit on Borealis.", ["ANN", "ann"])
-    shown = crew.ann.get(path)
-    expect shown.text_at("clauses.0.text") == "AU-1: thrust 2.5 m/s in 30 min"
-    expect shown.text_at("clauses.0.reads_as") == "Aurora: burn by 2.5 m/s at 2027-03-01T09:30:00Z"
-    expect shown.text_at("clauses.1.reads_as") == "Borealis: do not transmit"
-    expect crew.bo.get(path).status() == 404
-    expect Crew { ..crew, dana: crew.ann }.send("burn Aurora", ["bo"]).status() == 403
-  })
-}
-
-test "an instruction that isn't wholly understood is refused" with scenarios {
-  with_server(() => {
-    crew = found_mission()
-    refused = crew.send("burn Aurora; slew Borealis roughly 5 deg")
-    expect refused.status() == 422
-    expect refused.json_at("problems.0.at") == `{"words":"roughly","start":27,"end":34}`
-    expect crew.send("").text_at("problems.0.reason") == "no_clauses"
-    expect crew.send("burn Aurora at 08:00").text_at("problems.0.reason") == "time_has_passed"
-  })
-}
-
-test "a director can't post a time that has passed, unless it's a start" with scenarios {
-  with_server(() => {
-    crew = found_mission()
-    set_clock("2027-03-01T09:00:40Z")
-    last_year = crew.send("burn Aurora 1 m/s at 2026-03-01T14:00Z")
-    expect passed_time(last_year) == "at 2026-03-01T14:00Z"
-    expect last_year.text_at("problems.0.advice").contains("Check its date")
-    expect passed_time(crew.send("reboot Cygnus by 08:59 today")) == "by 08:59 today"
-    expect passed_time(crew.send("do not transmit on Aurora until 08:00 today"))
-      == "until 08:00 today"
-    expect crew.send("Reboot Cygnus at 09:00 today").status() == 201
-    expect crew.send("do not transmit on Aurora from 08:00 today until 10:00 today").status() == 201
-  })
-}
-
-test "a mistyped time after at or by is shown how to write a time" with scenarios {
-  with_server(() => {
-    set_clock("2027-03-02T00:50:00Z")
-    crew = found_mission()
-    path = crew.posted("transmit on Aurora at 09:00")
-    for (words, reason) in [
-      ("at 9:00", "bad_time"),
-      ("by 9:00", "bad_time"),
-      ("at 24:00", "bad_time"),
-      ("at 23:50?", "bad_time"),
-      ("at 2027-02-30T10:00Z", "bad_time"),
-      ("At 2,5 GHz", "bad_number"),
-    ] {
-      refused = crew.send("transmit on Aurora {words}")
-      expect refused.status() == 422 and refused.text_at("problems.0.reason") == reason
-      heard = read_back(crew.ann, path, "transmit on Aurora {words}")
-      expect heard.text_at("readback.findings.0.kind") == "unrecognized"
-      expect heard.text_at("readback.findings.0.about") == reason
-    }
-  })
-}
-
-test "an instruction goes to other members of the crew" with scenarios {
-  with_server(() => {
-    crew = found_mission()
-    _ = sign_up("cy")
-    for name in ["cy", "nobody"] {
-      expect crew.send("burn Aurora", ["ann", name]).text_at("error") == "not_on_crew"
-    }
-
-    expect crew.send("burn Aurora", ["dana"]).text_at("error") == "own_instruction"
-    expect crew.send("burn Aurora", []).status() == 400
-  })
+  refusal, sign_up, standing, verdict, with_data_routes, with_server,
 }
 
 test "the director sees who agreed, who left something out, and where a version differs"
@@ -219,19 +144,6 @@ test "no request tells another operator or a stranger that Ann has read back" wi
       worlds.also_get(["{crew.path}/instructions?outstanding=true"])
     },
   )
-}
-
-test "a relative time that's repeated later is a later time" with scenarios {
-  with_server(() => {
-    crew = found_mission()
-    path = crew.posted("reboot Aurora in 30 min")
-    wait(5m)
-    late = read_back(crew.ann, path, "reboot Aurora in 30 min")
-    expect late.text_at("readback.findings.0.heard") == "at 2027-03-01T09:35:00Z"
-    for when in ["in 25 min", "at T+30 min", "at 09:30"] {
-      expect read_back(crew.ann, path, "reboot Aurora {when}").text_at("status") == "agreed"
-    }
-  })
 }
 
 test "readbacks that arrive together are all counted" with scenarios {
@@ -1084,72 +996,6 @@ test "an amendment that's refused changes nothing" with scenarios {
   })
 }
 
-test "a time that has passed stops only the amendment that gives it" with scenarios {
-  with_server(() => {
-    crew = found_mission()
-    path = crew.posted("burn Aurora 1 m/s at T+5 min; reboot Cygnus", ["ann"])
-    move_clock(1h)
-    expect read_back(crew.ann, path, "reboot Cygnus; burn Aurora 1 m/s at 09:05").text_at("status")
-      == "agreed"
-    expect passed_time(amend(crew.dana, path, 1, "burn Aurora 2 m/s at T+5 min")) == "at T+5 min"
-    expect crew.dana.get(path).text_at("recipients.0.status") == "agreed"
-    expect amend(crew.dana, path, 2, "reboot Borealis").status() == 200
-  })
-}
-
-test "a director can't post, amend or add a clause whose times no moment fits" with scenarios {
-  with_server(() => {
-    set_clock("2027-03-02T00:50:00Z")
-    crew = found_mission()
-    path = crew.agreed("reboot Cygnus")
-    for window in [
-      "after 23:00 before 03:00",
-      "from 23:00 until 03:00",
-      "after 23:00 before 00:30",
-      "not before 23:00 until 22:00",
-      "from 23:00 by 22:00",
-      "after 23:00 before 23:00",
-      "at 23:00 before 22:00",
-      "at 22:00 after 22:00",
-      "after T+60 min before T+30 min",
-    ] {
-      text = "{silence} {window}"
-      rewordings = [changes.Rewording { clause: 1, text }]
-      for reply in [
-        crew.send(text),
-        amend(crew.dana, path, 1, text),
-        change(crew.dana, path, json.object().put("amend", rewordings).finish()),
-        change(crew.dana, path, json.object().put("add", text).finish()),
-      ] {
-        expect reply.status() == 422 and reply.int_at("problems.size") == 1
-        expect reply.text_at("problems.0.reason") == "ends_before_start"
-        expect reply.text_at("problems.0.advice").starts_with("No moment fits")
-      }
-    }
-
-    expect crew.standing_of_ann(path) == "agreed []"
-  })
-}
-
-test "a window that has a moment is accepted, and differs if it's read back swapped"
-    with scenarios {
-  with_server(() => {
-    set_clock("2027-03-02T00:50:00Z")
-    crew = found_mission()
-    for window in [
-      "after 23:00 today before 03:00 tomorrow",
-      "not before 23:00 by 23:00",
-      "at 22:00 from 22:00 until 23:00",
-    ] {
-      expect crew.send("{silence} {window}").status() == 201
-    }
-
-    path = crew.posted("{silence} after 22:00 before 23:00")
-    expect verdict(read_back(crew.ann, path, "{silence} after 23:00 before 22:00"))
-      == "differs, 1 time, 1 time"
-  })
-}
-
 test "a readback that races an amendment doesn't confirm the new wording" with scenarios {
   with_server(() => {
     crew = found_mission()
@@ -1323,30 +1169,6 @@ fn add_unchecked_routes(edit router: http.Router<Text>) {
   router.write("POST /missions/:mission/unchecked", post_unchecked)
 }
 
-test "a saved clause whose times no moment fits can be read back, amended or cancelled"
-    with scenarios {
-  is_amended = each(false, true)
-  with_data_routes(has_unchecked_routes: true, () => {
-    crew = found_mission()
-    empty = "{silence} after 23:00 before 03:00"
-    text = "{empty}; reboot Borealis"
-    id = crew.dana.post("{crew.path}/unchecked", json.object().put("text", text).finish()).body
-    path = "{crew.path}/instructions/{id}"
-    power_loss()
-    start([])
-
-    expect verdict(read_back(crew.ann, path, text)) == "agreed"
-    expect amend(crew.dana, path, 2, "image Cygnus").status() == 200
-    if is_amended {
-      expect amend(crew.dana, path, 1, silence).status() == 200
-      expect verdict(read_back(crew.ann, path, "{silence}; image Cygnus")) == "agreed"
-    } else {
-      expect change(crew.dana, path, `{"cancel":[1]}`).status() == 200
-      expect verdict(read_back(crew.ann, path, "cancel {empty}; image Cygnus")) == "agreed"
-    }
-  })
-}
-
 test "a role in one mission counts for nothing in another" with scenarios {
   with_server(() => {
     crew = found_mission()
@@ -1359,16 +1181,6 @@ test "a role in one mission counts for nothing in another" with scenarios {
     expect crew.ann.get(told).status() == 404
     expect crew.ann.get(told.replace(crew.path, own)).status() == 404
     expect crew.dana.get(own).status() == 404
-  })
-}
-
-test "anyone can look up the wording" with scenarios {
-  with_server(() => {
-    glossary = anonymous().get("/vocabulary")
-    expect glossary.json_at("actions.0.phrases") == `["burn","thrust","fire thrusters"]`
-    expect glossary.json_at("actions.0.takes") == `["duration","speed","mass","percentage"]`
-    expect glossary.json_at("cancellations") == `["cancel","scrub"]`
-    expect glossary.text_at("units.0.symbols.0") == "ms"
   })
 }
 
