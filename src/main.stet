@@ -30,16 +30,17 @@
 //   `State.rules`, and the claims on `Instruction.amend` and `apply`.
 // - A clause is lost, or changes after it was cancelled: `State.rules`.
 // - Part of a change is made: the claims on `changes.read` and `Instruction.apply`. It's saved in
-//   one row, and main.tests races it and crashes the server.
+//   one row, and scenes/changes.tests races it and crashes the server.
 // - Someone reads back for another, or an operator directs: `State.rules`.
 // - Someone sees another mission's rows: the claims in access.stet, and the second one below.
 // - Someone who is dismissed or demoted gets a stored reply by retrying: missions.stet withholds
-//   those, and main.tests tries it.
+//   those, and scenes/retries.tests tries it.
 // - An operator learns of another's readback: the proofs in privacy.stet, and a search in
-//   main.tests.
+//   scenes/access.tests.
 // - An outstanding list leaves out an instruction that someone still has to read back: the claims
-//   on `access.outstanding`, and the tests of its pages in main.tests.
-// - An accepted write is lost: each is one change to the store, and main.tests crashes the server.
+//   on `access.outstanding`, and the tests of its pages in scenes/lists.tests.
+// - An accepted write is lost: each is one change to the store, and scenes/retries.tests crashes
+//   the server.
 
 import cores
 import settings
@@ -78,7 +79,7 @@ fn add_routes(edit router: http.Router<Text>) {
   add_data_routes(edit router)
 }
 
-// A route that reads or changes saved data goes here, where main.tests searches it for leaks.
+// A route that reads or changes saved data goes here, to be searched for leaks.
 fn add_data_routes(edit router: http.Router<Text>) {
   accounts.add_routes(edit router)
   missions.add_routes(edit router)

@@ -13,6 +13,7 @@ pub fn with_server(scenario: fn()) {
   scenarios.run(main.main, settings: ["JOIN_CODE={join_code}"], scenario)
 }
 
+// The same without GET /vocabulary. The unchecked routes save what an earlier build could have.
 pub fn with_data_routes(has_unchecked_routes: Bool = false, scenario: fn()) {
   scenarios.run(
     () => main.serve_data_routes(has_unchecked_routes) catch _ { 1 },

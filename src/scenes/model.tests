@@ -1,4 +1,4 @@
-// Sets the server against a plain model of the rules, which shares no code with it.
+// Sets the server against a plain model of the rules. Keep it apart from the code that it checks.
 import json
 import server/scenarios { power_loss, start }
 import ../changes
