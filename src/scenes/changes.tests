@@ -3,8 +3,8 @@ import json
 import tasks
 import server/scenarios { move_clock, power_loss, start, wait }
 import ./helpers {
-  amend, burn_and_reboot, change, found_mission, passed_time, read_back, refusal, standing, verdict,
-  with_server,
+  amend, burn_and_reboot, change, found_mission, only_problem, read_back, refusal, standing,
+  verdict, with_server,
 }
 
 with scenarios
@@ -152,7 +152,8 @@ test "one change cancels, amends and adds, and a later one calls the rest off" {
 
     move_clock(50m)
     late = change(crew.dana, path, `{"cancel":[1],"add":"reboot Borealis at T+5 min"}`)
-    expect passed_time(late) == "at T+5 min" and crew.standing_of_ann(path) == "agreed []"
+    expect only_problem(late) == "time_has_passed: at T+5 min"
+      and crew.standing_of_ann(path) == "agreed []"
     all_off = change(crew.dana, path, `{"cancel":[1,2,4]}`)
     expect all_off.status() == 200 and all_off.json_at("is_cancelled") == "true"
     expect refusal(change(crew.dana, path, `{"add":"reboot Borealis"}`)) == "409 already_cancelled"

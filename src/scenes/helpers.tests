@@ -2,6 +2,7 @@
 // and clock.
 import json
 import server/scenarios { Reply, TestClient, anonymous, as_user, checkpoint, move_clock }
+import ../changes { Rewording }
 import ../main
 import ../samples
 
@@ -124,15 +125,18 @@ pub fn change(client: TestClient, path: Str, body: Str) -> Reply {
   client.post("{path}/changes", body)
 }
 
+pub fn amend_by_change(client: TestClient, path: Str, number: Int, text: Str) -> Reply {
+  change(client, path, json.object().put("amend", [Rewording { clause: number, text }]).finish())
+}
+
 // Reading replies
 
 pub fn refusal(reply: Reply) -> Text { "{reply.status()} {reply.text_at("error")}" }
 
-// The words that a director's text was refused for, which have to be a time that has passed.
-pub fn passed_time(reply: Reply) -> Text {
+// The reason for a 422 that has just one problem, and the words that it points to.
+pub fn only_problem(reply: Reply) -> Text {
   expect reply.status() == 422 and reply.int_at("problems.size") == 1
-  expect reply.text_at("problems.0.reason") == "time_has_passed"
-  reply.text_at("problems.0.at.words")
+  "{reply.text_at("problems.0.reason")}: {reply.text_at("problems.0.at.words")}"
 }
 
 // A readback's status, and the clause and subject of each finding.

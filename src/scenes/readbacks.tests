@@ -228,6 +228,15 @@ test "saying a confirmed clause both rightly and wrongly makes every clause due"
   })
 }
 
+test "saying the amended clause twice makes every clause due" {
+  with_server(() => {
+    crew = found_mission()
+    slip = read_back(crew.ann, crew.amended_for_ann(), "image Cygnus; image Cygnus")
+    expect standing(slip) == "unrecognized [1,2]" and slip.int_at("readback.findings.size") == 1
+    expect slip.text_at("readback.findings.0.about") == "repeated_clause"
+  })
+}
+
 test "a slip that's set against another clause makes every clause due" {
   with_server(() => {
     crew = found_mission()

@@ -1,10 +1,9 @@
 // The times in instructions and readbacks. src/times.tests has the rest of their wording.
 import json
 import server/scenarios { move_clock, power_loss, start, wait }
-import ../changes
 import ./helpers {
-  amend, change, found_mission, passed_time, read_back, set_clock, silence, verdict,
-  with_data_routes, with_server,
+  amend, amend_by_change, change, found_mission, only_problem, read_back, set_clock, silence,
+  verdict, with_data_routes, with_server,
 }
 
 with scenarios
@@ -49,11 +48,12 @@ test "a director can't post a time that has passed, unless it's a start" {
     crew = found_mission()
     set_clock("2027-03-01T09:00:40Z")
     last_year = crew.send("burn Aurora 1 m/s at 2026-03-01T14:00Z")
-    expect passed_time(last_year) == "at 2026-03-01T14:00Z"
+    expect only_problem(last_year) == "time_has_passed: at 2026-03-01T14:00Z"
     expect last_year.text_at("problems.0.advice").contains("Check its date")
-    expect passed_time(crew.send("reboot Cygnus by 08:59 today")) == "by 08:59 today"
-    expect passed_time(crew.send("do not transmit on Aurora until 08:00 today"))
-      == "until 08:00 today"
+    expect only_problem(crew.send("reboot Cygnus by 08:59 today"))
+      == "time_has_passed: by 08:59 today"
+    expect only_problem(crew.send("do not transmit on Aurora until 08:00 today"))
+      == "time_has_passed: until 08:00 today"
     expect crew.send("Reboot Cygnus at 09:00 today").status() == 201
     expect crew.send("do not transmit on Aurora from 08:00 today until 10:00 today").status() == 201
   })
@@ -66,7 +66,8 @@ test "a time that has passed stops only the amendment that gives it" {
     move_clock(1h)
     expect read_back(crew.ann, path, "reboot Cygnus; burn Aurora 1 m/s at 09:05").text_at("status")
       == "agreed"
-    expect passed_time(amend(crew.dana, path, 1, "burn Aurora 2 m/s at T+5 min")) == "at T+5 min"
+    expect only_problem(amend(crew.dana, path, 1, "burn Aurora 2 m/s at T+5 min"))
+      == "time_has_passed: at T+5 min"
     expect crew.dana.get(path).text_at("recipients.0.status") == "agreed"
     expect amend(crew.dana, path, 2, "reboot Borealis").status() == 200
   })
@@ -89,11 +90,10 @@ test "a director can't post, amend or add a clause whose times no moment fits" {
       "after T+60 min before T+30 min",
     ] {
       text = "{silence} {window}"
-      rewordings = [changes.Rewording { clause: 1, text }]
       for reply in [
         crew.send(text),
         amend(crew.dana, path, 1, text),
-        change(crew.dana, path, json.object().put("amend", rewordings).finish()),
+        amend_by_change(crew.dana, path, 1, text),
         change(crew.dana, path, json.object().put("add", text).finish()),
       ] {
         expect reply.status() == 422 and reply.int_at("problems.size") == 1
@@ -103,6 +103,25 @@ test "a director can't post, amend or add a clause whose times no moment fits" {
     }
 
     expect crew.standing_of_ann(path) == "agreed []"
+  })
+}
+
+test "a clause with several faults gets the first refusal that applies" {
+  with_server(() => {
+    set_clock("2027-03-02T00:50:00Z")
+    crew = found_mission()
+    for (times, expected) in [
+      ("After 23:00 today before 00:30 today", "time_has_passed: before 00:30 today"),
+      ("After 23:00 today before 00:30", "day_needed: before 00:30"),
+      ("After 23:00 before 00:30", "ends_before_start: before 00:30"),
+      ("At 00:30", "time_has_passed: At 00:30"),
+      ("At 23:00", "unsuited_quantity: 5 kW"),
+      ("From T+1:30", "bad_number: From T+1:30"),
+      ("in 1:30", "bad_number: in 1:30"),
+      ("9:00", "bad_number: 9:00"),
+    ] {
+      expect only_problem(crew.send("burn Aurora 5 kW {times}", ["ann"])) == expected
+    }
   })
 }
 
