@@ -4,8 +4,8 @@ import json { Json }
 import ./compare
 import ./instruction { Cancellation, Change, Draft, Edit, Instruction }
 import ./parser { Context, Reading }
+import ./refusals { BadText, BadWording }
 import ./state { InstructionText }
-import ./words { Problem }
 
 // Clauses are numbered from 1 here.
 pub data NewChange is Json {
@@ -15,10 +15,6 @@ pub data NewChange is Json {
 }
 
 pub data Rewording is Json { clause: Int, text: InstructionText }
-
-// Why a change's texts were refused.
-pub type BadWording = unrecognized(List<BadText>) | not_one_clause(Rewording)
-pub data BadText { clause: Int?, text: Text, problems: List<Problem> }
 
 // Fails with the first refusal that applies.
 pub fn read(new: NewChange, told: Instruction, context: Context, author: Str) -> Change {

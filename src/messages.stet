@@ -6,15 +6,15 @@ import server/private_rows { Private }
 import server/saved_state { Tx }
 import server/verbs { Verbs }
 import ./access { Viewer }
-import ./changes { BadWording, NewChange }
+import ./changes { NewChange }
 import ./fleet
 import ./instruction { Draft, Instruction, Person }
 import ./missions { Paging }
 import ./parser { Context }
+import ./refusals { BadWording }
 import ./state { database, InstructionText, Readback, ReadbackText, State }
 import ./times { Anchors }
 import ./views { InstructionView, Summary }
-import ./words { Problem }
 
 pub fn add_routes(edit router: http.Router<Text>) {
   router.write("POST /missions/:mission/instructions", post)
@@ -25,11 +25,22 @@ pub fn add_routes(edit router: http.Router<Text>) {
   router.write("POST /missions/:mission/instructions/:id/changes", change)
 }
 
+// Like `database.write`, but `f` may also fail with BadWording, which gets its own reply.
+fn write(
+  request: Request,
+  caller: SignedIn<Text>,
+  f: saved_state.Edit<State, Response, BadWording>,
+) -> Response {
+  database.write(request, caller, (state, tx) => {
+    f(edit state, edit tx) catch BadWording(bad) { bad.reply() }
+  })
+}
+
 type Names = List<Text> where 1 <= it.size <= 100
 data NewInstruction is Json { text: InstructionText, recipients: Names }
 
 fn post(caller: SignedIn<Text>, request: Request, mission: Str, new: NewInstruction) -> Response {
-  database.write(request, caller, (state, tx) => {
+  write(request, caller, (state, tx) => {
     // What's posted is all that the director's text says, and all of that was understood.
     claim before Instruction.new(_, _, _, posted) {
       last parser.parse(text, _) returned parsed
@@ -42,7 +53,7 @@ fn post(caller: SignedIn<Text>, request: Request, mission: Str, new: NewInstruct
     recipients = find_recipients(state, tx, director, new.recipients)
     anchors = Anchors { sent_at: tx.now, posted_at: tx.now }
     reading = parser.parse(new.text, context(state, director, anchors, is_instruction: true))
-    if not reading.problems.is_empty() { return views.refusal(reading.problems, new.text) }
+    if not reading.problems.is_empty() { fail refusals.unrecognized(new.text, reading.problems) }
 
     drafts = reading.statements.map(each => Draft(each, new.text, director.person().name, tx.now))
     told = Instruction(director.person(), tx.now, recipients, drafts)
@@ -140,19 +151,12 @@ fn read_back(
   id: Str,
   new: NewReadback,
 ) -> Response {
-  database.write(request, caller, (state, tx) => {
+  write(request, caller, (state, tx) => {
     viewer = access.writer_for(state, tx, mission)
-    {
-      (told, said) = save_readback(edit state, viewer, id, new.text, tx.now)
-      http.json_of(201, views.recipient(told, viewer.person(), said))
-    } catch NothingSaid(bad) {
-      views.refusal(bad.problems, new.text)
-    }
+    (told, said) = save_readback(edit state, viewer, id, new.text, tx.now)
+    http.json_of(201, views.recipient(told, viewer.person(), said))
   })
 }
-
-// Someone who has agreed sent a text with no clause, such as "roger".
-pub data NothingSaid { problems: List<Problem> }
 
 // Judges and saves the viewer's readback. Returns it, with the instruction as it now stands.
 pub fn save_readback(
@@ -166,8 +170,10 @@ pub fn save_readback(
   var told = access.instruction_to_read_back(state, viewer, id)
   anchors = Anchors { sent_at: now, posted_at: told.posted_at }
   reading = parser.parse(text, context(state, viewer, anchors, is_instruction: false))
+
+  // A bare "roger" can't pass, and mustn't cost someone their agreement, so it isn't saved.
   if told.has_agreed(person.id) and reading.has_no_clause() {
-    fail NothingSaid { problems: reading.problems }
+    fail refusals.unrecognized(text, reading.problems)
   }
 
   findings = told.read_back(person.id, reading)
@@ -188,7 +194,7 @@ fn amend(
   number: Int,
   new: Amendment,
 ) -> Response {
-  database.write(request, caller, (state, tx) => {
+  write(request, caller, (state, tx) => {
     // The clause that was asked for gets all that the director's text says.
     claim before Instruction.amend(_, position, wording) {
       last parser.parse(text, _) returned parsed
@@ -205,7 +211,7 @@ fn amend(
 
     anchors = Anchors { sent_at: tx.now, posted_at: told.posted_at }
     reading = parser.parse(new.text, context(state, director, anchors, is_instruction: true))
-    if not reading.problems.is_empty() { return views.refusal(reading.problems, new.text) }
+    if not reading.problems.is_empty() { fail refusals.unrecognized(new.text, reading.problems) }
     [statement] = reading.statements
       else fail error.new(422, "An amendment is one clause.", code: "not_one_clause")
 
@@ -232,7 +238,7 @@ fn change(
   id: Str,
   new: NewChange,
 ) -> Response {
-  database.write(request, caller, (state, tx) => {
+  write(request, caller, (state, tx) => {
     // What's applied is what was read from the request, as a director's text that's sent now.
     claim before Instruction.apply(_, applied) {
       last changes.read(asked, _, used, _) returned made
@@ -246,10 +252,7 @@ fn change(
     var told = access.instruction(state, director, id)
     anchors = Anchors { sent_at: tx.now, posted_at: told.posted_at }
     directing = context(state, director, anchors, is_instruction: true)
-    wanted = changes.read(new, told, directing, director.person().name) catch BadWording(bad) {
-      return views.change_refusal(bad)
-    }
-
+    wanted = changes.read(new, told, directing, director.person().name)
     told.apply(wanted)
     changes.check_no_repeats(told)
     state.instructions.put((mission, id), Private(mission, told))

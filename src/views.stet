@@ -1,8 +1,6 @@
 // What clients are sent about an instruction. Clauses are numbered from 1 here.
 import json { Json }
-import server/http { Response }
 import ./access { Board }
-import ./changes { BadText, BadWording, Rewording }
 import ./compare { Finding }
 import ./instruction { Instruction, Person, Status }
 import ./state { Readback }
@@ -163,43 +161,8 @@ fn finding(found: Finding, text: Str) -> FindingView {
 }
 
 // Some words of a text, and where they are in it.
-data Quote is Json { words: Text, start: Size, end: Size }
+pub data Quote is Json { words: Text, start: Size, end: Size }
 
-fn quote(span: Span, text: Str) -> Quote {
+pub fn quote(span: Span, text: Str) -> Quote {
   Quote { words: span.of(text), start: span.start, end: span.end }
-}
-
-data ProblemView is Json { clause: Int?, reason: Text, advice: Text, at: Quote }
-data Refusal is Json { error: Text, message: Text, problems: List<ProblemView> }
-
-// The reply to a text that's refused for its wording.
-pub fn refusal(problems: [Problem], text: Str) -> Response {
-  unrecognized([BadText { clause: none, text, problems }])
-}
-
-pub fn change_refusal(bad: BadWording) -> Response {
-  match bad {
-    :unrecognized(texts) => unrecognized(texts)
-    :not_one_clause(Rewording { clause, text }) => {
-      (reason, advice) = ("not_one_clause", "An amendment is one clause.")
-      at = quote(Span { start: 0, end: text.size }, text)
-      problem = ProblemView { clause, reason, advice, at }
-      http.json(422, json.encode(Refusal { error: reason, message: advice, problems: [problem] }))
-    }
-  }
-}
-
-fn unrecognized(texts: [BadText]) -> Response {
-  body = Refusal {
-    error: "unrecognized",
-    message: "The text isn't in the restricted wording.",
-    problems: texts.flat_map(bad => bad.problems.map(each => ProblemView {
-      clause: bad.clause,
-      reason: each.reason.name,
-      advice: each.reason.advice,
-      at: quote(each.span, bad.text),
-    })),
-  }
-
-  http.json(422, json.encode(body))
 }
