@@ -1,4 +1,4 @@
-// Checks and reads a director's request to change an instruction.
+// Checks and reads a director's request to change an instruction, or to amend one clause.
 import error
 import json { Json }
 import ./compare
@@ -99,7 +99,7 @@ pub fn read(new: NewChange, told: Instruction, context: Context, author: Str) ->
 }
 
 // Fails unless each number is that of a live clause.
-pub fn check_changeable(told: Instruction, numbers: [Int]) {
+fn check_changeable(told: Instruction, numbers: [Int]) {
   if not numbers.all(number => 1 <= number <= told.clauses.size) {
     fail error.new(404, "There's no such clause.", code: "not_found")
   }
@@ -114,21 +114,23 @@ pub fn check_changeable(told: Instruction, numbers: [Int]) {
 }
 
 // A readback may not repeat itself, so it couldn't restate two clauses that say the same. Drafts
-// are compared, so that a plan can't both call a step off and order it.
-pub fn check_no_repeats(told: Instruction) {
+// are compared, so that a plan can't both call a step off and order it. Given a number, this
+// looks only at the pairs that have that clause.
+pub fn check_no_repeats(told: Instruction, only_clause: Int?) {
   claim succeeds == every later, clause in told.clauses {
     every earlier in 0..later {
-      not compare.agree(told.clauses[earlier].draft.statement, clause.draft.statement)
+      if only_clause is none or only_clause == earlier + 1 or only_clause == later + 1 {
+        not compare.agree(told.clauses[earlier].draft.statement, clause.draft.statement)
+      }
     }
   }
 
   for later, clause in told.clauses {
-    said = clause.draft.statement
-    if told.clauses[..later].find_where(each => each.draft.statement.means_same(said)) is some(at) {
-      fail error.conflict(
-        "Clauses {at + 1} and {later + 1} would say the same.",
-        code: "repeated_clause",
-      )
+    for earlier in 0..later {
+      if only_clause is some(number) and number != earlier + 1 and number != later + 1 { continue }
+      if told.clauses[earlier].draft.statement.means_same(clause.draft.statement) {
+        fail BadWording.repeated(earlier: earlier + 1, later: later + 1)
+      }
     }
   }
 }

@@ -237,13 +237,6 @@ pub fn Instruction.amend(edit self, at: Int, take draft: Draft) {
     if other != at { identical(@clauses[other], (old @clauses)[other]) }
   }
 
-  // These put the above in the terms of `State.rules`, whose proofs need them.
-  claim edits.is_fair_edit(old self, self, is_director: true)
-  claim every member_id: Text {
-    edits.leaves_others_alone(old self, self, member_id)
-      and not edits.gains_confirmation(old self, self, member_id)
-  }
-
   @clauses[at] = Clause { draft, revision: @clauses[at].revision + 1, cancellation: none }
 }
 

@@ -6,7 +6,7 @@ import server/private_rows { Private }
 import server/saved_state { Tx }
 import server/verbs { Verbs }
 import ./access { Viewer }
-import ./changes { NewChange }
+import ./changes { NewChange, Rewording }
 import ./fleet
 import ./instruction { Draft, Instruction, Person }
 import ./missions { Paging }
@@ -186,6 +186,7 @@ pub fn save_readback(
 
 data Amendment is Json { text: InstructionText }
 
+// This is a change that amends just one clause, but its refusals are shorter.
 fn amend(
   caller: SignedIn<Text>,
   request: Request,
@@ -195,42 +196,20 @@ fn amend(
   new: Amendment,
 ) -> Response {
   write(request, caller, (state, tx) => {
-    // The clause that was asked for gets all that the director's text says.
-    claim before Instruction.amend(_, position, wording) {
-      last parser.parse(text, _) returned parsed
-        and text == new.text
-        and parsed.problems.is_empty()
-        and parsed.statements == [wording.statement]
-        and position == number - 1
-        and wording.written_at == (old tx).now
+    // The clause that was asked for gets the director's text, and nothing else is asked for.
+    claim before changes.read(asked, _, _, _) {
+      asked.amend == [Rewording { clause: number, text: new.text }]
+        and asked.cancel.is_empty()
+        and asked.add is none
     }
 
-    director = access.director_for(state, tx, mission)
-    var told = access.instruction(state, director, id)
-    changes.check_changeable(told, [number])
-
-    anchors = Anchors { sent_at: tx.now, posted_at: told.posted_at }
-    reading = parser.parse(new.text, context(state, director, anchors, is_instruction: true))
-    if not reading.problems.is_empty() { fail refusals.unrecognized(new.text, reading.problems) }
-    [statement] = reading.statements
-      else fail error.new(422, "An amendment is one clause.", code: "not_one_clause")
-
-    // A readback may not repeat itself, so it couldn't restate two clauses that say the same.
-    for at, clause in told.clauses {
-      if at != number - 1 and clause.draft.statement.means_same(statement) {
-        fail error.conflict("Clause {at + 1} already says that.", code: "repeated_clause")
-      }
+    rewording = NewChange { amend: [Rewording { clause: number, text: new.text }], add: none }
+    save_change(edit state, tx, mission, id, rewording, only_clause: number) catch BadWording(bad) {
+      bad.reply_to_put(number)
     }
-
-    told.amend(number - 1, Draft(statement, new.text, director.person().name, tx.now))
-    state.instructions.put((mission, id), Private(mission, told))
-
-    // With everyone's readbacks, this reply could be large enough to hold up other writers.
-    http.json_of(200, views.summary(access.board(state, director, id, has_readbacks: false)))
   })
 }
 
-// All of a change is saved in the instruction's one row, so nobody can see or confirm part of it.
 fn change(
   caller: SignedIn<Text>,
   request: Request,
@@ -239,23 +218,39 @@ fn change(
   new: NewChange,
 ) -> Response {
   write(request, caller, (state, tx) => {
-    // What's applied is what was read from the request, as a director's text that's sent now.
-    claim before Instruction.apply(_, applied) {
-      last changes.read(asked, _, used, _) returned made
-        and asked == new
-        and used.is_instruction
-        and used.anchors.sent_at == (old tx).now
-        and identical(applied, made)
-    }
+    claim before changes.read(asked, _, _, _) { asked == new }
 
-    director = access.director_for(state, tx, mission)
-    var told = access.instruction(state, director, id)
-    anchors = Anchors { sent_at: tx.now, posted_at: told.posted_at }
-    directing = context(state, director, anchors, is_instruction: true)
-    wanted = changes.read(new, told, directing, director.person().name)
-    told.apply(wanted)
-    changes.check_no_repeats(told)
-    state.instructions.put((mission, id), Private(mission, told))
-    http.json_of(200, views.summary(access.board(state, director, id, has_readbacks: false)))
+    save_change(edit state, tx, mission, id, new)
   })
+}
+
+// All of a change is saved in the instruction's one row, so nobody can see or confirm part of it.
+// If it rewords just one clause, `only_clause` saves comparing the others with each other.
+fn save_change(
+  edit state: State,
+  tx: Tx,
+  mission: Str,
+  id: Str,
+  new: NewChange,
+  only_clause: Int? = none,
+) -> Response {
+  // What's applied is what was read from the request, as a director's text that's sent now.
+  claim before Instruction.apply(_, applied) {
+    last changes.read(asked, _, used, _) returned made
+      and asked == new
+      and used.is_instruction
+      and used.anchors.sent_at == tx.now
+      and identical(applied, made)
+  }
+
+  director = access.director_for(state, tx, mission)
+  var told = access.instruction(state, director, id)
+  anchors = Anchors { sent_at: tx.now, posted_at: told.posted_at }
+  directing = context(state, director, anchors, is_instruction: true)
+  told.apply(changes.read(new, told, directing, director.person().name))
+  changes.check_no_repeats(told, only_clause)
+  state.instructions.put((mission, id), Private(mission, told))
+
+  // With everyone's readbacks, this reply could be large enough to hold up other writers.
+  http.json_of(200, views.summary(access.board(state, director, id, has_readbacks: false)))
 }
