@@ -4,7 +4,7 @@ import ./quantities
 import ./statement { are_distinct, Detail, Span, Statement }
 import ./times { Anchors, WrittenTime }
 import ./vocabulary { Action }
-import ./words { Problem, Words }
+import ./words { Problem, Reason, Words }
 
 pub const max_clauses = 50
 const max_details = 20
@@ -87,6 +87,68 @@ pub fn parse(text: Str, context: Context) -> Reading {
   reading
 }
 
+// Returns none if it has only courtesies.
+fn parse_clause(take clause: Words, context: Context) -> Statement? {
+  proved require clause.position == 0
+  claim if fails problem { points_at(problem.span, old clause.items) }
+  claim if succeeds and result is none { says_nothing(old clause.items, context) }
+  claim if succeeds and result is some(found) {
+    says(old clause.items, context, found) and are_distinct(found.details)
+  }
+
+  claim if context.is_instruction and succeeds and result is some(found) {
+    grammar.is_timely(found, context.anchors.sent_at) and not found.is_cancelled
+  }
+
+  if context.is_instruction {
+    parse_director_clause(clause, context)
+  } else {
+    parse_readback_clause(clause, context)
+  }
+}
+
+// What a director is refused, in order. A time that has surely passed comes early, so that a wrong
+// year is called what it is. One with no day comes late, since it may only mean another day.
+fn parse_director_clause(take clause: Words, context: Context) -> Statement? {
+  proved require clause.position == 0
+
+  refuse(:cancel_in_text, find_cancel_word(clause, context))
+  (found, written) = try gather_parts(clause, context)
+  refuse(:time_has_passed, times.find_surely_passed(written, context.anchors))
+  refuse(:day_needed, times.find_left_out_day(written))
+  refuse(:ends_before_start, times.find_until_not_after_from(written))
+  refuse(:ends_before_start, times.find_end_before_start(found.details))
+  refuse(:time_has_passed, times.find_passed_without_day(written, context.anchors))
+  refuse(:unsuited_quantity, find_unsuited_quantity(found))
+  found
+}
+
+// What a readback is refused, in order. It may come late or restate a cancellation, and its other
+// faults are reported as differences from the instruction.
+fn parse_readback_clause(take clause: Words, context: Context) -> Statement? {
+  proved require clause.position == 0
+
+  (found, written) = try gather_parts(clause, context)
+  refuse(:day_needed, times.find_left_out_day(written))
+  refuse(:ends_before_start, times.find_until_not_after_from(written))
+  found
+}
+
+// Fails if there are words to blame.
+fn refuse(reason: Reason, blamed: Span?) {
+  if blamed is some(span) { fail Problem { reason, span } }
+}
+
+fn find_cancel_word(clause: Words, context: Context) -> Span? {
+  clause.items.first_where(each => is_cancel_word(each.typed, context))?.span
+}
+
+fn find_unsuited_quantity(found: Statement) -> Span? {
+  found.details.first_where(each => {
+    each.aspect is :quantity(kind, _, _) and not vocabulary.takes(found.action, kind)
+  })?.span
+}
+
 // The parts of a clause, which may come in any order.
 type Part =
   | spacecraft(Text)
@@ -107,19 +169,23 @@ spec fn Part.meaning(self) -> Meaning {
   }
 }
 
-fn parse_clause(take clause: Words, context: Context) -> Statement? {
+// Makes a statement of a clause's parts, and also returns how its times were written. Fails at the
+// first part that can't be read or is repeated, and then if there's no action or spacecraft.
+fn gather_parts(take clause: Words, context: Context) -> (Statement, List<WrittenTime>)? {
   proved require clause.position == 0
   claim if fails problem { points_at(problem.span, old clause.items) }
   claim if succeeds and result is none { says_nothing(old clause.items, context) }
-  claim if succeeds and result is some(found) {
+  claim if succeeds and result is some((found, _)) {
     says(old clause.items, context, found) and are_distinct(found.details)
   }
 
-  claim if context.is_instruction and succeeds and result is some(found) {
-    grammar.is_timely(found, context.anchors.sent_at) and not found.is_cancelled
+  // The checks on times miss none of them, and blame only the clause's own words.
+  claim if succeeds and result is some((found, written)) {
+    (every detail in found.details {
+      points_at(detail.span, old clause.items)
+        and (detail.aspect is :quantity(_, _, _) or any each in written { each.detail == detail })
+    }) and every each in written { points_at(each.detail.span, old clause.items) }
   }
-
-  if context.is_instruction { check_no_cancel_word(clause, context) }
 
   spec items = clause.items
   spec var pieces = List<Piece>()
@@ -192,19 +258,7 @@ fn parse_clause(take clause: Words, context: Context) -> Statement? {
   span = clause.whole_span()
   (action, is_prohibited, action_span) = command else fail Problem { reason: :no_action, span }
   (name, spacecraft_span) = spacecraft else fail Problem { reason: :no_spacecraft, span }
-
-  // This comes first, so that the wrong year in an `until` is called what it is.
-  if context.is_instruction { times.check_not_passed(written_times, context.anchors) }
-  times.check_together(written_times)
-
-  // In a readback, these are reported as differences from the instruction.
-  if context.is_instruction {
-    times.check_some_moment_fits(details)
-    times.check_days_named(written_times, context.anchors)
-    check_quantities_suit(action, details)
-  }
-
-  Statement {
+  found = Statement {
     spacecraft: name,
     action,
     is_prohibited,
@@ -215,25 +269,14 @@ fn parse_clause(take clause: Words, context: Context) -> Statement? {
     is_cancelled,
     cancel_span,
   }
-}
 
-fn check_no_cancel_word(clause: Words, context: Context) {
-  word = clause.items.first_where(each => is_cancel_word(each.typed, context)) else return
-  fail Problem { reason: :cancel_in_text, span: word.span }
+  (found, written_times)
 }
 
 // A spacecraft that was given such a name before the word was reserved keeps it.
 fn is_cancel_word(word: Str, context: Context) -> Bool {
   lower = word.lower_ascii()
   vocabulary.cancel_words.has(lower) and not context.fleet.has(lower)
-}
-
-fn check_quantities_suit(action: Action, details: [Detail]) {
-  for detail in details {
-    if detail.aspect is :quantity(kind, _, _) and not vocabulary.takes(action, kind) {
-      fail Problem { reason: :unsuited_quantity, span: detail.span }
-    }
-  }
 }
 
 fn add_detail(edit details: List<Detail>, detail: Detail) {

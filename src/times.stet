@@ -198,31 +198,55 @@ fn parse_timestamp(word: Str) -> Moment? {
   (try Date.parse(date)).at(try parse_clock(try clock))
 }
 
-// Refuses a clause whose times were probably meant another way than they were read.
-pub fn check_together(times: [WrittenTime]) {
-  // In "tomorrow from 10:00 until 12:00", the second time would be today's.
-  if times.any(each => each.form is :with_day)
-      and times.first_where(each => each.form is :without_day) is some(undated) {
-    fail Problem { reason: :day_needed, span: undated.detail.span }
-  }
+// Each `find_…` below returns the words to blame for one fault in a clause's times. parser.stet
+// says who is refused for which, and in what order.
 
-  from = times.first_where(each => each.detail.aspect == :time(:from)) else return
-  until = times.first_where(each => each.detail.aspect == :time(:until)) else return
-  if until.detail.value <= from.detail.value {
-    fail Problem { reason: :ends_before_start, span: until.detail.span }
-  }
+// A time before the current minute, which can't have meant another day. A window may be open
+// already, so its start doesn't count.
+pub fn find_surely_passed(times: [WrittenTime], anchors: Anchors) -> Span? {
+  find_passed(
+    times,
+    anchors,
+    each => each.form is not :without_day
+      and each.detail.aspect is not :time(:from | :after | :not_before),
+  )
 }
 
-// Refuses a director's clause if one of its times ends before another starts.
-pub fn check_some_moment_fits(details: [Detail]) {
-  claim if succeeds { grammar.have_moment(details) }
+// A director who writes "at 00:10" at 23:50 means tomorrow, and has to say so.
+pub fn find_passed_without_day(times: [WrittenTime], anchors: Anchors) -> Span? {
+  find_passed(times, anchors, each => each.form is :without_day)
+}
+
+fn find_passed(times: [WrittenTime], anchors: Anchors, counts: fn(WrittenTime) -> Bool) -> Span? {
+  now = minute_of(anchors.sent_at).ms()
+  times.first_where(each => counts(each) and each.detail.value < now)?.detail.span
+}
+
+// A clock time with no day, beside one that has its day. In "tomorrow from 10:00 until 12:00", the
+// second time would be today's.
+pub fn find_left_out_day(times: [WrittenTime]) -> Span? {
+  if not times.any(each => each.form is :with_day) { return none }
+  times.first_where(each => each.form is :without_day)?.detail.span
+}
+
+// `find_end_before_start` covers this fault too, but might blame another of the clause's ends.
+pub fn find_until_not_after_from(times: [WrittenTime]) -> Span? {
+  from = try times.first_where(each => each.detail.aspect == :time(:from))
+  until = try times.first_where(each => each.detail.aspect == :time(:until))
+  if until.detail.value <= from.detail.value { until.detail.span } else { none }
+}
+
+// A time that ends before another starts, so that no moment fits them all.
+pub fn find_end_before_start(details: [Detail]) -> Span? {
+  claim if result is none { grammar.have_moment(details) }
 
   start = details.filter_map(earliest).max() else i128.min_value()
   if details.first_where(each => latest(each) is some(end) and end < start) is some(ended) {
-    fail Problem { reason: :ends_before_start, span: ended.span }
+    return ended.span
   }
 
   prove every detail in details { grammar.allows(detail, grammar.Instant { halves: start }) }
+  none
 }
 
 // These two return the first and last moments that a time allows, if it sets such a limit. They're
@@ -241,26 +265,4 @@ fn latest(detail: Detail) -> i128? {
     :time(:before | :until) => 2 * detail.value - 1
     else => none
   }
-}
-
-// Refuses a time that's surely before the current minute. A window may be open already, so its
-// start is let through.
-pub fn check_not_passed(times: [WrittenTime], anchors: Anchors) {
-  refuse_passed(
-    times,
-    anchors,
-    each => each.form is not :without_day
-      and each.detail.aspect is not :time(:from | :after | :not_before),
-  )
-}
-
-// A director who writes "at 00:10" at 23:50 means tomorrow, and has to say so.
-pub fn check_days_named(times: [WrittenTime], anchors: Anchors) {
-  refuse_passed(times, anchors, each => each.form is :without_day)
-}
-
-fn refuse_passed(times: [WrittenTime], anchors: Anchors, is_checked: fn(WrittenTime) -> Bool) {
-  now = minute_of(anchors.sent_at).ms()
-  passed = times.first_where(each => is_checked(each) and each.detail.value < now) else return
-  fail Problem { reason: :time_has_passed, span: passed.detail.span }
 }

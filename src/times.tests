@@ -194,6 +194,11 @@ test "a director's times are refused just if no moment fits them, and a readback
   }
 }
 
+test "an until that isn't after its from is blamed before any other end" {
+  expect refusals("burn Aurora by 10:00 from 23:00 until 11:00") == "ends_before_start: until 11:00"
+  expect refusals("burn Aurora by 10:00 after 23:00 until 11:00") == "ends_before_start: by 10:00"
+}
+
 test "a window may be as short as times can tell" {
   expect refusals("burn Aurora after 10:00 before 10:00:00.001") == ""
   expect refusals("burn Aurora from 10:00:00.001 by 10:00") == "ends_before_start: by 10:00"
