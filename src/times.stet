@@ -58,16 +58,9 @@ pub fn parse(edit clause: Words, anchors: Anchors) -> WrittenTime? {
 fn check_not_mistyped(clause: Words, start: Size) {
   claim if fails problem { grammar.points_at(problem.span, clause.items) }
 
-  ahead = clause.items[clause.position..]
-  word = ahead.first() else return
-  if parse_clock(word.typed) is not none or parse_timestamp(word.typed) is not none { return }
-
-  // A colon by itself is a pause.
-  if word.typed.has(':') and word.typed != ":" { fail clause.problem_ahead(start, :bad_time) }
-
-  // "T+1:30" and "9:" have each been split in two.
-  if ahead.get(1) is some(rest) and rest.span.start == word.span.end and rest.typed.has(':') {
-    span = Span { start: clause.items[start].span.start, end: rest.span.end }
+  span = clause.span_through_colon(start) else return
+  typed = clause.items[clause.position].typed
+  if parse_clock(typed) is none and parse_timestamp(typed) is none {
     fail Problem { reason: :bad_time, span }
   }
 }

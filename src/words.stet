@@ -222,6 +222,18 @@ pub fn Words.span_since(self, position: Size) -> Span {
   Span { start: @items[position].span.start, end: @items[max(position, @position - 1)].span.end }
 }
 
+// The words from that position through the next one, if that was typed with a colon. This takes in
+// both halves of a "T+1:30" or a "9:", which were split in two. A colon by itself is only a pause.
+pub fn Words.span_through_colon(self, position: Size) -> Span? {
+  next = try @items.get(@position)
+  start = @items[position].span.start
+  if next.typed.has(':') and next.typed != ":" { return Span { start, end: next.span.end } }
+
+  rest = try @items.get(@position + 1)
+  is_split = rest.span.start == next.span.end
+  if is_split and rest.typed.has(':') { Span { start, end: rest.span.end } } else { none }
+}
+
 pub fn Words.whole_span(self) -> Span {
   Span { start: @items[0].span.start, end: @items[@items.size - 1].span.end }
 }
