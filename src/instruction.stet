@@ -111,19 +111,15 @@ fn Instruction.due(self, member_id: Str) -> List<Int> {
 pub fn Instruction.read_back(edit self, member_id: Str, readback: Reading) -> List<Finding> {
   // That could neither pass nor cost the agreement, so the caller has to turn it away.
   proved require not (@has_agreed(member_id) and readback.has_no_clause())
-  claim result.is_empty() == (old self).accepts(member_id, readback)
+
+  // It passes just if it's right and complete, and its writer has agreed just if it passes.
   claim result == (old self).judge(member_id, readback)
+  claim result.is_empty() == (old self).accepts(member_id, readback)
   claim @has_agreed(member_id) == result.is_empty()
-  claim @clauses.size == (old @clauses).size
-  claim every at in 0..@clauses.size {
-    (was, now) = ((old @clauses)[at], @clauses[at])
-    now.draft == was.draft and now.revision == was.revision and now.cancellation == was.cancellation
-  }
 
-  // A readback that fails confirms nothing, even if it was partly right.
+  // A clause is only confirmed by a readback that passes and restates it, as cancelled if it's
+  // cancelled and as live if it's live.
   claim result.is_empty() or not edits.gains_confirmation(old self, self, member_id)
-
-  // A cancelled clause is only confirmed by saying that it's cancelled, and a live one by not.
   claim every at, was in old @clauses {
     if @clauses[at].confirmed_by.has(member_id) and not was.confirmed_by.has(member_id) {
       any heard in readback.statements {
@@ -133,55 +129,37 @@ pub fn Instruction.read_back(edit self, member_id: Str, readback: Reading) -> Li
     }
   }
 
-  // Nobody is counted for a clause that they haven't restated, or for another's readback.
-  claim every at in 0..@clauses.size {
-    if @clauses[at].confirmed_by.has(member_id)
-        and not (old @clauses)[at].confirmed_by.has(member_id) {
-      any heard in readback.statements { agree(@clauses[at].statement(), heard) }
-    }
-  }
-
-  claim every at in 0..@clauses.size {
-    every other: Text {
-      if other != member_id {
-        @clauses[at].confirmed_by.has(other) == (old @clauses)[at].confirmed_by.has(other)
-      }
-    }
-  }
-
-  claim every other: Text {
-    if other != member_id { identical(@as_seen_by(other), (old self).as_seen_by(other)) }
-  }
-
-  claim every other: Text {
-    if other != member_id { @has_agreed(other) == (old self).has_agreed(other) }
-  }
-
-  // These put the above in the terms of `State.rules`, whose proofs need them.
-  claim edits.leaves_others_alone(old self, self, member_id)
-  claim every is_director: Bool { edits.is_fair_edit(old self, self, is_director) }
-
-  // Saying only right things never costs anyone a confirmation, or their agreement.
+  // Saying only right things costs no confirmation, and courtesies alone neither cost nor gain one.
+  // Whoever says anything wrong or unreadable has to restate every clause.
   claim if (old self).is_all_right(readback) {
     every at, was in old @clauses {
       if was.confirmed_by.has(member_id) { @clauses[at].confirmed_by.has(member_id) }
     }
   }
 
-  // Courtesies alone confirm nothing, and take no confirmation away.
   claim if readback.has_no_clause() {
     every at, was in old @clauses {
       @clauses[at].confirmed_by.has(member_id) == was.confirmed_by.has(member_id)
     }
   }
 
-  // Whoever says anything wrong or unreadable has to restate every clause.
   claim if not (old self).is_all_right(readback) and not readback.has_no_clause() {
     every clause in @clauses { not clause.confirmed_by.has(member_id) }
   }
 
+  // It changes nothing but confirmations. The proofs of `State.rules` need it in these terms.
+  claim edits.keeps_heading(old self, self) and every is_director: Bool {
+    edits.is_fair_edit(old self, self, is_director)
+      and edits.adds_fairly(old self, self, is_director)
+  }
+
+  // Other members are left alone. `State.rules` needs the first form, and privacy.stet the second.
+  claim edits.leaves_others_alone(old self, self, member_id)
+  claim every other: Text {
+    if other != member_id { identical(@as_seen_by(other), (old self).as_seen_by(other)) }
+  }
+
   due = @due(member_id)
-  prove due.has(0) or any at in 0..@clauses.size { due.has(at) }
   found = compare.findings(@clauses.map(clause => clause.statement()), due, readback)
   has_no_slip = found.all(finding => finding.fault is :missing(:clause, _))
 

@@ -177,11 +177,24 @@ pub fn save_readback(
   }
 
   findings = told.read_back(person.id, reading)
-  attempt = (access.readback(state, viewer, id, person.id)?.attempt else 0) + 1
+  attempt = next_attempt(state, viewer, id)
   said = Readback { text, sent_at: now, attempt, version: told.version(), findings }
   state.instructions.put((mission, id), Private(mission, told))
   state.readbacks.put((mission, id, person.id), Private(mission, said))
   (told, said)
+}
+
+fn next_attempt(state: State, viewer: Viewer, id: Str) -> Int {
+  spec row = state.readbacks.row((viewer.mission_id(), id, viewer.person().id))
+
+  // `State.rules` knows a new readback by its higher attempt, and its proof needs this.
+  claim if row is none {
+    result == 1
+  } else {
+    access.saved(row, viewer.mission_id()) is some(said) and result == said.attempt + 1
+  }
+
+  (access.readback(state, viewer, id, viewer.person().id)?.attempt else 0) + 1
 }
 
 data Amendment is Json { text: InstructionText }
