@@ -75,38 +75,30 @@ test "restating a clause as it was before its amendment makes every clause due" 
   expect told.hears("ann", "slew Borealis 6 deg") is :incomplete
 }
 
-test "a settled clause that's misstated is due again" {
-  var told = posted(both)
-  expect told.hears("ann", both) is :agreed
-  told.amend(1, drafts("slew Borealis 6 deg")[0])
-  expect told.hears("ann", "burn Aurora 3 m/s; slew Borealis 6 deg") is :differs
-  expect told.hears("ann", "slew Borealis 6 deg") is :incomplete
-}
-
-test "any slip in a settled clause makes every clause due" {
-  slip = each(
-    "burn Aurora at 10:00",
-    "burn Aurora 2 m/s",
-    "burn Aurora",
-    "burn Aurora 3 m/s at 10:00",
-    "burn Aurora 2 m/s by 10:00",
-    "burn Aurora 2 m/s at 10:00 for 5 s",
-    "do not burn Aurora 2 m/s at 10:00",
-    "burn Borealis 2 m/s at 10:00",
-    "boost Aurora 2 m/s at 10:00",
+test "any slip in a confirmed clause makes every clause due" {
+  (slip, status) = each(
+    ("burn Aurora at 10:00", Status.incomplete),
+    ("burn Aurora 2 m/s", Status.incomplete),
+    ("burn Aurora", Status.incomplete),
+    ("burn Aurora 3 m/s at 10:00", Status.differs),
+    ("burn Aurora 2 m/s by 10:00", Status.differs),
+    ("burn Aurora 2 m/s at 10:00 for 5 s", Status.differs),
+    ("do not burn Aurora 2 m/s at 10:00", Status.differs),
+    ("burn Borealis 2 m/s at 10:00", Status.differs),
+    ("boost Aurora 2 m/s at 10:00", Status.differs),
   )
 
   first = "burn Aurora 2 m/s at 10:00; reboot Borealis; slew Borealis 5 deg"
   var told = posted(first)
   expect told.hears("ann", first) is :agreed
   told.amend(2, drafts("slew Borealis 6 deg")[0])
-  expect told.hears("ann", "{slip}; slew Borealis 6 deg") is :differs | :incomplete
+  expect told.hears("ann", "{slip}; slew Borealis 6 deg") == status
   expect told.hears("ann", "slew Borealis 6 deg") is :incomplete
   expect told.hears("ann", "slew Borealis 6 deg; burn Aurora 2 m/s at 10:00") is :incomplete
   expect told.hears("ann", first.replace("5 deg", "6 deg")) is :agreed
 }
 
-test "a settled clause that's misstated is due again, even if the amended one has its action" {
+test "a slip in a confirmed clause makes every clause due, even if the amended one has its action" {
   first = "burn Aurora 1 m/s; do not burn Aurora after 12:00"
   var told = posted(first)
   expect told.hears("ann", first) is :agreed
