@@ -100,7 +100,7 @@ director's text that can't be read gets 422, with each problem and its place. Li
 
 ## What's still outstanding
 
-`GET /missions/:m/instructions?outstanding=true` leaves out the instructions that are settled, so that an
+`GET /missions/:m/instructions?outstanding=true` leaves out the instructions that are agreed, so that an
 old one which has been changed isn't buried.
 
 - **A director** gets each instruction that has a recipient who isn't `agreed`, even a dismissed one. If
@@ -157,7 +157,7 @@ Clauses end with a semicolon, a period or a line break. Each has one spacecraft,
 quantities and times. Clauses and their parts may come in any order, so use times to give a sequence.
 
 - **A prohibition** (`do not`, `never`, `must not`, `no`) comes just before its action.
-- **A quantity** is a decimal and a unit: `by 5 deg` (a change), `to 20 °C` (a level), `at 2.2 GHz` (a
+- **A quantity** is a decimal and a unit: `by 5 deg` (an amount), `to 20 °C` (a level), `at 2.2 GHz` (a
   rate) or `for 1 h 30 min`. A bound such as `at most` may come before the number. Case matters only
   in a unit's symbol, so `MB` isn't `Mb`. Only a duration can have parts, so write `45.5 deg` and not
   `45 deg 30 arcmin`.

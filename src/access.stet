@@ -43,7 +43,7 @@ pub fn viewer_for(state: State, caller: SignedIn<Text>, mission_id: Str) -> View
   seated(state, caller.id, mission_id)
 }
 
-// A change acts for the member that the rules will judge it by.
+// A write acts for the member that the rules will judge it by.
 pub fn writer_for(state: State, tx: Tx, mission_id: Str) -> Viewer {
   claim succeeds == (saved(state.crew.row((mission_id, tx.user_id)), mission_id) is not none)
   claim if succeeds { result.is_seated(state, tx.user_id, mission_id) }

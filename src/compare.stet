@@ -259,7 +259,7 @@ data Distance {
   difference_count: Int,
   fewer_shared_details: Int,
   has_other_action: Bool,
-  is_settled: Bool,
+  is_not_due: Bool,
 }
 
 Distance is Ordered
@@ -279,7 +279,7 @@ fn distance(told: Statement, heard: Statement, is_due: Bool) -> Distance? {
     difference_count: faults.size,
     fewer_shared_details: -told.details.count(detail => heard.has(detail)),
     has_other_action,
-    is_settled: not is_due,
+    is_not_due: not is_due,
   }
 }
 

@@ -103,7 +103,7 @@ pub spec fn is_duration(words: [Word], from: Int, to: Int, total: Int) -> Bool {
   }
 }
 
-// "To" gives a level and "by" a change. A rate is a level by itself. A bare temperature or
+// "To" gives a level and "by" an amount. A rate is a level by itself. A bare temperature or
 // percentage could be either, so it means nothing.
 pub spec fn has_sense(preposition: Preposition?, kind: Kind, sense: Sense) -> Bool {
   is_rate = kind is :turn_rate | :frequency | :power | :data_rate

@@ -1,9 +1,9 @@
 // An instruction, and who has confirmed each of its clauses.
 import server/store
 import ./compare { agree, agree_but_for_cancellation, Finding }
-import ./edits
 import ./grammar
 import ./parser { Reading }
+import ./row_rules
 import ./statement { Statement }
 
 pub data Person { id: Text, name: Text }
@@ -119,7 +119,7 @@ pub fn Instruction.read_back(edit self, member_id: Str, readback: Reading) -> Li
 
   // A clause is only confirmed by a readback that passes and restates it, as cancelled if it's
   // cancelled and as live if it's live.
-  claim result.is_empty() or not edits.gains_confirmation(old self, self, member_id)
+  claim result.is_empty() or not row_rules.gains_confirmation(old self, self, member_id)
   claim every at, was in old @clauses {
     if @clauses[at].confirmed_by.has(member_id) and not was.confirmed_by.has(member_id) {
       any heard in readback.statements {
@@ -147,14 +147,14 @@ pub fn Instruction.read_back(edit self, member_id: Str, readback: Reading) -> Li
     every clause in @clauses { not clause.confirmed_by.has(member_id) }
   }
 
-  // It changes nothing but confirmations. The proofs of `State.rules` need it in these terms.
-  claim edits.keeps_heading(old self, self) and every is_director: Bool {
-    edits.is_fair_edit(old self, self, is_director)
-      and edits.adds_fairly(old self, self, is_director)
+  // It touches nothing but confirmations. The proofs of `State.rules` need it in these terms.
+  claim row_rules.keeps_heading(old self, self) and every is_director: Bool {
+    row_rules.revises_fairly(old self, self, is_director)
+      and row_rules.adds_fairly(old self, self, is_director)
   }
 
   // Other members are left alone. `State.rules` needs the first form, and privacy.stet the second.
-  claim edits.leaves_others_alone(old self, self, member_id)
+  claim row_rules.leaves_others_alone(old self, self, member_id)
   claim every other: Text {
     if other != member_id { identical(@as_seen_by(other), (old self).as_seen_by(other)) }
   }
@@ -252,12 +252,12 @@ pub fn Instruction.apply(edit self, change: Change) {
   }
 
   // These put the above in the terms of `State.rules`, whose proofs need them.
-  claim edits.keeps_heading(old self, self)
-  claim edits.is_fair_edit(old self, self, is_director: true)
-  claim edits.adds_fairly(old self, self, is_director: true)
+  claim row_rules.keeps_heading(old self, self)
+  claim row_rules.revises_fairly(old self, self, is_director: true)
+  claim row_rules.adds_fairly(old self, self, is_director: true)
   claim every member_id: Text {
-    edits.leaves_others_alone(old self, self, member_id)
-      and not edits.gains_confirmation(old self, self, member_id)
+    row_rules.leaves_others_alone(old self, self, member_id)
+      and not row_rules.gains_confirmation(old self, self, member_id)
   }
 
   for at, step in change.edits {

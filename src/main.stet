@@ -39,8 +39,8 @@
 //   scenes/access.tests.
 // - An outstanding list leaves out an instruction that someone still has to read back: the claims
 //   on `access.outstanding`, and the tests of its pages in scenes/lists.tests.
-// - An accepted write is lost: each is one change to the store, and scenes/retries.tests crashes
-//   the server.
+// - An accepted write is lost: the store saves it before the reply, and scenes/retries.tests
+//   crashes the server.
 
 import cores
 import settings

@@ -143,7 +143,7 @@ fn show(caller: SignedIn<Text>, request: Request, mission: Str, id: Str) -> Inst
 data NewReadback is Json { text: ReadbackText }
 
 // A readback that doesn't pass is saved too, since it's what the director most needs to see. It's
-// judged inside the change, so that no amendment can come between the judging and the saving.
+// judged inside the write, so that no amendment can come between the judging and the saving.
 fn read_back(
   caller: SignedIn<Text>,
   request: Request,

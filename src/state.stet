@@ -1,13 +1,13 @@
-// The stored data, and the rules that every change to it has to pass.
+// The stored data, and the rules that every write has to pass.
 import json { Json }
 import server/private_rows { Private }
 import server/saved_state { Tx }
 import server/store
 import ./compare { Finding }
-import ./edits
 import ./fleet { Spacecraft }
 import ./instruction { Instruction }
 import ./parser
+import ./row_rules
 
 pub type MissionName = Text where 1 <= it.size <= 200
 
@@ -151,7 +151,7 @@ pub State is saved_state.Stored {
       "an instruction stays, with its author, time and recipients, and loses no clause",
       instructions.all_changes(before.instructions, (_, old_row, new_row) => {
         was = old_row else return true
-        new_row is some(now) and edits.keeps_heading(opened(was), opened(now))
+        new_row is some(now) and row_rules.keeps_heading(opened(was), opened(now))
       }),
     )
 
@@ -161,7 +161,7 @@ pub State is saved_state.Stored {
       "only a director amends or cancels a live clause, and then nobody has confirmed it",
       instructions.all_changes(before.instructions, ((id, _), old_row, new_row) => {
         (some(was), some(now)) = (old_row, new_row) else return true
-        edits.is_fair_edit(opened(was), opened(now), before.is_director(id, tx.user_id))
+        row_rules.revises_fairly(opened(was), opened(now), before.is_director(id, tx.user_id))
       }),
     )
 
@@ -171,7 +171,7 @@ pub State is saved_state.Stored {
       "only a director adds a clause, to a live instruction, and nobody has confirmed it",
       instructions.all_changes(before.instructions, ((id, _), old_row, new_row) => {
         (some(was), some(now)) = (old_row, new_row) else return true
-        edits.adds_fairly(opened(was), opened(now), before.is_director(id, tx.user_id))
+        row_rules.adds_fairly(opened(was), opened(now), before.is_director(id, tx.user_id))
       }),
     )
 
@@ -182,7 +182,7 @@ pub State is saved_state.Stored {
       readbacks.all_changes(before.readbacks, (key, _, _) => key.2 == tx.user_id)
         and instructions.all_changes(before.instructions, (_, old_row, new_row) => {
           (some(was), some(now)) = (old_row, new_row) else return true
-          edits.leaves_others_alone(opened(was), opened(now), tx.user_id)
+          row_rules.leaves_others_alone(opened(was), opened(now), tx.user_id)
         }),
     )
 
@@ -201,7 +201,7 @@ pub State is saved_state.Stored {
       "a clause is only confirmed by a passing readback",
       instructions.all_changes(before.instructions, ((mission_id, id), old_row, new_row) => {
         (some(was), some(now)) = (old_row, new_row) else return true
-        not edits.gains_confirmation(opened(was), opened(now), tx.user_id)
+        not row_rules.gains_confirmation(opened(was), opened(now), tx.user_id)
           or has_just_passed(before, after, (mission_id, id, tx.user_id))
       }),
     )
@@ -310,7 +310,7 @@ fn State.is_fair_readback(self, key: (Text, Text, Text), said: Readback) -> Bool
     and said.findings.is_empty() == told.has_agreed(member_id)
 }
 
-// Whether this change saved a new readback under that key, which has no findings.
+// Whether this write saved a new readback under that key, which has no findings.
 fn has_just_passed(before: State, after: State, key: (Text, Text, Text)) -> Bool {
   said = opened(after.readbacks.get(key) else return false)
   earlier_attempts = if before.readbacks.get(key) is some(row) { opened(row).attempt } else { 0 }

@@ -1,10 +1,10 @@
 // These tests break each rule in `State.rules` on purpose. The routes never do, so nothing else
 // would notice if a rule were weakened or removed.
 
-import ./edits
 import ./instruction { Cancellation, Change, Draft, Edit, Person }
-import ./samples
 import ./parser
+import ./row_rules
+import ./samples
 
 // Dana directs the mission "m", and has sent the instruction "i" to its operators, Ann and Bo.
 fn sample() -> State {
@@ -38,13 +38,13 @@ fn seat(edit state: State, name: Str, role: Role) {
   state.crew.put(("m", name), Private("m", Seat { name, role }))
 }
 
-fn is_allowed(user_id: Str, make_edit: fn(edit State)) -> Bool {
-  is_allowed_from(sample(), user_id, make_edit)
+fn is_allowed(user_id: Str, write: fn(edit State)) -> Bool {
+  is_allowed_from(sample(), user_id, write)
 }
 
-fn is_allowed_from(before: State, user_id: Str, make_edit: fn(edit State)) -> Bool {
+fn is_allowed_from(before: State, user_id: Str, write: fn(edit State)) -> Bool {
   var after = copy before, tx = saved_state.fake_tx(user_id, Moment.epoch())
-  make_edit(edit after)
+  write(edit after)
   saved_state.run_rules(before, after, edit tx)
   tx.broken_rule is none
 }
@@ -196,7 +196,7 @@ test "only a director amends a clause, and then nobody has confirmed it" {
   expect not is_allowed(who, state => save(edit state, order(clauses: ["slew Aurora"])))
 
   _ = amended.read_back("ann", parser.parse("slew Aurora", samples.context()))
-  expect not edits.is_fair_edit(order(), amended, is_director: true)
+  expect not row_rules.revises_fairly(order(), amended, is_director: true)
 }
 
 fn cancelled(take told: Instruction, author: Str = "dana") -> Instruction {

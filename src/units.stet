@@ -143,7 +143,7 @@ pub fn number_text(number: Number) -> Text {
   "{sign}{Int(size / billion)}{point}{fraction}"
 }
 
-// The size of a change, as in "by 5 °C", in billionths of a tick.
+// An amount, as in "by 5 °C", in billionths of a tick.
 pub fn amount(number: Number, unit: Unit) -> i128 {
   claim never panics
 

@@ -27,7 +27,7 @@ test "equal quantities in different units match, and near ones don't" {
   expect amount(number("0.333333333"), :minute) != amount(number("20"), :second)
 }
 
-test "a temperature converts one way as a level, and another as a change" {
+test "a temperature converts one way as a level, and another as an amount" {
   expect level(number("20"), :celsius) == level(number("68"), :fahrenheit)
   expect level(number("20"), :celsius) == level(number("293.15"), :kelvin)
   expect amount(number("20"), :celsius) == amount(number("36"), :fahrenheit)

@@ -1,4 +1,4 @@
-// How a saved instruction may change. `State.rules` asks these of every write.
+// What a write may do to a saved instruction's row. `State.rules` asks these of every write.
 import ./instruction { Clause, Instruction }
 
 pub fn keeps_heading(before: Instruction, after: Instruction) -> Bool {
@@ -16,7 +16,7 @@ pub fn adds_fairly(before: Instruction, after: Instruction, is_director: Bool) -
 }
 
 // The next three compare the clauses that both have, since the two above see to the rest.
-pub fn is_fair_edit(before: Instruction, after: Instruction, is_director: Bool) -> Bool {
+pub fn revises_fairly(before: Instruction, after: Instruction, is_director: Bool) -> Bool {
   every at in 0..min(before.clauses.size, after.clauses.size) {
     (was, now) = (before.clauses[at], after.clauses[at])
     (now.draft == was.draft
