@@ -1,14 +1,4 @@
-import ./samples { context, statements }
-
-fn drafts(text: Str) -> List<Draft> {
-  statements(text)
-    .map(statement => Draft { text, statement, author: "dana", written_at: Moment.epoch() })
-}
-
-fn posted(text: Str) -> Instruction {
-  crew = ["ann", "bo"].map(name => Person { id: name, name })
-  Instruction(Person { id: "dana", name: "dana" }, Moment.epoch(), crew, drafts(text))
-}
+import ./samples { context, drafts, posted }
 
 fn Instruction.hears(edit self, member_id: Str, text: Str) -> Status {
   found = @read_back(member_id, parser.parse(text, context()))

@@ -1,5 +1,6 @@
 // A mission for the tests to write about.
 import time
+import ./instruction { Draft, Instruction, Person }
 import ./parser { Context }
 import ./statement { Statement }
 import ./times { Anchors }
@@ -32,4 +33,20 @@ pub fn problems(text: Str, is_instruction: Bool = false) -> Text {
   parser.parse(text, Context { ..context(), is_instruction }).problems
     .map(each => "{each.reason.name}: {each.span.of(text)}")
     .join("; ")
+}
+
+// Dana's wording of each clause in the text.
+pub fn drafts(text: Str) -> List<Draft> {
+  statements(text).map(statement => Draft(statement, text, "dana", Moment.epoch()))
+}
+
+// An instruction that nobody has read back. Each person's id is their name.
+pub fn posted(
+  text: Str = "burn Aurora",
+  author: Str = "dana",
+  recipients: [Text] = ["ann", "bo"],
+  posted_at: Moment = Moment.epoch(),
+) -> Instruction {
+  people = recipients.map(name => Person { id: name, name })
+  Instruction(Person { id: author, name: author }, posted_at, people, drafts(text))
 }

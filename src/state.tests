@@ -1,10 +1,10 @@
 // These tests break each rule in `State.rules` on purpose. The routes never do, so nothing else
 // would notice if a rule were weakened or removed.
 
-import ./instruction { Cancellation, Change, Draft, Edit, Person }
+import ./instruction { Cancellation, Change, Edit }
 import ./parser
 import ./row_rules
-import ./samples
+import ./samples { drafts, posted }
 
 // Dana directs the mission "m", and has sent the instruction "i" to its operators, Ann and Bo.
 fn sample() -> State {
@@ -12,22 +12,8 @@ fn sample() -> State {
   state.missions.put("m", Private("m", Mission { name: "Polar", founder_id: "dana" }))
   seat(edit state, "dana", :director)
   for name in ["ann", "bo"] { seat(edit state, name, :operator) }
-  save(edit state, order())
+  save(edit state, posted())
   state
-}
-
-fn draft(text: Str) -> Draft {
-  Draft { text, statement: samples.statements(text)[0], author: "dana", written_at: Moment.epoch() }
-}
-
-fn order(
-  author: Str = "dana",
-  recipients: [Text] = ["ann", "bo"],
-  posted_at: Moment = Moment.epoch(),
-  clauses: [Text] = ["burn Aurora"],
-) -> Instruction {
-  people = recipients.map(name => Person { id: name, name })
-  Instruction(Person { id: author, name: author }, posted_at, people, clauses.map(draft))
 }
 
 fn save(edit state: State, told: Instruction, id: Str = "i") {
@@ -75,7 +61,7 @@ test "a row belongs to the mission in its key" {
   place = Private(owner, Seat { name: "cy", role: :operator })
   expect is_allowed("dana", state => state.missions.put("m", mission)) == (owner == "m")
   expect is_allowed("dana", state => state.crew.put(("m", "cy"), place)) == (owner == "m")
-  expect is_allowed("dana", state => state.instructions.put(("m", "j"), Private(owner, order())))
+  expect is_allowed("dana", state => state.instructions.put(("m", "j"), Private(owner, posted())))
     == (owner == "m")
   expect is_allowed("ann", state => {
     state.readbacks.put(("m", "i", "ann"), Private(owner, failed()))
@@ -84,21 +70,22 @@ test "a row belongs to the mission in its key" {
 
 test "only a director posts an instruction, and nobody removes one" {
   who = each("dana", "ann", "stranger", "")
-  expect is_allowed(who, state => save(edit state, order(who, ["bo"]), "j")) == (who == "dana")
+  expect is_allowed(who, state => save(edit state, posted(author: who, recipients: ["bo"]), "j"))
+    == (who == "dana")
   expect not is_allowed(who, state => state.instructions.remove(("m", "i")))
   expect not is_allowed(
     who,
-    state => state.instructions.put(("x", "j"), Private("x", order(who, []))),
+    state => state.instructions.put(("x", "j"), Private("x", posted(author: who, recipients: []))),
   )
 }
 
 test "an instruction is posted now, by its author, to others on the crew, with no confirmations" {
   told = each(
-    order(author: "bo"),
-    order(posted_at: Moment.epoch() + 1m),
-    order(recipients: ["ann", "stranger"]),
-    order(recipients: ["ann", "dana"]),
-    confirmed(order(), "ann"),
+    posted(author: "bo"),
+    posted(posted_at: Moment.epoch() + 1m),
+    posted(recipients: ["ann", "stranger"]),
+    posted(recipients: ["ann", "dana"]),
+    confirmed(posted(), "ann"),
   )
 
   expect not is_allowed("dana", state => save(edit state, told, "j"))
@@ -106,10 +93,10 @@ test "an instruction is posted now, by its author, to others on the crew, with n
 
 test "nobody changes an instruction's author, time or recipients" {
   told = each(
-    order(author: "bo"),
-    order(posted_at: Moment.epoch() + 1m),
-    order(recipients: ["ann"]),
-    order(recipients: ["ann", "bo", "dana"]),
+    posted(author: "bo"),
+    posted(posted_at: Moment.epoch() + 1m),
+    posted(recipients: ["ann"]),
+    posted(recipients: ["ann", "bo", "dana"]),
   )
 
   expect not is_allowed(each("dana", "ann"), state => save(edit state, told))
@@ -134,7 +121,7 @@ fn say(edit state: State, member_id: Str, said: Readback) {
 }
 
 fn agree(edit state: State, member_id: Str, said: Readback = passed()) {
-  save(edit state, confirmed(order(), member_id))
+  save(edit state, confirmed(posted(), member_id))
   say(edit state, member_id, said)
 }
 
@@ -148,8 +135,8 @@ test "nobody reads back for another" {
   who = each("dana", "ann", "bo", "")
   expect is_allowed(who, state => say(edit state, "ann", failed())) == (who == "ann")
   expect is_allowed(who, state => agree(edit state, "ann")) == (who == "ann")
-  expect not is_allowed(who, state => save(edit state, confirmed(order(), "ann")))
-  expect is_allowed_from(after_ann_agreed(), who, state => save(edit state, order()))
+  expect not is_allowed(who, state => save(edit state, confirmed(posted(), "ann")))
+  expect is_allowed_from(after_ann_agreed(), who, state => save(edit state, posted()))
     == (who == "ann")
 }
 
@@ -186,17 +173,17 @@ test "a saved readback and the confirmations tell the same story" {
 
 test "only a director amends a clause, and then nobody has confirmed it" {
   who = each("dana", "ann", "")
-  var amended = order()
-  amended.amend(0, draft("slew Aurora"))
+  var amended = posted()
+  amended.amend(0, drafts("slew Aurora")[0])
   expect is_allowed(who, state => save(edit state, amended)) == (who == "dana")
   expect is_allowed_from(after_ann_agreed(), who, state => save(edit state, amended))
     == (who == "dana")
 
   // Without a new revision, older readbacks wouldn't be shown as outdated.
-  expect not is_allowed(who, state => save(edit state, order(clauses: ["slew Aurora"])))
+  expect not is_allowed(who, state => save(edit state, posted("slew Aurora")))
 
   _ = amended.read_back("ann", parser.parse("slew Aurora", samples.context()))
-  expect not row_rules.revises_fairly(order(), amended, is_director: true)
+  expect not row_rules.revises_fairly(posted(), amended, is_director: true)
 }
 
 fn cancelled(take told: Instruction, author: Str = "dana") -> Instruction {
@@ -207,40 +194,38 @@ fn cancelled(take told: Instruction, author: Str = "dana") -> Instruction {
 
 test "only a director cancels a clause, and doesn't reword it as they do" {
   who = each("dana", "ann", "")
-  expect is_allowed_from(after_ann_agreed(), who, state => save(edit state, cancelled(order())))
+  expect is_allowed_from(after_ann_agreed(), who, state => save(edit state, cancelled(posted())))
     == (who == "dana")
-  expect not is_allowed(who, state => save(edit state, cancelled(order(clauses: ["slew Aurora"]))))
+  expect not is_allowed(who, state => save(edit state, cancelled(posted("slew Aurora"))))
 }
 
 test "a cancelled clause never changes again" {
-  var before = sample(), revived = order()
-  save(edit before, cancelled(order()))
-  for _ in 0..2 { revived.amend(0, draft("burn Aurora")) }
-  told = each(order(), revived, cancelled(revived), cancelled(order(), author: "bo"))
+  var before = sample(), revived = posted()
+  save(edit before, cancelled(posted()))
+  for _ in 0..2 { revived.amend(0, drafts("burn Aurora")[0]) }
+  told = each(posted(), revived, cancelled(revived), cancelled(posted(), author: "bo"))
   expect not is_allowed_from(before, "dana", state => save(edit state, told))
 }
 
 test "only a director adds a clause, and nobody removes or renumbers one" {
   who = each("dana", "ann", "")
-  longer = order(clauses: ["burn Aurora", "slew Aurora"])
+  longer = posted("burn Aurora; slew Aurora")
   expect is_allowed(who, state => save(edit state, longer)) == (who == "dana")
-  expect not is_allowed(who, state => save(edit state, order(clauses: [
-    "slew Aurora", "burn Aurora",
-  ])))
+  expect not is_allowed(who, state => save(edit state, posted("slew Aurora; burn Aurora")))
 
   var before = sample()
   save(edit before, longer)
-  expect not is_allowed_from(before, who, state => save(edit state, order()))
+  expect not is_allowed_from(before, who, state => save(edit state, posted()))
 }
 
 test "a new clause has no confirmations, and doesn't revive a cancelled instruction" {
-  longer = order(clauses: ["burn Aurora", "slew Aurora"])
+  longer = posted("burn Aurora; slew Aurora")
   var agreed = copy longer
   expect agreed.read_back("ann", parser.parse("burn Aurora; slew Aurora", samples.context())) == []
   expect not is_allowed_from(after_ann_agreed(), "dana", state => save(edit state, agreed))
 
   var before = sample()
   expect is_allowed_from(before, "dana", state => save(edit state, cancelled(longer)))
-  save(edit before, cancelled(order()))
+  save(edit before, cancelled(posted()))
   expect not is_allowed_from(before, "dana", state => save(edit state, cancelled(longer)))
 }
