@@ -2,8 +2,9 @@
 //
 // A text goes through words.stet and parser.stet to become statements. compare.stet sets those
 // against an instruction's, and instruction.stet keeps who has confirmed what. changes.stet reads a
-// director's change of plan. messages.stet and missions.stet have the routes, state.stet has the
-// data, and access.stet says who may do what.
+// director's amendment or change. messages.stet and missions.stet have the routes, and views.stet
+// and refusals.stet have the replies. state.stet has the data, and access.stet says who may do
+// what. The tests that run the whole server are in scenes/.
 //
 // What must never happen, and what stops it:
 // - Someone joins without the join code: the claims in accounts.stet, the first one below, and the
