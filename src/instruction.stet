@@ -156,7 +156,10 @@ pub fn Instruction.read_back(edit self, member_id: Str, readback: Reading) -> Li
   // Other members are left alone. `State.rules` needs the first form, and privacy.stet the second.
   claim row_rules.leaves_others_alone(old self, self, member_id)
   claim every other: Text {
-    if other != member_id { identical(@as_seen_by(other), (old self).as_seen_by(other)) }
+    if other != member_id {
+      identical(@as_seen_by(other), (old self).as_seen_by(other))
+        and @has_agreed(other) == (old self).has_agreed(other)
+    }
   }
 
   due = @due(member_id)
